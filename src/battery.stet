@@ -1,0 +1,95 @@
+// Looks up how much power the battery allows at a given charge and temperature.
+import json { Json }
+import ./units { Celsius, Percent, Reading, Watts }
+
+// Each table has a row for each charge, and in it a value for each temperature. The battery can
+// give its sustained power for any length of time, and its peak power in a burst.
+pub data Battery {
+  charge_percent: List<Percent>,
+  temperature_c: List<Celsius>,
+  sustained_w: List<List<Watts>>,
+  peak_w: List<List<Watts>>,
+}
+  where is_axis(charge_percent), "charge_percent needs two or more values, in rising order",
+    is_axis(temperature_c), "temperature_c needs two or more values, in rising order",
+    has_shape(sustained_w, charge_percent.size, temperature_c.size),
+    "sustained_w needs a row for each charge, with a value for each temperature",
+    has_shape(peak_w, charge_percent.size, temperature_c.size),
+    "peak_w needs a row for each charge, with a value for each temperature",
+    is_nowhere_above(sustained_w, peak_w), "peak_w can't be below sustained_w"
+
+pub Battery is Json
+
+pub data Limits { sustained_w: Watts, peak_w: Watts }
+
+pub type OutsideTables = charge(Percent) | temperature(Celsius)
+
+pub OutsideTables is Shown {
+  fn text(self) -> Text {
+    match self {
+      :charge(charge) => "a charge of {charge}% is outside the battery's tables"
+      :temperature(temperature) =>
+        "a temperature of {temperature} C is outside the battery's tables"
+    }
+  }
+}
+
+fn is_axis(points: [Reading]) -> Bool {
+  points.size >= 2 and every i in 1..points.size { points[i - 1] < points[i] }
+}
+
+fn has_shape(watts: [List<Watts>], rows: Int, columns: Int) -> Bool {
+  watts.size == rows and watts.all(row => row.size == columns)
+}
+
+fn is_nowhere_above(low: [List<Watts>], high: [List<Watts>]) -> Bool {
+  every row in 0..min(low.size, high.size) {
+    every column in 0..min(low[row].size, high[row].size) { low[row][column] <= high[row][column] }
+  }
+}
+
+// A place on an axis, which is `offset` of the `width` from the point at `index` to the next.
+data Position { index: Size, offset: Int, width: Int } where 0 <= offset <= width and width > 0
+
+fn locate(axis: [Reading], reading: Reading) -> Position? {
+  for upper in 1..axis.size {
+    low = axis[upper - 1]
+    high = axis[upper]
+    if low <= reading <= high {
+      return Position { index: upper - 1, offset: (reading - low).units, width: (high - low).units }
+    }
+  }
+
+  none
+}
+
+// Returns the value at `at` on the line from `first` to `second`, times `at.width` to keep it
+// exact.
+fn blend(first: i128, second: i128, at: Position) -> i128 {
+  first * (at.width - at.offset) + second * at.offset
+}
+
+// Interpolates between the four surrounding values. It rounds once, and down, so that it never
+// allows a fraction of a watt more than the table does.
+fn interpolate(watts: [List<Watts>], row: Position, column: Position) -> Watts {
+  lower = watts[row.index]
+  upper = watts[row.index + 1]
+  scaled = blend(
+    blend(lower[column.index], lower[column.index + 1], column),
+    blend(upper[column.index], upper[column.index + 1], column),
+    row,
+  )
+
+  Int(scaled / (i128(row.width) * column.width))
+}
+
+// Fails beyond the tables' edges, where carrying on with the edge's value could allow full power to
+// a battery that's overheating.
+pub fn Battery.limits(self, charge: Percent, temperature: Celsius) -> Limits {
+  row = locate(@charge_percent, charge) else fail OutsideTables.charge(charge)
+  column = locate(@temperature_c, temperature) else fail OutsideTables.temperature(temperature)
+  Limits {
+    sustained_w: interpolate(@sustained_w, row, column),
+    peak_w: interpolate(@peak_w, row, column),
+  }
+}
