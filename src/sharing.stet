@@ -1,0 +1,160 @@
+// Divides the power of one time slice among the loads. It remembers nothing between slices.
+import ./loads { Class, is_level, level_within }
+import ./units { Watts }
+
+// What one load asks of one slice.
+pub data Request {
+  class: Class,
+  steps_w: [Watts],
+  priority: Int,
+  demand_w: Watts,
+  wanted_w: Watts,  // The level that it runs at if there's enough power.
+}
+
+pub data Supply { sustained_w: Watts, available_w: Watts }
+
+// Returns the total up to which a load of this class may be given power.
+pub fn Supply.limit_w(self, class: Class) -> Watts {
+  if class == :comfort { min(@sustained_w, @available_w) } else { @available_w }
+}
+
+// Returns the requests' positions in the order that they're served. A tie goes to the earlier one.
+pub fn ranking(requests: [Request]) -> List<Size> {
+  claim every i in 0..requests.size { result.has(i) }
+  claim every i in result { i < requests.size }
+
+  var order = List<Size>.filled_by(requests.size, i => i)
+  order.sort_with((a, b) => outranks(requests[a], requests[b]))
+  order
+}
+
+fn outranks(a: Request, b: Request) -> Bool {
+  (a.class == :essential, a.priority) > (b.class == :essential, b.priority)
+}
+
+pub spec fn has_short_essential(requests: [Request], grants: [Watts]) -> Bool {
+  any i in 0..requests.size {
+    requests[i].class == :essential and grants[i] < requests[i].demand_w
+  }
+}
+
+// The grants, with 0 for each load that isn't essential.
+pub spec fn essential_grants(requests: [Request], grants: [Watts]) -> [Int] {
+  range_list(0, requests.size).map(i => if requests[i].class == :essential { grants[i] } else { 0 })
+}
+
+// Whether `spare_w` more would let a load run at a higher level, without going over `target_w`.
+pub spec fn could_rise(steps: [Watts], grant_w: Int, target_w: Int, spare_w: Int) -> Bool {
+  reach_w = min(target_w, grant_w + spare_w)
+  if steps.is_empty() {
+    grant_w < reach_w
+  } else {
+    any step in steps { grant_w < step <= reach_w }
+  }
+}
+
+// Returns each request's grant.
+pub fn share(requests: [Request], supply: Supply) -> List<Watts> {
+  claim result.size == requests.size
+  claim result.sum() <= supply.available_w
+  claim every i, request in requests {
+    result[i] <= request.wanted_w and is_level(request.steps_w, result[i])
+  }
+
+  claim if has_short_essential(requests, result) {
+    every i, request in requests {
+      if request.class == :comfort { result[i] == 0 }
+    }
+  }
+
+  // No essential load would be better off with all that the other classes were given.
+  claim every i, request in requests {
+    spare_w = supply.available_w - essential_grants(requests, result).sum()
+    request.class != :essential
+      or not could_rise(request.steps_w, result[i], request.wanted_w, spare_w)
+  }
+
+  // No load is left wanting while power that it could use lies idle.
+  claim every i, request in requests {
+    spare_w = supply.limit_w(request.class) - result.sum()
+    (request.class == :comfort and has_short_essential(requests, result))
+      or not could_rise(request.steps_w, result[i], request.wanted_w, spare_w)
+  }
+
+  order = ranking(requests)
+  var grants = List<Watts>.filled(requests.size, 0)
+  serve(edit grants, requests, order, supply, :essentials)
+  spec first_round = grants
+
+  is_comfort_cut = any i in 0..requests.size {
+    requests[i].class == :essential and grants[i] < requests[i].demand_w
+  }
+
+  serve(edit grants, requests, order, supply, :others(is_comfort_cut))
+  prove essential_grants(requests, grants) == first_round
+  grants
+}
+
+// Power is handed out in rounds, each of which goes through the loads in order of rank.
+type Round = essentials | others(is_comfort_cut: Bool)
+
+// Returns the level that a round tries to raise a load to.
+fn Round.target_w(self, request: Request) -> Watts {
+  match self {
+    :essentials => if request.class == :essential { request.wanted_w } else { 0 }
+    :others(is_comfort_cut) => if is_left_out(request.class, is_comfort_cut) {
+      0
+    } else {
+      request.wanted_w
+    }
+  }
+}
+
+// Whether a load takes no part once the essential loads have been served.
+fn is_left_out(class: Class, is_comfort_cut: Bool) -> Bool {
+  class == :essential or (class == :comfort and is_comfort_cut)
+}
+
+// Raises each grant in turn, as far toward the round's target as the supply allows.
+fn serve(
+  edit grants: List<Watts>,
+  requests: [Request],
+  order: [Size],
+  supply: Supply,
+  round: Round,
+) {
+  proved require grants.size == requests.size and grants.sum() <= supply.available_w
+  proved require every i in 0..requests.size { order.has(i) }
+
+  claim grants.size == requests.size and (old grants).sum() <= grants.sum() <= supply.available_w
+  claim every i, request in requests { is_raised(request, round, (old grants)[i], grants[i]) }
+  claim every i, request in requests {
+    spare_w = supply.limit_w(request.class) - grants.sum()
+    not could_rise(request.steps_w, grants[i], round.target_w(request), spare_w)
+  }
+
+  var used_w = grants.sum(watts => Int(watts))
+  for done, at in order {
+    invariant grants.size == requests.size and used_w == grants.sum()
+    invariant (old grants).sum() <= used_w <= supply.available_w
+    invariant every i, request in requests { is_raised(request, round, (old grants)[i], grants[i]) }
+    invariant every i in order[..done] {
+      spare_w = supply.limit_w(requests[i].class) - used_w
+      i < requests.size
+        and not could_rise(requests[i].steps_w, grants[i], round.target_w(requests[i]), spare_w)
+    }
+
+    request = requests[at]
+    reach_w = min(round.target_w(request), grants[at] + supply.limit_w(request.class) - used_w)
+    if reach_w <= grants[at] { continue }
+    level_w = max(grants[at], level_within(request.steps_w, reach_w))
+    used_w += level_w - grants[at]
+    grants[at] = level_w
+  }
+}
+
+// Whether a round left a grant alone, or raised it to a level within its target.
+spec fn is_raised(request: Request, round: Round, before_w: Int, after_w: Int) -> Bool {
+  after_w == before_w
+    or (before_w < after_w <= round.target_w(request) and is_level(request.steps_w, after_w))
+}

@@ -1,0 +1,44 @@
+fn asking(class: Class, priority: Int, watts: Watts, steps_w: [Watts] = []) -> Request {
+  Request { class, steps_w, priority, demand_w: watts, wanted_w: watts }
+}
+
+fn steady(watts: Watts) -> Supply { Supply { sustained_w: watts, available_w: watts } }
+
+const heater_steps: List<Watts> = [30, 60]
+
+test "with enough power, everyone gets what they want" {
+  requests = [asking(:comfort, 1, 10), asking(:normal, 2, 20), asking(:essential, 3, 30)]
+  expect share(requests, steady(60)) == [10, 20, 30]
+  expect share([], steady(60)) == []
+}
+
+test "an essential load comes before any priority" {
+  expect share([asking(:normal, 99, 80), asking(:essential, 1, 30)], steady(100)) == [70, 30]
+}
+
+test "the higher priority is served first, and a tie goes to the earlier load" {
+  expect share([asking(:normal, 1, 80), asking(:comfort, 2, 80)], steady(100)) == [20, 80]
+  expect share([asking(:normal, 2, 80), asking(:comfort, 2, 80)], steady(100)) == [80, 20]
+}
+
+test "what doesn't make a whole step goes to the next load" {
+  requests = [asking(:comfort, 2, 60, heater_steps), asking(:normal, 1, 80)]
+  expect share(requests, steady(59)) == [30, 29]
+  expect share(requests, steady(29)) == [0, 29]
+}
+
+test "comfort gets nothing while an essential load is short, even with power to spare" {
+  requests = [
+    asking(:essential, 1, 60, heater_steps),
+    asking(:comfort, 9, 5),
+    asking(:normal, 1, 5),
+  ]
+
+  expect share(requests, steady(59)) == [30, 0, 5]
+}
+
+test "comfort doesn't draw on a burst" {
+  supply = Supply { sustained_w: 100, available_w: 150 }
+  expect share([asking(:normal, 2, 90), asking(:comfort, 1, 40)], supply) == [90, 10]
+  expect share([asking(:essential, 2, 120), asking(:comfort, 1, 40)], supply) == [120, 0]
+}
