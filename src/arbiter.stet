@@ -1,0 +1,111 @@
+// Settles one time slice after another, and keeps what each needs to know of those before it.
+import ./battery { Limits }
+import ./burst { Allowance }
+import ./loads { Load, is_level, level_covering }
+import ./policy { Policy }
+import ./sharing { Request, Supply, could_rise, share }
+import ./units { Celsius, Percent, SliceMs, Watts }
+
+pub data Slice {
+  duration_ms: SliceMs,
+  charge: Percent,
+  temperature: Celsius,
+  demands_w: List<Watts>,  // One for each load, in the policy's order.
+}
+
+pub data Settlement {
+  start_ms: Int,
+  limits: Limits,
+  available_w: Watts,     // The sustained power, and as much of a burst as could be paid for.
+  grants_w: List<Watts>,  // One for each load, in the policy's order.
+  burst_left_mj: Int,     // At the end of the slice.
+}
+
+pub type Arbiter {
+  pub readonly policy: Policy,
+  pub readonly now_ms: Int,
+  pub readonly allowance: Allowance,
+}
+
+// Starts with a full burst allowance.
+pub fn Arbiter.new(take policy: Policy, start_ms: Int = 0) -> Arbiter {
+  Arbiter { allowance: Allowance.full(policy.burst), policy, now_ms: start_ms }
+}
+
+// Settles the slice that begins at `now_ms`, and moves on to its end. It fails, and changes
+// nothing, if the charge or the temperature is outside the battery's tables.
+pub fn Arbiter.settle(edit self, slice: Slice) -> Settlement {
+  require slice.demands_w.size == @policy.loads.size
+
+  spec loads = (old self).policy.loads
+
+  claim @policy == old @policy
+  claim if fails { identical(self, old self) }
+  claim if succeeds {
+    result.start_ms == old @now_ms
+      and @now_ms == old @now_ms + slice.duration_ms
+      and result.grants_w.size == loads.size
+  }
+
+  // The grants stay within the available power, and that within the peak.
+  claim if succeeds {
+    result.grants_w.sum() <= result.available_w <= result.limits.peak_w
+  }
+
+  // The allowance pays for all that's drawn above the sustained power, and never goes negative.
+  claim if succeeds {
+    burst_mj = (result.grants_w.sum() - result.limits.sustained_w) * slice.duration_ms
+    result.burst_left_mj == @allowance.left_mj
+      and 0 <= result.burst_left_mj <= old @allowance.left_mj - burst_mj
+  }
+
+  claim if succeeds {
+    puts_essentials_first(loads, slice.demands_w, result.grants_w)
+  }
+
+  claim if succeeds {
+    every i, load in loads { is_level(load.steps_w, result.grants_w[i]) }
+  }
+
+  // The driver never gets more than requested, and gets less only when no power is left.
+  claim if succeeds {
+    every i, load in loads {
+      if load.name == @policy.driver {
+        result.grants_w[i] == slice.demands_w[i]
+          or (result.grants_w[i] < slice.demands_w[i]
+            and result.grants_w.sum() == result.available_w)
+      }
+    }
+  }
+
+  limits = @policy.battery.limits(slice.charge, slice.temperature)
+  available_w = @allowance.available_w(limits, slice.duration_ms)
+  requests = List.filled_by(@policy.loads.size, i => request(@policy.loads[i], slice.demands_w[i]))
+  grants_w = share(requests, Supply { sustained_w: limits.sustained_w, available_w })
+
+  start_ms = @now_ms
+  @allowance.record(grants_w.sum(watts => Int(watts)), limits, slice.duration_ms)
+  @now_ms += slice.duration_ms
+  Settlement { start_ms, limits, available_w, grants_w, burst_left_mj: @allowance.left_mj }
+}
+
+// Whether comfort loads get nothing while an essential load gets less than it asked for.
+pub spec fn puts_essentials_first(loads: [Load], demands: [Watts], grants: [Watts]) -> Bool {
+  every i, essential in loads {
+    every j, comfort in loads {
+      if essential.class == :essential and grants[i] < demands[i] and comfort.class == :comfort {
+        grants[j] == 0
+      }
+    }
+  }
+}
+
+fn request(load: Load, demand_w: Watts) -> Request {
+  Request {
+    class: load.class,
+    steps_w: load.steps_w,
+    priority: load.priority,
+    demand_w,
+    wanted_w: level_covering(load.steps_w, demand_w),
+  }
+}

@@ -1,0 +1,50 @@
+import ./battery { OutsideTables }
+import ./burst { Burst }
+import ./fixtures { car, second }
+
+fn steering() -> Load { Load { name: "steering", class: :essential, priority: 0 } }
+
+fn heater() -> Load {
+  Load { name: "heater", class: :comfort, priority: 5, steps_w: [20, 40] }
+}
+
+fn Arbiter.grants(edit self, take demands_w: List<Watts>, charge: Percent = 100) -> List<Watts> {
+  @settle(second(demands_w, charge)).grants_w
+}
+
+test "a burst carries the driver for a while, and steering throughout" {
+  var arbiter = Arbiter.new(car([steering()], Burst { capacity_j: 70, refill_w: 5 }), 5000)
+  expect arbiter.settle(second([200, 10])) == Settlement {
+    start_ms: 5000,
+    limits: Limits { sustained_w: 100, peak_w: 150 },
+    available_w: 150,
+    grants_w: [140, 10],
+    burst_left_mj: 20_000,
+  }
+
+  expect arbiter.grants([200, 10]) == [110, 10]
+  expect arbiter.grants([200, 10]) == [90, 10]
+  expect arbiter.grants([0, 10]) == [0, 10]
+  expect arbiter.grants([200, 10]) == [95, 10]
+}
+
+test "a load with steps gets the one that covers its demand" {
+  var arbiter = Arbiter.new(car([heater()]))
+  expect arbiter.grants([0, 21]) == [0, 40]
+  expect arbiter.grants([70, 21]) == [70, 20]
+  expect arbiter.grants([0, 99]) == [0, 40]
+}
+
+test "an essential load that asks for more than its top step is short" {
+  var arbiter = Arbiter.new(car([Load { ..steering(), steps_w: [10] }, heater()]))
+  expect arbiter.grants([0, 7, 20]) == [0, 10, 20]
+  expect arbiter.grants([0, 11, 20]) == [0, 10, 0]
+}
+
+test "a slice outside the tables changes nothing" {
+  var arbiter = Arbiter.new(car([]))
+  expect arbiter.settle(Slice { ..second([9]), temperature: 41 }) fails OutsideTables.temperature(
+    41
+  )
+  expect arbiter.now_ms == 0
+}

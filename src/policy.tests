@@ -1,0 +1,41 @@
+const sample = `
+  {
+    "battery": {
+      "charge_percent": [0, 100],
+      "temperature_c": [-20, 45.5],
+      "sustained_w": [[1, 2], [3, 4]],
+      "peak_w": [[5, 6], [7, 8]]
+    },
+    "burst": {"capacity_j": 100, "refill_w": 1},
+    "driver": "drive",
+    "loads": [
+      {"name": "heater", "class": "comfort", "priority": 1, "steps_w": [10, 20]},
+      {"name": "drive", "class": "normal", "priority": 5}
+    ]
+  }
+  `
+
+// Returns why the sample is refused once `from` is replaced by `to`.
+fn refusal(from: Str, to: Str) -> Text? {
+  _ = parse(sample.replace(from, to)) catch e { return "{e}" }
+  none
+}
+
+test "a policy is read from JSON" {
+  policy = parse(sample)
+  expect policy.driver_index() == 1
+  expect policy.loads[0] == Load { name: "heater", class: :comfort, priority: 1, steps_w: [10, 20] }
+}
+
+test "a policy that makes no sense is refused, with the reason" {
+  expect refusal(`"heater"`, `"drive"`) == "two loads have the same name"
+  expect refusal(`"driver": "drive"`, `"driver": "x"`) == "driver has to name one of the loads"
+  expect refusal(`"normal"`, `"comfort"`) == "the driver's load can't be a comfort load"
+  expect refusal(`5}`, `5, "steps_w": [9]}`) == "the driver's load can't have steps"
+  expect refusal("[10, 20]", "[20, 10]")
+    == `"loads[0].steps_w": must be above 0, and in rising order`
+  expect refusal("[10, 20]", "[0, 10]")
+    == `"loads[0].steps_w": must be above 0, and in rising order`
+  expect refusal("steps_w", "step_w") is not none
+  expect refusal(`"refill_w": 1`, `"refill_w": -1`) is not none
+}
