@@ -4,6 +4,7 @@ import ./burst { Allowance }
 import ./loads { Load, is_level, level_covering }
 import ./policy { Policy }
 import ./sharing { Request, Supply, could_rise, share }
+import ./switches { Switch }
 import ./units { Celsius, Percent, SliceMs, Watts }
 
 pub data Slice {
@@ -25,11 +26,55 @@ pub type Arbiter {
   pub readonly policy: Policy,
   pub readonly now_ms: Int,
   pub readonly allowance: Allowance,
+  switches: List<Switch>,
+  past: ProofOnly<List<Settlement>>,  // Every settlement that was returned.
+}
+  claim @switches.size == @policy.loads.size
+  claim every settled in @past {
+    settled.grants_w.size == @policy.loads.size and settled.start_ms <= @now_ms
+  }
+
+  // A load that has been switched off stays off for its minimum rest.
+  claim every i, load in @policy.loads {
+    every stop in 1..@past.size {
+      every later in stop..@past.size {
+        if is_switched_off(@past, stop, i) and @past[later].grants_w[i] > 0 {
+          @past[later].start_ms - @past[stop].start_ms >= load.min_rest_ms
+        }
+      }
+    }
+  }
+
+  // The switches agree with the grants, and remember each rest that isn't over.
+  claim every switch in @switches {
+    if switch is :off(since_ms) { since_ms <= @now_ms }
+  }
+  claim every i, switch in @switches {
+    (switch is :on(_)) == (@past.last() is some(latest) and latest.grants_w[i] > 0)
+  }
+
+  claim every i, load in @policy.loads {
+    every stop in 1..@past.size {
+      if is_switched_off(@past, stop, i) and @now_ms - @past[stop].start_ms < load.min_rest_ms {
+        @switches[i] is :off(since_ms) and since_ms >= @past[stop].start_ms
+      }
+    }
+  }
+
+// Whether a load had power in the slice before `at`, and none in that slice.
+spec fn is_switched_off(past: [Settlement], at: Int, load: Int) -> Bool {
+  past[at - 1].grants_w[load] > 0 and past[at].grants_w[load] == 0
 }
 
-// Starts with a full burst allowance.
+// Starts with a full burst allowance, and with every load off and rested.
 pub fn Arbiter.new(take policy: Policy, start_ms: Int = 0) -> Arbiter {
-  Arbiter { allowance: Allowance.full(policy.burst), policy, now_ms: start_ms }
+  Arbiter {
+    allowance: Allowance.full(policy.burst),
+    switches: List.filled(policy.loads.size, Switch.never_on),
+    policy,
+    now_ms: start_ms,
+    past: proof_only([]),
+  }
 }
 
 // Settles the slice that begins at `now_ms`, and moves on to its end. It fails, and changes
@@ -40,6 +85,7 @@ pub fn Arbiter.settle(edit self, slice: Slice) -> Settlement {
   spec loads = (old self).policy.loads
 
   claim @policy == old @policy
+  claim if succeeds { @past == old @past + [result] }
   claim if fails { identical(self, old self) }
   claim if succeeds {
     result.start_ms == old @now_ms
@@ -80,13 +126,25 @@ pub fn Arbiter.settle(edit self, slice: Slice) -> Settlement {
 
   limits = @policy.battery.limits(slice.charge, slice.temperature)
   available_w = @allowance.available_w(limits, slice.duration_ms)
-  requests = List.filled_by(@policy.loads.size, i => request(@policy.loads[i], slice.demands_w[i]))
+  requests = List.filled_by(@policy.loads.size, i => {
+    request(@policy.loads[i], @switches[i], slice.demands_w[i], @now_ms)
+  })
+
   grants_w = share(requests, Supply { sustained_w: limits.sustained_w, available_w })
 
-  start_ms = @now_ms
   @allowance.record(grants_w.sum(watts => Int(watts)), limits, slice.duration_ms)
+  @switches = List.filled_by(grants_w.size, i => @switches[i].after(grants_w[i], @now_ms))
+  settlement = Settlement {
+    start_ms: @now_ms,
+    limits,
+    available_w,
+    grants_w,
+    burst_left_mj: @allowance.left_mj,
+  }
+
   @now_ms += slice.duration_ms
-  Settlement { start_ms, limits, available_w, grants_w, burst_left_mj: @allowance.left_mj }
+  @past = proof_only(@past + [settlement])
+  settlement
 }
 
 // Whether comfort loads get nothing while an essential load gets less than it asked for.
@@ -100,12 +158,16 @@ pub spec fn puts_essentials_first(loads: [Load], demands: [Watts], grants: [Watt
   }
 }
 
-fn request(load: Load, demand_w: Watts) -> Request {
+fn request(load: Load, switch: Switch, demand_w: Watts, now_ms: Int) -> Request {
   Request {
     class: load.class,
     steps_w: load.steps_w,
     priority: load.priority,
     demand_w,
-    wanted_w: level_covering(load.steps_w, demand_w),
+    wanted_w: if switch.is_resting(load, now_ms) {
+      0
+    } else {
+      level_covering(load.steps_w, demand_w)
+    },
   }
 }

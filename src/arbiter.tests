@@ -48,3 +48,18 @@ test "a slice outside the tables changes nothing" {
   )
   expect arbiter.now_ms == 0
 }
+
+test "a load stays off for its minimum rest, whatever switched it off" {
+  var arbiter = Arbiter.new(car([Load { ..heater(), min_rest_ms: each(2001, 3000) }]))
+  expect arbiter.grants([0, 20]) == [0, 20]
+  expect arbiter.grants(each([100, 20], [0, 0]))[1] == 0
+  for watts in [0, 0, 20] { expect arbiter.grants([0, 20]) == [0, watts] }
+}
+
+test "an essential load rests too, and comfort gets nothing while it asks" {
+  var arbiter = Arbiter.new(car([Load { ..steering(), min_rest_ms: 2000 }, heater()]))
+  expect arbiter.grants([5, 10, 20]) == [5, 10, 20]
+  expect arbiter.grants([5, 0, 20]) == [5, 0, 20]
+  expect arbiter.grants([5, 10, 20]) == [5, 0, 0]
+  expect arbiter.grants([5, 10, 20]) == [5, 10, 20]
+}

@@ -1,6 +1,6 @@
 // Describes one consumer of power.
 import json { Json }
-import ./units { Watts }
+import ./units { Millis, Watts }
 
 // Essential loads are served first. Comfort loads get nothing while an essential load is short, and
 // never draw on a burst.
@@ -11,7 +11,13 @@ pub type Priority = i32  // A higher number is served first.
 // The levels that a load can run at, apart from off. With none, it can run at any level.
 pub type Steps = List<Watts> where are_steps(it), "must be above 0, and in rising order"
 
-pub data Load { name: Text, class: Class, priority: Priority, steps_w: Steps = [] }
+pub data Load {
+  name: Text,
+  class: Class,
+  priority: Priority,
+  steps_w: Steps = [],
+  min_rest_ms: Millis = 0,  // Once it's switched off, it stays off this long.
+}
 
 pub Load is Json
 

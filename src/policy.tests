@@ -31,7 +31,10 @@ test "a policy that makes no sense is refused, with the reason" {
   expect refusal(`"heater"`, `"drive"`) == "two loads have the same name"
   expect refusal(`"driver": "drive"`, `"driver": "x"`) == "driver has to name one of the loads"
   expect refusal(`"normal"`, `"comfort"`) == "the driver's load can't be a comfort load"
-  expect refusal(`5}`, `5, "steps_w": [9]}`) == "the driver's load can't have steps"
+  for rule in [`"steps_w": [9]`, `"min_rest_ms": 1`] {
+    expect refusal("5}", "5, {rule}}") == "the driver's load can't have steps or a minimum rest"
+  }
+
   expect refusal("[10, 20]", "[20, 10]")
     == `"loads[0].steps_w": must be above 0, and in rising order`
   expect refusal("[10, 20]", "[0, 10]")

@@ -5,6 +5,7 @@ pub const max_watts = 1_000_000_000
 pub const max_slice_ms = 1_000_000_000
 
 pub type Watts = Int where 0 <= it <= max_watts
+pub type Millis = Int where it >= 0
 pub type SliceMs = Int where 1 <= it <= max_slice_ms
 
 // A reading from one of the battery's sensors.
