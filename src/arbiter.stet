@@ -3,7 +3,7 @@ import ./battery { Limits }
 import ./burst { Allowance }
 import ./loads { Load, is_level, level_covering }
 import ./policy { Policy }
-import ./sharing { Request, Supply, could_rise, share }
+import ./sharing { Request, Supply, could_rise, essential_grants, share }
 import ./switches { Switch }
 import ./units { Celsius, Percent, SliceMs, Watts }
 
@@ -113,6 +113,19 @@ pub fn Arbiter.settle(edit self, slice: Slice) -> Settlement {
     every i, load in loads { is_level(load.steps_w, result.grants_w[i]) }
   }
 
+  // Unless it's resting, an essential load couldn't get closer to its demand even with all that the
+  // other classes were given.
+  claim if succeeds {
+    spare_w =
+      result.available_w - essential_grants(loads.map(load => load.class), result.grants_w).sum()
+    every i, load in loads {
+      if load.class == :essential and not (old self).switches[i].is_resting(load, result.start_ms) {
+        wanted_w = level_covering(load.steps_w, slice.demands_w[i])
+        not could_rise(load.steps_w, result.grants_w[i], wanted_w, spare_w)
+      }
+    }
+  }
+
   // The driver never gets more than requested, and gets less only when no power is left.
   claim if succeeds {
     every i, load in loads {
@@ -131,6 +144,7 @@ pub fn Arbiter.settle(edit self, slice: Slice) -> Settlement {
   })
 
   grants_w = share(requests, Supply { sustained_w: limits.sustained_w, available_w })
+  prove requests.map(each => each.class) == loads.map(load => load.class)
 
   @allowance.record(grants_w.sum(watts => Int(watts)), limits, slice.duration_ms)
   @switches = List.filled_by(grants_w.size, i => @switches[i].after(grants_w[i], @now_ms))
@@ -159,15 +173,26 @@ pub spec fn puts_essentials_first(loads: [Load], demands: [Watts], grants: [Watt
 }
 
 fn request(load: Load, switch: Switch, demand_w: Watts, now_ms: Int) -> Request {
+  // A minimum run holds the lowest step even if the demand has stopped. A load with no steps has no
+  // such level, so it holds whatever it asks for.
+  kept_w = if switch.is_in_minimum_run(load, now_ms) {
+    load.steps_w.first() else demand_w
+  } else {
+    0
+  }
+
+  wanted_w = if switch.is_resting(load, now_ms) {
+    0
+  } else {
+    max(kept_w, level_covering(load.steps_w, demand_w))
+  }
+
   Request {
     class: load.class,
     steps_w: load.steps_w,
     priority: load.priority,
     demand_w,
-    wanted_w: if switch.is_resting(load, now_ms) {
-      0
-    } else {
-      level_covering(load.steps_w, demand_w)
-    },
+    wanted_w,
+    kept_w,
   }
 }

@@ -63,3 +63,32 @@ test "an essential load rests too, and comfort gets nothing while it asks" {
   expect arbiter.grants([5, 10, 20]) == [5, 0, 0]
   expect arbiter.grants([5, 10, 20]) == [5, 10, 20]
 }
+
+test "a minimum run holds the lowest step against a higher priority" {
+  var arbiter = Arbiter.new(car([Load { ..heater(), min_run_ms: 3000 }]))
+  expect arbiter.grants([0, 40]) == [0, 40]
+  for grants in [[80, 20], [80, 20], [100, 0]] { expect arbiter.grants([100, 40]) == grants }
+}
+
+test "a minimum run outlasts the demand" {
+  var arbiter = Arbiter.new(car([Load { ..heater(), min_run_ms: 2000 }]))
+  expect arbiter.grants([0, 40]) == [0, 40]
+  for watts in [20, 0] { expect arbiter.grants([0, 0]) == [0, watts] }
+}
+
+test "with no steps, a minimum run holds the demand and ends with it" {
+  var arbiter = Arbiter.new(car([Load { ..heater(), steps_w: [], min_run_ms: 9000 }]))
+  expect arbiter.grants([0, 7]) == [0, 7]
+  expect arbiter.grants([100, 9]) == [91, 9]
+  expect arbiter.grants([100, 0]) == [100, 0]
+  expect arbiter.grants([100, 9]) == [100, 0]
+}
+
+test "an essential load or the battery cuts a minimum run short, and the rest follows" {
+  var arbiter =
+    Arbiter.new(car([steering(), Load { ..heater(), min_run_ms: 9000, min_rest_ms: 2000 }]))
+  expect arbiter.grants([0, 0, 20]) == [0, 0, 20]
+  (steering_w, charge): (Watts, Percent) = each((81, 100), (0, 19))
+  expect arbiter.grants([0, steering_w, 20], charge) == [0, steering_w, 0]
+  for watts in [0, 20] { expect arbiter.grants([0, 0, 20]) == [0, 0, watts] }
+}

@@ -16,6 +16,7 @@ pub data Load {
   class: Class,
   priority: Priority,
   steps_w: Steps = [],
+  min_run_ms: Millis = 0,   // Once it's switched on, it keeps running this long, if power allows.
   min_rest_ms: Millis = 0,  // Once it's switched off, it stays off this long.
 }
 
@@ -33,9 +34,10 @@ pub spec fn is_level(steps: [Watts], watts: Int) -> Bool {
 pub fn level_covering(steps: [Watts], demand_w: Watts) -> Watts {
   claim is_level(steps, result)
   claim if demand_w == 0 or steps.is_empty() { result == demand_w }
+  claim result >= demand_w or every step in steps { step <= result }
 
   if demand_w == 0 { return 0 }
-  steps.first_where(step => step >= demand_w) else steps.last() else demand_w
+  steps.first_where(step => step >= demand_w) else steps.max() else demand_w
 }
 
 // Returns the highest level that's no more than `limit_w`, which may be off.

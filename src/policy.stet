@@ -15,7 +15,7 @@ pub data Policy {
     loads.all(load => load.name != driver or load.class != :comfort),
     "the driver's load can't be a comfort load",
     loads.all(load => load.name != driver or follows_demand(load)),
-    "the driver's load can't have steps or a minimum rest"
+    "the driver's load can't have steps, a minimum run or a minimum rest"
 
 pub Policy is Json
 
@@ -25,9 +25,11 @@ fn have_distinct_names(loads: [Load]) -> Bool {
   }
 }
 
-// A step could give the motor more power than the driver asked for, and a rest would leave the
-// pedal dead.
-fn follows_demand(load: Load) -> Bool { load.steps_w.is_empty() and load.min_rest_ms == 0 }
+// A step or a minimum run could give the motor more power than the driver asked for, and a rest
+// would leave the pedal dead.
+fn follows_demand(load: Load) -> Bool {
+  load.steps_w.is_empty() and load.min_run_ms == 0 and load.min_rest_ms == 0
+}
 
 // Returns the position of the driver's load.
 pub fn Policy.driver_index(self) -> Size {

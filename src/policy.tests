@@ -31,8 +31,9 @@ test "a policy that makes no sense is refused, with the reason" {
   expect refusal(`"heater"`, `"drive"`) == "two loads have the same name"
   expect refusal(`"driver": "drive"`, `"driver": "x"`) == "driver has to name one of the loads"
   expect refusal(`"normal"`, `"comfort"`) == "the driver's load can't be a comfort load"
-  for rule in [`"steps_w": [9]`, `"min_rest_ms": 1`] {
-    expect refusal("5}", "5, {rule}}") == "the driver's load can't have steps or a minimum rest"
+  for rule in [`"steps_w": [9]`, `"min_run_ms": 1`, `"min_rest_ms": 1`] {
+    expect refusal("5}", "5, {rule}}")
+      == "the driver's load can't have steps, a minimum run or a minimum rest"
   }
 
   expect refusal("[10, 20]", "[20, 10]")

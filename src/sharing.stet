@@ -9,6 +9,7 @@ pub data Request {
   priority: Int,
   demand_w: Watts,
   wanted_w: Watts,  // The level that it runs at if there's enough power.
+  kept_w: Watts,    // How much of that a minimum run puts ahead of the other non-essential loads.
 }
 
 pub data Supply { sustained_w: Watts, available_w: Watts }
@@ -39,8 +40,8 @@ pub spec fn has_short_essential(requests: [Request], grants: [Watts]) -> Bool {
 }
 
 // The grants, with 0 for each load that isn't essential.
-pub spec fn essential_grants(requests: [Request], grants: [Watts]) -> [Int] {
-  range_list(0, requests.size).map(i => if requests[i].class == :essential { grants[i] } else { 0 })
+pub spec fn essential_grants(classes: [Class], grants: [Watts]) -> [Int] {
+  range_list(0, classes.size).map(i => if classes[i] == :essential { grants[i] } else { 0 })
 }
 
 // Whether `spare_w` more would let a load run at a higher level, without going over `target_w`.
@@ -55,6 +56,8 @@ pub spec fn could_rise(steps: [Watts], grant_w: Int, target_w: Int, spare_w: Int
 
 // Returns each request's grant.
 pub fn share(requests: [Request], supply: Supply) -> List<Watts> {
+  spec classes = requests.map(request => request.class)
+
   claim result.size == requests.size
   claim result.sum() <= supply.available_w
   claim every i, request in requests {
@@ -69,7 +72,7 @@ pub fn share(requests: [Request], supply: Supply) -> List<Watts> {
 
   // No essential load would be better off with all that the other classes were given.
   claim every i, request in requests {
-    spare_w = supply.available_w - essential_grants(requests, result).sum()
+    spare_w = supply.available_w - essential_grants(classes, result).sum()
     request.class != :essential
       or not could_rise(request.steps_w, result[i], request.wanted_w, spare_w)
   }
@@ -90,18 +93,24 @@ pub fn share(requests: [Request], supply: Supply) -> List<Watts> {
     requests[i].class == :essential and grants[i] < requests[i].demand_w
   }
 
+  serve(edit grants, requests, order, supply, :minimum_runs(is_comfort_cut))
   serve(edit grants, requests, order, supply, :others(is_comfort_cut))
-  prove essential_grants(requests, grants) == first_round
+  prove essential_grants(classes, grants) == first_round
   grants
 }
 
 // Power is handed out in rounds, each of which goes through the loads in order of rank.
-type Round = essentials | others(is_comfort_cut: Bool)
+type Round = essentials | minimum_runs(is_comfort_cut: Bool) | others(is_comfort_cut: Bool)
 
 // Returns the level that a round tries to raise a load to.
 fn Round.target_w(self, request: Request) -> Watts {
   match self {
     :essentials => if request.class == :essential { request.wanted_w } else { 0 }
+    :minimum_runs(is_comfort_cut) => if is_left_out(request.class, is_comfort_cut) {
+      0
+    } else {
+      min(request.kept_w, request.wanted_w)
+    }
     :others(is_comfort_cut) => if is_left_out(request.class, is_comfort_cut) {
       0
     } else {

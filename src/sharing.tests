@@ -1,5 +1,5 @@
 fn asking(class: Class, priority: Int, watts: Watts, steps_w: [Watts] = []) -> Request {
-  Request { class, steps_w, priority, demand_w: watts, wanted_w: watts }
+  Request { class, steps_w, priority, demand_w: watts, wanted_w: watts, kept_w: 0 }
 }
 
 fn steady(watts: Watts) -> Supply { Supply { sustained_w: watts, available_w: watts } }

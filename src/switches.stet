@@ -15,3 +15,7 @@ pub fn Switch.after(self, grant_w: Watts, now_ms: Int) -> Switch {
 pub fn Switch.is_resting(self, load: Load, now_ms: Int) -> Bool {
   self is :off(since_ms) and now_ms - since_ms < load.min_rest_ms
 }
+
+pub fn Switch.is_in_minimum_run(self, load: Load, now_ms: Int) -> Bool {
+  self is :on(since_ms) and now_ms - since_ms < load.min_run_ms
+}
