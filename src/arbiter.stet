@@ -6,6 +6,7 @@ import ./policy { Policy }
 import ./sharing { Request, Supply, could_rise, essential_grants, share }
 import ./switches { Switch }
 import ./units { Celsius, Percent, SliceMs, Watts }
+import ./waits { Wait }
 
 pub data Slice {
   duration_ms: SliceMs,
@@ -27,9 +28,10 @@ pub type Arbiter {
   pub readonly now_ms: Int,
   pub readonly allowance: Allowance,
   switches: List<Switch>,
+  waits: List<Wait>,
   past: ProofOnly<List<Settlement>>,  // Every settlement that was returned.
 }
-  claim @switches.size == @policy.loads.size
+  claim @switches.size == @waits.size == @policy.loads.size
   claim every settled in @past {
     settled.grants_w.size == @policy.loads.size and settled.start_ms <= @now_ms
   }
@@ -71,6 +73,7 @@ pub fn Arbiter.new(take policy: Policy, start_ms: Int = 0) -> Arbiter {
   Arbiter {
     allowance: Allowance.full(policy.burst),
     switches: List.filled(policy.loads.size, Switch.never_on),
+    waits: List.filled(policy.loads.size, Wait.new()),
     policy,
     now_ms: start_ms,
     past: proof_only([]),
@@ -140,7 +143,7 @@ pub fn Arbiter.settle(edit self, slice: Slice) -> Settlement {
   limits = @policy.battery.limits(slice.charge, slice.temperature)
   available_w = @allowance.available_w(limits, slice.duration_ms)
   requests = List.filled_by(@policy.loads.size, i => {
-    request(@policy.loads[i], @switches[i], slice.demands_w[i], @now_ms)
+    request(@policy.loads[i], @switches[i], @waits[i], slice.demands_w[i], @now_ms)
   })
 
   grants_w = share(requests, Supply { sustained_w: limits.sustained_w, available_w })
@@ -148,6 +151,10 @@ pub fn Arbiter.settle(edit self, slice: Slice) -> Settlement {
 
   @allowance.record(grants_w.sum(watts => Int(watts)), limits, slice.duration_ms)
   @switches = List.filled_by(grants_w.size, i => @switches[i].after(grants_w[i], @now_ms))
+  for i, edit wait in @waits {
+    wait = wait.after(@policy.loads[i], slice.demands_w[i], grants_w[i], slice.duration_ms)
+  }
+
   settlement = Settlement {
     start_ms: @now_ms,
     limits,
@@ -172,7 +179,7 @@ pub spec fn puts_essentials_first(loads: [Load], demands: [Watts], grants: [Watt
   }
 }
 
-fn request(load: Load, switch: Switch, demand_w: Watts, now_ms: Int) -> Request {
+fn request(load: Load, switch: Switch, wait: Wait, demand_w: Watts, now_ms: Int) -> Request {
   // A minimum run holds the lowest step even if the demand has stopped. A load with no steps has no
   // such level, so it holds whatever it asks for.
   kept_w = if switch.is_in_minimum_run(load, now_ms) {
@@ -190,7 +197,7 @@ fn request(load: Load, switch: Switch, demand_w: Watts, now_ms: Int) -> Request 
   Request {
     class: load.class,
     steps_w: load.steps_w,
-    priority: load.priority,
+    priority: wait.priority(load),
     demand_w,
     wanted_w,
     kept_w,

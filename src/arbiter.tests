@@ -1,6 +1,7 @@
 import ./battery { OutsideTables }
 import ./burst { Burst }
 import ./fixtures { car, second }
+import ./loads { Urgency }
 
 fn steering() -> Load { Load { name: "steering", class: :essential, priority: 0 } }
 
@@ -91,4 +92,34 @@ test "an essential load or the battery cuts a minimum run short, and the rest fo
   (steering_w, charge): (Watts, Percent) = each((81, 100), (0, 19))
   expect arbiter.grants([0, steering_w, 20], charge) == [0, steering_w, 0]
   for watts in [0, 20] { expect arbiter.grants([0, 0, 20]) == [0, 0, watts] }
+}
+
+// It passes the driver's priority of 10 once it has waited 3 s.
+fn urgent_heater() -> Load {
+  Load { ..heater(), urgency: Urgency { every_ms: 500, up_to: 11 } }
+}
+
+test "a load that's kept waiting gets a turn as long as its minimum run" {
+  var arbiter = Arbiter.new(car([Load { ..urgent_heater(), min_run_ms: 2000 }]))
+  for watts in [0, 0, 0, 40, 40, 0, 0, 0, 40] {
+    expect arbiter.grants([100, 40]) == [100 - watts, watts]
+  }
+}
+
+test "a load on a lower step than it wants is still waiting" {
+  var arbiter = Arbiter.new(car([urgent_heater()]))
+  for watts in [20, 20, 20, 40, 20] { expect arbiter.grants([80, 40])[1] == watts }
+}
+
+test "a wait is forgotten when the demand stops" {
+  var arbiter = Arbiter.new(car([urgent_heater()]))
+  for watts in [40, 40, 0, 40, 40, 40] { expect arbiter.grants([100, watts]) == [100, 0] }
+  expect arbiter.grants([100, 40]) == [60, 40]
+}
+
+test "urgency stops at its cap, and never passes an essential load" {
+  capped = Load { ..heater(), urgency: Urgency { every_ms: 1, up_to: 10 } }
+  var arbiter = Arbiter.new(car([steering(), capped]))
+  demands: List<Watts> = each([100, 0, 40], [0, 100, 40])
+  for _ in 0..20 { expect arbiter.grants(demands)[2] == 0 }
 }

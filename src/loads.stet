@@ -11,6 +11,9 @@ pub type Priority = i32  // A higher number is served first.
 // The levels that a load can run at, apart from off. With none, it can run at any level.
 pub type Steps = List<Watts> where are_steps(it), "must be above 0, and in rising order"
 
+// A load that's kept waiting gains a point of priority for each `every_ms`, until it has `up_to`.
+pub data Urgency { every_ms: Millis, up_to: Priority } where every_ms > 0, "every_ms can't be 0"
+
 pub data Load {
   name: Text,
   class: Class,
@@ -18,7 +21,8 @@ pub data Load {
   steps_w: Steps = [],
   min_run_ms: Millis = 0,   // Once it's switched on, it keeps running this long, if power allows.
   min_rest_ms: Millis = 0,  // Once it's switched off, it stays off this long.
-}
+  urgency: Urgency? = none,
+} where (urgency?.up_to else priority) >= priority, "urgency's up_to can't be below the priority"
 
 pub Load is Json
 

@@ -40,6 +40,10 @@ test "a policy that makes no sense is refused, with the reason" {
     == `"loads[0].steps_w": must be above 0, and in rising order`
   expect refusal("[10, 20]", "[0, 10]")
     == `"loads[0].steps_w": must be above 0, and in rising order`
+  expect refusal(`5}`, `5, "urgency": {"every_ms": 0, "up_to": 9}}`)
+    == `"loads[1].urgency": every_ms can't be 0`
+  expect refusal(`5}`, `5, "urgency": {"every_ms": 1, "up_to": 4}}`)
+    == `"loads[1]": urgency's up_to can't be below the priority`
   expect refusal("steps_w", "step_w") is not none
   expect refusal(`"refill_w": 1`, `"refill_w": -1`) is not none
 }

@@ -1,0 +1,31 @@
+// Tracks how long a load has been kept waiting, which makes it more urgent.
+import ./loads { Load, level_covering }
+import ./units { Millis, SliceMs, Watts }
+
+pub type Wait {
+  waited_ms: Millis = 0,
+  served_ms: Millis = 0,  // How long it has been served in full since it last had to wait.
+}
+
+pub fn Wait.new() -> Wait { Wait {} }
+
+// Returns the load's priority, with what its wait has added.
+pub fn Wait.priority(self, load: Load) -> Int {
+  claim result >= load.priority
+  claim result <= (load.urgency?.up_to else load.priority)
+
+  urgency = load.urgency else return load.priority
+  load.priority + min(@waited_ms / urgency.every_ms, Int(urgency.up_to) - load.priority)
+}
+
+// Returns the wait as a slice leaves it. A load keeps its urgency until it has been served in full
+// for its minimum run, or else it would lose the power one slice after it had won it.
+pub fn Wait.after(self, load: Load, demand_w: Watts, grant_w: Watts, duration_ms: SliceMs) -> Wait {
+  if demand_w == 0 { return Wait {} }
+  if grant_w < level_covering(load.steps_w, demand_w) {
+    return Wait { waited_ms: @waited_ms + duration_ms }
+  }
+
+  served_ms = @served_ms + duration_ms
+  if served_ms >= load.min_run_ms { Wait {} } else { Wait { ..self, served_ms } }
+}
