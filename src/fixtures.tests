@@ -1,10 +1,11 @@
 // A small car that the tests share.
+import random
 import ./arbiter { Slice }
 import ./battery { Battery }
 import ./burst { Burst }
-import ./loads { Load }
+import ./loads { Class, Load, Steps, Urgency }
 import ./policy { Policy }
-import ./units { Percent, Watts }
+import ./units { Percent, Reading, Watts }
 
 // The driver's load comes first, at priority 10. Each percent of charge allows 1 W sustained, and
 // 1.5 W in a burst.
@@ -24,4 +25,50 @@ pub fn car(others: List<Load>, burst: Burst = Burst { capacity_j: 0, refill_w: 0
 
 pub fn second(take demands_w: List<Watts>, charge: Percent = 100) -> Slice {
   Slice { duration_ms: 1000, charge, temperature: 20, demands_w }
+}
+
+// The numbers are few and round, so that priorities often tie and timers end just on a slice's
+// edge.
+pub fn random_car(edit rng: random.Rng) -> Policy {
+  burst = Burst { capacity_j: rng.below(40), refill_w: rng.below(20) }
+  var policy = car(List.filled_by(rng.below(6), i => random_load(edit rng, "load {i}")), burst)
+  if rng.below(4) == 0 { policy.loads[0].class = :essential }
+  rng.shuffle(edit policy.loads)
+  policy
+}
+
+fn random_load(edit rng: random.Rng, name: Str) -> Load {
+  steps: List<Steps> = [[], [], [15], [10, 25, 40]]
+  priority = i32(7 + rng.below(6))
+  urgency = Urgency { every_ms: 100 + 100 * rng.below(3), up_to: priority + i32(rng.below(5)) }
+  Load {
+    name,
+    class: Class.all[rng.below(3)],
+    priority,
+    steps_w: steps[rng.below(4)],
+    min_run_ms: 200 * rng.below(4),
+    min_rest_ms: 200 * rng.below(4),
+    urgency: if rng.below(3) > 0 { urgency } else { none },
+  }
+}
+
+// Each demand lasts a few slices, so that loads have time to wait and to rest.
+pub fn random_drive(edit rng: random.Rng, policy: Policy) -> List<Slice> {
+  var demands_w = List<Watts>.filled(policy.loads.size, 0)
+  List.filled_by(40, _ => {
+    for i, load in policy.loads {
+      most_w = if load.name == policy.driver { 180 } else { 45 }
+      if rng.below(4) == 0 {
+        demands_w[i] = if rng.below(4) == 0 { 0 } else { rng.below(most_w) }
+      }
+    }
+
+    charge = if rng.below(8) == 0 { rng.below(100) } else { 100 }
+    Slice {
+      duration_ms: 100 + 100 * rng.below(2),
+      charge: Reading.units(charge * 1000),
+      temperature: 20,
+      demands_w,
+    }
+  })
 }

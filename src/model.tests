@@ -1,0 +1,124 @@
+// Compares the arbiter with a slow model that calls none of its code. The model keeps no timers,
+// and works each one out again from the grants so far.
+import random
+import ./arbiter { Arbiter, Slice }
+import ./fixtures { random_car, random_drive }
+import ./loads { Load }
+import ./policy { Policy }
+
+// What happened to one load in one slice.
+data Event { duration_ms: Int, demand_w: Int, grant_w: Int }
+
+// Every level that a load can run at. No demand in these tests is above 200 W.
+fn levels(load: Load) -> List<Int> {
+  if load.steps_w.is_empty() { return List.filled_by(201, watts => watts) }
+  [0] + load.steps_w.map(step => Int(step))
+}
+
+fn full_level(load: Load, demand_w: Int) -> Int {
+  all = levels(load)
+  all.first_where(level => level >= demand_w) else all[all.size - 1]
+}
+
+// How long `holds` has been true, up to now.
+fn streak_ms(events: [Event], holds: fn(Event) -> Bool) -> Int {
+  var total = 0
+  for event in reverse events {
+    if not holds(event) { break }
+    total += event.duration_ms
+  }
+
+  total
+}
+
+fn priority(load: Load, events: [Event]) -> Int {
+  urgency = load.urgency else return load.priority
+  var waited_ms = 0
+  for at, event in reverse events {
+    if event.demand_w == 0 { break }
+    served_ms =
+      streak_ms(events[..at + 1], e => e.demand_w > 0 and e.grant_w >= full_level(load, e.demand_w))
+    if served_ms == 0 {
+      waited_ms += event.duration_ms
+    } else if served_ms >= load.min_run_ms {
+      break
+    }
+  }
+
+  min(load.priority + waited_ms / urgency.every_ms, Int(urgency.up_to))
+}
+
+fn held_level(load: Load, events: [Event], demand_w: Int) -> Int {
+  on_ms = streak_ms(events, event => event.grant_w > 0)
+  if on_ms == 0 or on_ms >= load.min_run_ms { return 0 }
+  if load.steps_w.is_empty() { demand_w } else { load.steps_w[0] }
+}
+
+fn is_resting(load: Load, events: [Event]) -> Bool {
+  off_ms = streak_ms(events, event => event.grant_w == 0)
+  events.any(event => event.grant_w > 0) and 0 < off_ms < load.min_rest_ms
+}
+
+fn grants(
+  policy: Policy,
+  history: [List<Event>],
+  slice: Slice,
+  sustained_w: Int,
+  available_w: Int,
+) -> List<Int> {
+  loads = policy.loads
+  order = List.filled_by(loads.size, i => i).sorted_by(i => (-priority(loads[i], history[i]), i))
+  var given = List<Int>.filled(loads.size, 0)
+  for round in 0..3 {
+    for i in order {
+      load = loads[i]
+      if (load.class == :essential) != (round == 0) or is_resting(load, history[i]) { continue }
+      is_essential_short =
+        order.any(j => loads[j].class == :essential and given[j] < slice.demands_w[j])
+      if load.class == :comfort and is_essential_short { continue }
+
+      held_w = held_level(load, history[i], slice.demands_w[i])
+      most_w = if round == 1 { held_w } else { max(held_w, full_level(load, slice.demands_w[i])) }
+      limit_w = if load.class == :comfort { sustained_w } else { available_w }
+      others_w = given.sum() - given[i]
+      for level in levels(load) {
+        if given[i] < level <= most_w and others_w + level <= limit_w { given[i] = level }
+      }
+    }
+  }
+
+  given
+}
+
+test "the arbiter agrees with the model" (seed: u32) {
+  var rng = random.new(seed)
+  policy = random_car(edit rng)
+  var arbiter = Arbiter.new(policy), burst_mj = policy.burst.capacity_j * 1000
+  var history = List<List<Event>>.filled(policy.loads.size, [])
+  for slice in random_drive(edit rng, policy) {
+    sustained_w = slice.charge.units / 1000
+    var available_w = sustained_w * 3 / 2
+    while (available_w - sustained_w) * slice.duration_ms > burst_mj { available_w -= 1 }
+
+    expected = grants(policy, history, slice, sustained_w, available_w)
+    for i, grant_w in expected {
+      history[i].push(Event {
+        duration_ms: slice.duration_ms,
+        demand_w: slice.demands_w[i],
+        grant_w,
+      })
+    }
+
+    over_w = expected.sum() - sustained_w
+    if over_w > 0 {
+      burst_mj -= over_w * slice.duration_ms
+    } else {
+      refill_mj = min(-over_w, Int(policy.burst.refill_w)) * slice.duration_ms
+      burst_mj = min(burst_mj + refill_mj, policy.burst.capacity_j * 1000)
+    }
+
+    settled = arbiter.settle(slice)
+    expect settled.grants_w.map(watts => Int(watts)) == expected
+    expect (settled.available_w, settled.burst_left_mj) == (available_w, burst_mj)
+  }
+}
