@@ -1,6 +1,7 @@
 // Settles one time slice after another, and keeps what each needs to know of those before it.
 import ./battery { Limits }
 import ./burst { Allowance }
+import ./causes { Contest, Loss }
 import ./loads { Load, is_level, level_covering }
 import ./policy { Policy }
 import ./sharing { Request, Supply, could_rise, essential_grants, share }
@@ -21,16 +22,19 @@ pub data Settlement {
   available_w: Watts,     // The sustained power, and as much of a burst as could be paid for.
   grants_w: List<Watts>,  // One for each load, in the policy's order.
   burst_left_mj: Int,     // At the end of the slice.
+  losses: List<Loss>,     // Why the driver got less than requested, if they did.
 }
 
 pub type Arbiter {
   pub readonly policy: Policy,
+  pub readonly driver: Size,  // The position of the driver's load.
   pub readonly now_ms: Int,
   pub readonly allowance: Allowance,
   switches: List<Switch>,
   waits: List<Wait>,
   past: ProofOnly<List<Settlement>>,  // Every settlement that was returned.
 }
+  claim @driver < @policy.loads.size and @policy.loads[@driver].name == @policy.driver
   claim @switches.size == @waits.size == @policy.loads.size
   claim every settled in @past {
     settled.grants_w.size == @policy.loads.size and settled.start_ms <= @now_ms
@@ -74,6 +78,7 @@ pub fn Arbiter.new(take policy: Policy, start_ms: Int = 0) -> Arbiter {
     allowance: Allowance.full(policy.burst),
     switches: List.filled(policy.loads.size, Switch.never_on),
     waits: List.filled(policy.loads.size, Wait.new()),
+    driver: policy.driver_index(),
     policy,
     now_ms: start_ms,
     past: proof_only([]),
@@ -140,6 +145,11 @@ pub fn Arbiter.settle(edit self, slice: Slice) -> Settlement {
     }
   }
 
+  // Every watt that the driver missed has a cause.
+  claim if succeeds {
+    result.losses.sum(loss => loss.watts) == slice.demands_w[@driver] - result.grants_w[@driver]
+  }
+
   limits = @policy.battery.limits(slice.charge, slice.temperature)
   available_w = @allowance.available_w(limits, slice.duration_ms)
   requests = List.filled_by(@policy.loads.size, i => {
@@ -148,6 +158,21 @@ pub fn Arbiter.settle(edit self, slice: Slice) -> Settlement {
 
   grants_w = share(requests, Supply { sustained_w: limits.sustained_w, available_w })
   prove requests.map(each => each.class) == loads.map(load => load.class)
+
+  contest = Contest {
+    loads: @policy.loads,
+    requests,
+    grants_w,
+    driver: @driver,
+    peak_w: limits.peak_w,
+    available_w,
+  }
+
+  losses: List<Loss> = if grants_w[@driver] < slice.demands_w[@driver] {
+    contest.losses()
+  } else {
+    []
+  }
 
   @allowance.record(grants_w.sum(watts => Int(watts)), limits, slice.duration_ms)
   @switches = List.filled_by(grants_w.size, i => @switches[i].after(grants_w[i], @now_ms))
@@ -161,6 +186,7 @@ pub fn Arbiter.settle(edit self, slice: Slice) -> Settlement {
     available_w,
     grants_w,
     burst_left_mj: @allowance.left_mj,
+    losses,
   }
 
   @now_ms += slice.duration_ms

@@ -21,6 +21,10 @@ test "a burst carries the driver for a while, and steering throughout" {
     available_w: 150,
     grants_w: [140, 10],
     burst_left_mj: 20_000,
+    losses: [
+      Loss { cause: :battery_limit, watts: 50 },
+      Loss { cause: :load(1, :essential), watts: 10 },
+    ],
   }
 
   expect arbiter.grants([200, 10]) == [110, 10]

@@ -21,6 +21,7 @@ pub fn Supply.limit_w(self, class: Class) -> Watts {
 
 // Returns the requests' positions in the order that they're served. A tie goes to the earlier one.
 pub fn ranking(requests: [Request]) -> List<Size> {
+  claim is_permutation(result, range_list(0, requests.size))
   claim every i in 0..requests.size { result.has(i) }
   claim every i in result { i < requests.size }
 

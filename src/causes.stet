@@ -1,0 +1,71 @@
+// Works out where the power went that the driver didn't get in one slice.
+import ./loads { Load }
+import ./sharing { Request, ranking }
+import ./units { Watts }
+
+pub type Cause =
+  | battery_limit                      // The demand was above the peak power in the tables.
+  | burst_spent                        // The allowance couldn't pay for the peak power.
+  | load(index: Size, reason: Reason)  // Another load was served first.
+
+// Why a load was served before the driver.
+pub type Reason = essential | priority | urgency | minimum_run
+
+pub data Loss { cause: Cause, watts: Watts }
+
+// The facts of a slice in which the loads were given all of the available power.
+pub data Contest {
+  loads: [Load],
+  requests: [Request],
+  grants_w: [Watts],
+  driver: Size,
+  peak_w: Watts,
+  available_w: Watts,
+}
+
+// Splits the driver's missing watts among their causes. The battery answers for what the driver
+// would have missed even alone. The rest is put down to the other loads, starting with the lowest
+// ranked, since that's the order in which a policy would give them up.
+pub fn Contest.losses(self) -> List<Loss> {
+  proved require @driver < @loads.size == @requests.size and @grants_w.size == @loads.size
+  proved require @grants_w.sum() == @available_w <= @peak_w
+  proved require @grants_w[@driver] < @requests[@driver].demand_w
+
+  claim result.sum(loss => loss.watts) == @requests[@driver].demand_w - @grants_w[@driver]
+
+  demand_w = @requests[@driver].demand_w
+  within_peak_w = min(demand_w, @peak_w)
+  alone_w = min(demand_w, @available_w)
+  var losses: List<Loss> = [
+    Loss { cause: :battery_limit, watts: demand_w - within_peak_w },
+    Loss { cause: :burst_spent, watts: within_peak_w - alone_w },
+  ]
+
+  order = ranking(@requests)
+  var left_w = alone_w - @grants_w[@driver]
+  for at, index in reverse order {
+    invariant losses.sum(loss => loss.watts) + left_w == demand_w - @grants_w[@driver]
+    invariant 0 <= left_w <= order[..at].sum(i => @rival_w(i))
+
+    watts = min(left_w, @rival_w(index))
+    losses.push(Loss { cause: :load(index, @reason(index)), watts })
+    left_w -= watts
+  }
+
+  losses.filter(loss => loss.watts > 0)
+}
+
+fn Contest.rival_w(self, index: Int) -> Watts {
+  if index == @driver { 0 } else { @grants_w[index] }
+}
+
+fn Contest.reason(self, index: Size) -> Reason {
+  if @loads[index].class == :essential { return :essential }
+  if @would_outrank_driver(index, @loads[index].priority) { return :priority }
+  if @would_outrank_driver(index, @requests[index].priority) { :urgency } else { :minimum_run }
+}
+
+fn Contest.would_outrank_driver(self, index: Size, priority: Int) -> Bool {
+  driver_priority = @requests[@driver].priority
+  priority > driver_priority or (priority == driver_priority and index < @driver)
+}
