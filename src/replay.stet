@@ -1,0 +1,85 @@
+// Runs a policy over a drive. It gathers the stretches in which the driver got less than requested,
+// and totals for each load. Energies are i128s, so that no drive is too long to add up.
+import ./arbiter { Arbiter, Settlement, Slice }
+import ./battery { Limits }
+import ./causes { Cause }
+import ./policy { Policy }
+import ./units { Celsius, Percent, Watts }
+
+// An unbroken run of slices in which the driver got less than requested.
+pub data Stretch {
+  start_ms: Int,
+  end_ms: Int,
+  worst: Snapshot,  // The first slice in which the most power was missing.
+  asked_mj: i128 = 0,
+  missed_mj: Map<Cause, i128> = Map(),
+}
+
+// The driver's side of one slice.
+pub data Snapshot {
+  at_ms: Int,
+  demand_w: Watts,
+  grant_w: Watts,
+  charge: Percent,
+  temperature: Celsius,
+  limits: Limits,
+}
+
+// How one load fared over the whole drive.
+pub data Totals { asked_mj: i128 = 0, granted_mj: i128 = 0, short_ms: Int = 0 }
+
+pub type Replay {
+  pub readonly arbiter: Arbiter,
+  pub readonly start_ms: Int,
+  pub readonly stretches: List<Stretch>,  // The last one grows until the driver is served in full.
+  pub readonly totals: List<Totals>,      // One for each load, in the policy's order.
+}
+
+pub fn Replay.new(take policy: Policy, start_ms: Int = 0) -> Replay {
+  totals = List.filled(policy.loads.size, Totals {})
+  Replay { arbiter: Arbiter.new(policy, start_ms), start_ms, stretches: [], totals }
+}
+
+// Settles the drive's next slice. It fails, and changes nothing, when `Arbiter.settle` does.
+pub fn Replay.settle(edit self, slice: Slice) -> Settlement {
+  settled = @arbiter.settle(slice)
+  for i, edit totals in @totals {
+    totals.asked_mj += slice.demands_w[i] * slice.duration_ms
+    totals.granted_mj += settled.grants_w[i] * slice.duration_ms
+    if settled.grants_w[i] < slice.demands_w[i] { totals.short_ms += slice.duration_ms }
+  }
+
+  snapshot = Snapshot {
+    at_ms: settled.start_ms,
+    demand_w: slice.demands_w[@arbiter.driver],
+    grant_w: settled.grants_w[@arbiter.driver],
+    charge: slice.charge,
+    temperature: slice.temperature,
+    limits: settled.limits,
+  }
+
+  if snapshot.missing_w() > 0 { @add_shortfall(snapshot, slice, settled) }
+  settled
+}
+
+fn Replay.add_shortfall(edit self, snapshot: Snapshot, slice: Slice, settled: Settlement) {
+  if @stretches.last()?.end_ms != settled.start_ms {
+    @stretches.push(Stretch {
+      start_ms: settled.start_ms,
+      end_ms: settled.start_ms,
+      worst: snapshot,
+    })
+  }
+
+  edit stretch = @stretches[@stretches.size - 1]
+  stretch.end_ms += slice.duration_ms
+  stretch.asked_mj += snapshot.demand_w * slice.duration_ms
+  if snapshot.missing_w() > stretch.worst.missing_w() { stretch.worst = snapshot }
+  for loss in settled.losses {
+    stretch.missed_mj.get_or_insert(loss.cause, 0) += loss.watts * slice.duration_ms
+  }
+}
+
+pub fn Snapshot.missing_w(self) -> Int { @demand_w - @grant_w }
+
+pub fn Stretch.total_missed_mj(self) -> i128 { @missed_mj.values().sum() }
