@@ -1,0 +1,70 @@
+import ./fixtures { car }
+import ./loads { Load }
+
+const header = "time_ms,charge_percent,temperature_c,drive_w,fan_w\n"
+
+// Returns each slice's start and grants.
+fn played(recording: Str) -> List<(Int, List<Watts>)> {
+  var slices = List<(Int, List<Watts>)>()
+  policy = car([Load { name: "fan", class: :comfort, priority: 0 }])
+  _ = play(policy, recording, 100, settled => slices.push((settled.start_ms, settled.grants_w)))
+  slices
+}
+
+fn refusal(recording: Str) -> Text? {
+  _ = played(recording) catch e { return "{e}" }
+  none
+}
+
+test "a row holds until the next, and even a brief one gets a slice" {
+  expect played("{header}1000,100,20,1,2\n1250,100,20,3,4\n1251,100,20,5,6\n")
+    == [(1000, [1, 2]), (1100, [1, 2]), (1200, [1, 2]), (1250, [3, 4]), (1251, [5, 6])]
+}
+
+test "columns are found by name, among others" {
+  recording =
+    "\u{feff}fan_w, speed, drive_w, temperature_c, charge_percent, time_ms\r\n2, x, 1, 20, 50, 0"
+  expect played(recording) == [(0, [1, 2])]
+}
+
+test "fractions are rounded, and braking asks for nothing" {
+  expect played("{header}0,49.99999999,20.123456,99,0\n100,100,20,-4000.5,7.9\n")
+    == [(0, [50, 0]), (100, [0, 7])]
+}
+
+test "the latest time that's allowed doesn't overflow" {
+  latest = Int.max_value() - max_slice_ms
+  expect played("{header}{latest},100,20,1,2") == [(latest, [1, 2])]
+  expect refusal("{header}{latest + 1},100,20,1,2") is not none
+}
+
+test "a bad row is refused, with its line" {
+  (row, reason) = each(
+    ("0,50,20,1,1", "time_ms has to be later than in the row before"),
+    ("-1,50,20,1,1", "time_ms has to be a whole number, 0 or more"),
+    ("9,101,20,1,1", "charge_percent has to be a number from 0 to 100"),
+    ("9,nan,20,1,1", "charge_percent has to be a number from 0 to 100"),
+    ("9,50,,1,1", "temperature_c has to be a number from -273.15 to 1,000,000"),
+    ("9,50,40.5,1,1", "a temperature of 40.500 C is outside the battery's tables"),
+    ("9,50,20,1,-1", "fan_w has to be a number from 0 to 1,000,000,000"),
+    ("9,50,20,1e10,1", "drive_w has to be a number from 0 to 1,000,000,000"),
+    ("9,50,20,nan,1", "drive_w has to be a number from 0 to 1,000,000,000"),
+    ("9,50,20,-inf,1", "drive_w has to be a number from 0 to 1,000,000,000"),
+    ("9,50,20,1", "{csv.ErrorKind.wrong_cell_count.message()}"),
+  )
+
+  expect refusal("{header}0,50,20,1,1\n{row}\n500,50,20,1,1\n") == "line 3: {reason}"
+}
+
+test "a drive needs its columns, and a row" {
+  expect refusal(header.replace("fan_w", "fan")) == "line 1: there's no column named fan_w"
+  expect refusal("") == "line 1: there's no column named time_ms"
+  expect refusal(header) == "line 1: the drive has no rows"
+}
+
+test "a damaged drive is played or refused, and never panics" (position: u16, byte: u8?) {
+  var damaged = copy "{header}0,50.5,20,70,2\n250,50,20,-3,4\n".bytes
+  at = Int(position) % damaged.size
+  if byte is some(other) { damaged[at] = other } else { damaged.truncate(at) }
+  _ = refusal(damaged.utf8_lossy())
+}
