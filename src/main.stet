@@ -4,7 +4,9 @@ import io
 import json
 import system
 import ./drive
+import ./grant_log
 import ./policy
+import ./replay { Replay }
 import ./report
 import ./units { SliceMs }
 
@@ -13,6 +15,7 @@ import ./units { SliceMs }
 data Options {
   policy: cli.File,
   drive: cli.File,
+  grants: cli.File?,        // save every slice's grants in this file, as CSV
   slice_ms: SliceMs = 100,  // the longest time slice, in milliseconds
 }
 
@@ -30,17 +33,37 @@ fn locate(e: json.Error, source: [u8]) -> Text {
 }
 
 fn run(options: Options) {
+  if would_overwrite_input(options) { fail cli.invalid("powershare", "--grants names an input") }
+
   source = io.read(options.policy.path())
   rules = policy.parse(source) catch e {
     fail BadInput { message: "{options.policy}: {locate(e, source)}" }
   }
 
   recording = io.read_text(options.drive.path())
-  replay = drive.play(rules, recording, options.slice_ms, _ => {}) catch drive.BadDrive(e) {
+  replay = play(rules, recording, options) catch drive.BadDrive(e) {
     fail BadInput { message: "{options.drive}: {e}" }
   }
 
   io.with_stdout(add => add(report.describe(replay)))
+}
+
+// Saves the grants if they were asked for. A drive that fails partway leaves that file as it was.
+fn play(rules: policy.Policy, recording: Str, options: Options) -> Replay {
+  file = options.grants else return drive.play(rules, recording, options.slice_ms, _ => {})
+  var replay: Replay? = none
+  io.save_or_print(file.path(), add => {
+    add(grant_log.header(rules.loads))
+    replay = drive.play(rules, recording, options.slice_ms, settled => add(grant_log.row(settled)))
+  })
+
+  replay else panic("a save that succeeds has played the drive")
+}
+
+fn would_overwrite_input(options: Options) -> Bool {
+  grants = options.grants else return false
+  io.is_same_file(grants.path(), options.policy.path())
+    or io.is_same_file(grants.path(), options.drive.path())
 }
 
 fn main() -> u8 {
@@ -48,6 +71,7 @@ fn main() -> u8 {
   run(options) catch e {
     return match e {
       BadInput(bad) => io.report(1, "powershare: {system.unquoted_line(bad.message)}")
+      cli.Error(usage) => cli.report(usage)
       io.Error(failure) => io.report(2, "powershare: {failure}")
     }
   }

@@ -1,5 +1,5 @@
 // These tests run the real main on a simulated machine.
-import server/scenarios { CommandResult, run_command, write_file }
+import server/scenarios { CommandResult, read_file, run_command, write_file }
 
 const example_policy: Str = embed "../examples/policy.json"
 const example_drive: Str = embed "../examples/cold-climb.csv"
@@ -44,5 +44,37 @@ test "a missing file or a wrong option exits with 2" with scenarios {
   with_example(() => {
     expect run_command("policy.json x") == refused(2, `"x": no such file or folder`)
     expect run_command("policy.json drive.csv --slice-ms 0").exit_code == 2
+  })
+}
+
+test "the grants are saved, beside the same report" with scenarios {
+  with_example(() => {
+    expect run_command("policy.json drive.csv --grants out.csv")
+      == CommandResult { stdout: example_report }
+    saved = read_file("out.csv") else panic("the grants were saved")
+    lines = saved.lines()
+    expect lines.size == 1201
+    expect lines[0]
+      == "time_ms,sustained_w,peak_w,available_w,burst_left_mj,"
+        + "steering_grant_w,cooling_grant_w,drive_grant_w,heater_grant_w"
+    expect lines[101] == "10000,50000,80000,80000,197000000,300,0,77700,2000"
+  })
+}
+
+test "the grants never replace an input" with scenarios {
+  with_example(() => {
+    expect run_command(
+      "policy.json drive.csv --grants ./{each("policy.json", "drive.csv")}"
+    ).exit_code == 2
+    expect read_file("policy.json") == example_policy and read_file("drive.csv") == example_drive
+  })
+}
+
+test "a drive that fails partway leaves the earlier grants" with scenarios {
+  with_example(() => {
+    write_file("out.csv", "earlier")
+    write_file("bad.csv", "{example_drive}oops\n")
+    expect run_command("policy.json bad.csv --grants out.csv --slice-ms 10").exit_code == 1
+    expect read_file("out.csv") == "earlier"
   })
 }
