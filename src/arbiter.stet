@@ -35,6 +35,7 @@ pub type Arbiter {
   past: ProofOnly<List<Settlement>>,  // Every settlement that was returned.
 }
   claim @driver < @policy.loads.size and @policy.loads[@driver].name == @policy.driver
+  claim @allowance.burst == @policy.burst
   claim @switches.size == @waits.size == @policy.loads.size
   claim every settled in @past {
     settled.grants_w.size == @policy.loads.size and settled.start_ms <= @now_ms
@@ -94,6 +95,7 @@ pub fn Arbiter.settle(edit self, slice: Slice) -> Settlement {
 
   claim @policy == old @policy
   claim if succeeds { @past == old @past + [result] }
+  claim if @policy.battery.covers(slice.charge, slice.temperature) { succeeds }
   claim if fails { identical(self, old self) }
   claim if succeeds {
     result.start_ms == old @now_ms
@@ -104,6 +106,13 @@ pub fn Arbiter.settle(edit self, slice: Slice) -> Settlement {
   // The grants stay within the available power, and that within the peak.
   claim if succeeds {
     result.grants_w.sum() <= result.available_w <= result.limits.peak_w
+  }
+
+  // The available power is all that the tables and the allowance permit.
+  claim if succeeds {
+    result.limits == @policy.battery.limits(slice.charge, slice.temperature)
+      and (result.available_w == result.limits.peak_w
+        or not (old @allowance).covers(result.available_w + 1, result.limits, slice.duration_ms))
   }
 
   // The allowance pays for all that's drawn above the sustained power, and never goes negative.

@@ -52,6 +52,8 @@ fn is_nowhere_above(low: [List<Watts>], high: [List<Watts>]) -> Bool {
 data Position { index: Size, offset: Int, width: Int } where 0 <= offset <= width and width > 0
 
 fn locate(axis: [Reading], reading: Reading) -> Position? {
+  claim if spans(axis, reading) { result is not none }
+
   for upper in 1..axis.size {
     low = axis[upper - 1]
     high = axis[upper]
@@ -83,9 +85,19 @@ fn interpolate(watts: [List<Watts>], row: Position, column: Position) -> Watts {
   Int(scaled / (i128(row.width) * column.width))
 }
 
+pub spec fn Battery.covers(self, charge: Percent, temperature: Celsius) -> Bool {
+  spans(@charge_percent, charge) and spans(@temperature_c, temperature)
+}
+
+spec fn spans(axis: [Reading], reading: Reading) -> Bool {
+  axis.size >= 2 and axis[0] <= reading <= axis[axis.size - 1]
+}
+
 // Fails beyond the tables' edges, where carrying on with the edge's value could allow full power to
 // a battery that's overheating.
 pub fn Battery.limits(self, charge: Percent, temperature: Celsius) -> Limits {
+  claim if @covers(charge, temperature) { succeeds }
+
   row = locate(@charge_percent, charge) else fail OutsideTables.charge(charge)
   column = locate(@temperature_c, temperature) else fail OutsideTables.temperature(temperature)
   Limits {
