@@ -23,3 +23,30 @@
 6. The driver never gets more power than requested, and gets less only when none is left.
 7. Every stretch in which the driver got less is reported, with causes that add up to what was
    missed.
+
+## Other rules
+- A drive starts with a full burst allowance, and with every load off and rested.
+- The charge and the temperature come from the recording, and don't respond to the grants. Nor is
+  a demand that wasn't met carried over to later slices.
+- A load is on while it gets any power. Its rest begins whatever switched it off, even the end of
+  its own demand. Changing steps restarts neither its run nor its rest.
+- Among essential loads only priority and urgency count, so a minimum run gives no place ahead of
+  another essential load. No priority or urgency puts another class ahead of them.
+- A load is waiting while it gets less than the level that covers its demand, even during a rest.
+  Its urgency is cleared when its demand stops, or when it has been served in full for the length
+  of its minimum run (one slice if it has none).
+- Comfort loads only take what's left of the sustained power when their turn comes. One that goes
+  before the driver can still make the driver's burst larger.
+- The driver's load can't be a comfort load, or have steps, a minimum run or a minimum rest, since
+  the motor has to follow the pedal.
+- The driver's missed power is put down first to the peak power and then to the burst allowance,
+  as far as it would have been missed with no other load. The rest is put down to the loads that
+  were served before the driver, lowest ranked first. It's by the slice, so a load that helped to
+  spend the allowance earlier isn't named for that.
+- In a drive, a demand is rounded down to a whole watt, and a charge or a temperature to the nearest
+  thousandth. Times are whole milliseconds from 0 up, and have to rise. Only the driver's demand may
+  be negative.
+- A policy is refused if it has an unknown field, or a peak below the sustained power.
+- To keep the arithmetic exact, a power is at most 10^9 W, a slice 10^9 ms, a burst capacity
+  10^15 J and a temperature 10^6 C, and a priority fits in 32 bits.
+- The grants file is replaced only once the whole drive has been played, and can't be an input.
