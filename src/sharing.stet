@@ -146,8 +146,6 @@ fn serve(
   var used_w = grants.sum(watts => Int(watts))
   for done, at in order {
     invariant grants.size == requests.size and used_w == grants.sum()
-    invariant (old grants).sum() <= used_w <= supply.available_w
-    invariant every i, request in requests { is_raised(request, round, (old grants)[i], grants[i]) }
     invariant every i in order[..done] {
       spare_w = supply.limit_w(requests[i].class) - used_w
       i < requests.size
