@@ -51,8 +51,17 @@ fn is_nowhere_above(low: [List<Watts>], high: [List<Watts>]) -> Bool {
 // A place on an axis, which is `offset` of the `width` from the point at `index` to the next.
 data Position { index: Size, offset: Int, width: Int } where 0 <= offset <= width and width > 0
 
+spec fn Position.is_at(self, axis: [Reading], reading: Reading) -> Bool {
+  @index + 1 < axis.size
+    and @offset == reading.units - axis[@index].units
+    and @width == axis[@index + 1].units - axis[@index].units
+}
+
 fn locate(axis: [Reading], reading: Reading) -> Position? {
-  claim if spans(axis, reading) { result is not none }
+  proved require is_axis(axis)
+
+  claim spans(axis, reading) == (result is not none)
+  claim if result is some(position) { position.is_at(axis, reading) }
 
   for upper in 1..axis.size {
     low = axis[upper - 1]
@@ -68,12 +77,16 @@ fn locate(axis: [Reading], reading: Reading) -> Position? {
 // Returns the value at `at` on the line from `first` to `second`, times `at.width` to keep it
 // exact.
 fn blend(first: i128, second: i128, at: Position) -> i128 {
+  claim min(first, second) * at.width <= result <= max(first, second) * at.width
+
   first * (at.width - at.offset) + second * at.offset
 }
 
 // Interpolates between the four surrounding values. It rounds once, and down, so that it never
 // allows a fraction of a watt more than the table does.
 fn interpolate(watts: [List<Watts>], row: Position, column: Position) -> Watts {
+  claim is_interpolated(watts, row, column, result)
+
   lower = watts[row.index]
   upper = watts[row.index + 1]
   scaled = blend(
@@ -83,6 +96,43 @@ fn interpolate(watts: [List<Watts>], row: Position, column: Position) -> Watts {
   )
 
   Int(scaled / (i128(row.width) * column.width))
+}
+
+// Adds up the four values around a place, each times the area between it and the opposite corner.
+spec fn weighted_sum(watts: [List<Watts>], row: Position, column: Position) -> Int {
+  watts[row.index][column.index] * (row.width - row.offset) * (column.width - column.offset)
+    + watts[row.index][column.index + 1] * (row.width - row.offset) * column.offset
+    + watts[row.index + 1][column.index] * row.offset * (column.width - column.offset)
+    + watts[row.index + 1][column.index + 1] * row.offset * column.offset
+}
+
+// Whether `power_w` is the weighted mean of the four values around a place, rounded down, and lies
+// between the least and the greatest of them.
+spec fn is_interpolated(
+  watts: [List<Watts>],
+  row: Position,
+  column: Position,
+  power_w: Int,
+) -> Bool {
+  area = row.width * column.width
+  lower = watts[row.index]
+  upper = watts[row.index + 1]
+  at = column.index
+  power_w * area <= weighted_sum(watts, row, column) < (power_w + 1) * area
+    and power_w >= min(min(lower[at], lower[at + 1]), min(upper[at], upper[at + 1]))
+    and power_w <= max(max(lower[at], lower[at + 1]), max(upper[at], upper[at + 1]))
+}
+
+// Whether these are the limits that the tables give for a charge and a temperature.
+pub spec fn Battery.gives(self, charge: Percent, temperature: Celsius, limits: Limits) -> Bool {
+  any row: Position {
+    any column: Position {
+      row.is_at(@charge_percent, charge)
+        and column.is_at(@temperature_c, temperature)
+        and is_interpolated(@sustained_w, row, column, limits.sustained_w)
+        and is_interpolated(@peak_w, row, column, limits.peak_w)
+    }
+  }
 }
 
 pub spec fn Battery.covers(self, charge: Percent, temperature: Celsius) -> Bool {
@@ -96,12 +146,30 @@ spec fn spans(axis: [Reading], reading: Reading) -> Bool {
 // Fails beyond the tables' edges, where carrying on with the edge's value could allow full power to
 // a battery that's overheating.
 pub fn Battery.limits(self, charge: Percent, temperature: Celsius) -> Limits {
-  claim if @covers(charge, temperature) { succeeds }
+  claim succeeds == @covers(charge, temperature)
+  claim if succeeds { @gives(charge, temperature, result) }
+  claim if succeeds { result.sustained_w <= result.peak_w }
 
   row = locate(@charge_percent, charge) else fail OutsideTables.charge(charge)
   column = locate(@temperature_c, temperature) else fail OutsideTables.temperature(temperature)
+  proof higher_table_weighs_more(@sustained_w, @peak_w, row, column)
   Limits {
     sustained_w: interpolate(@sustained_w, row, column),
     peak_w: interpolate(@peak_w, row, column),
   }
+}
+
+proof fn higher_table_weighs_more(
+  low: [List<Watts>],
+  high: [List<Watts>],
+  row: Position,
+  column: Position,
+) {
+  require every i in row.index..row.index + 2 {
+    i < min(low.size, high.size) and every j in column.index..column.index + 2 {
+      j < min(low[i].size, high[i].size) and low[i][j] <= high[i][j]
+    }
+  }
+
+  claim weighted_sum(low, row, column) <= weighted_sum(high, row, column)
 }

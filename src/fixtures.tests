@@ -5,7 +5,7 @@ import ./battery { Battery }
 import ./burst { Burst }
 import ./loads { Class, Load, Steps, Urgency }
 import ./policy { Policy }
-import ./units { Percent, Reading, Watts }
+import ./units { Celsius, Percent, Reading, Watts }
 
 // The driver's load comes first, at priority 10. Each percent of charge allows 1 W sustained, and
 // 1.5 W in a burst.
@@ -32,9 +32,21 @@ pub fn second(take demands_w: List<Watts>, charge: Percent = 100) -> Slice {
 pub fn random_car(edit rng: random.Rng) -> Policy {
   burst = Burst { capacity_j: rng.below(40), refill_w: rng.below(20) }
   var policy = car(List.filled_by(rng.below(6), i => random_load(edit rng, "load {i}")), burst)
+  if rng.below(2) == 0 { policy.battery = random_battery(edit rng) }
   if rng.below(4) == 0 { policy.loads[0].class = :essential }
   rng.shuffle(edit policy.loads)
   policy
+}
+
+// It covers the same readings as `car`, with uneven axes and values that follow no pattern.
+fn random_battery(edit rng: random.Rng) -> Battery {
+  charges: List<List<Percent>> = [[0, 100], [0, 7.5, 100], [0, 20, 21, 100]]
+  temperatures: List<List<Celsius>> = [[0, 40], [-30, 20, 45.5], [-0.001, 3, 20, 25, 40]]
+  charge_percent = charges[rng.below(3)]
+  temperature_c = temperatures[rng.below(3)]
+  sustained_w = charge_percent.map(_ => temperature_c.map(_ => Watts(rng.below(140))))
+  peak_w = sustained_w.map(row => row.map(watts => Watts(watts + rng.below(60))))
+  Battery { charge_percent, temperature_c, sustained_w, peak_w }
 }
 
 fn random_load(edit rng: random.Rng, name: Str) -> Load {
@@ -67,7 +79,7 @@ pub fn random_drive(edit rng: random.Rng, policy: Policy) -> List<Slice> {
     Slice {
       duration_ms: 100 + 100 * rng.below(2),
       charge: Reading.units(charge * 1000),
-      temperature: 20,
+      temperature: if rng.below(2) == 0 { 20 } else { Reading.units(rng.below(40_001)) },
       demands_w,
     }
   })

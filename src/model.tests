@@ -5,9 +5,31 @@ import ./arbiter { Arbiter, Slice }
 import ./fixtures { random_car, random_drive }
 import ./loads { Load }
 import ./policy { Policy }
+import ./units { Reading, Watts }
 
 // What happened to one load in one slice.
 data Event { duration_ms: Int, demand_w: Int, grant_w: Int }
+
+// How much each point of an axis counts toward a reading. Only the two around it count at all.
+fn weights(axis: [Reading], reading: Reading) -> List<Int> {
+  below = min(axis.count(point => point <= reading), axis.size - 1) - 1
+  var all = List<Int>.filled(axis.size, 0)
+  all[below] = (axis[below + 1] - reading).units
+  all[below + 1] = (reading - axis[below]).units
+  all
+}
+
+// The weighted mean of a whole table, rounded down.
+fn looked_up(policy: Policy, watts: [List<Watts>], slice: Slice) -> Int {
+  rows = weights(policy.battery.charge_percent, slice.charge)
+  columns = weights(policy.battery.temperature_c, slice.temperature)
+  var total = 0
+  for i, row in rows {
+    for j, column in columns { total += watts[i][j] * row * column }
+  }
+
+  total / (rows.sum() * columns.sum())
+}
 
 // Every level that a load can run at. No demand in these tests is above 200 W.
 fn levels(load: Load) -> List<Int> {
@@ -96,8 +118,9 @@ test "the arbiter agrees with the model" (seed: u32) {
   var arbiter = Arbiter.new(policy), burst_mj = policy.burst.capacity_j * 1000
   var history = List<List<Event>>.filled(policy.loads.size, [])
   for slice in random_drive(edit rng, policy) {
-    sustained_w = slice.charge.units / 1000
-    var available_w = sustained_w * 3 / 2
+    sustained_w = looked_up(policy, policy.battery.sustained_w, slice)
+    peak_w = looked_up(policy, policy.battery.peak_w, slice)
+    var available_w = peak_w
     while (available_w - sustained_w) * slice.duration_ms > burst_mj { available_w -= 1 }
 
     expected = grants(policy, history, slice, sustained_w, available_w)
@@ -119,6 +142,7 @@ test "the arbiter agrees with the model" (seed: u32) {
 
     settled = arbiter.settle(slice)
     expect settled.grants_w.map(watts => Int(watts)) == expected
+    expect (settled.limits.sustained_w, settled.limits.peak_w) == (sustained_w, peak_w)
     expect (settled.available_w, settled.burst_left_mj) == (available_w, burst_mj)
   }
 }
