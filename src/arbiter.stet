@@ -122,6 +122,21 @@ pub fn Arbiter.settle(edit self, slice: Slice) -> Settlement {
       and 0 <= result.burst_left_mj <= old @allowance.left_mj - burst_mj
   }
 
+  // It loses no more than that, and refills from the sustained power that's left unused.
+  claim if succeeds {
+    spare_mj = (result.limits.sustained_w - result.grants_w.sum()) * slice.duration_ms
+    if spare_mj < 0 {
+      result.burst_left_mj == old @allowance.left_mj + spare_mj
+    } else {
+      @policy.burst.refills(
+        old @allowance.left_mj,
+        result.burst_left_mj,
+        spare_mj,
+        slice.duration_ms,
+      )
+    }
+  }
+
   claim if succeeds {
     puts_essentials_first(loads, slice.demands_w, result.grants_w)
   }

@@ -13,6 +13,19 @@ pub data Burst {
 
 pub Burst is Json
 
+// Whether an allowance took in all of a slice's spare energy, as far as its rate and capacity
+// permit.
+pub spec fn Burst.refills(
+  self,
+  before_mj: Int,
+  after_mj: Int,
+  spare_mj: Int,
+  duration_ms: Int,
+) -> Bool {
+  after_mj - before_mj
+    == min(min(spare_mj, @refill_w * duration_ms), @capacity_j * 1000 - before_mj)
+}
+
 pub type Allowance { pub readonly burst: Burst, pub readonly left_mj: Int }
   // The allowance never goes negative, or above its capacity.
   claim 0 <= @left_mj <= @burst.capacity_j * 1000
@@ -47,6 +60,7 @@ pub fn Allowance.record(edit self, drawn_w: Watts, limits: Limits, duration_ms: 
   claim if spare_mj <= 0 { @left_mj == before_mj + spare_mj }
   claim if spare_mj >= 0 { before_mj <= @left_mj <= before_mj + spare_mj }
   claim @left_mj - before_mj <= @burst.refill_w * duration_ms
+  claim if spare_mj >= 0 { @burst.refills(before_mj, @left_mj, spare_mj, duration_ms) }
 
   gain_w = min(limits.sustained_w - drawn_w, @burst.refill_w)
   @left_mj = min(@left_mj + gain_w * duration_ms, @burst.capacity_j * 1000)
