@@ -2,6 +2,7 @@
 import ./battery { Limits }
 import ./burst { Allowance }
 import ./causes { Contest, Loss }
+import ./history { Turn, is_resting, is_switched_off }
 import ./loads { Load, is_level, level_covering }
 import ./policy { Policy }
 import ./sharing { Request, Supply, could_rise, essential_grants, share }
@@ -32,21 +33,21 @@ pub type Arbiter {
   pub readonly allowance: Allowance,
   switches: List<Switch>,
   waits: List<Wait>,
-  past: ProofOnly<List<Settlement>>,  // Every settlement that was returned.
+  past: ProofOnly<List<Turn>>,  // Every slice, with the settlement that was returned.
 }
   claim @driver < @policy.loads.size and @policy.loads[@driver].name == @policy.driver
   claim @allowance.burst == @policy.burst
   claim @switches.size == @waits.size == @policy.loads.size
-  claim every settled in @past {
-    settled.grants_w.size == @policy.loads.size and settled.start_ms <= @now_ms
+  claim every turn in @past {
+    turn.settled.grants_w.size == @policy.loads.size and turn.settled.start_ms <= @now_ms
   }
 
   // A load that has been switched off stays off for its minimum rest.
   claim every i, load in @policy.loads {
     every stop in 1..@past.size {
       every later in stop..@past.size {
-        if is_switched_off(@past, stop, i) and @past[later].grants_w[i] > 0 {
-          @past[later].start_ms - @past[stop].start_ms >= load.min_rest_ms
+        if is_switched_off(@past, stop, i) and @past[later].grant_w(i) > 0 {
+          @past[later].settled.start_ms - @past[stop].settled.start_ms >= load.min_rest_ms
         }
       }
     }
@@ -57,21 +58,26 @@ pub type Arbiter {
     if switch is :off(since_ms) { since_ms <= @now_ms }
   }
   claim every i, switch in @switches {
-    (switch is :on(_)) == (@past.last() is some(latest) and latest.grants_w[i] > 0)
+    (switch is :on(_)) == (@past.last() is some(latest) and latest.grant_w(i) > 0)
   }
 
   claim every i, load in @policy.loads {
     every stop in 1..@past.size {
-      if is_switched_off(@past, stop, i) and @now_ms - @past[stop].start_ms < load.min_rest_ms {
-        @switches[i] is :off(since_ms) and since_ms >= @past[stop].start_ms
+      if is_switched_off(@past, stop, i)
+          and @now_ms - @past[stop].settled.start_ms < load.min_rest_ms {
+        @switches[i] is :off(since_ms) and since_ms >= @past[stop].settled.start_ms
       }
     }
   }
 
-// Whether a load had power in the slice before `at`, and none in that slice.
-spec fn is_switched_off(past: [Settlement], at: Int, load: Int) -> Bool {
-  past[at - 1].grants_w[load] > 0 and past[at].grants_w[load] == 0
-}
+  // No rest is made up, or counted from later than it began.
+  claim every i, switch in @switches {
+    if switch is :off(since_ms) {
+      any stop in 1..@past.size {
+        is_switched_off(@past, stop, i) and @past[stop].settled.start_ms == since_ms
+      }
+    }
+  }
 
 // Starts with a full burst allowance, and with every load off and rested.
 pub fn Arbiter.new(take policy: Policy, start_ms: Int = 0) -> Arbiter {
@@ -94,7 +100,7 @@ pub fn Arbiter.settle(edit self, slice: Slice) -> Settlement {
   spec loads = (old self).policy.loads
 
   claim @policy == old @policy
-  claim if succeeds { @past == old @past + [result] }
+  claim if succeeds { @past == old @past + [Turn { slice, settled: result }] }
   claim if @policy.battery.covers(slice.charge, slice.temperature) { succeeds }
   claim if fails { identical(self, old self) }
   claim if succeeds {
@@ -151,7 +157,7 @@ pub fn Arbiter.settle(edit self, slice: Slice) -> Settlement {
     spare_w =
       result.available_w - essential_grants(loads.map(load => load.class), result.grants_w).sum()
     every i, load in loads {
-      if load.class == :essential and not (old self).switches[i].is_resting(load, result.start_ms) {
+      if load.class == :essential and not is_resting(old @past, i, load, result.start_ms) {
         wanted_w = level_covering(load.steps_w, slice.demands_w[i])
         not could_rise(load.steps_w, result.grants_w[i], wanted_w, spare_w)
       }
@@ -214,7 +220,7 @@ pub fn Arbiter.settle(edit self, slice: Slice) -> Settlement {
   }
 
   @now_ms += slice.duration_ms
-  @past = proof_only(@past + [settlement])
+  @past = proof_only(@past + [Turn { slice, settled: settlement }])
   settlement
 }
 

@@ -39,6 +39,9 @@ pub fn level_covering(steps: [Watts], demand_w: Watts) -> Watts {
   claim is_level(steps, result)
   claim if demand_w == 0 or steps.is_empty() { result == demand_w }
   claim result >= demand_w or every step in steps { step <= result }
+  claim if are_steps(steps) {
+    every step in steps { step < demand_w or step >= result }
+  }
 
   if demand_w == 0 { return 0 }
   steps.first_where(step => step >= demand_w) else steps.max() else demand_w

@@ -1,0 +1,21 @@
+// Reads a load's state off the record of the slices so far, for claims to use. Nothing here looks
+// at the arbiter's own timers, so a claim doesn't share their mistakes.
+import ./arbiter { Settlement, Slice }
+import ./loads { Load }
+
+// A slice, and how it was settled.
+pub spec data Turn { slice: Slice, settled: Settlement }
+
+pub spec fn Turn.grant_w(self, i: Int) -> Int { @settled.grants_w.get(i) else 0 }
+
+// Whether load `i` had power in the slice before `at`, and none in that slice.
+pub spec fn is_switched_off(past: [Turn], at: Int, i: Int) -> Bool {
+  past[at - 1].grant_w(i) > 0 and past[at].grant_w(i) == 0
+}
+
+// Whether load `i` was switched off less than its minimum rest ago.
+pub spec fn is_resting(past: [Turn], i: Int, load: Load, now_ms: Int) -> Bool {
+  any stop in 1..past.size {
+    is_switched_off(past, stop, i) and now_ms - past[stop].settled.start_ms < load.min_rest_ms
+  }
+}
