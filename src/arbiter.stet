@@ -2,10 +2,11 @@
 import ./battery { Limits }
 import ./burst { Allowance }
 import ./causes { Contest, Loss }
-import ./history { Turn, is_resting, is_switched_off }
-import ./loads { Load, is_level, level_covering }
+import ./history { Turn, burst_left_mj, is_switched_off }
+import ./loads { Load, level_covering }
 import ./policy { Policy }
-import ./sharing { Request, Supply, could_rise, essential_grants, share }
+import ./rules { always_keeps_rules, keeps_rules }
+import ./sharing { Request, Supply, share }
 import ./switches { Switch }
 import ./units { Celsius, Percent, SliceMs, Watts }
 import ./waits { Wait }
@@ -33,14 +34,21 @@ pub type Arbiter {
   pub readonly allowance: Allowance,
   switches: List<Switch>,
   waits: List<Wait>,
-  past: ProofOnly<List<Turn>>,  // Every slice, with the settlement that was returned.
+  pub readonly past: ProofOnly<List<Turn>>,  // Every slice, with the settlement that was returned.
 }
   claim @driver < @policy.loads.size and @policy.loads[@driver].name == @policy.driver
   claim @allowance.burst == @policy.burst
+    and @allowance.left_mj == burst_left_mj(@past, @policy.burst)
   claim @switches.size == @waits.size == @policy.loads.size
   claim every turn in @past {
-    turn.settled.grants_w.size == @policy.loads.size and turn.settled.start_ms <= @now_ms
+    turn.settled.grants_w.size == @policy.loads.size and turn.end_ms() <= @now_ms
   }
+
+  // Each slice begins where the one before it ended.
+  claim every at in 1..@past.size { @past[at].settled.start_ms == @past[at - 1].end_ms() }
+  claim if @past.last() is some(latest) { latest.end_ms() == @now_ms }
+
+  claim always_keeps_rules(@policy, @past)
 
   // A load that has been switched off stays off for its minimum rest.
   claim every i, load in @policy.loads {
@@ -81,6 +89,8 @@ pub type Arbiter {
 
 // Starts with a full burst allowance, and with every load off and rested.
 pub fn Arbiter.new(take policy: Policy, start_ms: Int = 0) -> Arbiter {
+  claim identical(result.policy, policy) and result.now_ms == start_ms and result.past.is_empty()
+
   Arbiter {
     allowance: Allowance.full(policy.burst),
     switches: List.filled(policy.loads.size, Switch.never_on),
@@ -97,87 +107,16 @@ pub fn Arbiter.new(take policy: Policy, start_ms: Int = 0) -> Arbiter {
 pub fn Arbiter.settle(edit self, slice: Slice) -> Settlement {
   require slice.demands_w.size == @policy.loads.size
 
-  spec loads = (old self).policy.loads
-
-  claim @policy == old @policy
-  claim if succeeds { @past == old @past + [Turn { slice, settled: result }] }
-  claim if @policy.battery.covers(slice.charge, slice.temperature) { succeeds }
+  claim identical(@policy, old @policy) and @driver == old @driver
+  claim succeeds == @policy.battery.covers(slice.charge, slice.temperature)
   claim if fails { identical(self, old self) }
+  claim if succeeds { @past == old @past + [Turn { slice, settled: result }] }
   claim if succeeds {
-    result.start_ms == old @now_ms
-      and @now_ms == old @now_ms + slice.duration_ms
-      and result.grants_w.size == loads.size
-  }
-
-  // The grants stay within the available power, and that within the peak.
-  claim if succeeds {
-    result.grants_w.sum() <= result.available_w <= result.limits.peak_w
-  }
-
-  // The available power is all that the tables and the allowance permit.
-  claim if succeeds {
-    result.limits == @policy.battery.limits(slice.charge, slice.temperature)
-      and (result.available_w == result.limits.peak_w
-        or not (old @allowance).covers(result.available_w + 1, result.limits, slice.duration_ms))
-  }
-
-  // The allowance pays for all that's drawn above the sustained power, and never goes negative.
-  claim if succeeds {
-    burst_mj = (result.grants_w.sum() - result.limits.sustained_w) * slice.duration_ms
-    result.burst_left_mj == @allowance.left_mj
-      and 0 <= result.burst_left_mj <= old @allowance.left_mj - burst_mj
-  }
-
-  // It loses no more than that, and refills from the sustained power that's left unused.
-  claim if succeeds {
-    spare_mj = (result.limits.sustained_w - result.grants_w.sum()) * slice.duration_ms
-    if spare_mj < 0 {
-      result.burst_left_mj == old @allowance.left_mj + spare_mj
-    } else {
-      @policy.burst.refills(
-        old @allowance.left_mj,
-        result.burst_left_mj,
-        spare_mj,
-        slice.duration_ms,
-      )
-    }
+    result.start_ms == old @now_ms and @now_ms == old @now_ms + slice.duration_ms
   }
 
   claim if succeeds {
-    puts_essentials_first(loads, slice.demands_w, result.grants_w)
-  }
-
-  claim if succeeds {
-    every i, load in loads { is_level(load.steps_w, result.grants_w[i]) }
-  }
-
-  // Unless it's resting, an essential load couldn't get closer to its demand even with all that the
-  // other classes were given.
-  claim if succeeds {
-    spare_w =
-      result.available_w - essential_grants(loads.map(load => load.class), result.grants_w).sum()
-    every i, load in loads {
-      if load.class == :essential and not is_resting(old @past, i, load, result.start_ms) {
-        wanted_w = level_covering(load.steps_w, slice.demands_w[i])
-        not could_rise(load.steps_w, result.grants_w[i], wanted_w, spare_w)
-      }
-    }
-  }
-
-  // The driver never gets more than requested, and gets less only when no power is left.
-  claim if succeeds {
-    every i, load in loads {
-      if load.name == @policy.driver {
-        result.grants_w[i] == slice.demands_w[i]
-          or (result.grants_w[i] < slice.demands_w[i]
-            and result.grants_w.sum() == result.available_w)
-      }
-    }
-  }
-
-  // Every watt that the driver missed has a cause.
-  claim if succeeds {
-    result.losses.sum(loss => loss.watts) == slice.demands_w[@driver] - result.grants_w[@driver]
+    keeps_rules(@policy, old @past, Turn { slice, settled: result })
   }
 
   limits = @policy.battery.limits(slice.charge, slice.temperature)
@@ -187,7 +126,7 @@ pub fn Arbiter.settle(edit self, slice: Slice) -> Settlement {
   })
 
   grants_w = share(requests, Supply { sustained_w: limits.sustained_w, available_w })
-  prove requests.map(each => each.class) == loads.map(load => load.class)
+  prove requests.map(each => each.class) == @policy.loads.map(load => load.class)
 
   contest = Contest {
     loads: @policy.loads,
@@ -222,17 +161,6 @@ pub fn Arbiter.settle(edit self, slice: Slice) -> Settlement {
   @now_ms += slice.duration_ms
   @past = proof_only(@past + [Turn { slice, settled: settlement }])
   settlement
-}
-
-// Whether comfort loads get nothing while an essential load gets less than it asked for.
-pub spec fn puts_essentials_first(loads: [Load], demands: [Watts], grants: [Watts]) -> Bool {
-  every i, essential in loads {
-    every j, comfort in loads {
-      if essential.class == :essential and grants[i] < demands[i] and comfort.class == :comfort {
-        grants[j] == 0
-      }
-    }
-  }
 }
 
 fn request(load: Load, switch: Switch, wait: Wait, demand_w: Watts, now_ms: Int) -> Request {

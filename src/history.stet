@@ -1,12 +1,25 @@
-// Reads a load's state off the record of the slices so far, for claims to use. Nothing here looks
+// Reads the state off the record of the slices so far, for claims to use. Nothing here looks
 // at the arbiter's own timers, so a claim doesn't share their mistakes.
 import ./arbiter { Settlement, Slice }
+import ./burst { Burst }
 import ./loads { Load }
+import ./units { Watts }
 
 // A slice, and how it was settled.
 pub spec data Turn { slice: Slice, settled: Settlement }
 
-pub spec fn Turn.grant_w(self, i: Int) -> Int { @settled.grants_w.get(i) else 0 }
+pub spec fn Turn.demand_w(self, i: Int) -> Watts { @slice.demands_w.get(i) else 0 }
+
+pub spec fn Turn.grant_w(self, i: Int) -> Watts { @settled.grants_w.get(i) else 0 }
+
+pub spec fn Turn.is_short(self, i: Int) -> Bool { @grant_w(i) < @demand_w(i) }
+
+pub spec fn Turn.end_ms(self) -> Int { @settled.start_ms + @slice.duration_ms }
+
+// The allowance starts full.
+pub spec fn burst_left_mj(past: [Turn], burst: Burst) -> Int {
+  if past.last() is some(latest) { latest.settled.burst_left_mj } else { burst.capacity_j * 1000 }
+}
 
 // Whether load `i` had power in the slice before `at`, and none in that slice.
 pub spec fn is_switched_off(past: [Turn], at: Int, i: Int) -> Bool {

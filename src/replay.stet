@@ -3,7 +3,9 @@
 import ./arbiter { Arbiter, Settlement, Slice }
 import ./battery { Limits }
 import ./causes { Cause }
+import ./history { Turn }
 import ./policy { Policy }
+import ./rules { keeps_rules }
 import ./units { Celsius, Percent, Watts }
 
 // An unbroken run of slices in which the driver got less than requested.
@@ -36,12 +38,29 @@ pub type Replay {
 }
 
 pub fn Replay.new(take policy: Policy, start_ms: Int = 0) -> Replay {
+  claim identical(result.arbiter.policy, policy) and result.arbiter.past.is_empty()
+  claim result.start_ms == start_ms == result.arbiter.now_ms
+
   totals = List.filled(policy.loads.size, Totals {})
   Replay { arbiter: Arbiter.new(policy, start_ms), start_ms, stretches: [], totals }
 }
 
 // Settles the drive's next slice. It fails, and changes nothing, when `Arbiter.settle` does.
 pub fn Replay.settle(edit self, slice: Slice) -> Settlement {
+  spec before = old @arbiter
+
+  claim identical(@arbiter.policy, before.policy) and @start_ms == old @start_ms
+  claim succeeds == before.policy.battery.covers(slice.charge, slice.temperature)
+  claim if fails { identical(self, old self) }
+  claim if succeeds {
+    @arbiter.past == before.past + [Turn { slice, settled: result }]
+  }
+
+  claim if succeeds { result.start_ms == before.now_ms }
+  claim if succeeds {
+    keeps_rules(before.policy, before.past, Turn { slice, settled: result })
+  }
+
   settled = @arbiter.settle(slice)
   for i, edit totals in @totals {
     totals.asked_mj += slice.demands_w[i] * slice.duration_ms

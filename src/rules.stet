@@ -1,0 +1,93 @@
+// The rules that every slice is proved to keep. Each is stated by what a caller can see: the
+// policy, the slices so far, and the settlements that were returned for them.
+import ./history { Turn, burst_left_mj, is_resting }
+import ./loads { is_level, level_covering }
+import ./policy { Policy }
+import ./sharing { could_rise, essential_grants }
+
+// Whether each of these slices keeps the rules, given those before it.
+pub spec fn always_keeps_rules(policy: Policy, past: [Turn]) -> Bool {
+  latest = past.last() else return true
+  earlier = past[..past.size - 1]
+  always_keeps_rules(policy, earlier) and keeps_rules(policy, earlier, latest)
+}
+
+// Whether `turn` keeps the rules, when it comes after `past`.
+pub spec fn keeps_rules(policy: Policy, past: [Turn], turn: Turn) -> Bool {
+  turn.slice.demands_w.size == turn.settled.grants_w.size == policy.loads.size
+    and stays_within_battery(policy, past, turn)
+    and accounts_for_burst(policy, past, turn)
+    and cuts_comfort(policy, turn)
+    and keeps_to_levels(policy, turn)
+    and protects_essentials(policy, past, turn)
+    and serves_driver(policy, turn)
+}
+
+// The grants stay within the available power, which is all that the tables and the allowance
+// permit.
+spec fn stays_within_battery(policy: Policy, past: [Turn], turn: Turn) -> Bool {
+  Turn { slice, settled } = turn
+  limits = settled.limits
+  affordable_w = limits.sustained_w + burst_left_mj(past, policy.burst) / slice.duration_ms
+  policy.battery.gives(slice.charge, slice.temperature, limits)
+    and settled.available_w == min(limits.peak_w, affordable_w)
+    and limits.sustained_w <= settled.available_w
+    and settled.grants_w.sum() <= settled.available_w
+}
+
+// The allowance pays for just what's drawn above the sustained power, refills from what's left
+// unused, and never goes negative.
+spec fn accounts_for_burst(policy: Policy, past: [Turn], turn: Turn) -> Bool {
+  Turn { slice, settled } = turn
+  before_mj = burst_left_mj(past, policy.burst)
+  spare_mj = (settled.limits.sustained_w - settled.grants_w.sum()) * slice.duration_ms
+  0 <= settled.burst_left_mj <= policy.burst.capacity_j * 1000
+    and if spare_mj < 0 {
+      settled.burst_left_mj == before_mj + spare_mj
+    } else {
+      policy.burst.refills(before_mj, settled.burst_left_mj, spare_mj, slice.duration_ms)
+    }
+}
+
+// Comfort loads get nothing while an essential load gets less than it asked for.
+spec fn cuts_comfort(policy: Policy, turn: Turn) -> Bool {
+  every i, essential in policy.loads {
+    every j, comfort in policy.loads {
+      if essential.class == :essential and turn.is_short(i) and comfort.class == :comfort {
+        turn.grant_w(j) == 0
+      }
+    }
+  }
+}
+
+// A load with steps is on one of them, or off.
+spec fn keeps_to_levels(policy: Policy, turn: Turn) -> Bool {
+  every i, load in policy.loads { is_level(load.steps_w, turn.grant_w(i)) }
+}
+
+// Unless it's resting, an essential load couldn't get closer to its demand even with all that the
+// other classes were given.
+spec fn protects_essentials(policy: Policy, past: [Turn], turn: Turn) -> Bool {
+  settled = turn.settled
+  classes = policy.loads.map(load => load.class)
+  spare_w = settled.available_w - essential_grants(classes, settled.grants_w).sum()
+  every i, load in policy.loads {
+    if load.class == :essential and not is_resting(past, i, load, settled.start_ms) {
+      wanted_w = level_covering(load.steps_w, turn.demand_w(i))
+      not could_rise(load.steps_w, turn.grant_w(i), wanted_w, spare_w)
+    }
+  }
+}
+
+// The driver never gets more than requested, and gets less only when no power is left. Every watt
+// that's missed has a cause.
+spec fn serves_driver(policy: Policy, turn: Turn) -> Bool {
+  settled = turn.settled
+  every i, load in policy.loads {
+    if load.name == policy.driver {
+      turn.grant_w(i) <= turn.demand_w(i)
+        and (not turn.is_short(i) or settled.grants_w.sum() == settled.available_w)
+        and settled.losses.sum(loss => loss.watts) == turn.demand_w(i) - turn.grant_w(i)
+    }
+  }
+}
