@@ -2,7 +2,7 @@
 import ./battery { Limits }
 import ./burst { Allowance }
 import ./causes { Contest, Loss }
-import ./history { Turn, burst_left_mj, is_switched_off }
+import ./history { Turn, burst_left_mj, is_switched_off, running_ms }
 import ./loads { Load, level_covering }
 import ./policy { Policy }
 import ./rules { always_keeps_rules, keeps_rules }
@@ -85,6 +85,11 @@ pub type Arbiter {
         is_switched_off(@past, stop, i) and @past[stop].settled.start_ms == since_ms
       }
     }
+  }
+
+  // A run is counted from when it began.
+  claim every i, switch in @switches {
+    running_ms(@past, i) == if switch is :on(since_ms) { @now_ms - since_ms } else { 0 }
   }
 
 // Starts with a full burst allowance, and with every load off and rested.

@@ -32,3 +32,16 @@ pub spec fn is_resting(past: [Turn], i: Int, load: Load, now_ms: Int) -> Bool {
     is_switched_off(past, stop, i) and now_ms - past[stop].settled.start_ms < load.min_rest_ms
   }
 }
+
+// How long load `i` has had power without a break.
+pub spec fn running_ms(past: [Turn], i: Int) -> Int {
+  claim result >= 0
+
+  latest = past.last() else return 0
+  if latest.grant_w(i) == 0 { return 0 }
+  running_ms(past[..past.size - 1], i) + latest.slice.duration_ms
+}
+
+pub spec fn is_in_minimum_run(past: [Turn], i: Int, load: Load) -> Bool {
+  0 < running_ms(past, i) < load.min_run_ms
+}

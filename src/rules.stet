@@ -1,6 +1,6 @@
 // The rules that every slice is proved to keep. Each is stated by what a caller can see: the
 // policy, the slices so far, and the settlements that were returned for them.
-import ./history { Turn, burst_left_mj, is_resting }
+import ./history { Turn, burst_left_mj, is_in_minimum_run, is_resting }
 import ./loads { is_level, level_covering }
 import ./policy { Policy }
 import ./sharing { could_rise, essential_grants }
@@ -19,6 +19,7 @@ pub spec fn keeps_rules(policy: Policy, past: [Turn], turn: Turn) -> Bool {
     and accounts_for_burst(policy, past, turn)
     and cuts_comfort(policy, turn)
     and keeps_to_levels(policy, turn)
+    and gives_no_excess(policy, past, turn)
     and protects_essentials(policy, past, turn)
     and serves_driver(policy, turn)
 }
@@ -63,6 +64,18 @@ spec fn cuts_comfort(policy: Policy, turn: Turn) -> Bool {
 // A load with steps is on one of them, or off.
 spec fn keeps_to_levels(policy: Policy, turn: Turn) -> Bool {
   every i, load in policy.loads { is_level(load.steps_w, turn.grant_w(i)) }
+}
+
+// A load gets more than it asks for only on the lowest step that covers its demand, and gets power
+// with no demand only during its minimum run.
+spec fn gives_no_excess(policy: Policy, past: [Turn], turn: Turn) -> Bool {
+  every i, load in policy.loads {
+    if turn.grant_w(i) > turn.demand_w(i) {
+      not load.steps_w.is_empty()
+        and (turn.demand_w(i) > 0 or is_in_minimum_run(past, i, load))
+        and every step in load.steps_w { step < turn.demand_w(i) or step >= turn.grant_w(i) }
+    }
+  }
 }
 
 // Unless it's resting, an essential load couldn't get closer to its demand even with all that the
