@@ -33,8 +33,8 @@
 - Among essential loads only priority and urgency count, so a minimum run gives no place ahead of
   another essential load. No priority or urgency puts another class ahead of them.
 - A load is waiting while it gets less than the level that covers its demand, even during a rest.
-  Its urgency is cleared when its demand stops, or when it has been served in full for the length
-  of its minimum run (one slice if it has none).
+  Its urgency is gone from the first slice in which it asks for nothing, or once it has been served
+  in full for the length of its minimum run (one slice if it has none).
 - Comfort loads only take what's left of the sustained power when their turn comes. One that goes
   before the driver can still make the driver's burst larger.
 - The driver's load can't be a comfort load, or have steps, a minimum run or a minimum rest, since

@@ -186,7 +186,7 @@ fn request(load: Load, switch: Switch, wait: Wait, demand_w: Watts, now_ms: Int)
   Request {
     class: load.class,
     steps_w: load.steps_w,
-    priority: wait.priority(load),
+    priority: wait.priority(load, demand_w),
     demand_w,
     wanted_w,
     kept_w,

@@ -121,6 +121,20 @@ test "a wait is forgotten when the demand stops" {
   expect arbiter.grants([100, 40]) == [60, 40]
 }
 
+test "a load that only runs on for its minimum run has no urgency" {
+  cooling = Load {
+    ..urgent_heater(),
+    name: "cooling",
+    class: :essential,
+    priority: -1,
+    min_run_ms: 9000,
+  }
+
+  var arbiter = Arbiter.new(car([steering(), cooling]))
+  expect arbiter.grants([0, 80, 40]) == [0, 80, 20]
+  expect arbiter.grants([0, 100, 0]) == [0, 100, 0]
+}
+
 test "urgency stops at its cap, and never passes an essential load" {
   capped = Load { ..heater(), urgency: Urgency { every_ms: 1, up_to: 10 } }
   var arbiter = Arbiter.new(car([steering(), capped]))

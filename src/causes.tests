@@ -41,3 +41,11 @@ test "urgency and minimum runs are told apart" {
   expect waited.losses([100, 20]) == [(:load(1, :urgency), 20)]
   expect running.losses([100, 20]) == [(:load(1, :minimum_run), 20)]
 }
+
+test "a load whose demand has stopped isn't called urgent" {
+  urgency = Urgency { every_ms: 500, up_to: 11 }
+  var arbiter = Arbiter.new(car([Load { ..fan(9), steps_w: [20], min_run_ms: 5000, urgency }]))
+  expect arbiter.losses([100, 20]) == []
+  expect arbiter.losses([100, 20]) == [(:load(1, :urgency), 20)]
+  expect arbiter.losses([100, 0]) == [(:load(1, :minimum_run), 20)]
+}

@@ -53,7 +53,8 @@ fn streak_ms(events: [Event], holds: fn(Event) -> Bool) -> Int {
   total
 }
 
-fn priority(load: Load, events: [Event]) -> Int {
+fn priority(load: Load, events: [Event], demand_w: Int) -> Int {
+  if demand_w == 0 { return load.priority }
   urgency = load.urgency else return load.priority
   var waited_ms = 0
   for at, event in reverse events {
@@ -89,7 +90,9 @@ fn grants(
   available_w: Int,
 ) -> List<Int> {
   loads = policy.loads
-  order = List.filled_by(loads.size, i => i).sorted_by(i => (-priority(loads[i], history[i]), i))
+  order = List
+    .filled_by(loads.size, i => i)
+    .sorted_by(i => (-priority(loads[i], history[i], slice.demands_w[i]), i))
   var given = List<Int>.filled(loads.size, 0)
   for round in 0..3 {
     for i in order {

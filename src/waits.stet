@@ -9,11 +9,13 @@ pub type Wait {
 
 pub fn Wait.new() -> Wait { Wait {} }
 
-// Returns the load's priority, with what its wait has added.
-pub fn Wait.priority(self, load: Load) -> Int {
+// Returns the load's priority, with what its wait has added. A load that asks for nothing isn't
+// urgent, even if it was still waiting in the slice before.
+pub fn Wait.priority(self, load: Load, demand_w: Watts) -> Int {
   claim result >= load.priority
   claim result <= (load.urgency?.up_to else load.priority)
 
+  if demand_w == 0 { return load.priority }
   urgency = load.urgency else return load.priority
   load.priority + min(@waited_ms / urgency.every_ms, Int(urgency.up_to) - load.priority)
 }
