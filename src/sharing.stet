@@ -1,5 +1,6 @@
 // Divides the power of one time slice among the loads. It remembers nothing between slices.
 import ./loads { Class, is_level, level_within }
+import ./rounds { goes_before, had_its_turn, held_grants, is_shared_in_order, taken_w }
 import ./units { Watts }
 
 // What one load asks of one slice.
@@ -24,6 +25,9 @@ pub fn ranking(requests: [Request]) -> List<Size> {
   claim is_permutation(result, range_list(0, requests.size))
   claim every i in 0..requests.size { result.has(i) }
   claim every i in result { i < requests.size }
+  claim every later in 0..result.size {
+    every earlier in 0..later { goes_before(requests, result[earlier], result[later]) }
+  }
 
   var order = List<Size>.filled_by(requests.size, i => i)
   order.sort_with((a, b) => outranks(requests[a], requests[b]))
@@ -57,6 +61,10 @@ pub spec fn could_rise(steps: [Watts], grant_w: Int, target_w: Int, spare_w: Int
 
 // Returns each request's grant.
 pub fn share(requests: [Request], supply: Supply) -> List<Watts> {
+  proved require every request in requests {
+    request.kept_w <= request.wanted_w and is_level(request.steps_w, request.kept_w)
+  }
+
   spec classes = requests.map(request => request.class)
 
   claim result.size == requests.size
@@ -85,6 +93,8 @@ pub fn share(requests: [Request], supply: Supply) -> List<Watts> {
       or not could_rise(request.steps_w, result[i], request.wanted_w, spare_w)
   }
 
+  claim is_shared_in_order(requests, supply, result)
+
   order = ranking(requests)
   var grants = List<Watts>.filled(requests.size, 0)
   serve(edit grants, requests, order, supply, :essentials)
@@ -95,7 +105,9 @@ pub fn share(requests: [Request], supply: Supply) -> List<Watts> {
   }
 
   serve(edit grants, requests, order, supply, :minimum_runs(is_comfort_cut))
+  spec second_round = grants
   serve(edit grants, requests, order, supply, :others(is_comfort_cut))
+  prove held_grants(requests, grants) == second_round
   prove essential_grants(classes, grants) == first_round
   grants
 }
@@ -135,12 +147,20 @@ fn serve(
 ) {
   proved require grants.size == requests.size and grants.sum() <= supply.available_w
   proved require every i in 0..requests.size { order.has(i) }
+  proved require every i in order { i < requests.size }
+  proved require every later in 0..order.size {
+    every earlier in 0..later { goes_before(requests, order[earlier], order[later]) }
+  }
 
   claim grants.size == requests.size and (old grants).sum() <= grants.sum() <= supply.available_w
   claim every i, request in requests { is_raised(request, round, (old grants)[i], grants[i]) }
   claim every i, request in requests {
     spare_w = supply.limit_w(request.class) - grants.sum()
     not could_rise(request.steps_w, grants[i], round.target_w(request), spare_w)
+  }
+
+  claim every i, request in requests {
+    had_its_turn(requests, supply, old grants, grants, i, round.target_w(request))
   }
 
   var used_w = grants.sum(watts => Int(watts))
@@ -152,6 +172,12 @@ fn serve(
         and not could_rise(requests[i].steps_w, grants[i], round.target_w(requests[i]), spare_w)
     }
 
+    invariant every i in order[done..] { grants[i] == (old grants)[i] }
+    invariant every i in order[..done] {
+      had_its_turn(requests, supply, old grants, grants, i, round.target_w(requests[i]))
+    }
+
+    prove taken_w(requests, old grants, grants, at) == used_w - grants[at]
     request = requests[at]
     reach_w = min(round.target_w(request), grants[at] + supply.limit_w(request.class) - used_w)
     if reach_w <= grants[at] { continue }

@@ -1,0 +1,70 @@
+// States how one slice's power has to be shared, for claims to use. It calls none of the code that
+// does the sharing.
+import ./loads { Class }
+import ./sharing { Request, Supply, could_rise, essential_grants, has_short_essential }
+import ./units { Watts }
+
+// Essential loads go first, then the higher priority, and then the load that's listed first.
+pub spec fn goes_before(requests: [Request], a: Int, b: Int) -> Bool {
+  if (requests[a].class == :essential) != (requests[b].class == :essential) {
+    return requests[a].class == :essential
+  }
+
+  if requests[a].priority == requests[b].priority {
+    a < b
+  } else {
+    requests[a].priority > requests[b].priority
+  }
+}
+
+// Comfort loads don't draw on a burst.
+pub spec fn ceiling_w(supply: Supply, class: Class) -> Int {
+  if class == :comfort { min(supply.sustained_w, supply.available_w) } else { supply.available_w }
+}
+
+// What the other loads have when load `i` has its turn, in a round that raises the grants from
+// `before` to `after`.
+pub spec fn taken_w(requests: [Request], before: [Int], after: [Int], i: Int) -> Int {
+  range_list(0, requests.size).sum(j => {
+    if j == i { 0 } else if goes_before(requests, j, i) { after[j] } else { before[j] }
+  })
+}
+
+// Whether a round raised load `i` as far toward `target_w` as the power left at its turn allowed.
+pub spec fn had_its_turn(
+  requests: [Request],
+  supply: Supply,
+  before: [Int],
+  after: [Int],
+  i: Int,
+  target_w: Int,
+) -> Bool {
+  left_w = ceiling_w(supply, requests[i].class) - taken_w(requests, before, after, i)
+  (after[i] == before[i] or before[i] < after[i] <= min(target_w, left_w))
+    and not could_rise(requests[i].steps_w, after[i], target_w, left_w - after[i])
+}
+
+// The essential loads' grants, and as much of each other grant as a minimum run holds.
+pub spec fn held_grants(requests: [Request], grants: [Watts]) -> [Int] {
+  range_list(0, requests.size).map(i => {
+    if requests[i].class == :essential { grants[i] } else { min(grants[i], requests[i].kept_w) }
+  })
+}
+
+// Whether the grants are those of three rounds, each in order of rank: the essential loads, then
+// what the others' minimum runs hold, and then the rest of what they want.
+pub spec fn is_shared_in_order(requests: [Request], supply: Supply, grants: [Watts]) -> Bool {
+  nothing = requests.map(_ => 0)
+  essential = essential_grants(requests.map(request => request.class), grants)
+  held = held_grants(requests, grants)
+  every i, request in requests {
+    if request.class == :essential {
+      had_its_turn(requests, supply, nothing, essential, i, request.wanted_w)
+    } else if request.class == :comfort and has_short_essential(requests, grants) {
+      grants[i] == 0
+    } else {
+      had_its_turn(requests, supply, essential, held, i, request.kept_w)
+        and had_its_turn(requests, supply, held, grants, i, request.wanted_w)
+    }
+  }
+}
