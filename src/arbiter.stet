@@ -2,7 +2,7 @@
 import ./battery { Limits }
 import ./burst { Allowance }
 import ./causes { Contest, Loss }
-import ./history { Turn, burst_left_mj, is_switched_off, running_ms }
+import ./history { Turn, burst_left_mj, is_switched_off, running_ms, served_ms, waited_ms }
 import ./loads { Load, level_covering }
 import ./policy { Policy }
 import ./rules { always_keeps_rules, keeps_rules }
@@ -92,6 +92,12 @@ pub type Arbiter {
     running_ms(@past, i) == if switch is :on(since_ms) { @now_ms - since_ms } else { 0 }
   }
 
+  // The waits agree with the demands and the grants.
+  claim every i, wait in @waits {
+    wait.waited_ms == waited_ms(@past, i, @policy.loads[i])
+      and (wait.waited_ms == 0 or wait.served_ms == served_ms(@past, i, @policy.loads[i]))
+  }
+
 // Starts with a full burst allowance, and with every load off and rested.
 pub fn Arbiter.new(take policy: Policy, start_ms: Int = 0) -> Arbiter {
   claim identical(result.policy, policy) and result.now_ms == start_ms and result.past.is_empty()
@@ -130,6 +136,10 @@ pub fn Arbiter.settle(edit self, slice: Slice) -> Settlement {
     request(@policy.loads[i], @switches[i], @waits[i], slice.demands_w[i], @now_ms)
   })
 
+  prove every i, load in @policy.loads {
+    requests[i] == rules.due_request(@past, i, load, slice.demands_w[i], @now_ms)
+  }
+
   grants_w = share(requests, Supply { sustained_w: limits.sustained_w, available_w })
   prove requests.map(each => each.class) == @policy.loads.map(load => load.class)
 
@@ -163,8 +173,21 @@ pub fn Arbiter.settle(edit self, slice: Slice) -> Settlement {
     losses,
   }
 
+  // These take the rules one at a time, which is quicker, and shows which one a change has broken.
+  spec turn = Turn { slice, settled: settlement }
+  prove rules.stays_within_battery(@policy, @past, turn)
+  prove rules.accounts_for_burst(@policy, @past, turn)
+  prove rules.cuts_comfort(@policy, turn)
+  prove rules.keeps_to_levels(@policy, turn)
+  prove rules.gives_no_excess(@policy, @past, turn)
+  prove rules.protects_essentials(@policy, @past, turn)
+  prove rules.serves_driver(@policy, turn)
+  prove rules.follows_priority(@policy, @past, turn) by {
+    prove requests == rules.due_requests(@policy, @past, turn)
+  }
+
   @now_ms += slice.duration_ms
-  @past = proof_only(@past + [Turn { slice, settled: settlement }])
+  @past = proof_only(@past + [turn])
   settlement
 }
 

@@ -2,7 +2,8 @@
 // at the arbiter's own timers, so a claim doesn't share their mistakes.
 import ./arbiter { Settlement, Slice }
 import ./burst { Burst }
-import ./loads { Load }
+import ./loads { Load, level_covering }
+import ./sharing { Supply }
 import ./units { Watts }
 
 // A slice, and how it was settled.
@@ -15,6 +16,10 @@ pub spec fn Turn.grant_w(self, i: Int) -> Watts { @settled.grants_w.get(i) else 
 pub spec fn Turn.is_short(self, i: Int) -> Bool { @grant_w(i) < @demand_w(i) }
 
 pub spec fn Turn.end_ms(self) -> Int { @settled.start_ms + @slice.duration_ms }
+
+pub spec fn Turn.supply(self) -> Supply {
+  Supply { sustained_w: @settled.limits.sustained_w, available_w: @settled.available_w }
+}
 
 // The allowance starts full.
 pub spec fn burst_left_mj(past: [Turn], burst: Burst) -> Int {
@@ -44,4 +49,49 @@ pub spec fn running_ms(past: [Turn], i: Int) -> Int {
 
 pub spec fn is_in_minimum_run(past: [Turn], i: Int, load: Load) -> Bool {
   0 < running_ms(past, i) < load.min_run_ms
+}
+
+// The level that load `i`'s minimum run holds: its lowest step, or with no steps its demand.
+pub spec fn held_w(past: [Turn], i: Int, load: Load, demand_w: Watts) -> Watts {
+  if not is_in_minimum_run(past, i, load) { return 0 }
+  if load.steps_w.is_empty() { demand_w } else { load.steps_w[0] }
+}
+
+spec fn Turn.keeps_waiting(self, i: Int, load: Load) -> Bool {
+  @grant_w(i) < level_covering(load.steps_w, @demand_w(i))
+}
+
+// How long load `i` has asked for power and been served in full, without a break.
+pub spec fn served_ms(past: [Turn], i: Int, load: Load) -> Int {
+  claim result >= 0
+
+  latest = past.last() else return 0
+  if latest.demand_w(i) == 0 or latest.keeps_waiting(i, load) { return 0 }
+  served_ms(past[..past.size - 1], i, load) + latest.slice.duration_ms
+}
+
+// How long load `i` has been kept waiting, since its demand last stopped or it was last served in
+// full for the length of its minimum run.
+pub spec fn waited_ms(past: [Turn], i: Int, load: Load) -> Int {
+  claim result >= 0
+
+  latest = past.last() else return 0
+  earlier_ms = waited_ms(past[..past.size - 1], i, load)
+  if latest.keeps_waiting(i, load) { return earlier_ms + latest.slice.duration_ms }
+  if latest.demand_w(i) == 0 or served_ms(past, i, load) >= load.min_run_ms {
+    0
+  } else {
+    earlier_ms
+  }
+}
+
+// Load `i`'s priority, with a point for each `every_ms` that it has waited.
+pub spec fn priority_now(past: [Turn], i: Int, load: Load, demand_w: Watts) -> Int {
+  claim load.priority <= result <= (load.urgency?.up_to else load.priority)
+
+  if demand_w > 0 and load.urgency is some(urgency) {
+    min(load.priority + waited_ms(past, i, load) / urgency.every_ms, urgency.up_to)
+  } else {
+    load.priority
+  }
 }

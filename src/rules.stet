@@ -1,9 +1,11 @@
 // The rules that every slice is proved to keep. Each is stated by what a caller can see: the
 // policy, the slices so far, and the settlements that were returned for them.
-import ./history { Turn, burst_left_mj, is_in_minimum_run, is_resting }
-import ./loads { is_level, level_covering }
+import ./history { Turn, burst_left_mj, held_w, is_in_minimum_run, is_resting, priority_now }
+import ./loads { Load, is_level, level_covering }
 import ./policy { Policy }
-import ./sharing { could_rise, essential_grants }
+import ./rounds { is_shared_in_order }
+import ./sharing { Request, could_rise, essential_grants }
+import ./units { Watts }
 
 // Whether each of these slices keeps the rules, given those before it.
 pub spec fn always_keeps_rules(policy: Policy, past: [Turn]) -> Bool {
@@ -21,12 +23,13 @@ pub spec fn keeps_rules(policy: Policy, past: [Turn], turn: Turn) -> Bool {
     and keeps_to_levels(policy, turn)
     and gives_no_excess(policy, past, turn)
     and protects_essentials(policy, past, turn)
+    and follows_priority(policy, past, turn)
     and serves_driver(policy, turn)
 }
 
 // The grants stay within the available power, which is all that the tables and the allowance
 // permit.
-spec fn stays_within_battery(policy: Policy, past: [Turn], turn: Turn) -> Bool {
+pub spec fn stays_within_battery(policy: Policy, past: [Turn], turn: Turn) -> Bool {
   Turn { slice, settled } = turn
   limits = settled.limits
   affordable_w = limits.sustained_w + burst_left_mj(past, policy.burst) / slice.duration_ms
@@ -38,7 +41,7 @@ spec fn stays_within_battery(policy: Policy, past: [Turn], turn: Turn) -> Bool {
 
 // The allowance pays for just what's drawn above the sustained power, refills from what's left
 // unused, and never goes negative.
-spec fn accounts_for_burst(policy: Policy, past: [Turn], turn: Turn) -> Bool {
+pub spec fn accounts_for_burst(policy: Policy, past: [Turn], turn: Turn) -> Bool {
   Turn { slice, settled } = turn
   before_mj = burst_left_mj(past, policy.burst)
   spare_mj = (settled.limits.sustained_w - settled.grants_w.sum()) * slice.duration_ms
@@ -51,7 +54,7 @@ spec fn accounts_for_burst(policy: Policy, past: [Turn], turn: Turn) -> Bool {
 }
 
 // Comfort loads get nothing while an essential load gets less than it asked for.
-spec fn cuts_comfort(policy: Policy, turn: Turn) -> Bool {
+pub spec fn cuts_comfort(policy: Policy, turn: Turn) -> Bool {
   every i, essential in policy.loads {
     every j, comfort in policy.loads {
       if essential.class == :essential and turn.is_short(i) and comfort.class == :comfort {
@@ -62,13 +65,13 @@ spec fn cuts_comfort(policy: Policy, turn: Turn) -> Bool {
 }
 
 // A load with steps is on one of them, or off.
-spec fn keeps_to_levels(policy: Policy, turn: Turn) -> Bool {
+pub spec fn keeps_to_levels(policy: Policy, turn: Turn) -> Bool {
   every i, load in policy.loads { is_level(load.steps_w, turn.grant_w(i)) }
 }
 
 // A load gets more than it asks for only on the lowest step that covers its demand, and gets power
 // with no demand only during its minimum run.
-spec fn gives_no_excess(policy: Policy, past: [Turn], turn: Turn) -> Bool {
+pub spec fn gives_no_excess(policy: Policy, past: [Turn], turn: Turn) -> Bool {
   every i, load in policy.loads {
     if turn.grant_w(i) > turn.demand_w(i) {
       not load.steps_w.is_empty()
@@ -80,7 +83,7 @@ spec fn gives_no_excess(policy: Policy, past: [Turn], turn: Turn) -> Bool {
 
 // Unless it's resting, an essential load couldn't get closer to its demand even with all that the
 // other classes were given.
-spec fn protects_essentials(policy: Policy, past: [Turn], turn: Turn) -> Bool {
+pub spec fn protects_essentials(policy: Policy, past: [Turn], turn: Turn) -> Bool {
   settled = turn.settled
   classes = policy.loads.map(load => load.class)
   spare_w = settled.available_w - essential_grants(classes, settled.grants_w).sum()
@@ -92,9 +95,35 @@ spec fn protects_essentials(policy: Policy, past: [Turn], turn: Turn) -> Bool {
   }
 }
 
+// The loads are served in order of their priority as waiting has raised it, with what minimum runs
+// hold going ahead of all but the essential loads. This leaves just one answer for each grant.
+pub spec fn follows_priority(policy: Policy, past: [Turn], turn: Turn) -> Bool {
+  is_shared_in_order(due_requests(policy, past, turn), turn.supply(), turn.settled.grants_w)
+}
+
+// What each load is due in a slice, going by the slices before it.
+pub spec fn due_requests(policy: Policy, past: [Turn], turn: Turn) -> [Request] {
+  range_list(0, policy.loads.size).map(i => {
+    due_request(past, i, policy.loads[i], turn.demand_w(i), turn.settled.start_ms)
+  })
+}
+
+pub spec fn due_request(past: [Turn], i: Int, load: Load, demand_w: Watts, now_ms: Int) -> Request {
+  kept_w = held_w(past, i, load, demand_w)
+  level_w = if demand_w == 0 { kept_w } else { level_covering(load.steps_w, demand_w) }
+  Request {
+    class: load.class,
+    steps_w: load.steps_w,
+    priority: priority_now(past, i, load, demand_w),
+    demand_w,
+    wanted_w: if is_resting(past, i, load, now_ms) { 0 } else { level_w },
+    kept_w,
+  }
+}
+
 // The driver never gets more than requested, and gets less only when no power is left. Every watt
 // that's missed has a cause.
-spec fn serves_driver(policy: Policy, turn: Turn) -> Bool {
+pub spec fn serves_driver(policy: Policy, turn: Turn) -> Bool {
   settled = turn.settled
   every i, load in policy.loads {
     if load.name == policy.driver {

@@ -3,8 +3,9 @@ import ./loads { Load, level_covering }
 import ./units { Millis, SliceMs, Watts }
 
 pub type Wait {
-  waited_ms: Millis = 0,
-  served_ms: Millis = 0,  // How long it has been served in full since it last had to wait.
+  pub readonly waited_ms: Millis = 0,
+  // How long it has been served in full since it last had to wait.
+  pub readonly served_ms: Millis = 0,
 }
 
 pub fn Wait.new() -> Wait { Wait {} }
