@@ -182,9 +182,10 @@ pub fn Arbiter.settle(edit self, slice: Slice) -> Settlement {
   prove rules.gives_no_excess(@policy, @past, turn)
   prove rules.protects_essentials(@policy, @past, turn)
   prove rules.serves_driver(@policy, turn)
-  prove rules.follows_priority(@policy, @past, turn) by {
-    prove requests == rules.due_requests(@policy, @past, turn)
-  }
+  prove requests == rules.due_requests(@policy, @past, turn)
+  prove rules.follows_priority(@policy, @past, turn)
+  prove rules.holds_minimum_runs(@policy, @past, turn)
+  prove rules.keeps_comfort_off_burst(@policy, @past, turn)
 
   @now_ms += slice.duration_ms
   @past = proof_only(@past + [turn])

@@ -68,3 +68,52 @@ pub spec fn is_shared_in_order(requests: [Request], supply: Supply, grants: [Wat
     }
   }
 }
+
+// All that the loads of one class were given.
+pub spec fn class_total_w(requests: [Request], grants: [Watts], class: Class) -> Int {
+  range_list(0, requests.size).sum(i => if requests[i].class == class { grants[i] } else { 0 })
+}
+
+// Whether the comfort loads fit in the sustained power that the essential loads left.
+pub spec fn is_comfort_sustained(requests: [Request], supply: Supply, grants: [Watts]) -> Bool {
+  left_w = supply.sustained_w - class_total_w(requests, grants, :essential)
+  class_total_w(requests, grants, :comfort) <= max(left_w, 0)
+}
+
+// Whether each load has what its minimum run holds, unless the essential loads and the other
+// minimum runs leave too little, or it's a comfort load and an essential load is short.
+pub spec fn are_runs_held(requests: [Request], supply: Supply, grants: [Watts]) -> Bool {
+  every i, request in requests {
+    spare_w = ceiling_w(supply, request.class) - held_grants(requests, grants).sum()
+    grants[i] >= request.kept_w
+      or grants[i] + spare_w < request.kept_w
+      or (request.class == :comfort and has_short_essential(requests, grants))
+  }
+}
+
+pub proof fn raise_keeps_comfort_sustained(
+  requests: [Request],
+  supply: Supply,
+  grants: [Watts],
+  at: Int,
+  level_w: Watts,
+) {
+  require 0 <= at < requests.size == grants.size
+  require grants.sum() + level_w - grants[at] <= ceiling_w(supply, requests[at].class)
+
+  spec raised = grants.with_item_at(at, level_w)
+
+  claim if requests[at].class != :essential and is_comfort_sustained(requests, supply, grants) {
+    is_comfort_sustained(requests, supply, raised)
+  }
+
+  prove class_total_w(requests, raised, :essential) + class_total_w(requests, raised, :comfort)
+    <= raised.sum()
+  prove if requests[at].class != :essential {
+    class_total_w(requests, raised, :essential) == class_total_w(requests, grants, :essential)
+  }
+
+  prove if requests[at].class != :comfort {
+    class_total_w(requests, raised, :comfort) == class_total_w(requests, grants, :comfort)
+  }
+}

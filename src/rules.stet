@@ -3,7 +3,7 @@
 import ./history { Turn, burst_left_mj, held_w, is_in_minimum_run, is_resting, priority_now }
 import ./loads { Load, is_level, level_covering }
 import ./policy { Policy }
-import ./rounds { is_shared_in_order }
+import ./rounds { are_runs_held, is_comfort_sustained, is_shared_in_order }
 import ./sharing { Request, could_rise, essential_grants }
 import ./units { Watts }
 
@@ -24,6 +24,8 @@ pub spec fn keeps_rules(policy: Policy, past: [Turn], turn: Turn) -> Bool {
     and gives_no_excess(policy, past, turn)
     and protects_essentials(policy, past, turn)
     and follows_priority(policy, past, turn)
+    and holds_minimum_runs(policy, past, turn)
+    and keeps_comfort_off_burst(policy, past, turn)
     and serves_driver(policy, turn)
 }
 
@@ -99,6 +101,17 @@ pub spec fn protects_essentials(policy: Policy, past: [Turn], turn: Turn) -> Boo
 // hold going ahead of all but the essential loads. This leaves just one answer for each grant.
 pub spec fn follows_priority(policy: Policy, past: [Turn], turn: Turn) -> Bool {
   is_shared_in_order(due_requests(policy, past, turn), turn.supply(), turn.settled.grants_w)
+}
+
+// No priority or urgency cuts a minimum run short for a load that's neither essential nor in its
+// own.
+pub spec fn holds_minimum_runs(policy: Policy, past: [Turn], turn: Turn) -> Bool {
+  are_runs_held(due_requests(policy, past, turn), turn.supply(), turn.settled.grants_w)
+}
+
+// Comfort loads together take no more than the essential loads left of the sustained power.
+pub spec fn keeps_comfort_off_burst(policy: Policy, past: [Turn], turn: Turn) -> Bool {
+  is_comfort_sustained(due_requests(policy, past, turn), turn.supply(), turn.settled.grants_w)
 }
 
 // What each load is due in a slice, going by the slices before it.

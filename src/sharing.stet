@@ -1,6 +1,9 @@
 // Divides the power of one time slice among the loads. It remembers nothing between slices.
 import ./loads { Class, is_level, level_within }
-import ./rounds { goes_before, had_its_turn, held_grants, is_shared_in_order, taken_w }
+import ./rounds {
+  are_runs_held, class_total_w, is_comfort_sustained, goes_before, had_its_turn, held_grants,
+  is_shared_in_order, taken_w,
+}
 import ./units { Watts }
 
 // What one load asks of one slice.
@@ -94,6 +97,8 @@ pub fn share(requests: [Request], supply: Supply) -> List<Watts> {
   }
 
   claim is_shared_in_order(requests, supply, result)
+  claim are_runs_held(requests, supply, result)
+  claim is_comfort_sustained(requests, supply, result)
 
   order = ranking(requests)
   var grants = List<Watts>.filled(requests.size, 0)
@@ -163,6 +168,10 @@ fn serve(
     had_its_turn(requests, supply, old grants, grants, i, round.target_w(request))
   }
 
+  claim if round != :essentials and is_comfort_sustained(requests, supply, old grants) {
+    is_comfort_sustained(requests, supply, grants)
+  }
+
   var used_w = grants.sum(watts => Int(watts))
   for done, at in order {
     invariant grants.size == requests.size and used_w == grants.sum()
@@ -177,11 +186,16 @@ fn serve(
       had_its_turn(requests, supply, old grants, grants, i, round.target_w(requests[i]))
     }
 
+    invariant if round != :essentials and is_comfort_sustained(requests, supply, old grants) {
+      is_comfort_sustained(requests, supply, grants)
+    }
+
     prove taken_w(requests, old grants, grants, at) == used_w - grants[at]
     request = requests[at]
     reach_w = min(round.target_w(request), grants[at] + supply.limit_w(request.class) - used_w)
     if reach_w <= grants[at] { continue }
     level_w = max(grants[at], level_within(request.steps_w, reach_w))
+    proof rounds.raise_keeps_comfort_sustained(requests, supply, grants, at, level_w)
     used_w += level_w - grants[at]
     grants[at] = level_w
   }
