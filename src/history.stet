@@ -15,6 +15,8 @@ pub spec fn Turn.grant_w(self, i: Int) -> Watts { @settled.grants_w.get(i) else 
 
 pub spec fn Turn.is_short(self, i: Int) -> Bool { @grant_w(i) < @demand_w(i) }
 
+pub spec fn Turn.missing_w(self, i: Int) -> Int { @demand_w(i) - @grant_w(i) }
+
 pub spec fn Turn.end_ms(self) -> Int { @settled.start_ms + @slice.duration_ms }
 
 pub spec fn Turn.supply(self) -> Supply {

@@ -1,12 +1,14 @@
 // Runs a policy over a drive. It gathers the stretches in which the driver got less than requested,
 // and totals for each load. Energies are i128s, so that no drive is too long to add up.
+part ledger
+
 import ./arbiter { Arbiter, Settlement, Slice }
 import ./battery { Limits }
-import ./causes { Cause }
+import ./causes { Cause, Loss }
 import ./history { Turn }
 import ./policy { Policy }
 import ./rules { keeps_rules }
-import ./units { Celsius, Percent, Watts }
+import ./units { Celsius, Percent, SliceMs, Watts }
 
 // An unbroken run of slices in which the driver got less than requested.
 pub data Stretch {
@@ -36,6 +38,13 @@ pub type Replay {
   pub readonly stretches: List<Stretch>,  // The last one grows until the driver is served in full.
   pub readonly totals: List<Totals>,      // One for each load, in the policy's order.
 }
+  // Every stretch in which the driver got less is reported, with causes that add up to what was
+  // missed.
+  claim covers_shortfalls(@stretches, @arbiter.past, @arbiter.driver)
+  claim every stretch in @stretches { stretch.start_ms < stretch.end_ms <= @arbiter.now_ms }
+  claim every stretch in @stretches {
+    stretch.adds_up(stretch.turns(@arbiter.past), @arbiter.driver)
+  }
 
 pub fn Replay.new(take policy: Policy, start_ms: Int = 0) -> Replay {
   claim identical(result.arbiter.policy, policy) and result.arbiter.past.is_empty()
@@ -77,25 +86,44 @@ pub fn Replay.settle(edit self, slice: Slice) -> Settlement {
     limits: settled.limits,
   }
 
-  if snapshot.missing_w() > 0 { @add_shortfall(snapshot, slice, settled) }
-  settled
-}
+  spec turn = Turn { slice, settled }
+  spec past = before.past
+  prove every stretch in @stretches { identical(stretch.turns(past + [turn]), stretch.turns(past)) }
+  if snapshot.missing_w() == 0 { return settled }
 
-fn Replay.add_shortfall(edit self, snapshot: Snapshot, slice: Slice, settled: Settlement) {
   if @stretches.last()?.end_ms != settled.start_ms {
     @stretches.push(Stretch {
       start_ms: settled.start_ms,
       end_ms: settled.start_ms,
       worst: snapshot,
     })
+
+    prove @stretches[@stretches.size - 1].turns(past).is_empty()
   }
 
   edit stretch = @stretches[@stretches.size - 1]
-  stretch.end_ms += slice.duration_ms
-  stretch.asked_mj += snapshot.demand_w * slice.duration_ms
-  if snapshot.missing_w() > stretch.worst.missing_w() { stretch.worst = snapshot }
-  for loss in settled.losses {
-    stretch.missed_mj.get_or_insert(loss.cause, 0) += loss.watts * slice.duration_ms
+  spec shorter = stretch
+  prove shorter.adds_up(shorter.turns(past), before.driver)
+  stretch.extend(snapshot, slice.duration_ms, settled.losses)
+  proof takes_in_only(turn, past, shorter, stretch)
+  prove stretch.adds_up(shorter.turns(past) + [turn], before.driver)
+  settled
+}
+
+fn Stretch.extend(edit self, snapshot: Snapshot, duration_ms: SliceMs, losses: [Loss]) {
+  claim @start_ms == old @start_ms and @end_ms == old @end_ms + duration_ms
+  claim @asked_mj == old @asked_mj + snapshot.demand_w * duration_ms
+  claim @missed_mj.values().sum()
+    == (old @missed_mj).values().sum() + losses.sum(loss => loss.watts) * duration_ms
+
+  @end_ms += duration_ms
+  @asked_mj += snapshot.demand_w * duration_ms
+  if snapshot.missing_w() > @worst.missing_w() { @worst = snapshot }
+  for at, loss in losses {
+    invariant @missed_mj.values().sum()
+      == (old @missed_mj).values().sum() + losses[..at].sum(each => each.watts) * duration_ms
+
+    @missed_mj.get_or_insert(loss.cause, 0) += loss.watts * duration_ms
   }
 }
 
