@@ -13,6 +13,11 @@ pub type Reason = essential | priority | urgency | minimum_run
 
 pub data Loss { cause: Cause, watts: Watts }
 
+// The watts that a slice's losses put down to one cause.
+pub spec fn lost_w(losses: [Loss], cause: Cause) -> Int {
+  losses.sum(loss => if loss.cause == cause { loss.watts } else { 0 })
+}
+
 // The facts of a slice in which the loads were given all of the available power.
 pub data Contest {
   loads: [Load],

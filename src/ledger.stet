@@ -25,6 +25,38 @@ pub spec fn Stretch.adds_up(self, turns: [Turn], driver: Int) -> Bool {
       == turns.sum(turn => turn.missing_w(driver) * turn.slice.duration_ms)
 }
 
+// Whether each cause answers for just the energy that these slices put down to it.
+pub spec fn Stretch.names_causes(self, turns: [Turn]) -> Bool {
+  every cause: Cause {
+    (@missed_mj.get(cause) else 0)
+      == turns.sum(turn => lost_w(turn.settled.losses, cause) * turn.slice.duration_ms)
+  }
+}
+
+// Whether the snapshot is of the first of these slices in which the most power was missing.
+pub spec fn Snapshot.is_worst_of(self, turns: [Turn], driver: Int) -> Bool {
+  (any turn in turns { @shows(turn, driver) }) and every turn in turns {
+    turn.missing_w(driver) < @demand_w - @grant_w
+      or (turn.missing_w(driver) == @demand_w - @grant_w and turn.settled.start_ms >= @at_ms)
+  }
+}
+
+spec fn Snapshot.shows(self, turn: Turn, driver: Int) -> Bool {
+  @at_ms == turn.settled.start_ms
+    and @demand_w == turn.demand_w(driver)
+    and @grant_w == turn.grant_w(driver)
+    and @charge == turn.slice.charge
+    and @temperature == turn.slice.temperature
+    and @limits == turn.settled.limits
+}
+
+// Whether these are the totals of load `i` over all of the slices.
+pub spec fn Totals.adds_up(self, past: [Turn], i: Int) -> Bool {
+  @asked_mj == past.sum(turn => turn.demand_w(i) * turn.slice.duration_ms)
+    and @granted_mj == past.sum(turn => turn.grant_w(i) * turn.slice.duration_ms)
+    and @short_ms == past.sum(turn => if turn.is_short(i) { turn.slice.duration_ms } else { 0 })
+}
+
 // A stretch that begins or grows with a new slice takes in that slice, and no earlier one.
 proof fn takes_in_only(turn: Turn, past: [Turn], stretch: Stretch, grown: Stretch) {
   require every earlier in past { earlier.end_ms() <= turn.settled.start_ms }

@@ -4,7 +4,7 @@ part ledger
 
 import ./arbiter { Arbiter, Settlement, Slice }
 import ./battery { Limits }
-import ./causes { Cause, Loss }
+import ./causes { Cause, Loss, lost_w }
 import ./history { Turn }
 import ./policy { Policy }
 import ./rules { keeps_rules }
@@ -45,6 +45,14 @@ pub type Replay {
   claim every stretch in @stretches {
     stretch.adds_up(stretch.turns(@arbiter.past), @arbiter.driver)
   }
+  claim every stretch in @stretches { stretch.names_causes(stretch.turns(@arbiter.past)) }
+  claim every stretch in @stretches {
+    stretch.worst.is_worst_of(stretch.turns(@arbiter.past), @arbiter.driver)
+  }
+
+  claim @totals.size == @arbiter.policy.loads.size
+  claim every i, totals in @totals { totals.adds_up(@arbiter.past, i) }
+  claim @arbiter.now_ms - @start_ms == @arbiter.past.sum(turn => turn.slice.duration_ms)
 
 pub fn Replay.new(take policy: Policy, start_ms: Int = 0) -> Replay {
   claim identical(result.arbiter.policy, policy) and result.arbiter.past.is_empty()
@@ -104,9 +112,12 @@ pub fn Replay.settle(edit self, slice: Slice) -> Settlement {
   edit stretch = @stretches[@stretches.size - 1]
   spec shorter = stretch
   prove shorter.adds_up(shorter.turns(past), before.driver)
+  prove shorter.names_causes(shorter.turns(past))
   stretch.extend(snapshot, slice.duration_ms, settled.losses)
   proof takes_in_only(turn, past, shorter, stretch)
   prove stretch.adds_up(shorter.turns(past) + [turn], before.driver)
+  prove stretch.names_causes(shorter.turns(past) + [turn])
+  prove stretch.worst.is_worst_of(shorter.turns(past) + [turn], before.driver)
   settled
 }
 
@@ -116,12 +127,25 @@ fn Stretch.extend(edit self, snapshot: Snapshot, duration_ms: SliceMs, losses: [
   claim @missed_mj.values().sum()
     == (old @missed_mj).values().sum() + losses.sum(loss => loss.watts) * duration_ms
 
+  claim every cause: Cause {
+    (@missed_mj.get(cause) else 0)
+      == ((old @missed_mj).get(cause) else 0) + lost_w(losses, cause) * duration_ms
+  }
+
+  claim @worst
+    == if snapshot.missing_w() > (old @worst).missing_w() { snapshot } else { old @worst }
+
   @end_ms += duration_ms
   @asked_mj += snapshot.demand_w * duration_ms
   if snapshot.missing_w() > @worst.missing_w() { @worst = snapshot }
   for at, loss in losses {
     invariant @missed_mj.values().sum()
       == (old @missed_mj).values().sum() + losses[..at].sum(each => each.watts) * duration_ms
+
+    invariant every cause: Cause {
+      (@missed_mj.get(cause) else 0)
+        == ((old @missed_mj).get(cause) else 0) + lost_w(losses[..at], cause) * duration_ms
+    }
 
     @missed_mj.get_or_insert(loss.cause, 0) += loss.watts * duration_ms
   }
