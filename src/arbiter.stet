@@ -5,6 +5,7 @@ import ./causes { Contest, Loss }
 import ./history { Turn, burst_left_mj, is_switched_off, running_ms, served_ms, waited_ms }
 import ./loads { Load, level_covering }
 import ./policy { Policy }
+import ./rounds
 import ./rules { always_keeps_rules, keeps_rules }
 import ./sharing { Request, Supply, share }
 import ./switches { Switch }
@@ -140,7 +141,8 @@ pub fn Arbiter.settle(edit self, slice: Slice) -> Settlement {
     requests[i] == rules.due_request(@past, i, load, slice.demands_w[i], @now_ms)
   }
 
-  grants_w = share(requests, Supply { sustained_w: limits.sustained_w, available_w })
+  supply = Supply { sustained_w: limits.sustained_w, available_w }
+  grants_w = share(requests, supply)
   prove requests.map(each => each.class) == @policy.loads.map(load => load.class)
 
   contest = Contest {
@@ -153,6 +155,7 @@ pub fn Arbiter.settle(edit self, slice: Slice) -> Settlement {
   }
 
   losses: List<Loss> = if grants_w[@driver] < slice.demands_w[@driver] {
+    proof rounds.short_load_leaves_nothing(requests, supply, grants_w, @driver)
     contest.losses()
   } else {
     []
@@ -186,6 +189,7 @@ pub fn Arbiter.settle(edit self, slice: Slice) -> Settlement {
   prove rules.follows_priority(@policy, @past, turn)
   prove rules.holds_minimum_runs(@policy, @past, turn)
   prove rules.keeps_comfort_off_burst(@policy, @past, turn)
+  prove rules.names_true_causes(@policy, @past, turn)
 
   @now_ms += slice.duration_ms
   @past = proof_only(@past + [turn])

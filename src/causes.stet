@@ -38,6 +38,11 @@ pub fn Contest.losses(self) -> List<Loss> {
 
   claim result.sum(loss => loss.watts) == @requests[@driver].demand_w - @grants_w[@driver]
 
+  spec asked_w = @requests[@driver].demand_w
+  claim lost_w(result, :battery_limit) == max(asked_w - @peak_w, 0)
+  claim lost_w(result, :burst_spent) == max(min(asked_w, @peak_w) - @available_w, 0)
+  claim every loss in result { loss.watts > 0 and @may_blame(loss) }
+
   demand_w = @requests[@driver].demand_w
   within_peak_w = min(demand_w, @peak_w)
   alone_w = min(demand_w, @available_w)
@@ -51,6 +56,9 @@ pub fn Contest.losses(self) -> List<Loss> {
   for at, index in reverse order {
     invariant losses.sum(loss => loss.watts) + left_w == demand_w - @grants_w[@driver]
     invariant 0 <= left_w <= order[..at].sum(i => @rival_w(i))
+    invariant lost_w(losses, :battery_limit) == demand_w - within_peak_w
+    invariant lost_w(losses, :burst_spent) == within_peak_w - alone_w
+    invariant every loss in losses { loss.watts == 0 or @may_blame(loss) }
 
     watts = min(left_w, @rival_w(index))
     losses.push(Loss { cause: :load(index, @reason(index)), watts })
@@ -60,11 +68,24 @@ pub fn Contest.losses(self) -> List<Loss> {
   losses.filter(loss => loss.watts > 0)
 }
 
+// Whether a loss that names a load is within what that load was given, and has its reason.
+pub spec fn Contest.may_blame(self, loss: Loss) -> Bool {
+  :load(index, reason) = loss.cause else return true
+  index < @loads.size
+    and index != @driver
+    and loss.watts <= @grants_w[index]
+    and reason == @reason(index)
+}
+
 fn Contest.rival_w(self, index: Int) -> Watts {
   if index == @driver { 0 } else { @grants_w[index] }
 }
 
 fn Contest.reason(self, index: Size) -> Reason {
+  proved require index < @loads.size == @requests.size and @driver < @loads.size
+
+  claim never panics
+
   if @loads[index].class == :essential { return :essential }
   if @would_outrank_driver(index, @loads[index].priority) { return :priority }
   if @would_outrank_driver(index, @requests[index].priority) { :urgency } else { :minimum_run }

@@ -117,3 +117,49 @@ pub proof fn raise_keeps_comfort_sustained(
     class_total_w(requests, raised, :comfort) == class_total_w(requests, grants, :comfort)
   }
 }
+
+// Once a load that can use any level is left short, those behind it get only what minimum runs
+// hold.
+pub proof fn short_load_leaves_nothing(
+  requests: [Request],
+  supply: Supply,
+  grants: [Watts],
+  short: Int,
+) {
+  require 0 <= short < requests.size == grants.size and grants.sum() <= supply.available_w
+  require is_shared_in_order(requests, supply, grants)
+  require requests[short].steps_w.is_empty() and requests[short].class != :comfort
+  require grants[short] < requests[short].wanted_w
+
+  claim every i, request in requests {
+    if i != short and not goes_before(requests, i, short) {
+      grants[i] <= if requests[short].class == :essential { 0 } else { request.kept_w }
+    }
+  }
+
+  if requests[short].class == :essential {
+    essential = essential_grants(requests.map(request => request.class), grants)
+    nothing = requests.map(_ => 0)
+    prove taken_w(requests, nothing, essential, short) == taken_w(requests, nothing, grants, short)
+    nothing_more_behind(requests, nothing, grants, short)
+  } else {
+    nothing_more_behind(requests, held_grants(requests, grants), grants, short)
+  }
+}
+
+proof fn nothing_more_behind(requests: [Request], before: [Int], after: [Int], at: Int) {
+  require 0 <= at < requests.size and before.size == after.size == requests.size
+  require every i in 0..requests.size { before[i] <= after[i] }
+  require after.sum() <= taken_w(requests, before, after, at) + after[at]
+
+  claim every i in 0..requests.size {
+    i == at or goes_before(requests, i, at) or after[i] == before[i]
+  }
+
+  gains = range_list(0, requests.size).map(i => {
+    if i == at or goes_before(requests, i, at) { 0 } else { after[i] - before[i] }
+  })
+
+  prove gains.sum() == after.sum() - taken_w(requests, before, after, at) - after[at]
+  prove every i in 0..requests.size { 0 <= gains[i] <= gains.sum() }
+}

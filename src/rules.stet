@@ -1,9 +1,10 @@
 // The rules that every slice is proved to keep. Each is stated by what a caller can see: the
 // policy, the slices so far, and the settlements that were returned for them.
+import ./causes { Reason, lost_w }
 import ./history { Turn, burst_left_mj, held_w, is_in_minimum_run, is_resting, priority_now }
 import ./loads { Load, is_level, level_covering }
 import ./policy { Policy }
-import ./rounds { are_runs_held, is_comfort_sustained, is_shared_in_order }
+import ./rounds { are_runs_held, goes_before, is_comfort_sustained, is_shared_in_order }
 import ./sharing { Request, could_rise, essential_grants }
 import ./units { Watts }
 
@@ -27,6 +28,7 @@ pub spec fn keeps_rules(policy: Policy, past: [Turn], turn: Turn) -> Bool {
     and holds_minimum_runs(policy, past, turn)
     and keeps_comfort_off_burst(policy, past, turn)
     and serves_driver(policy, turn)
+    and names_true_causes(policy, past, turn)
 }
 
 // The grants stay within the available power, which is all that the tables and the allowance
@@ -144,5 +146,43 @@ pub spec fn serves_driver(policy: Policy, turn: Turn) -> Bool {
         and (not turn.is_short(i) or settled.grants_w.sum() == settled.available_w)
         and settled.losses.sum(loss => loss.watts) == turn.demand_w(i) - turn.grant_w(i)
     }
+  }
+}
+
+// The tables and the allowance answer for just what the driver would have missed with no other
+// load. A load is named only for power that it was given, and for a reason that's true of it.
+pub spec fn names_true_causes(policy: Policy, past: [Turn], turn: Turn) -> Bool {
+  settled = turn.settled
+  requests = due_requests(policy, past, turn)
+  every driver, load in policy.loads {
+    if load.name == policy.driver {
+      within_peak_w = min(turn.demand_w(driver), settled.limits.peak_w)
+      lost_w(settled.losses, :battery_limit) == turn.demand_w(driver) - within_peak_w
+        and lost_w(settled.losses, :burst_spent) == max(within_peak_w - settled.available_w, 0)
+        and every loss in settled.losses {
+          if loss.cause is :load(i, reason) {
+            i < policy.loads.size
+              and 0 < loss.watts <= turn.grant_w(i)
+              and is_true_reason(reason, policy.loads[i], requests, i, driver, turn.grant_w(i))
+          }
+        }
+    }
+  }
+}
+
+pub spec fn is_true_reason(
+  reason: Reason,
+  load: Load,
+  requests: [Request],
+  i: Int,
+  driver: Int,
+  grant_w: Int,
+) -> Bool {
+  is_ahead = goes_before(requests, i, driver)
+  match reason {
+    :essential => is_ahead and load.class == :essential
+    :priority => is_ahead and load.priority >= requests[driver].priority
+    :urgency => is_ahead and requests[i].priority > load.priority
+    :minimum_run => not is_ahead and i != driver and grant_w <= requests[i].kept_w
   }
 }
