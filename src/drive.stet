@@ -51,6 +51,11 @@ pub fn play<E>(
   slice_ms: SliceMs,
   on_settled: fn(Settlement) fails E,
 ) -> Replay {
+  claim if succeeds { identical(result.arbiter.policy, policy) }
+  claim if succeeds {
+    every turn in result.arbiter.past { turn.slice.duration_ms <= slice_ms }
+  }
+
   var samples = Samples.new(policy, recording)
   var sample = samples.next() else fail BadDrive { line: 1, problem: :no_rows }
   var replay = Replay.new(policy, sample.time_ms)

@@ -1,4 +1,5 @@
-import ./fixtures { car }
+import random
+import ./fixtures { car, random_car, random_drive }
 import ./loads { Load }
 
 const header = "time_ms,charge_percent,temperature_c,drive_w,fan_w\n"
@@ -19,6 +20,33 @@ fn refusal(recording: Str) -> Text? {
 test "a row holds until the next, and even a brief one gets a slice" {
   expect played("{header}1000,100,20,1,2\n1250,100,20,3,4\n1251,100,20,5,6\n")
     == [(1000, [1, 2]), (1100, [1, 2]), (1200, [1, 2]), (1250, [3, 4]), (1251, [5, 6])]
+}
+
+test "a recording plays just as its slices do" (seed: u32) {
+  var rng = random.new(seed)
+  policy = random_car(edit rng)
+  start_ms = rng.below(1000)
+  slice_ms = SliceMs(30 + 10 * rng.below(20))
+  rows = random_drive(edit rng, policy)
+
+  // The columns are in the opposite order to the policy's loads.
+  names = policy.loads.reversed().map(load => "{load.name}_w").join(",")
+  var recording = "{names},temperature_c,charge_percent,time_ms\n"
+  var direct = Replay.new(policy, start_ms), expected = List<Settlement>()
+  for at, row in rows {
+    demands = row.demands_w.reversed().map(watts => "{watts}").join(",")
+    recording.add("{demands},{row.temperature},{row.charge},{direct.arbiter.now_ms}\n")
+    row_ms = if at == rows.size - 1 { slice_ms } else { row.duration_ms }
+    for done_ms in 0..row_ms by slice_ms {
+      expected.push(direct.settle(Slice { ..row, duration_ms: min(slice_ms, row_ms - done_ms) }))
+    }
+  }
+
+  var passed_on = List<Settlement>()
+  replay = play(policy, recording, slice_ms, settled => passed_on.push(settled))
+  expect passed_on == expected
+  expect replay.stretches == direct.stretches and replay.totals == direct.totals
+  expect (replay.start_ms, replay.arbiter.now_ms) == (start_ms, direct.arbiter.now_ms)
 }
 
 test "columns are found by name, among others" {
@@ -54,6 +82,19 @@ test "a bad row is refused, with its line" {
   )
 
   expect refusal("{header}0,50,20,1,1\n{row}\n500,50,20,1,1\n") == "line 3: {reason}"
+}
+
+test "a charge outside the tables is refused, with its line" {
+  var policy = car([Load { name: "fan", class: :comfort, priority: 0 }])
+  policy.battery.charge_percent = [10, 90]
+  message = {
+    _ = play(policy, "{header}0,90,20,1,1\n100,90.001,20,1,1\n", 100, _ => {})
+    ""
+  } catch e {
+    "{e}"
+  }
+
+  expect message == "line 3: a charge of 90.001% is outside the battery's tables"
 }
 
 test "a drive needs its columns, and a row" {
