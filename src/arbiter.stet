@@ -161,6 +161,14 @@ pub fn Arbiter.settle(edit self, slice: Slice) -> Settlement {
     []
   }
 
+  // This step keeps the proof of `names_true_causes` short.
+  prove every loss in losses {
+    if loss.cause is :load(i, reason) {
+      i < requests.size
+        and rules.is_true_reason(reason, @policy.loads[i], requests, i, @driver, grants_w[i])
+    }
+  }
+
   @allowance.record(grants_w.sum(watts => Int(watts)), limits, slice.duration_ms)
   @switches = List.filled_by(grants_w.size, i => @switches[i].after(grants_w[i], @now_ms))
   for i, edit wait in @waits {
@@ -189,7 +197,9 @@ pub fn Arbiter.settle(edit self, slice: Slice) -> Settlement {
   prove rules.follows_priority(@policy, @past, turn)
   prove rules.holds_minimum_runs(@policy, @past, turn)
   prove rules.keeps_comfort_off_burst(@policy, @past, turn)
-  prove rules.names_true_causes(@policy, @past, turn)
+  prove rules.names_true_causes(@policy, @past, turn) by {
+    prove every i, load in @policy.loads { load.name != @policy.driver or i == @driver }
+  }
 
   @now_ms += slice.duration_ms
   @past = proof_only(@past + [turn])
