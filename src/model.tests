@@ -115,6 +115,32 @@ fn grants(
   given
 }
 
+// The loads that answer for the driver's missing watts, from the lowest ranked up.
+fn blamed(
+  policy: Policy,
+  history: [List<Event>],
+  slice: Slice,
+  given: [Int],
+  available_w: Int,
+) -> List<(Int, Int)> {
+  loads = policy.loads
+  driver = loads.find_where(load => load.name == policy.driver) else panic("a policy has a driver")
+  order = List.filled_by(loads.size, i => i).sorted_by(i => {
+    (loads[i].class == :essential, priority(loads[i], history[i], slice.demands_w[i]), -i)
+  })
+
+  var left_w = min(slice.demands_w[driver], available_w) - given[driver]
+  var shares = List<(Int, Int)>()
+  for i in order {
+    watts = min(left_w, given[i])
+    if i == driver or watts == 0 { continue }
+    shares.push((i, watts))
+    left_w -= watts
+  }
+
+  shares
+}
+
 test "the arbiter agrees with the model" (seed: u32) {
   var rng = random.new(seed)
   policy = random_car(edit rng)
@@ -127,6 +153,7 @@ test "the arbiter agrees with the model" (seed: u32) {
     while (available_w - sustained_w) * slice.duration_ms > burst_mj { available_w -= 1 }
 
     expected = grants(policy, history, slice, sustained_w, available_w)
+    expected_blame = blamed(policy, history, slice, expected, available_w)
     for i, grant_w in expected {
       history[i].push(Event {
         duration_ms: slice.duration_ms,
@@ -147,5 +174,9 @@ test "the arbiter agrees with the model" (seed: u32) {
     expect settled.grants_w.map(watts => Int(watts)) == expected
     expect (settled.limits.sustained_w, settled.limits.peak_w) == (sustained_w, peak_w)
     expect (settled.available_w, settled.burst_left_mj) == (available_w, burst_mj)
+    expect expected_blame == settled.losses.filter_map(loss => {
+      :load(index, _) = loss.cause else return none
+      (Int(index), Int(loss.watts))
+    })
   }
 }
