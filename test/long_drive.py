@@ -7,6 +7,7 @@ import os
 import random
 import re
 import subprocess
+from decimal import Decimal
 from pathlib import Path
 
 EXAMPLE = Path(__file__).resolve().parent.parent / "examples" / "policy.json"
@@ -25,6 +26,10 @@ def write_drive(names, rows):
         writer.writerows(rows)
 
 
+def thousandths(number):
+    return int(Decimal(number.replace(",", "")) * 1000)
+
+
 def check_long_drive():
     policy = json.loads(EXAMPLE.read_text())
     loads = policy["loads"]
@@ -40,7 +45,7 @@ def check_long_drive():
     report = run(EXAMPLE)
 
     driver = [load["name"] for load in loads].index(policy["driver"])
-    burst_mj = policy["burst"]["capacity_j"] * 1000
+    burst_mj = capacity_mj = policy["burst"]["capacity_j"] * 1000
     before, rested_at = [0] * len(loads), [0] * len(loads)
     stretches, was_short = [], False
     lines = Path("grants.csv").read_text().splitlines()[1:]
@@ -49,6 +54,8 @@ def check_long_drive():
         start_ms, sustained, peak, available, left_mj, *grants = map(int, line.split(","))
         assert start_ms == time_ms and sum(grants) <= available <= peak, line
         assert 0 <= left_mj <= burst_mj - (sum(grants) - sustained) * SLICE_MS, line
+        gain_w = min(sustained - sum(grants), policy["burst"]["refill_w"])
+        assert left_mj == min(burst_mj + gain_w * SLICE_MS, capacity_mj), line
         served = list(zip(loads, grants, demands))
         if any(load["class"] == "essential" and got < asked for load, got, asked in served):
             assert all(got == 0 for load, got, _ in served if load["class"] == "comfort"), line
@@ -64,10 +71,15 @@ def check_long_drive():
         before, burst_mj, was_short = grants, left_mj, missed_mj > 0
 
     reported = [
-        tuple(round(float(number.replace(",", "")) * 1000) for number in heading)
+        tuple(map(thousandths, heading))
         for heading in re.findall(r"^(\S+) s to (\S+) s: missed (\S+) J", report, re.MULTILINE)
     ]
     assert len(stretches) > 100 and reported == stretches
+
+    # The causes printed under each heading add up to it.
+    for paragraph, (_, _, missed_mj) in zip(report.split("\n\n")[1:], stretches):
+        causes = re.findall(r"^ +(\S+) J  ", paragraph, re.MULTILINE)
+        assert sum(map(thousandths, causes)) == missed_mj, paragraph
 
 
 def check_largest_numbers():
