@@ -109,13 +109,6 @@ pub proof fn raise_keeps_comfort_sustained(
 
   prove class_total_w(requests, raised, :essential) + class_total_w(requests, raised, :comfort)
     <= raised.sum()
-  prove if requests[at].class != :essential {
-    class_total_w(requests, raised, :essential) == class_total_w(requests, grants, :essential)
-  }
-
-  prove if requests[at].class != :comfort {
-    class_total_w(requests, raised, :comfort) == class_total_w(requests, grants, :comfort)
-  }
 }
 
 // Once a load that can use any level is left short, those behind it get only what minimum runs
@@ -161,5 +154,4 @@ proof fn nothing_more_behind(requests: [Request], before: [Int], after: [Int], a
   })
 
   prove gains.sum() == after.sum() - taken_w(requests, before, after, at) - after[at]
-  prove every i in 0..requests.size { 0 <= gains[i] <= gains.sum() }
 }

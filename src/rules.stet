@@ -100,7 +100,8 @@ pub spec fn protects_essentials(policy: Policy, past: [Turn], turn: Turn) -> Boo
 }
 
 // The loads are served in order of their priority as waiting has raised it, with what minimum runs
-// hold going ahead of all but the essential loads. This leaves just one answer for each grant.
+// hold going ahead of all but the essential loads. With `keeps_to_levels`, this leaves just one
+// answer for each grant.
 pub spec fn follows_priority(policy: Policy, past: [Turn], turn: Turn) -> Bool {
   is_shared_in_order(due_requests(policy, past, turn), turn.supply(), turn.settled.grants_w)
 }

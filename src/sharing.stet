@@ -105,6 +105,10 @@ pub fn share(requests: [Request], supply: Supply) -> List<Watts> {
   serve(edit grants, requests, order, supply, :essentials)
   spec first_round = grants
 
+  // No comfort load has anything yet.
+  prove class_total_w(requests, grants, :comfort) == 0
+  prove is_comfort_sustained(requests, supply, grants)
+
   is_comfort_cut = any i in 0..requests.size {
     requests[i].class == :essential and grants[i] < requests[i].demand_w
   }
