@@ -23,6 +23,11 @@
 6. The driver never gets more power than requested, and gets less only when none is left.
 7. Every stretch in which the driver got less is reported, with causes that add up to what was
    missed.
+8. A load gets no more than the level that covers its demand, and no power with no demand, apart from
+   its minimum run.
+9. No priority or urgency cuts a minimum run short for a load that's neither essential nor in a
+   minimum run of its own.
+10. Comfort loads together take no more than the essential loads left of the sustained power.
 
 ## Other rules
 - A drive starts with a full burst allowance, and with every load off and rested.
@@ -43,6 +48,8 @@
   as far as it would have been missed with no other load. The rest is put down to the loads that
   were served before the driver, lowest ranked first. It's by the slice, so a load that helped to
   spend the allowance earlier isn't named for that.
+- A load that went before the driver for several reasons is named for the first of these: being
+  essential, its own priority, its urgency, and its minimum run.
 - In a drive, a demand is rounded down to a whole watt, and a charge or a temperature to the nearest
   thousandth. Times are whole milliseconds from 0 up, and have to rise. Only the driver's demand may
   be negative.

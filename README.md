@@ -70,27 +70,54 @@ as data, and `drive.play` replays a whole CSV text. To settle slices with no rec
 `arbiter.Arbiter`.
 
 ## What's proved
-These hold for every policy and every series of slices that the library settles:
-- The grants are whole watts, and never add up to more than the available power. That's as much
-  as the peak power and the burst allowance permit, for the limits that were looked up in the tables.
-- The burst allowance never goes negative or above its capacity. It pays for all that's drawn above
-  the sustained power, and refills no faster than `refill_w`.
-- Comfort loads get nothing while an essential load gets less than it asks for.
-- A load that has been switched off gets nothing until its minimum rest is over.
-- A load with steps is on one of them, or off.
-- An essential load that isn't resting couldn't reach a higher level toward its demand, even with all
-  that the non-essential loads were given.
+These hold for every policy and every series of slices, whether they're settled by `Arbiter.settle`,
+`Replay.settle` or `drive.play`. Rests, runs and waits are judged by the demands and grants so far,
+and not by the library's own timers. Most of the rules are stated in
+[src/rules.stet](src/rules.stet), and those for stretches in [src/ledger.stet](src/ledger.stet).
+
+The battery:
+- A slice's limits are the weighted means of the four table values around its charge and temperature,
+  rounded down, and lie between the least and the greatest of those. Settling a slice fails just when
+  it's outside the tables, and then changes nothing.
+- The grants are whole watts, and never add up to more than the available power. That's exactly as
+  much as the peak power and the burst allowance permit.
+- The burst allowance never goes negative or above its capacity. It pays for just what's drawn above
+  the sustained power, and refills by all that's left unused, up to `refill_w` and its capacity.
+
+The loads:
+- Comfort loads get nothing while an essential load gets less than it asks for. Together they take no
+  more than the essential loads left of the sustained power.
+- A load that has been switched off gets nothing until its minimum rest is over, and from then on
+  takes its turn again.
+- A load with steps is on one of them, or off. A load gets more than it asks for only on the lowest
+  step that covers its demand, and gets power with no demand only during its minimum run.
+- An essential load that isn't in its minimum rest couldn't reach a higher level toward its demand,
+  even with all that the non-essential loads were given.
+- A minimum run is cut short only if the essential loads and other minimum runs leave too little
+  power, or if it's a comfort load's and an essential load is short.
+- Each grant is exactly what the three rounds give, in order of priority as waiting has raised it.
+
+The driver:
 - The driver never gets more than requested, and gets less only when all the available power was
   given out. The causes of a slice's shortfall add up to exactly the watts that were missed.
-- A slice whose charge and temperature are within the tables is never refused.
+- The peak power and the burst allowance answer for just what would have been missed with no other
+  load. A load is named only if it was given that much power, and for a reason that's true of it.
+- A replay's stretches hold every slice in which the driver got less and no other, and no two of them
+  touch. Each one's causes add up to exactly what was missed in it, and each cause is the sum of that
+  cause over its slices. Its worst slice is the first in which the most was missing.
+- Each load's totals are the sums of its slices.
+
+The proofs start from a `Policy` and its `Slice`s, and stop at the `Settlement`s and the `Replay`.
+They're about calls that return, so they don't rule out a panic.
 
 ## What's only tested
-- Interpolating in the tables.
-- The order of priority, urgency, minimum runs, that a rest ends on time, and that comfort doesn't
-  draw on a burst. These are compared with a slow model on random drives.
-- Which cause is named for a missed watt, and gathering the slices into stretches and totals.
-- Reading the policy and the drive, and writing the report and the grants. A script checks the
-  built program's output for a ten-hour drive.
+- How the missed power is split when several loads were served before the driver. It's compared with
+  a slow model on random cars and drives, as are the limits, the grants and the allowance.
+- Reading the policy and the drive, cutting the rows into slices, and passing each settlement on to
+  the caller of `drive.play`.
+- Writing the report and the grants. A script checks the built program's output for a ten-hour drive,
+  including that the causes printed for each stretch add up.
 
+## What's checked at run time
 A policy's own rules, such as that its axes rise, are checked when it's read or built, and the number
-of demands is checked on each slice. Overflow is checked at run time wherever it isn't ruled out.
+of demands is checked on each slice. Overflow is checked wherever it isn't ruled out.
