@@ -93,8 +93,8 @@ The loads:
   step that covers its demand, and gets power with no demand only during its minimum run.
 - An essential load that isn't in its minimum rest couldn't reach a higher level toward its demand,
   even with all that the non-essential loads were given.
-- A minimum run is cut short only if the essential loads and other minimum runs leave too little
-  power, or if it's a comfort load's and an essential load is short.
+- A load gets what its minimum run holds, unless the essential loads and other minimum runs leave
+  too little power, or it's a comfort load and an essential load is short.
 - Each grant is exactly what the three rounds give, in order of priority as waiting has raised it.
 
 The driver:

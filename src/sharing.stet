@@ -116,6 +116,16 @@ pub fn share(requests: [Request], supply: Supply) -> List<Watts> {
   serve(edit grants, requests, order, supply, :minimum_runs(is_comfort_cut))
   spec second_round = grants
   serve(edit grants, requests, order, supply, :others(is_comfort_cut))
+
+  // A load that couldn't have what its minimum run holds gets no more in the last round.
+  prove every i, request in requests {
+    second_round[i] >= request.kept_w or grants[i] == second_round[i]
+  }
+
+  prove every i, request in requests {
+    request.class == :essential or second_round[i] <= request.kept_w
+  }
+
   prove held_grants(requests, grants) == second_round
   prove essential_grants(classes, grants) == first_round
   grants
