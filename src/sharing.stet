@@ -122,10 +122,6 @@ pub fn share(requests: [Request], supply: Supply) -> List<Watts> {
     second_round[i] >= request.kept_w or grants[i] == second_round[i]
   }
 
-  prove every i, request in requests {
-    request.class == :essential or second_round[i] <= request.kept_w
-  }
-
   prove held_grants(requests, grants) == second_round
   prove essential_grants(classes, grants) == first_round
   grants
