@@ -55,6 +55,15 @@ test "columns are found by name, among others" {
   expect played(recording) == [(0, [1, 2])]
 }
 
+test "a drive with two columns for one demand is refused" {
+  expect refusal("{header.trim()}, drive_w\n0,50,20,1,2, 90000\n")
+    == "line 1: there's more than one column named drive_w"
+}
+
+test "other columns are ignored, even if they share a name" {
+  expect played("{header.trim()},note,note\n0,50,20,1,2,a,b\n") == [(0, [1, 2])]
+}
+
 test "fractions are rounded, and braking asks for nothing" {
   expect played("{header}0,49.99999999,20.123456,99,0\n100,100,20,-4000.5,7.9\n")
     == [(0, [50, 0]), (100, [0, 7])]
