@@ -64,6 +64,32 @@ test "other columns are ignored, even if they share a name" {
   expect played("{header.trim()},note,note\n0,50,20,1,2,a,b\n") == [(0, [1, 2])]
 }
 
+test "a drive is played just when each column that it needs is there once" (seed: u32) {
+  var rng = random.new(seed)
+  needed: List<(Text, Text)> = [
+    ("time_ms", "7"),
+    ("charge_percent", "50"),
+    ("temperature_c", "20"),
+    ("drive_w", "1"),
+    ("fan_w", "2"),
+  ]
+
+  others: List<(Text, Text)> = [("note", "9"), ("", ""), ("drive", "9"), ("fan_w_2", "9")]
+  counts = needed.map(_ => if rng.below(6) == 0 { rng.below(4) } else { 1 })
+  var columns = List.filled_by(rng.below(5), _ => others[rng.below(others.size)])
+  for i, column in needed { columns.append(List.filled(counts[i], column)) }
+  rng.shuffle(edit columns)
+
+  headings = columns.map(((name, _)) => " ".repeat(rng.below(2)) + name + " ".repeat(rng.below(2)))
+  recording = "{headings.join(",")}\n{columns.map(((_, cell)) => cell).join(",")}\n"
+  if counts.find_where(count => count != 1) is some(i) {
+    how_many = if counts[i] == 0 { "no" } else { "more than one" }
+    expect refusal(recording) == "line 1: there's {how_many} column named {needed[i].0}"
+  } else {
+    expect played(recording) == [(7, [1, 2])]
+  }
+}
+
 test "fractions are rounded, and braking asks for nothing" {
   expect played("{header}0,49.99999999,20.123456,99,0\n100,100,20,-4000.5,7.9\n")
     == [(0, [50, 0]), (100, [0, 7])]
