@@ -47,8 +47,9 @@ finer rules, and the choices that the spec left open.
 
 ## The drive
 It's CSV, as in [examples/cold-climb.csv](examples/cold-climb.csv), with the columns `time_ms`,
-`charge_percent`, `temperature_c`, and `NAME_w` for each load's demand. Other columns are ignored.
-A row holds until the next one's time, and the last lasts for one slice.
+`charge_percent`, `temperature_c`, and `NAME_w` for each load's demand. Each has to be there just
+once, and other columns are ignored. A row holds until the next one's time, and the last lasts for
+one slice.
 
 ## The library
 Only src/main.stet reads or writes anything. From another module in src/:

@@ -14,6 +14,7 @@ pub data BadDrive { line: Int, problem: Problem }
 pub type Problem =
   | not_csv(csv.ErrorKind)
   | missing_column(Text)
+  | repeated_column(Text)
   | bad_cell(column: Text, expected: Text)
   | time_not_rising
   | no_rows
@@ -24,6 +25,7 @@ pub BadDrive is Shown {
     reason = match @problem {
       :not_csv(kind) => "{kind.message()}"
       :missing_column(column) => "there's no column named {column}"
+      :repeated_column(column) => "there's more than one column named {column}"
       :bad_cell(column, expected) => "{column} has to be {expected}"
       :time_not_rising => "time_ms has to be later than in the row before"
       :no_rows => "the drive has no rows"
@@ -84,6 +86,7 @@ fn Sample.slice(self, duration_ms: SliceMs) -> Slice {
 // Reads the rows one at a time. Columns are found by name, and any others are ignored.
 type Samples {
   rows: csv.Reader,
+  headings: List<Text>,
   time: Size,
   charge: Size,
   temperature: Size,
@@ -92,27 +95,36 @@ type Samples {
 }
 
 fn Samples.new(policy: Policy, recording: Str) -> Samples {
-  rows = csv.named_reader(recording, ',') catch e { fail not_csv(e) }
+  // `csv.named_reader` would refuse a repeated heading even in the columns that are ignored.
+  var rows = csv.reader(recording, ',')
+  _ = rows.next() catch e { fail not_csv(e) }
+  headings: List<Text> = rows.row.map(heading => heading.trim())
   Samples {
-    time: find_column(rows, "time_ms"),
-    charge: find_column(rows, "charge_percent"),
-    temperature: find_column(rows, "temperature_c"),
-    demands: policy.loads.map(load => find_column(rows, "{load.name}_w")),
+    time: find_column(headings, "time_ms"),
+    charge: find_column(headings, "charge_percent"),
+    temperature: find_column(headings, "temperature_c"),
+    demands: policy.loads.map(load => find_column(headings, "{load.name}_w")),
     driver: policy.driver_index(),
     rows,
+    headings,
   }
 }
 
 fn not_csv(e: csv.ParseError) -> BadDrive { BadDrive { line: e.line, problem: :not_csv(e.kind) } }
 
-fn find_column(rows: csv.Reader, name: Str) -> Size {
-  rows.names.find_where(heading => heading.trim() == name)
+fn find_column(headings: [Text], name: Str) -> Size {
+  if headings.count(heading => heading == name) > 1 {
+    fail BadDrive { line: 1, problem: :repeated_column(name) }
+  }
+
+  headings.find_where(heading => heading == name)
     else fail BadDrive { line: 1, problem: :missing_column(name) }
 }
 
 fn Samples.next(edit self) -> Sample? {
   has_row = @rows.next() catch e { fail not_csv(e) }
   if not has_row { return none }
+  if @rows.row.size != @headings.size { fail @error(:not_csv(:wrong_cell_count)) }
 
   time_ms = parse_time(@cell(@time)) else fail @bad_cell(@time, "a whole number, 0 or more")
   charge = parse_charge(@cell(@charge)) else fail @bad_cell(@charge, "a number from 0 to 100")
@@ -134,7 +146,7 @@ fn Samples.cell(self, column: Size) -> Str { @rows.row[column].trim() }
 fn Samples.error(self, take problem: Problem) -> BadDrive { BadDrive { line: @rows.line, problem } }
 
 fn Samples.bad_cell(self, column: Size, expected: Str) -> BadDrive {
-  @error(:bad_cell(@rows.names[column].trim(), expected))
+  @error(:bad_cell(@headings[column], expected))
 }
 
 fn parse_time(cell: Str) -> Time? { Time.of(try cell.to_int()) }

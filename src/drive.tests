@@ -114,6 +114,7 @@ test "a bad row is refused, with its line" {
     ("9,50,20,nan,1", "drive_w has to be a number from 0 to 1,000,000,000"),
     ("9,50,20,-inf,1", "drive_w has to be a number from 0 to 1,000,000,000"),
     ("9,50,20,1", "{csv.ErrorKind.wrong_cell_count.message()}"),
+    ("9,50,20,1,1,1", "{csv.ErrorKind.wrong_cell_count.message()}"),
   )
 
   expect refusal("{header}0,50,20,1,1\n{row}\n500,50,20,1,1\n") == "line 3: {reason}"
