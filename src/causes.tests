@@ -1,7 +1,7 @@
 import ./arbiter { Arbiter }
 import ./burst { Burst }
 import ./fixtures { car, second }
-import ./loads { Urgency }
+import ./loads { Class, Urgency }
 
 fn Arbiter.losses(edit self, take demands_w: List<Watts>) -> List<(Cause, Int)> {
   @settle(second(demands_w)).losses.map(loss => (loss.cause, Int(loss.watts)))
@@ -47,5 +47,12 @@ test "a load whose demand has stopped isn't called urgent" {
   var arbiter = Arbiter.new(car([Load { ..fan(9), steps_w: [20], min_run_ms: 5000, urgency }]))
   expect arbiter.losses([100, 20]) == []
   expect arbiter.losses([100, 20]) == [(:load(1, :urgency), 20)]
+  expect arbiter.losses([100, 0]) == [(:load(1, :minimum_run), 20)]
+}
+
+test "a load that asks for nothing is named for its minimum run, whatever its rank" {
+  load = Load { ..fan(20), class: each(Class.all), steps_w: [20], min_run_ms: 5000 }
+  var arbiter = Arbiter.new(car([load]))
+  expect arbiter.losses([0, 20]) == []
   expect arbiter.losses([100, 0]) == [(:load(1, :minimum_run), 20)]
 }
