@@ -171,6 +171,7 @@ pub spec fn names_true_causes(policy: Policy, past: [Turn], turn: Turn) -> Bool 
   }
 }
 
+// A rank ahead of the driver explains a grant only if the load asked for power.
 pub spec fn is_true_reason(
   reason: Reason,
   load: Load,
@@ -179,11 +180,11 @@ pub spec fn is_true_reason(
   driver: Int,
   grant_w: Int,
 ) -> Bool {
-  is_ahead = goes_before(requests, i, driver)
+  won_by_rank = requests[i].demand_w > 0 and goes_before(requests, i, driver)
   match reason {
-    :essential => is_ahead and load.class == :essential
-    :priority => is_ahead and load.priority >= requests[driver].priority
-    :urgency => is_ahead and requests[i].priority > load.priority
-    :minimum_run => not is_ahead and i != driver and grant_w <= requests[i].kept_w
+    :essential => won_by_rank and load.class == :essential
+    :priority => won_by_rank and load.priority >= requests[driver].priority
+    :urgency => won_by_rank and requests[i].priority > load.priority
+    :minimum_run => not won_by_rank and i != driver and grant_w <= requests[i].kept_w
   }
 }
