@@ -49,7 +49,8 @@
   were served before the driver, lowest ranked first. It's by the slice, so a load that helped to
   spend the allowance earlier isn't named for that.
 - A load that went before the driver for several reasons is named for the first of these: being
-  essential, its own priority, its urgency, and its minimum run.
+  essential, its own priority, its urgency, and its minimum run. But one that asks for nothing is
+  always named for its minimum run, since nothing else keeps it on.
 - In a drive, a demand is rounded down to a whole watt, and a charge or a temperature to the nearest
   thousandth. Times are whole milliseconds from 0 up, and have to rise. Only the driver's demand may
   be negative.

@@ -86,6 +86,7 @@ fn Contest.reason(self, index: Size) -> Reason {
 
   claim never panics
 
+  if @requests[index].demand_w == 0 { return :minimum_run }
   if @loads[index].class == :essential { return :essential }
   if @would_outrank_driver(index, @loads[index].priority) { return :priority }
   if @would_outrank_driver(index, @requests[index].priority) { :urgency } else { :minimum_run }
