@@ -181,10 +181,15 @@ pub spec fn is_true_reason(
   grant_w: Int,
 ) -> Bool {
   won_by_rank = requests[i].demand_w > 0 and goes_before(requests, i, driver)
+  is_essential = load.class == :essential
+
+  // Whether it would be ahead even if it hadn't waited.
+  unhurried = Request { ..requests[i], priority: load.priority }
+  is_ahead_anyway = goes_before(requests.with_item_at(i, unhurried), i, driver)
   match reason {
-    :essential => won_by_rank and load.class == :essential
-    :priority => won_by_rank and load.priority >= requests[driver].priority
-    :urgency => won_by_rank and requests[i].priority > load.priority
+    :essential => won_by_rank and is_essential
+    :priority => won_by_rank and not is_essential and is_ahead_anyway
+    :urgency => won_by_rank and not is_ahead_anyway and requests[i].priority > load.priority
     :minimum_run => not won_by_rank and i != driver and grant_w <= requests[i].kept_w
   }
 }
