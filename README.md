@@ -52,27 +52,25 @@ once, and other columns are ignored. A row holds until the next one's time, and 
 one slice.
 
 ## The library
-Only src/main.stet reads or writes anything. From another module in src/:
+[powershare.stet](powershare.stet) lists what it offers. It reads and writes nothing itself. Add it
+to a Stet program with `stet add DIR team/powershare`, where DIR is this folder, and then write:
 
-    import ./arbiter { Slice }
-    import ./policy
-    import ./replay { Replay }
-    import ./report
+    import team/powershare { Replay, Slice }
 
     pub fn floor_it(policy_json: Str) -> Text {
-      var replay = Replay.new(policy.parse(policy_json))
+      var replay = Replay.new(powershare.parse_policy(policy_json))
       slice = Slice { duration_ms: 100, charge: 50, temperature: 0, demands_w: [300, 0, 90_000, 0] }
       settled = replay.settle(slice)
-      "The motor got {settled.grants_w[2]} W.\n{report.describe(replay)}"
+      "The motor got {settled.grants_w[2]} W.\n{powershare.describe(replay)}"
     }
 
 Demands and grants are in the order of the policy's loads. `replay.stretches` has the explanations
-as data, and `drive.play` replays a whole CSV text. To settle slices with no record kept, use an
-`arbiter.Arbiter`.
+as data, and `powershare.play` replays a whole CSV text. To settle slices with no record kept, use
+an `Arbiter`.
 
 ## What's proved
 These hold for every policy and every series of slices, whether they're settled by `Arbiter.settle`,
-`Replay.settle` or `drive.play`. Rests, runs and waits are judged by the demands and grants so far,
+`Replay.settle` or `play`. Rests, runs and waits are judged by the demands and grants so far,
 and not by the library's own timers. Most of the rules are stated in
 [src/rules.stet](src/rules.stet), and those for stretches in [src/ledger.stet](src/ledger.stet).
 
@@ -115,7 +113,7 @@ They're about calls that return, so they don't rule out a panic.
 - How the missed power is split when several loads were served before the driver. It's compared with
   a slow model on random cars and drives, as are the limits, the grants and the allowance.
 - Reading the policy and the drive, cutting the rows into slices, and passing each settlement on to
-  the caller of `drive.play`.
+  the caller of `play`.
 - Writing the report and the grants. A script checks the built program's output for a ten-hour drive,
   including that the causes printed for each stretch add up.
 

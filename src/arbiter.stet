@@ -1,5 +1,5 @@
 // Settles one time slice after another, and keeps what each needs to know of those before it.
-import ./battery { Limits }
+import ./battery { Limits, OutsideTables }
 import ./burst { Allowance }
 import ./causes { Contest, Loss }
 import ./history { Turn, burst_left_mj, is_switched_off, running_ms, served_ms, waited_ms }
@@ -32,10 +32,11 @@ pub type Arbiter {
   pub readonly policy: Policy,
   pub readonly driver: Size,  // The position of the driver's load.
   pub readonly now_ms: Int,
-  pub readonly allowance: Allowance,
+  internal readonly allowance: Allowance,
   switches: List<Switch>,
   waits: List<Wait>,
-  pub readonly past: ProofOnly<List<Turn>>,  // Every slice, with the settlement that was returned.
+  // Every slice, with the settlement that was returned.
+  internal readonly past: ProofOnly<List<Turn>>,
 }
   claim @driver < @policy.loads.size and @policy.loads[@driver].name == @policy.driver
   claim @allowance.burst == @policy.burst
@@ -116,7 +117,7 @@ pub fn Arbiter.new(take policy: Policy, start_ms: Int = 0) -> Arbiter {
 
 // Settles the slice that begins at `now_ms`, and moves on to its end. It fails, and changes
 // nothing, if the charge or the temperature is outside the battery's tables.
-pub fn Arbiter.settle(edit self, slice: Slice) -> Settlement {
+pub fn Arbiter.settle(edit self, slice: Slice) -> Settlement fails OutsideTables {
   require slice.demands_w.size == @policy.loads.size
 
   claim identical(@policy, old @policy) and @driver == old @driver

@@ -145,7 +145,7 @@ spec fn spans(axis: [Reading], reading: Reading) -> Bool {
 
 // Fails beyond the tables' edges, where carrying on with the edge's value could allow full power to
 // a battery that's overheating.
-pub fn Battery.limits(self, charge: Percent, temperature: Celsius) -> Limits {
+pub fn Battery.limits(self, charge: Percent, temperature: Celsius) -> Limits fails OutsideTables {
   claim succeeds == @covers(charge, temperature)
   claim if succeeds { @gives(charge, temperature, result) }
   claim if succeeds { result.sustained_w <= result.peak_w }

@@ -3,7 +3,7 @@ part of replay
 
 // Whether the stretches are in order, with a gap between any two, and hold just the slices in which
 // the driver was short.
-pub spec fn covers_shortfalls(stretches: [Stretch], past: [Turn], driver: Int) -> Bool {
+spec fn covers_shortfalls(stretches: [Stretch], past: [Turn], driver: Int) -> Bool {
   (every later in 0..stretches.size {
     every earlier in 0..later { stretches[earlier].end_ms < stretches[later].start_ms }
   })
@@ -12,12 +12,12 @@ pub spec fn covers_shortfalls(stretches: [Stretch], past: [Turn], driver: Int) -
     }
 }
 
-pub spec fn Stretch.holds(self, turn: Turn) -> Bool { @start_ms <= turn.settled.start_ms < @end_ms }
+spec fn Stretch.holds(self, turn: Turn) -> Bool { @start_ms <= turn.settled.start_ms < @end_ms }
 
-pub spec fn Stretch.turns(self, past: [Turn]) -> [Turn] { past.filter(turn => @holds(turn)) }
+spec fn Stretch.turns(self, past: [Turn]) -> [Turn] { past.filter(turn => @holds(turn)) }
 
 // Whether a stretch is made of just these slices, and its energies are exactly theirs.
-pub spec fn Stretch.adds_up(self, turns: [Turn], driver: Int) -> Bool {
+spec fn Stretch.adds_up(self, turns: [Turn], driver: Int) -> Bool {
   (every turn in turns { turn.end_ms() <= @end_ms })
     and @end_ms - @start_ms == turns.sum(turn => turn.slice.duration_ms)
     and @asked_mj == turns.sum(turn => turn.demand_w(driver) * turn.slice.duration_ms)
@@ -26,7 +26,7 @@ pub spec fn Stretch.adds_up(self, turns: [Turn], driver: Int) -> Bool {
 }
 
 // Whether each cause answers for just the energy that these slices put down to it.
-pub spec fn Stretch.names_causes(self, turns: [Turn]) -> Bool {
+spec fn Stretch.names_causes(self, turns: [Turn]) -> Bool {
   every cause: Cause {
     (@missed_mj.get(cause) else 0)
       == turns.sum(turn => lost_w(turn.settled.losses, cause) * turn.slice.duration_ms)
@@ -34,7 +34,7 @@ pub spec fn Stretch.names_causes(self, turns: [Turn]) -> Bool {
 }
 
 // Whether the snapshot is of the first of these slices in which the most power was missing.
-pub spec fn Snapshot.is_worst_of(self, turns: [Turn], driver: Int) -> Bool {
+spec fn Snapshot.is_worst_of(self, turns: [Turn], driver: Int) -> Bool {
   (any turn in turns { @shows(turn, driver) }) and every turn in turns {
     turn.missing_w(driver) < @demand_w - @grant_w
       or (turn.missing_w(driver) == @demand_w - @grant_w and turn.settled.start_ms >= @at_ms)
@@ -51,7 +51,7 @@ spec fn Snapshot.shows(self, turn: Turn, driver: Int) -> Bool {
 }
 
 // Whether these are the totals of load `i` over all of the slices.
-pub spec fn Totals.adds_up(self, past: [Turn], i: Int) -> Bool {
+spec fn Totals.adds_up(self, past: [Turn], i: Int) -> Bool {
   @asked_mj == past.sum(turn => turn.demand_w(i) * turn.slice.duration_ms)
     and @granted_mj == past.sum(turn => turn.grant_w(i) * turn.slice.duration_ms)
     and @short_ms == past.sum(turn => if turn.is_short(i) { turn.slice.duration_ms } else { 0 })

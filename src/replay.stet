@@ -3,7 +3,7 @@
 part ledger
 
 import ./arbiter { Arbiter, Settlement, Slice }
-import ./battery { Limits }
+import ./battery { Limits, OutsideTables }
 import ./causes { Cause, Loss, lost_w }
 import ./history { Turn }
 import ./policy { Policy }
@@ -63,7 +63,7 @@ pub fn Replay.new(take policy: Policy, start_ms: Int = 0) -> Replay {
 }
 
 // Settles the drive's next slice. It fails, and changes nothing, when `Arbiter.settle` does.
-pub fn Replay.settle(edit self, slice: Slice) -> Settlement {
+pub fn Replay.settle(edit self, slice: Slice) -> Settlement fails OutsideTables {
   spec before = old @arbiter
 
   claim identical(@arbiter.policy, before.policy) and @start_ms == old @start_ms
