@@ -172,4 +172,17 @@ proof fn higher_table_weighs_more(
   }
 
   claim weighted_sum(low, row, column) <= weighted_sum(high, row, column)
+
+  // A program that adds this package doesn't get proofs/found, and needs the corners one at a time.
+  (i, j) = (row.index, column.index)
+  corner_weighs_more(low[i][j], high[i][j], row.width - row.offset, column.width - column.offset)
+  corner_weighs_more(low[i][j + 1], high[i][j + 1], row.width - row.offset, column.offset)
+  corner_weighs_more(low[i + 1][j], high[i + 1][j], row.offset, column.width - column.offset)
+  corner_weighs_more(low[i + 1][j + 1], high[i + 1][j + 1], row.offset, column.offset)
+}
+
+proof fn corner_weighs_more(low: Int, high: Int, height: Int, width: Int) {
+  require low <= high and height >= 0 and width >= 0
+
+  claim low * height * width <= high * height * width
 }
