@@ -6,8 +6,25 @@
 - **Is an essential load "short" when more power wouldn't help it?** Here it's short whenever it
   gets less than it asks for. So comfort loads are also cut while it rests, and while it asks for
   more than its top step.
-- **Which wins when the rules collide?** The battery's limit and the essential loads win over a
-  minimum run, which is then cut short. Nothing wins over a minimum rest, even for an essential load.
+- **Which wins when the rules collide?** The battery's limit and the essential loads win over another
+  class's minimum run, which is then cut short. Nothing wins over a minimum rest, even for an
+  essential load, so cooling whose demand stops for one slice sits out its whole rest.
+- **May an essential load that asks for nothing keep another one short?** Here it may, during its
+  minimum run, if its priority is higher. So on a nearly flat battery, idle cooling can run on while
+  steering goes short. Serving all essential demands first would cut such runs short.
+- **May comfort spend the burst allowance by way of the driver?** Here it may, when it goes before
+  the driver. With 50 kW sustained and the driver asking for just that, a 5 kW heater empties 200 kJ
+  in 40 s. The driver's next shortfall is then put down to the allowance, and the heater isn't named.
+  The alternative is to cut comfort whenever the total would be above the sustained power.
+- **Should a trickle start a minimum run?** Here it does. A load with no steps that picks up 1 W of
+  leftover power then holds its whole demand ahead of the driver, whatever its priority. It could
+  hold just the level that it started at.
+- **How long is an urgent load's turn if it has no minimum run?** Here it's one slice, and then its
+  rest begins. So what it gets over a drive depends heavily on `--slice-ms`.
+- **How long may a gap in a recording be?** Here there's no limit, and the row before it holds
+  throughout, as if the car had driven on. If a logger's clock jumps from 0 to the calendar time, the
+  replay takes about an hour, and `--grants` writes hundreds of gigabytes. A longest gap could be
+  refused, or treated as parking.
 - **What's allowed outside the tables?** Nothing is guessed: a charge or a temperature beyond a
   table's edge is refused.
 - **Does regenerative braking add power?** Not here. A negative demand from the driver counts as
@@ -19,7 +36,8 @@
    from it.
 3. Comfort loads get nothing while an essential load is short.
 4. A load that has been switched off stays off for its minimum rest.
-5. An essential load never goes without power that a non-essential load was given.
+5. Outside its minimum rest, an essential load never goes without power that it could use and that
+   a non-essential load was given.
 6. The driver never gets more power than requested, and gets less only when none is left.
 7. Every stretch in which the driver got less is reported, with causes that add up to what was
    missed.
@@ -54,6 +72,7 @@
 - In a drive, a demand is rounded down to a whole watt, and a charge or a temperature to the nearest
   thousandth. Times are whole milliseconds from 0 up, and have to rise. Only the driver's demand may
   be negative.
+- A drive has to be UTF-8 and well-formed CSV throughout, even in the columns that are ignored.
 - A policy is refused if it has an unknown field, or a peak below the sustained power.
 - To keep the arithmetic exact, a power is at most 10^9 W, a slice 10^9 ms, a burst capacity
   10^15 J and a temperature 10^6 C, and a priority fits in 32 bits.

@@ -34,7 +34,7 @@ It's JSON, as in [examples/policy.json](examples/policy.json).
 
 | A load's field | Meaning |
 |-|-|
-| `class` | `essential`, `normal` or `comfort`. Comfort loads don't draw on a burst. |
+| `class` | `essential`, `normal` or `comfort`. A comfort load takes only sustained power. But if it goes before the driver, it can push the driver into a burst, and so spend the allowance. |
 | `priority` | A higher number goes first, and a tie goes to the load that's listed first. |
 | `steps_w` | The only levels that it can run at. It wants the lowest that covers its demand, and takes a lower one if that doesn't fit. |
 | `min_run_ms` | Once on, it holds its lowest step this long, even if its demand stops. With no steps, it holds whatever it asks for. |
@@ -71,7 +71,8 @@ an `Arbiter`.
 ## What's proved
 These hold for every policy and every series of slices, whether they're settled by `Arbiter.settle`,
 `Replay.settle` or `play`. Rests, runs and waits are judged by the demands and grants so far,
-and not by the library's own timers. Most of the rules are stated in
+and not by the library's own timers. They're judged at the start of each slice, so a run or a rest
+that ends inside a slice lasts to the end of it. Most of the rules are stated in
 [src/rules.stet](src/rules.stet), and those for stretches in [src/ledger.stet](src/ledger.stet).
 
 The battery:
@@ -100,7 +101,9 @@ The driver:
 - The driver never gets more than requested, and gets less only when all the available power was
   given out. The causes of a slice's shortfall add up to exactly the watts that were missed.
 - The peak power and the burst allowance answer for just what would have been missed with no other
-  load. A load is named only if it was given that much power, and for a reason that's true of it.
+  load. A cause that names a load is for no more than that load was given. Its reason is the first
+  that put the load ahead of the driver: being essential, its own priority, its urgency or its
+  minimum run. A load that asks for nothing is always named for its minimum run.
 - A replay's stretches hold every slice in which the driver got less and no other, and no two of them
   touch. Each one's causes add up to exactly what was missed in it, and each cause is the sum of that
   cause over its slices. Its worst slice is the first in which the most was missing.

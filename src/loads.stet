@@ -3,7 +3,7 @@ import json { Json }
 import ./units { Millis, Watts }
 
 // Essential loads are served first. Comfort loads get nothing while an essential load is short, and
-// never draw on a burst.
+// only take what's left of the sustained power at their turn.
 pub type Class = essential | normal | comfort
 
 pub type Priority = i32  // A higher number is served first.
