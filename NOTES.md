@@ -1,21 +1,9 @@
 # Notes
 
 ## Open questions about the spec
-- **Is driving essential?** The spec doesn't say, so the policy chooses. If it isn't, heating or
-  cooling that has waited long enough can take power from the driver.
-- **Is an essential load "short" when more power wouldn't help it?** Here it's short whenever it
-  gets less than it asks for. So comfort loads are also cut while it rests, and while it asks for
-  more than its top step.
-- **Which wins when the rules collide?** The battery's limit and the essential loads win over another
-  class's minimum run, which is then cut short. Nothing wins over a minimum rest, even for an
-  essential load, so cooling whose demand stops for one slice sits out its whole rest.
 - **May an essential load that asks for nothing keep another one short?** Here it may, during its
   minimum run, if its priority is higher. So on a nearly flat battery, idle cooling can run on while
   steering goes short. Serving all essential demands first would cut such runs short.
-- **May comfort spend the burst allowance by way of the driver?** Here it may, when it goes before
-  the driver. With 50 kW sustained and the driver asking for just that, a 5 kW heater empties 200 kJ
-  in 40 s. The driver's next shortfall is then put down to the allowance, and the heater isn't named.
-  The alternative is to cut comfort whenever the total would be above the sustained power.
 - **Should a trickle start a minimum run?** Here it does. A load with no steps that picks up 1 W of
   leftover power then holds its whole demand ahead of the driver, whatever its priority. It could
   hold just the level that it started at.
@@ -25,10 +13,6 @@
   throughout, as if the car had driven on. If a logger's clock jumps from 0 to the calendar time, the
   replay takes about an hour, and `--grants` writes hundreds of gigabytes. A longest gap could be
   refused, or treated as parking.
-- **What's allowed outside the tables?** Nothing is guessed: a charge or a temperature beyond a
-  table's edge is refused.
-- **Does regenerative braking add power?** Not here. A negative demand from the driver counts as
-  none, and neither feeds other loads nor refills the burst allowance.
 
 ## Rules that must always hold
 1. The grants, in whole watts, never add up to more than the available power.
@@ -51,6 +35,15 @@
 - A drive starts with a full burst allowance, and with every load off and rested.
 - The charge and the temperature come from the recording, and don't respond to the grants. Nor is
   a demand that wasn't met carried over to later slices.
+- A charge or a temperature beyond a table's edge is refused.
+- Braking adds no power. A negative demand from the driver counts as none, and neither feeds other
+  loads nor refills the burst allowance.
+- The policy says whether driving is essential. If it isn't, heating or cooling that has waited long
+  enough can take power from the driver.
+- A load is short whenever it gets less than it asks for. So comfort loads are also cut while an
+  essential load asks during its rest, or asks for more than its top step.
+- The battery's limit and essential loads can cut a minimum run. Nothing cuts a rest, even for an
+  essential load, so cooling whose demand stops for one slice may sit out its whole rest.
 - A load is on while it gets any power. Its rest begins whatever switched it off, even the end of
   its own demand. Changing steps restarts neither its run nor its rest.
 - Among essential loads only priority and urgency count, so a minimum run gives no place ahead of
@@ -59,7 +52,7 @@
   Its urgency is gone from the first slice in which it asks for nothing, or once it has been served
   in full for the length of its minimum run (one slice if it has none).
 - Comfort loads only take what's left of the sustained power when their turn comes. One that goes
-  before the driver can still make the driver's burst larger.
+  before the driver can push the driver into a burst, and so spend the allowance.
 - The driver's load can't be a comfort load, or have steps, a minimum run or a minimum rest, since
   the motor has to follow the pedal.
 - The driver's missed power is put down first to the peak power and then to the burst allowance,
