@@ -98,6 +98,23 @@ test "an essential load or the battery cuts a minimum run short, and the rest fo
   for watts in [0, 20] { expect arbiter.grants([0, 0, 20]) == [0, 0, watts] }
 }
 
+test "an idle essential load gives way to one that asks, and then rests" {
+  cooling = Load {
+    name: "cooling",
+    class: :essential,
+    priority: 99,
+    steps_w: [50],
+    min_run_ms: 9000,
+    min_rest_ms: 2000,
+  }
+
+  var arbiter = Arbiter.new(car([cooling, steering()]))
+  expect arbiter.grants([0, 50, 60]) == [0, 50, 50]
+  expect arbiter.grants([100, 0, 50]) == [0, 50, 50]
+  expect arbiter.grants([100, 0, 51]) == [49, 0, 51]
+  for watts in [0, 50] { expect arbiter.grants([0, 50, 0]) == [0, watts, 0] }
+}
+
 // It passes the driver's priority of 10 once it has waited 3 s.
 fn urgent_heater() -> Load {
   Load { ..heater(), urgency: Urgency { every_ms: 500, up_to: 11 } }

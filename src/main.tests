@@ -78,3 +78,72 @@ test "a drive that fails partway leaves the earlier grants" with scenarios {
     expect read_file("out.csv") == "earlier"
   })
 }
+
+const drive_load = `{"name": "drive", "class": "normal", "priority": 50}`
+
+// Runs a car whose battery always allows `watts`, with no burst. Each row is a time and then the
+// demands, which `columns` names.
+fn run_flat(
+  watts: Int,
+  loads: [Str],
+  columns: Str,
+  rows: [Str],
+  options: Str = "",
+) -> CommandResult {
+  cells = "[[{watts}, {watts}], [{watts}, {watts}]]"
+  policy_json = `{"battery": {"charge_percent": [0, 100], "temperature_c": [-30, 60], `
+    + "\"sustained_w\": {cells}, \"peak_w\": {cells}}, "
+    + `"burst": {"capacity_j": 0, "refill_w": 0}, "driver": "drive", `
+    + "\"loads\": [{loads.join(", ")}]}"
+  write_file("policy.json", policy_json)
+
+  lines = rows.map(row => "{row},50,20\n")
+  write_file("drive.csv", "time_ms,{columns},charge_percent,temperature_c\n{lines.join("")}")
+  run_command("policy.json drive.csv {options}")
+}
+
+fn run_cooling_first(watts: Int, rows: [Str]) -> CommandResult {
+  cooling = `{"name": "cooling", "class": "essential", "priority": 100, "steps_w": [500, 2000], `
+    + `"min_run_ms": 10000, "min_rest_ms": 5000}`
+  steering = `{"name": "steering", "class": "essential", "priority": 90}`
+  run_flat(watts, [cooling, steering, drive_load], "cooling_w,steering_w,drive_w", rows)
+}
+
+test "idle cooling doesn't starve steering" with scenarios {
+  with_example(() => {
+    expect run_cooling_first(600, ["0,500,0,0", "1000,0,400,0", "12000,0,0,0"]) == CommandResult {
+      stdout: """
+        From 0 s to 12.1 s, the driver got less than requested in 0 stretches.
+
+        load        asked  granted  short for
+        cooling     500 J    500 J        0 s
+        steering  4,400 J  4,400 J        0 s
+        drive         0 J      0 J        0 s
+
+        """,
+    }
+  })
+}
+
+test "idle cooling answers for the driver's missed power before steering does" with scenarios {
+  with_example(() => {
+    expect run_cooling_first(1000, ["0,500,0,0", "1000,0,400,700", "12000,0,0,0"])
+      == CommandResult {
+        stdout: """
+          From 0 s to 12.1 s, the driver got less than requested in 1 stretch.
+
+          1 s to 12 s: missed 5,600 J of 7,700 J
+            4,500 J  went to cooling, which was in its minimum run
+            1,100 J  went to steering, which is essential
+            The worst was at 1 s, with 100 W of 700 W.
+            At 50% and 20 C, the tables allow 1,000 W sustained and 1,000 W peak.
+
+          load        asked  granted  short for
+          cooling     500 J  5,000 J        0 s
+          steering  4,400 J  4,400 J        0 s
+          drive     7,700 J  2,100 J       11 s
+
+          """,
+      }
+  })
+}
