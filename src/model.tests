@@ -71,6 +71,17 @@ fn priority(load: Load, events: [Event], demand_w: Int) -> Int {
   min(load.priority + waited_ms / urgency.every_ms, Int(urgency.up_to))
 }
 
+// The loads in the order that they're served.
+fn ranked(loads: [Load], history: [List<Event>], slice: Slice) -> List<Int> {
+  by_priority = List
+    .filled_by(loads.size, i => i)
+    .sorted_by(i => (-priority(loads[i], history[i], slice.demands_w[i]), i))
+  essential = by_priority.filter(i => loads[i].class == :essential)
+  essential.filter(i => slice.demands_w[i] > 0)
+    + essential.filter(i => slice.demands_w[i] == 0)
+    + by_priority.filter(i => loads[i].class != :essential)
+}
+
 fn held_level(load: Load, events: [Event], demand_w: Int) -> Int {
   on_ms = streak_ms(events, event => event.grant_w > 0)
   if on_ms == 0 or on_ms >= load.min_run_ms { return 0 }
@@ -90,9 +101,7 @@ fn grants(
   available_w: Int,
 ) -> List<Int> {
   loads = policy.loads
-  order = List
-    .filled_by(loads.size, i => i)
-    .sorted_by(i => (-priority(loads[i], history[i], slice.demands_w[i]), i))
+  order = ranked(loads, history, slice)
   var given = List<Int>.filled(loads.size, 0)
   for round in 0..3 {
     for i in order {
@@ -125,13 +134,9 @@ fn blamed(
 ) -> List<(Int, Int)> {
   loads = policy.loads
   driver = loads.find_where(load => load.name == policy.driver) else panic("a policy has a driver")
-  order = List.filled_by(loads.size, i => i).sorted_by(i => {
-    (loads[i].class == :essential, priority(loads[i], history[i], slice.demands_w[i]), -i)
-  })
-
   var left_w = min(slice.demands_w[driver], available_w) - given[driver]
   var shares = List<(Int, Int)>()
-  for i in order {
+  for i in ranked(loads, history, slice).reversed() {
     watts = min(left_w, given[i])
     if i == driver or watts == 0 { continue }
     shares.push((i, watts))

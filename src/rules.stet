@@ -5,7 +5,7 @@ import ./history { Turn, burst_left_mj, held_w, is_in_minimum_run, is_resting, p
 import ./loads { Load, is_level, level_covering }
 import ./policy { Policy }
 import ./rounds { are_runs_held, goes_before, is_comfort_sustained, is_shared_in_order }
-import ./sharing { Request, could_rise, essential_grants }
+import ./sharing { Request, could_rise }
 import ./units { Watts }
 
 // Whether each of these slices keeps the rules, given those before it.
@@ -86,11 +86,14 @@ pub spec fn gives_no_excess(policy: Policy, past: [Turn], turn: Turn) -> Bool {
 }
 
 // Unless it's resting, an essential load couldn't get closer to its demand even with all that the
-// other classes were given.
+// other classes, and the loads that ask for nothing, were given.
 pub spec fn protects_essentials(policy: Policy, past: [Turn], turn: Turn) -> Bool {
   settled = turn.settled
-  classes = policy.loads.map(load => load.class)
-  spare_w = settled.available_w - essential_grants(classes, settled.grants_w).sum()
+  needed_w = range_list(0, policy.loads.size).sum(i => {
+    if policy.loads[i].class == :essential and turn.demand_w(i) > 0 { turn.grant_w(i) } else { 0 }
+  })
+
+  spare_w = settled.available_w - needed_w
   every i, load in policy.loads {
     if load.class == :essential and not is_resting(past, i, load, settled.start_ms) {
       wanted_w = level_covering(load.steps_w, turn.demand_w(i))
