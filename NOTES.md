@@ -1,9 +1,6 @@
 # Notes
 
 ## Open questions about the spec
-- **May an essential load that asks for nothing keep another one short?** Here it may, during its
-  minimum run, if its priority is higher. So on a nearly flat battery, idle cooling can run on while
-  steering goes short. Serving all essential demands first would cut such runs short.
 - **Should a trickle start a minimum run?** Here it does. A load with no steps that picks up 1 W of
   leftover power then holds its whole demand ahead of the driver, whatever its priority. It could
   hold just the level that it started at.
@@ -21,7 +18,7 @@
 3. Comfort loads get nothing while an essential load is short.
 4. A load that has been switched off stays off for its minimum rest.
 5. Outside its minimum rest, an essential load never goes without power that it could use and that
-   a non-essential load was given.
+   was given to a non-essential load, or to a load that asks for nothing.
 6. The driver never gets more power than requested, and gets less only when none is left.
 7. Every stretch in which the driver got less is reported, with causes that add up to what was
    missed.
@@ -46,8 +43,10 @@
   essential load, so cooling whose demand stops for one slice may sit out its whole rest.
 - A load is on while it gets any power. Its rest begins whatever switched it off, even the end of
   its own demand. Changing steps restarts neither its run nor its rest.
-- Among essential loads only priority and urgency count, so a minimum run gives no place ahead of
-  another essential load. No priority or urgency puts another class ahead of them.
+- An essential load that asks for nothing ranks below every essential load that asks for power. If
+  its lowest step then doesn't fit, it goes off and its rest begins. Otherwise only priority and
+  urgency count among essential loads, so a minimum run gives no place ahead of another one. No
+  priority or urgency puts another class ahead of them, even when they ask for nothing.
 - A load is waiting while it gets less than the level that covers its demand, even during a rest.
   Its urgency is gone from the first slice in which it asks for nothing, or once it has been served
   in full for the length of its minimum run (one slice if it has none).

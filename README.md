@@ -42,8 +42,8 @@ It's JSON, as in [examples/policy.json](examples/policy.json).
 | `urgency` | It gains a point of priority for each `every_ms` that it's kept waiting, `up_to` that priority. |
 
 Each slice is shared in three rounds, each in order of priority: the essential loads, then what the
-other loads' minimum runs hold, and then the rest of what they want. [NOTES.md](NOTES.md) has the
-finer rules, and the choices that the spec left open.
+other loads' minimum runs hold, and then the rest of what they want. But an essential load that asks
+for nothing goes after every one that asks for power. [NOTES.md](NOTES.md) has the finer rules.
 
 ## The drive
 It's CSV, as in [examples/cold-climb.csv](examples/cold-climb.csv), with the columns `time_ms`,
@@ -92,10 +92,11 @@ The loads:
 - A load with steps is on one of them, or off. A load gets more than it asks for only on the lowest
   step that covers its demand, and gets power with no demand only during its minimum run.
 - An essential load that isn't in its minimum rest couldn't reach a higher level toward its demand,
-  even with all that the non-essential loads were given.
+  even with all that the non-essential loads, and those that ask for nothing, were given in that slice.
 - A load gets what its minimum run holds, unless the essential loads and other minimum runs leave
   too little power, or it's a comfort load and an essential load is short.
-- Each grant is exactly what the three rounds give, in order of priority as waiting has raised it.
+- Each grant is exactly what the three rounds give, in order of priority as waiting has raised it,
+  with the essential loads that ask for nothing last in their round.
 
 The driver:
 - The driver never gets more than requested, and gets less only when all the available power was

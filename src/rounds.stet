@@ -4,10 +4,15 @@ import ./loads { Class }
 import ./sharing { Request, Supply, could_rise, essential_grants, has_short_essential }
 import ./units { Watts }
 
-// Essential loads go first, then the higher priority, and then the load that's listed first.
+// Essential loads go first, and among them those that ask for power. Then it's the higher priority,
+// and then the load that's listed first.
 pub spec fn goes_before(requests: [Request], a: Int, b: Int) -> Bool {
   if (requests[a].class == :essential) != (requests[b].class == :essential) {
     return requests[a].class == :essential
+  }
+
+  if requests[a].class == :essential and (requests[a].demand_w > 0) != (requests[b].demand_w > 0) {
+    return requests[a].demand_w > 0
   }
 
   if requests[a].priority == requests[b].priority {

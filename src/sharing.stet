@@ -37,8 +37,11 @@ pub fn ranking(requests: [Request]) -> List<Size> {
   order
 }
 
-fn outranks(a: Request, b: Request) -> Bool {
-  (a.class == :essential, a.priority) > (b.class == :essential, b.priority)
+fn outranks(a: Request, b: Request) -> Bool { (a.tier(), a.priority) > (b.tier(), b.priority) }
+
+// A higher tier goes first, whatever the priorities.
+fn Request.tier(self) -> Int {
+  if @class != :essential { 0 } else if @demand_w == 0 { 1 } else { 2 }
 }
 
 pub spec fn has_short_essential(requests: [Request], grants: [Watts]) -> Bool {
