@@ -81,12 +81,20 @@ test "a minimum run outlasts the demand" {
   for watts in [20, 0] { expect arbiter.grants([0, 0]) == [0, watts] }
 }
 
-test "with no steps, a minimum run holds the demand and ends with it" {
+test "with no steps, a minimum run holds its starting level, and ends with the demand" {
   var arbiter = Arbiter.new(car([Load { ..heater(), steps_w: [], min_run_ms: 9000 }]))
   expect arbiter.grants([0, 7]) == [0, 7]
-  expect arbiter.grants([100, 9]) == [91, 9]
+  expect arbiter.grants([100, 9]) == [93, 7]
   expect arbiter.grants([100, 0]) == [100, 0]
   expect arbiter.grants([100, 9]) == [100, 0]
+}
+
+test "each run of a load with no steps has its own starting level" {
+  var arbiter = Arbiter.new(car([Load { ..heater(), steps_w: [], min_run_ms: 2000 }]))
+  for watts in [30, 5, 20] {
+    expect arbiter.grants([100 - watts, 40]) == [100 - watts, watts]
+    for held_w in [watts, 0] { expect arbiter.grants([100, 40]) == [100 - held_w, held_w] }
+  }
 }
 
 test "an essential load or the battery cuts a minimum run short, and the rest follows" {

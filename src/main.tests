@@ -147,3 +147,58 @@ test "idle cooling answers for the driver's missed power before steering does" w
       }
   })
 }
+
+fn run_stepless_heater(rows: [Str]) -> CommandResult {
+  heater = `{"name": "heater", "class": "comfort", "priority": 1, "min_run_ms": 15000}`
+  run_flat(50_000, [drive_load, heater], "drive_w,heater_w", rows)
+}
+
+test "a minimum run that starts on one watt holds one watt" with scenarios {
+  report = """
+    From 0 s to 20 s, the driver got less than requested in 1 stretch.
+
+    0.1 s to 15 s: missed 14.9 J of 745,000 J
+      14.9 J  went to heater, which was in its minimum run
+      The worst was at 0.1 s, with 49,999 W of 50,000 W.
+      At 50% and 20 C, the tables allow 50,000 W sustained and 50,000 W peak.
+
+    load          asked    granted  short for
+    drive   999,999.9 J  999,985 J     14.9 s
+    heater    100,000 J       15 J       20 s
+
+    """
+
+  rows = ["0,49999,5000", "100,50000,5000", "19900,50000,5000"]
+  with_example(() => {
+    expect run_stepless_heater(rows) == CommandResult { stdout: report }
+  })
+}
+
+test "later grants don't change the level that a minimum run holds" with scenarios {
+  report = """
+    From 0 s to 20 s, the driver got less than requested in 1 stretch.
+
+    2 s to 15 s: missed 35,000 J of 650,000 J
+      35,000 J  went to heater, which was in its minimum run
+      The worst was at 2 s, with 47,000 W of 50,000 W.
+      At 50% and 20 C, the tables allow 50,000 W sustained and 50,000 W peak.
+
+    load        asked    granted  short for
+    drive   987,000 J  952,000 J       13 s
+    heater   92,000 J   43,000 J       17 s
+
+    """
+
+  rows = [
+    "0,47000,5000",
+    "1000,40000,5000",
+    "2000,50000,5000",
+    "4000,50000,1000",
+    "6000,50000,5000",
+    "19900,50000,5000",
+  ]
+
+  with_example(() => {
+    expect run_stepless_heater(rows) == CommandResult { stdout: report }
+  })
+}
