@@ -197,6 +197,7 @@ pub fn Arbiter.settle(edit self, slice: Slice) -> Settlement fails OutsideTables
   prove requests == rules.due_requests(@policy, @past, turn)
   prove rules.follows_priority(@policy, @past, turn)
   prove rules.holds_minimum_runs(@policy, @past, turn)
+  prove rules.limits_minimum_runs(@policy, @past, turn)
   prove rules.keeps_comfort_off_burst(@policy, @past, turn)
   prove rules.names_true_causes(@policy, @past, turn) by {
     prove every i, load in @policy.loads { load.name != @policy.driver or i == @driver }

@@ -49,6 +49,13 @@ pub spec fn running_ms(past: [Turn], i: Int) -> Int {
   running_ms(past[..past.size - 1], i) + latest.slice.duration_ms
 }
 
+// What load `i` was granted in the slice that switched it on, or 0 if it's off.
+pub spec fn starting_w(past: [Turn], i: Int) -> Watts {
+  latest = past.last() else return 0
+  earlier_w = starting_w(past[..past.size - 1], i)
+  if latest.grant_w(i) > 0 and earlier_w > 0 { earlier_w } else { latest.grant_w(i) }
+}
+
 pub spec fn is_in_minimum_run(past: [Turn], i: Int, load: Load) -> Bool {
   0 < running_ms(past, i) < load.min_run_ms
 }

@@ -85,7 +85,9 @@ fn ranked(loads: [Load], history: [List<Event>], slice: Slice) -> List<Int> {
 fn held_level(load: Load, events: [Event], demand_w: Int) -> Int {
   on_ms = streak_ms(events, event => event.grant_w > 0)
   if on_ms == 0 or on_ms >= load.min_run_ms { return 0 }
-  if load.steps_w.is_empty() { demand_w } else { load.steps_w[0] }
+  if not load.steps_w.is_empty() { return load.steps_w[0] }
+  last_off = events.find_last_where(event => event.grant_w == 0) else -1
+  min(demand_w, events[last_off + 1].grant_w)
 }
 
 fn is_resting(load: Load, events: [Event]) -> Bool {

@@ -96,6 +96,22 @@ pub spec fn are_runs_held(requests: [Request], supply: Supply, grants: [Watts]) 
   }
 }
 
+// Whether load `i` has more than `level_w` only where no load ranked ahead of it could use that.
+pub spec fn is_won_by_rank(
+  requests: [Request],
+  supply: Supply,
+  grants: [Watts],
+  i: Int,
+  level_w: Int,
+) -> Bool {
+  every j, ahead in requests {
+    spare_w = ceiling_w(supply, ahead.class) - grants.sum() + max(grants[i] - level_w, 0)
+    not goes_before(requests, j, i)
+      or (ahead.class == :comfort and has_short_essential(requests, grants))
+      or not could_rise(ahead.steps_w, grants[j], ahead.wanted_w, spare_w)
+  }
+}
+
 pub proof fn raise_keeps_comfort_sustained(
   requests: [Request],
   supply: Supply,

@@ -1,10 +1,14 @@
 // The rules that every slice is proved to keep. Each is stated by what a caller can see: the
 // policy, the slices so far, and the settlements that were returned for them.
 import ./causes { Reason, lost_w }
-import ./history { Turn, burst_left_mj, held_w, is_in_minimum_run, is_resting, priority_now }
+import ./history {
+  Turn, burst_left_mj, held_w, is_in_minimum_run, is_resting, priority_now, starting_w,
+}
 import ./loads { Load, is_level, level_covering }
 import ./policy { Policy }
-import ./rounds { are_runs_held, goes_before, is_comfort_sustained, is_shared_in_order }
+import ./rounds {
+  are_runs_held, goes_before, is_comfort_sustained, is_shared_in_order, is_won_by_rank,
+}
 import ./sharing { Request, could_rise }
 import ./units { Watts }
 
@@ -26,6 +30,7 @@ pub spec fn keeps_rules(policy: Policy, past: [Turn], turn: Turn) -> Bool {
     and protects_essentials(policy, past, turn)
     and follows_priority(policy, past, turn)
     and holds_minimum_runs(policy, past, turn)
+    and limits_minimum_runs(policy, past, turn)
     and keeps_comfort_off_burst(policy, past, turn)
     and serves_driver(policy, turn)
     and names_true_causes(policy, past, turn)
@@ -113,6 +118,16 @@ pub spec fn follows_priority(policy: Policy, past: [Turn], turn: Turn) -> Bool {
 // own.
 pub spec fn holds_minimum_runs(policy: Policy, past: [Turn], turn: Turn) -> Bool {
   are_runs_held(due_requests(policy, past, turn), turn.supply(), turn.settled.grants_w)
+}
+
+// A load with no steps gets more than it started with only by its rank.
+pub spec fn limits_minimum_runs(policy: Policy, past: [Turn], turn: Turn) -> Bool {
+  requests = due_requests(policy, past, turn)
+  every i, load in policy.loads {
+    if load.steps_w.is_empty() {
+      is_won_by_rank(requests, turn.supply(), turn.settled.grants_w, i, starting_w(past, i))
+    }
+  }
 }
 
 // Comfort loads together take no more than the essential loads left of the sustained power.
