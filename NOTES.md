@@ -1,9 +1,6 @@
 # Notes
 
 ## Open questions about the spec
-- **Should a trickle start a minimum run?** Here it does. A load with no steps that picks up 1 W of
-  leftover power then holds its whole demand ahead of the driver, whatever its priority. It could
-  hold just the level that it started at.
 - **How long is an urgent load's turn if it has no minimum run?** Here it's one slice, and then its
   rest begins. So what it gets over a drive depends heavily on `--slice-ms`.
 - **How long may a gap in a recording be?** Here there's no limit, and the row before it holds
@@ -27,6 +24,7 @@
 9. No priority or urgency cuts a minimum run short for a load that's neither essential nor in a
    minimum run of its own.
 10. Comfort loads together take no more than the essential loads left of the sustained power.
+11. A minimum run alone never gives a load with no steps more than it started with.
 
 ## Other rules
 - A drive starts with a full burst allowance, and with every load off and rested.

@@ -37,7 +37,7 @@ It's JSON, as in [examples/policy.json](examples/policy.json).
 | `class` | `essential`, `normal` or `comfort`. A comfort load takes only sustained power. But if it goes before the driver, it can push the driver into a burst, and so spend the allowance. |
 | `priority` | A higher number goes first, and a tie goes to the load that's listed first. |
 | `steps_w` | The only levels that it can run at. It wants the lowest that covers its demand, and takes a lower one if that doesn't fit. |
-| `min_run_ms` | Once on, it holds its lowest step this long, even if its demand stops. With no steps, it holds whatever it asks for. |
+| `min_run_ms` | Once on, it holds its lowest step this long, even if its demand stops. With no steps, it holds the lesser of its present demand and the grant that switched it on, and competes for any more by its rank. |
 | `min_rest_ms` | Once off, it stays off this long. |
 | `urgency` | It gains a point of priority for each `every_ms` that it's kept waiting, `up_to` that priority. |
 
@@ -95,6 +95,8 @@ The loads:
   even with all that the non-essential loads, and those that ask for nothing, were given in that slice.
 - A load gets what its minimum run holds, unless the essential loads and other minimum runs leave
   too little power, or it's a comfort load and an essential load is short.
+- A load with no steps gets more than the grant that switched it on only by its rank: no load ahead
+  of it could have used the extra.
 - Each grant is exactly what the three rounds give, in order of priority as waiting has raised it,
   with the essential loads that ask for nothing last in their round.
 

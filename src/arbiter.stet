@@ -2,7 +2,9 @@
 import ./battery { Limits, OutsideTables }
 import ./burst { Allowance }
 import ./causes { Contest, Loss }
-import ./history { Turn, burst_left_mj, is_switched_off, running_ms, served_ms, waited_ms }
+import ./history {
+  Turn, burst_left_mj, is_switched_off, running_ms, served_ms, starting_w, waited_ms,
+}
 import ./loads { Load, level_covering }
 import ./policy { Policy }
 import ./rounds
@@ -68,7 +70,7 @@ pub type Arbiter {
     if switch is :off(since_ms) { since_ms <= @now_ms }
   }
   claim every i, switch in @switches {
-    (switch is :on(_)) == (@past.last() is some(latest) and latest.grant_w(i) > 0)
+    (switch is :on(_, _)) == (@past.last() is some(latest) and latest.grant_w(i) > 0)
   }
 
   claim every i, load in @policy.loads {
@@ -89,9 +91,13 @@ pub type Arbiter {
     }
   }
 
-  // A run is counted from when it began.
+  // A run is counted from when it began, and remembers the grant that began it.
   claim every i, switch in @switches {
-    running_ms(@past, i) == if switch is :on(since_ms) { @now_ms - since_ms } else { 0 }
+    running_ms(@past, i) == if switch is :on(since_ms, _) { @now_ms - since_ms } else { 0 }
+  }
+
+  claim every i, switch in @switches {
+    starting_w(@past, i) == if switch is :on(_, watts) { watts } else { 0 }
   }
 
   // The waits agree with the demands and the grants.
@@ -197,7 +203,10 @@ pub fn Arbiter.settle(edit self, slice: Slice) -> Settlement fails OutsideTables
   prove requests == rules.due_requests(@policy, @past, turn)
   prove rules.follows_priority(@policy, @past, turn)
   prove rules.holds_minimum_runs(@policy, @past, turn)
-  prove rules.limits_minimum_runs(@policy, @past, turn)
+  prove rules.limits_minimum_runs(@policy, @past, turn) by {
+    rounds.more_than_held_takes_rank(requests, supply, settlement.grants_w)
+  }
+
   prove rules.keeps_comfort_off_burst(@policy, @past, turn)
   prove rules.names_true_causes(@policy, @past, turn) by {
     prove every i, load in @policy.loads { load.name != @policy.driver or i == @driver }
@@ -209,14 +218,7 @@ pub fn Arbiter.settle(edit self, slice: Slice) -> Settlement fails OutsideTables
 }
 
 fn request(load: Load, switch: Switch, wait: Wait, demand_w: Watts, now_ms: Int) -> Request {
-  // A minimum run holds the lowest step even if the demand has stopped. A load with no steps has no
-  // such level, so it holds whatever it asks for.
-  kept_w = if switch.is_in_minimum_run(load, now_ms) {
-    load.steps_w.first() else demand_w
-  } else {
-    0
-  }
-
+  kept_w = switch.kept_w(load, demand_w, now_ms)
   wanted_w = if switch.is_resting(load, now_ms) {
     0
   } else {

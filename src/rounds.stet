@@ -155,24 +155,51 @@ pub proof fn short_load_leaves_nothing(
     essential = essential_grants(requests.map(request => request.class), grants)
     nothing = requests.map(_ => 0)
     prove taken_w(requests, nothing, essential, short) == taken_w(requests, nothing, grants, short)
-    nothing_more_behind(requests, nothing, grants, short)
+    gains_behind_were_left(requests, nothing, grants, short)
   } else {
-    nothing_more_behind(requests, held_grants(requests, grants), grants, short)
+    gains_behind_were_left(requests, held_grants(requests, grants), grants, short)
   }
 }
 
-proof fn nothing_more_behind(requests: [Request], before: [Int], after: [Int], at: Int) {
+// Whatever a load has beyond what its minimum run holds, it won by its rank.
+pub proof fn more_than_held_takes_rank(requests: [Request], supply: Supply, grants: [Watts]) {
+  require requests.size == grants.size and is_shared_in_order(requests, supply, grants)
+
+  claim every i, request in requests { is_won_by_rank(requests, supply, grants, i, request.kept_w) }
+
+  prove every j, ahead in requests {
+    every i, request in requests {
+      spare_w = ceiling_w(supply, ahead.class) - grants.sum() + max(grants[i] - request.kept_w, 0)
+      not goes_before(requests, j, i)
+        or (ahead.class == :comfort and has_short_essential(requests, grants))
+        or not could_rise(ahead.steps_w, grants[j], ahead.wanted_w, spare_w)
+    }
+  } by {
+    essential = essential_grants(requests.map(each => each.class), grants)
+    nothing = requests.map(_ => 0)
+    prove if ahead.class == :essential {
+      taken_w(requests, nothing, essential, j) == taken_w(requests, nothing, grants, j)
+    }
+
+    gains_behind_were_left(requests, nothing, grants, j)
+    gains_behind_were_left(requests, held_grants(requests, grants), grants, j)
+  }
+}
+
+// What a round gave to any load behind load `at` was still left after that load's turn.
+proof fn gains_behind_were_left(requests: [Request], before: [Int], after: [Int], at: Int) {
   require 0 <= at < requests.size and before.size == after.size == requests.size
   require every i in 0..requests.size { before[i] <= after[i] }
-  require after.sum() <= taken_w(requests, before, after, at) + after[at]
+
+  spec later_w = after.sum() - taken_w(requests, before, after, at) - after[at]
 
   claim every i in 0..requests.size {
-    i == at or goes_before(requests, i, at) or after[i] == before[i]
+    i == at or goes_before(requests, i, at) or after[i] - before[i] <= later_w
   }
 
   gains = range_list(0, requests.size).map(i => {
     if i == at or goes_before(requests, i, at) { 0 } else { after[i] - before[i] }
   })
 
-  prove gains.sum() == after.sum() - taken_w(requests, before, after, at) - after[at]
+  prove gains.sum() == later_w
 }
