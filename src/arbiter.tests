@@ -135,6 +135,30 @@ test "a load that's kept waiting gets a turn as long as its minimum run" {
   }
 }
 
+// It has no minimum run, and passes the driver once it has waited for `every_ms`.
+fn patient_heater(every_ms: Int) -> Load {
+  Load { ..heater(), priority: 10, urgency: Urgency { every_ms, up_to: 11 } }
+}
+
+test "with no minimum run, a turn lasts for every_ms, to the end of a slice" {
+  var arbiter = Arbiter.new(car([patient_heater(each(1001, 2000))]))
+  for watts in [0, 0, 40, 40, 0, 0, 40, 40, 0] { expect arbiter.grants([100, 40])[1] == watts }
+}
+
+test "a turn that's broken starts again, and one whose demand stops is over" {
+  var arbiter = Arbiter.new(car([patient_heater(2000)]))
+  for watts in [0, 0, 40] { expect arbiter.grants([100, 40])[1] == watts }
+  expect arbiter.grants([100, 40], charge: 30) == [10, 20]
+  for watts in [40, 40, 0, 0, 40] { expect arbiter.grants([100, 40])[1] == watts }
+  expect arbiter.grants([100, 0]) == [100, 0]
+  expect arbiter.grants([100, 40]) == [100, 0]
+}
+
+test "a minimum run that's shorter than every_ms still sets the turn" {
+  var arbiter = Arbiter.new(car([Load { ..patient_heater(2000), min_run_ms: 1 }]))
+  for watts in [0, 0, 40, 0, 0, 40] { expect arbiter.grants([100, 40])[1] == watts }
+}
+
 test "a load on a lower step than it wants is still waiting" {
   var arbiter = Arbiter.new(car([urgent_heater()]))
   for watts in [20, 20, 20, 40, 20] { expect arbiter.grants([80, 40])[1] == watts }

@@ -202,3 +202,44 @@ test "later grants don't change the level that a minimum run holds" with scenari
     expect run_stepless_heater(rows) == CommandResult { stdout: report }
   })
 }
+
+// The driver asks for all that there is until `end_ms`, while a heater with no minimum run waits.
+fn run_urgent_heater(end_ms: Int, slice_ms: Int) -> CommandResult {
+  heater = `{"name": "heater", "class": "comfort", "priority": 20, `
+    + `"urgency": {"every_ms": 1000, "up_to": 60}}`
+  rows = ["0,50000,5000", "{end_ms},0,0"]
+  run_flat(50_000, [drive_load, heater], "drive_w,heater_w", rows, "--slice-ms {slice_ms}")
+}
+
+test "an urgent load's turns are the same in short slices and long ones" with scenarios {
+  (slice_ms, end_s) = each((10, "70.01"), (1000, "71"))
+  report = """
+    From 0 s to {end_s} s, the driver got less than requested in 2 stretches.
+
+    31 s to 32 s: missed 5,000 J of 50,000 J
+      5,000 J  went to heater, which had grown urgent from waiting
+      The worst was at 31 s, with 45,000 W of 50,000 W.
+      At 50% and 20 C, the tables allow 50,000 W sustained and 50,000 W peak.
+
+    63 s to 64 s: missed 5,000 J of 50,000 J
+      5,000 J  went to heater, which had grown urgent from waiting
+      The worst was at 63 s, with 45,000 W of 50,000 W.
+      At 50% and 20 C, the tables allow 50,000 W sustained and 50,000 W peak.
+
+    load          asked      granted  short for
+    drive   3,500,000 J  3,490,000 J        2 s
+    heater    350,000 J     10,000 J       68 s
+
+    """
+
+  with_example(() => {
+    expect run_urgent_heater(70_000, slice_ms) == CommandResult { stdout: report }
+  })
+}
+
+test "an urgent heater gets 90,000 J in ten minutes, whatever the slice" with scenarios {
+  with_example(() => {
+    expect run_urgent_heater(600_000, each(10, 1000)).stdout
+      .ends_with("heater   3,000,000 J      90,000 J      582 s\n")
+  })
+}
