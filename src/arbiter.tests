@@ -1,6 +1,7 @@
+import random
 import ./battery { OutsideTables }
 import ./burst { Burst }
-import ./fixtures { car, second }
+import ./fixtures { car, random_car, random_drive, second }
 import ./loads { Urgency }
 
 fn steering() -> Load { Load { name: "steering", class: :essential, priority: 0 } }
@@ -189,4 +190,21 @@ test "urgency stops at its cap, and never passes an essential load" {
   var arbiter = Arbiter.new(car([steering(), capped]))
   demands: List<Watts> = each([100, 0, 40], [0, 100, 40])
   for _ in 0..20 { expect arbiter.grants(demands)[2] == 0 }
+}
+
+// A random car's timers all end on a slice's edge. It has no burst here, since what the allowance
+// can pay for does depend on a slice's length.
+test "cutting the slices finer changes no grant" (seed: u32) {
+  var rng = random.new(seed)
+  policy = Policy { ..random_car(edit rng), burst: Burst { capacity_j: 0, refill_w: 0 } }
+  var coarse = Arbiter.new(policy), fine = Arbiter.new(policy)
+  for slice in random_drive(edit rng, policy) {
+    for _ in 0..slice.duration_ms / 100 {
+      expected = coarse.settle(Slice { ..slice, duration_ms: 100 }).grants_w
+      first_ms = 1 + rng.below(99)
+      for duration_ms in [first_ms, 100 - first_ms] {
+        expect fine.settle(Slice { ..slice, duration_ms }).grants_w == expected
+      }
+    }
+  }
 }

@@ -63,7 +63,7 @@ fn priority(load: Load, events: [Event], demand_w: Int) -> Int {
       streak_ms(events[..at + 1], e => e.demand_w > 0 and e.grant_w >= full_level(load, e.demand_w))
     if served_ms == 0 {
       waited_ms += event.duration_ms
-    } else if served_ms >= load.min_run_ms {
+    } else if served_ms >= (if load.min_run_ms == 0 { urgency.every_ms } else { load.min_run_ms }) {
       break
     }
   }
