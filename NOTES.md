@@ -1,8 +1,6 @@
 # Notes
 
 ## Open questions about the spec
-- **How long is an urgent load's turn if it has no minimum run?** Here it's one slice, and then its
-  rest begins. So what it gets over a drive depends heavily on `--slice-ms`.
 - **How long may a gap in a recording be?** Here there's no limit, and the row before it holds
   throughout, as if the car had driven on. If a logger's clock jumps from 0 to the calendar time, the
   replay takes about an hour, and `--grants` writes hundreds of gigabytes. A longest gap could be
@@ -47,7 +45,8 @@
   priority or urgency puts another class ahead of them, even when they ask for nothing.
 - A load is waiting while it gets less than the level that covers its demand, even during a rest.
   Its urgency is gone from the first slice in which it asks for nothing, or once it has been served
-  in full for the length of its minimum run (one slice if it has none).
+  in full, without a break, for a whole turn. A turn is its minimum run, or its urgency's `every_ms`
+  if it has none, and one that ends inside a slice lasts to the end of it.
 - Comfort loads only take what's left of the sustained power when their turn comes. One that goes
   before the driver can push the driver into a burst, and so spend the allowance.
 - The driver's load can't be a comfort load, or have steps, a minimum run or a minimum rest, since

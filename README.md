@@ -39,7 +39,7 @@ It's JSON, as in [examples/policy.json](examples/policy.json).
 | `steps_w` | The only levels that it can run at. It wants the lowest that covers its demand, and takes a lower one if that doesn't fit. |
 | `min_run_ms` | Once on, it holds its lowest step this long, even if its demand stops. With no steps, it holds the lesser of its present demand and the grant that switched it on, and competes for any more by its rank. |
 | `min_rest_ms` | Once off, it stays off this long. |
-| `urgency` | It gains a point of priority for each `every_ms` that it's kept waiting, `up_to` that priority. |
+| `urgency` | It gains a point of priority for each `every_ms` that it's kept waiting, `up_to` that priority. It keeps them until its demand stops, or it has been served in full, without a break, for its minimum run, or for `every_ms` if it has none. |
 
 Each slice is shared in three rounds, each in order of priority: the essential loads, then what the
 other loads' minimum runs hold, and then the rest of what they want. But an essential load that asks
@@ -71,8 +71,8 @@ an `Arbiter`.
 ## What's proved
 These hold for every policy and every series of slices, whether they're settled by `Arbiter.settle`,
 `Replay.settle` or `play`. Rests, runs and waits are judged by the demands and grants so far,
-and not by the library's own timers. They're judged at the start of each slice, so a run or a rest
-that ends inside a slice lasts to the end of it. Most of the rules are stated in
+and not by the library's own timers. They're judged at the start of each slice, so a run, a rest or
+an urgent turn that ends inside a slice lasts to the end of it. Most of the rules are stated in
 [src/rules.stet](src/rules.stet), and those for stretches in [src/ledger.stet](src/ledger.stet).
 
 The battery:
@@ -118,6 +118,8 @@ They're about calls that return, so they don't rule out a panic.
 ## What's only tested
 - How the missed power is split when several loads were served before the driver. It's compared with
   a slow model on random cars and drives, as are the limits, the grants and the allowance.
+- That shorter slices give the same grants, for a car with no burst allowance whose timers all end on
+  a slice's edge.
 - Reading the policy and the drive, cutting the rows into slices, and passing each settlement on to
   the caller of `play`.
 - Writing the report and the grants. A script checks the built program's output for a ten-hour drive,

@@ -81,18 +81,19 @@ pub spec fn served_ms(past: [Turn], i: Int, load: Load) -> Int {
 }
 
 // How long load `i` has been kept waiting, since its demand last stopped or it was last served in
-// full for the length of its minimum run.
+// full for the length of its minimum run, or with none, for its urgency's `every_ms`.
 pub spec fn waited_ms(past: [Turn], i: Int, load: Load) -> Int {
   claim result >= 0
 
   latest = past.last() else return 0
   earlier_ms = waited_ms(past[..past.size - 1], i, load)
   if latest.keeps_waiting(i, load) { return earlier_ms + latest.slice.duration_ms }
-  if latest.demand_w(i) == 0 or served_ms(past, i, load) >= load.min_run_ms {
-    0
-  } else {
-    earlier_ms
+  enough_ms = match load.urgency {
+    some(urgency) if load.min_run_ms == 0 => urgency.every_ms
+    else => load.min_run_ms
   }
+
+  if latest.demand_w(i) == 0 or served_ms(past, i, load) >= enough_ms { 0 } else { earlier_ms }
 }
 
 // Load `i`'s priority, with a point for each `every_ms` that it has waited.

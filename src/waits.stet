@@ -22,7 +22,7 @@ pub fn Wait.priority(self, load: Load, demand_w: Watts) -> Int {
 }
 
 // Returns the wait as a slice leaves it. A load keeps its urgency until it has been served in full
-// for its minimum run, or else it would lose the power one slice after it had won it.
+// for a whole turn, or else it would lose the power one slice after it had won it.
 pub fn Wait.after(self, load: Load, demand_w: Watts, grant_w: Watts, duration_ms: SliceMs) -> Wait {
   if demand_w == 0 { return Wait {} }
   if grant_w < level_covering(load.steps_w, demand_w) {
@@ -30,5 +30,10 @@ pub fn Wait.after(self, load: Load, demand_w: Watts, grant_w: Watts, duration_ms
   }
 
   served_ms = @served_ms + duration_ms
-  if served_ms >= load.min_run_ms { Wait {} } else { Wait { ..self, served_ms } }
+  if served_ms >= turn_ms(load) { Wait {} } else { Wait { ..self, served_ms } }
+}
+
+// A turn is the load's minimum run, or with none, as long as it waits for one point of priority.
+fn turn_ms(load: Load) -> Millis {
+  if load.min_run_ms > 0 { load.min_run_ms } else { load.urgency?.every_ms else 0 }
 }
