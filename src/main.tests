@@ -243,3 +243,26 @@ test "an urgent heater gets 90,000 J in ten minutes, whatever the slice" with sc
       .ends_with("heater   3,000,000 J      90,000 J      582 s\n")
   })
 }
+
+test "a row may come 24 hours after the row before" with scenarios {
+  report = """
+    From 0 s to 86401 s, the driver got less than requested in 0 stretches.
+
+    load          asked       granted  short for
+    drive  86,400,000 J  86,400,000 J        0 s
+
+    """
+
+  with_example(() => {
+    expect run_flat(50_000, [drive_load], "drive_w", ["0,1000", "86400000,0"], "--slice-ms 1000")
+      == CommandResult { stdout: report }
+  })
+}
+
+test "a longer gap is a mistake in the drive" with scenarios {
+  with_example(() => {
+    rows = ["0,1000", "{each(86_400_001, 1_700_000_000_000)},0"]
+    expect run_flat(50_000, [drive_load], "drive_w", rows)
+      == refused(1, "drive.csv: line 3: time_ms can't be more than 24 hours after the row before")
+  })
+}
