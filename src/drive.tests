@@ -101,6 +101,35 @@ test "the latest time that's allowed doesn't overflow" {
   expect refusal("{header}{latest + 1},100,20,1,2") is not none
 }
 
+test "a drive is played as far as its first gap of over 24 hours, and no further" (seed: u32) {
+  var rng = random.new(seed)
+  day_ms = 24 * 60 * 60 * 1000
+  starts = [0, day_ms + 1, 1_700_000_000_000]
+  gaps = [1, 1 + rng.below(day_ms), day_ms, day_ms, day_ms + 1, day_ms + 1 + rng.below(9 * day_ms)]
+  var times: List<Int> = [starts[rng.below(starts.size)]]
+  for at in 0..rng.below(6) { times.push(times[at] + gaps[rng.below(gaps.size)]) }
+
+  // The last row lasts for one slice, which isn't a gap, however long it is.
+  slice_ms = SliceMs([day_ms / 7, day_ms + 1, max_slice_ms][rng.below(3)])
+  recording = header + times.map(time_ms => "{time_ms},50,20,1,2\n").join("")
+  var played_starts = List<Int>()
+  outcome = {
+    replay = play(car([]), recording, slice_ms, settled => played_starts.push(settled.start_ms))
+    "played to {replay.arbiter.now_ms}"
+  } catch e {
+    "{e}"
+  }
+
+  for at in 1..times.size {
+    if times[at] - times[at - 1] <= day_ms { continue }
+    expect outcome == "line {at + 2}: time_ms can't be more than 24 hours after the row before"
+    expect played_starts.all(start_ms => start_ms < times[at - 1])
+    return
+  }
+
+  expect outcome == "played to {times[times.size - 1] + slice_ms}"
+}
+
 test "a bad row is refused, with its line" {
   (row, reason) = each(
     ("0,50,20,1,1", "time_ms has to be later than in the row before"),
