@@ -1,10 +1,7 @@
 # Notes
 
 ## Open questions about the spec
-- **How long may a gap in a recording be?** Here there's no limit, and the row before it holds
-  throughout, as if the car had driven on. If a logger's clock jumps from 0 to the calendar time, the
-  replay takes about an hour, and `--grants` writes hundreds of gigabytes. A longest gap could be
-  refused, or treated as parking.
+None.
 
 ## Rules that must always hold
 1. The grants, in whole watts, never add up to more than the available power.

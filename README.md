@@ -49,7 +49,8 @@ for nothing goes after every one that asks for power. [NOTES.md](NOTES.md) has t
 It's CSV, as in [examples/cold-climb.csv](examples/cold-climb.csv), with the columns `time_ms`,
 `charge_percent`, `temperature_c`, and `NAME_w` for each load's demand. Each has to be there just
 once, and other columns are ignored. A row holds until the next one's time, and the last lasts for
-one slice.
+one slice. A row that's more than 24 hours (86,400,000 ms) after the row before is refused, and that
+gap isn't played. The first row needn't be at 0, so times may be by the calendar.
 
 ## The library
 [powershare.stet](powershare.stet) lists what it offers. It reads and writes nothing itself. Add it

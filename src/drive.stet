@@ -9,6 +9,10 @@ import ./units { Celsius, Percent, Reading, SliceMs, Watts, max_slice_ms, max_wa
 // The last slice has to end within 64 bits.
 type Time = Int where 0 <= it <= Int.max_value() - max_slice_ms
 
+// A longer gap between two rows is a jump in the logger's clock.
+const max_gap_hours = 24
+const max_gap_ms = max_gap_hours * 60 * 60 * 1000
+
 pub data BadDrive { line: Int, problem: Problem }
 
 pub type Problem =
@@ -17,6 +21,7 @@ pub type Problem =
   | repeated_column(Text)
   | bad_cell(column: Text, expected: Text)
   | time_not_rising
+  | gap_too_long
   | no_rows
   | outside_tables(OutsideTables)
 
@@ -28,6 +33,7 @@ pub BadDrive is Shown {
       :repeated_column(column) => "there's more than one column named {column}"
       :bad_cell(column, expected) => "{column} has to be {expected}"
       :time_not_rising => "time_ms has to be later than in the row before"
+      :gap_too_long => "time_ms can't be more than {max_gap_hours} hours after the row before"
       :no_rows => "the drive has no rows"
       :outside_tables(outside) => "{outside}"
     }
@@ -65,6 +71,9 @@ pub fn play<E>(
     next = samples.next()
     end_ms = next?.time_ms else (sample.time_ms + slice_ms)
     if end_ms <= sample.time_ms { fail samples.error(:time_not_rising) }
+    if next is not none and end_ms - sample.time_ms > max_gap_ms {
+      fail samples.error(:gap_too_long)
+    }
 
     while replay.arbiter.now_ms < end_ms {
       slice = sample.slice(min(slice_ms, end_ms - replay.arbiter.now_ms))

@@ -96,9 +96,15 @@ def check_largest_numbers():
         "loads": [{"name": "drive", "class": "normal", "priority": 2**31 - 1}],
     }
     Path("policy.json").write_text(json.dumps(policy))
-    write_drive(["drive"], [[0, 50, 500_000, most], [99 * most, 100, 10**6, most]])
+    rows = [[time_ms, 50, 500_000, most] for time_ms in range(0, 99 * most, most // 20)]
+    write_drive(["drive"], rows + [[99 * most, 100, 10**6, most]])
     report = run("policy.json", "--slice-ms", str(most))
     assert f"missed {99 * 10**15:,} J of {99 * 10**15:,} J" in report, report
+
+    # Only a last row can have the longest slice. This one spends the whole allowance.
+    write_drive(["drive"], rows[:1])
+    report = run("policy.json", "--slice-ms", str(most))
+    assert f"drive  {10**15:,} J  {10**15:,} J" in report, report
 
 
 check_long_drive()
