@@ -266,3 +266,21 @@ test "a longer gap is a mistake in the drive" with scenarios {
       == refused(1, "drive.csv: line 3: time_ms can't be more than 24 hours after the row before")
   })
 }
+
+test "an unknown field or a syntax error in a policy gives its line once" with scenarios {
+  (from, to, message) = each(
+    (
+      `"min_run_ms": 15000`,
+      `"min_run": 15000`,
+      `"loads[3]": line 29: the name at column 32 isn't allowed here. Did you mean min_run_ms?`,
+    ),
+    (`"driver"`, `"drivr"`, "line 19: drivr isn't allowed here. Did you mean driver?"),
+    (`"driver":`, "\"drivr\":\n", "line 19: drivr isn't allowed here. Did you mean driver?"),
+    ("60}", "60,}", "must be JSON, but has a syntax error at line 30, column 49"),
+  )
+
+  with_example(() => {
+    write_file("bad.json", example_policy.replace(from, to))
+    expect run_command("bad.json drive.csv") == refused(1, "bad.json: {message}")
+  })
+}
