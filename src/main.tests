@@ -1,4 +1,5 @@
 // These tests run the real main on a simulated machine.
+import random
 import server/scenarios { CommandResult, read_file, run_command, write_file }
 
 const example_policy: Str = embed "../examples/policy.json"
@@ -282,5 +283,25 @@ test "an unknown field or a syntax error in a policy gives its line once" with s
   with_example(() => {
     write_file("bad.json", example_policy.replace(from, to))
     expect run_command("bad.json drive.csv") == refused(1, "bad.json: {message}")
+  })
+}
+
+test "however a policy is damaged, its message gives just one line" (seed: u32) with scenarios {
+  var rng = random.new(seed)
+  var damaged = copy example_policy.bytes
+  at = rng.below(damaged.size)
+  likely = "x9-\"\n,:[]\{}".bytes
+  match rng.below(4) {
+    0 => damaged.truncate(at)
+    1 => damaged.remove_range(at, at + 1)
+    2 => damaged.insert(at, likely[rng.below(likely.size)])
+    else => damaged[at] = u8(rng.below(256))
+  }
+
+  with_example(() => {
+    write_file("bad.json", damaged)
+    ran = run_command("bad.json drive.csv --slice-ms 60000")
+    expect (ran.exit_code, ran.stderr.count("line "))
+      == if ran.stdout == "" { (1, 1) } else { (0, 0) }
   })
 }
