@@ -59,7 +59,8 @@ None.
   thousandth. Times are whole milliseconds from 0 up, and have to rise. Only the driver's demand may
   be negative.
 - A drive has to be UTF-8 and well-formed CSV throughout, even in the columns that are ignored.
-- A policy is refused if it has an unknown field, or a peak below the sustained power.
+- A policy is refused if it has an unknown field, or a peak below the sustained power. No message
+  about a policy gives its line more than once.
 - To keep the arithmetic exact, a power is at most 10^9 W, a slice 10^9 ms, a burst capacity
   10^15 J and a temperature 10^6 C, and a priority fits in 32 bits.
 - The grants file is replaced only once the whole drive has been played, and can't be an input.

@@ -26,8 +26,10 @@ Options is cli.Cli {
 // The policy or the drive was read, but is wrong.
 data BadInput { message: Text }
 
-// Adds the line to a JSON error, which has only a byte offset.
+// Adds the line to a JSON error, unless the reader has put it in the reason, as it does for an
+// unknown field or a syntax error.
 fn locate(e: json.Error, source: [u8]) -> Text {
+  if "{e.reason}".contains("line ") { return "{e}" }
   offset = e.offset else return "{e}"
   "line {source.first_items(offset).count(byte => byte == '\n') + 1}: {e}"
 }

@@ -301,7 +301,8 @@ test "however a policy is damaged, its message gives just one line" (seed: u32) 
   with_example(() => {
     write_file("bad.json", damaged)
     ran = run_command("bad.json drive.csv --slice-ms 60000")
-    expect (ran.exit_code, ran.stderr.count("line "))
-      == if ran.stdout == "" { (1, 1) } else { (0, 0) }
+    expect ran.exit_code == if ran.stdout == "" { 1 } else { 0 }
+    has_line = ran.exit_code == 1 and ran != refused(1, "bad.json: must be JSON in UTF-8")
+    expect ran.stderr.count("line ") == if has_line { 1 } else { 0 }
   })
 }
