@@ -183,6 +183,11 @@ test "a load that only runs on for its minimum run has no urgency" {
   var arbiter = Arbiter.new(car([steering(), cooling]))
   expect arbiter.grants([0, 80, 40]) == [0, 80, 20]
   expect arbiter.grants([0, 100, 0]) == [0, 100, 0]
+
+  // It goes behind another idle load too, where only priority can decide.
+  arbiter = Arbiter.new(car([Load { ..steering(), steps_w: [80], min_run_ms: 9000 }, cooling]))
+  expect arbiter.grants([0, 80, 40]) == [0, 80, 20]
+  expect arbiter.grants([0, 0, 0], charge: 80) == [0, 80, 0]
 }
 
 test "urgency stops at its cap, and never passes an essential load" {
