@@ -197,6 +197,7 @@ proof fn gains_behind_were_left(requests: [Request], before: [Int], after: [Int]
     i == at or goes_before(requests, i, at) or after[i] - before[i] <= later_w
   }
 
+  // The gains behind it add up to all that was given later, and none of them is negative.
   gains = range_list(0, requests.size).map(i => {
     if i == at or goes_before(requests, i, at) { 0 } else { after[i] - before[i] }
   })
