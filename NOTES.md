@@ -1,7 +1,10 @@
 # Notes
 
 ## Open questions about the spec
-None.
+- **May a load that asks for nothing spend the burst allowance?** Here it may, unless it's a comfort
+  load, so rule 5 holds within each slice. With 600 W sustained and steering at 400 W, cooling that
+  idles at 500 W empties 1,500 J in 5 s. If steering then asks for 800 W, it gets 600 W. The
+  alternative is to give idle loads only sustained power, which would cut more runs short.
 
 ## Rules that must always hold
 1. The grants, in whole watts, never add up to more than the available power.
@@ -10,7 +13,7 @@ None.
 3. Comfort loads get nothing while an essential load is short.
 4. A load that has been switched off stays off for its minimum rest.
 5. Outside its minimum rest, an essential load never goes without power that it could use and that
-   was given to a non-essential load, or to a load that asks for nothing.
+   was given in that slice to a non-essential load, or to a load that asks for nothing.
 6. The driver never gets more power than requested, and gets less only when none is left.
 7. Every stretch in which the driver got less is reported, with causes that add up to what was
    missed.

@@ -93,7 +93,8 @@ The loads:
 - A load with steps is on one of them, or off. A load gets more than it asks for only on the lowest
   step that covers its demand, and gets power with no demand only during its minimum run.
 - An essential load that isn't in its minimum rest couldn't reach a higher level toward its demand,
-  even with all that the non-essential loads, and those that ask for nothing, were given in that slice.
+  even with all that the non-essential loads, and those that ask for nothing, were given in that
+  slice. They may still have spent burst allowance earlier that it could have used.
 - A load gets what its minimum run holds, unless the essential loads and other minimum runs leave
   too little power, or it's a comfort load and an essential load is short.
 - A load with no steps gets more than the grant that switched it on only by its rank: no load ahead
@@ -121,8 +122,8 @@ They're about calls that return, so they don't rule out a panic.
   a slow model on random cars and drives, as are the limits, the grants and the allowance.
 - That shorter slices give the same grants, for a car with no burst allowance whose timers all end on
   a slice's edge.
-- Reading the policy and the drive, cutting the rows into slices, and passing each settlement on to
-  the caller of `play`.
+- Reading the policy and the drive, refusing a long gap, cutting the rows into slices, and passing
+  each settlement on to the caller of `play`.
 - Writing the report and the grants. A script checks the built program's output for a ten-hour drive,
   including that the causes printed for each stretch add up.
 
