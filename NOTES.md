@@ -1,10 +1,7 @@
 # Notes
 
 ## Open questions about the spec
-- **May a load that asks for nothing spend the burst allowance?** Here it may, unless it's a comfort
-  load, so rule 5 holds within each slice. With 600 W sustained and steering at 400 W, cooling that
-  idles at 500 W empties 1,500 J in 5 s. If steering then asks for 800 W, it gets 600 W. The
-  alternative is to give idle loads only sustained power, which would cut more runs short.
+None.
 
 ## Rules that must always hold
 1. The grants, in whole watts, never add up to more than the available power.
@@ -14,7 +11,7 @@
 4. A load that has been switched off stays off for its minimum rest.
 5. Outside its minimum rest, an essential load never goes without power that it could use and that
    was given in that slice to a non-essential load, or to a load that asks for nothing.
-6. The driver never gets more power than requested, and gets less only when none is left.
+6. The driver never gets more power than requested, and gets less only when no open power is left.
 7. Every stretch in which the driver got less is reported, with causes that add up to what was
    missed.
 8. A load gets no more than the level that covers its demand, and no power with no demand, apart from
@@ -23,6 +20,11 @@
    minimum run of its own.
 10. Comfort loads together take no more than the essential loads left of the sustained power.
 11. A minimum run alone never gives a load with no steps more than it started with.
+12. When the grants exceed the open power, they all go to essential loads that ask for power. Nothing
+    else ever spends the reserve.
+13. The loads' burst spent adds up to exactly what the allowance paid.
+14. A policy with no reserve and no taper opens all of the available power. `--burst` changes no
+    grant, and only adds to the report and the grants file.
 
 ## Other rules
 - A drive starts with a full burst allowance, and with every load off and rested.
@@ -31,12 +33,17 @@
 - A charge or a temperature beyond a table's edge is refused.
 - Braking adds no power. A negative demand from the driver counts as none, and neither feeds other
   loads nor refills the burst allowance.
-- The policy says whether driving is essential. If it isn't, heating or cooling that has waited long
-  enough can take power from the driver.
+- The policy says whether driving is essential, which it can't be with a reserve or a taper. If it
+  isn't, heating or cooling that has waited long enough can take power from the driver.
 - A load is short whenever it gets less than it asks for. So comfort loads are also cut while an
   essential load asks during its rest, or asks for more than its top step.
-- The battery's limit and essential loads can cut a minimum run. Nothing cuts a rest, even for an
-  essential load, so cooling whose demand stops for one slice may sit out its whole rest.
+- The battery's limit, the open power and essential loads can cut a minimum run. Nothing cuts a rest,
+  even for an essential load, so cooling whose demand stops for one slice may sit out its whole rest.
+- An essential load that asks for nothing may spend the allowance, but only within the open power.
+  One that asks for any power may take its whole step, even from the reserve.
+- What the essential loads take counts against the open power, even while the reserve is untouched.
+- A reserve that has been spent refills like the rest of the allowance, from sustained power that
+  nobody used. No load is held below the sustained power to refill it.
 - A load is on while it gets any power. Its rest begins whatever switched it off, even the end of
   its own demand. Changing steps restarts neither its run nor its rest.
 - An essential load that asks for nothing ranks below every essential load that asks for power. If
@@ -54,7 +61,12 @@
 - The driver's missed power is put down first to the peak power and then to the burst allowance,
   as far as it would have been missed with no other load. The rest is put down to the loads that
   were served before the driver, lowest ranked first. It's by the slice, so a load that helped to
-  spend the allowance earlier isn't named for that.
+  spend the allowance earlier isn't named for that. Demand between the open power and the peak is put
+  down to the allowance, even if a reserve or a taper is all that held it back.
+- Burst spent goes by a load's rank in that slice, with its urgency, and not by the round in which it
+  was served. So a load of low priority answers first even during its minimum run.
+- The driver's drop counts whatever caused it, such as the tables or another load's turn. It's from
+  one slice to the next, so a fading burst shows smaller drops in shorter slices.
 - A load that went before the driver for several reasons is named for the first of these: being
   essential, its own priority, its urgency, and its minimum run. But one that asks for nothing is
   always named for its minimum run, since nothing else keeps it on.
