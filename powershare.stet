@@ -20,6 +20,7 @@ pub type Watts = units.Watts
 pub type Millis = units.Millis
 pub type SliceMs = units.SliceMs
 pub type Joules = burst.Joules
+pub type TaperMs = burst.TaperMs
 pub type Reading = units.Reading
 pub type Percent = units.Percent
 pub type Celsius = units.Celsius

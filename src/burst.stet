@@ -6,10 +6,14 @@ import ./units { SliceMs, Watts }
 // The upper limit only keeps the millijoules within 64 bits.
 pub type Joules = Int where 0 <= it <= 1_000_000_000_000_000
 
+pub type TaperMs = Int where 0 <= it <= 1_000_000_000
+
 pub data Burst {
   capacity_j: Joules,
-  refill_w: Watts,  // The fastest that it refills, out of sustained power that nobody used.
-}
+  refill_w: Watts,        // The fastest that it refills, out of sustained power that nobody used.
+  reserve_j: Joules = 0,  // This much is kept for essential loads that ask for power.
+  taper_ms: TaperMs = 0,  // The other loads get the rest as if it had to last this long.
+} where reserve_j <= capacity_j, "reserve_j can't be above capacity_j"
 
 pub Burst is Json
 
@@ -47,6 +51,14 @@ pub fn Allowance.available_w(self, limits: Limits, duration_ms: SliceMs) -> Watt
   claim result == limits.peak_w or not @covers(result + 1, limits, duration_ms)
 
   min(limits.peak_w, limits.sustained_w + @left_mj / duration_ms)
+}
+
+// Returns how much of the available power is open to loads that may not use the reserve.
+pub fn Allowance.open_w(self, limits: Limits, duration_ms: SliceMs) -> Watts {
+  claim result <= @available_w(limits, duration_ms)
+
+  above_reserve_mj = max(@left_mj - @burst.reserve_j * 1000, 0)
+  min(limits.peak_w, limits.sustained_w + above_reserve_mj / max(@burst.taper_ms, duration_ms))
 }
 
 // Pays for what a slice drew above the sustained power, or refills from what it left unused.

@@ -15,7 +15,10 @@ pub data Policy {
     loads.all(load => load.name != driver or load.class != :comfort),
     "the driver's load can't be a comfort load",
     loads.all(load => load.name != driver or follows_demand(load)),
-    "the driver's load can't have steps, a minimum run or a minimum rest"
+    "the driver's load can't have steps, a minimum run or a minimum rest",
+    (burst.reserve_j == 0 and burst.taper_ms == 0)
+      or loads.all(load => load.name != driver or load.class != :essential),
+    "the driver's load can't be essential if reserve_j or taper_ms is above 0"
 
 pub Policy is Json
 

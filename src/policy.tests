@@ -15,9 +15,9 @@ const sample = `
   }
   `
 
-// Returns why the sample is refused once `from` is replaced by `to`.
-fn refusal(from: Str, to: Str) -> Text? {
-  _ = parse(sample.replace(from, to)) catch e { return "{e}" }
+// Returns why a policy is refused once `from` is replaced by `to`.
+fn refusal(from: Str, to: Str, source: Str = sample) -> Text? {
+  _ = parse(source.replace(from, to)) catch e { return "{e}" }
   none
 }
 
@@ -46,4 +46,27 @@ test "a policy that makes no sense is refused, with the reason" {
     == `"loads[1]": urgency's up_to can't be below the priority`
   expect refusal("steps_w", "step_w") is not none
   expect refusal(`"refill_w": 1`, `"refill_w": -1`) is not none
+}
+
+// Returns the sample with more fields in its burst.
+fn with_burst(fields: Str) -> Text { sample.replace(`"refill_w": 1`, "\"refill_w\": 1, {fields}") }
+
+test "a reserve and a taper are 0 if left out, and may reach their limits" {
+  expect parse(sample).burst == Burst { capacity_j: 100, refill_w: 1, reserve_j: 0, taper_ms: 0 }
+  expect parse(with_burst(`"reserve_j": 100, "taper_ms": 1000000000`)).burst
+    == Burst { capacity_j: 100, refill_w: 1, reserve_j: 100, taper_ms: 1_000_000_000 }
+}
+
+test "any other reserve or taper is refused by name" {
+  (field, too_much) = each(("reserve_j", "101"), ("taper_ms", "1000000001"))
+  value = each(too_much, "-1", "0.5", "99999999999999999999", `"5"`, "null", "true", "[]")
+  expect refusal(`"refill_w": 1`, "\"refill_w\": 1, \"{field}\": {value}") is some(message)
+    and message.contains(field)
+}
+
+test "an essential driver can have no reserve or taper" {
+  field = each(`"reserve_j"`, `"taper_ms"`)
+  expect refusal("normal", "essential", with_burst("{field}: 0")) is none
+  expect refusal("normal", "essential", with_burst("{field}: 1"))
+    == "the driver's load can't be essential if reserve_j or taper_ms is above 0"
 }
