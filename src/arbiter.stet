@@ -25,6 +25,7 @@ pub data Settlement {
   start_ms: Int,
   limits: Limits,
   available_w: Watts,     // The sustained power, and as much of a burst as could be paid for.
+  open_w: Watts,          // The part of that which isn't kept for essential loads that ask.
   grants_w: List<Watts>,  // One for each load, in the policy's order.
   burst_left_mj: Int,     // At the end of the slice.
   losses: List<Loss>,     // Why the driver got less than requested, if they did.
@@ -140,6 +141,7 @@ pub fn Arbiter.settle(edit self, slice: Slice) -> Settlement fails OutsideTables
 
   limits = @policy.battery.limits(slice.charge, slice.temperature)
   available_w = @allowance.available_w(limits, slice.duration_ms)
+  open_w = @allowance.open_w(limits, slice.duration_ms)
   requests = List.filled_by(@policy.loads.size, i => {
     request(@policy.loads[i], @switches[i], @waits[i], slice.demands_w[i], @now_ms)
   })
@@ -148,7 +150,7 @@ pub fn Arbiter.settle(edit self, slice: Slice) -> Settlement fails OutsideTables
     requests[i] == rules.due_request(@past, i, load, slice.demands_w[i], @now_ms)
   }
 
-  supply = Supply { sustained_w: limits.sustained_w, available_w }
+  supply = Supply { sustained_w: limits.sustained_w, open_w, available_w }
   grants_w = share(requests, supply)
   prove requests.map(each => each.class) == @policy.loads.map(load => load.class)
 
@@ -158,7 +160,7 @@ pub fn Arbiter.settle(edit self, slice: Slice) -> Settlement fails OutsideTables
     grants_w,
     driver: @driver,
     peak_w: limits.peak_w,
-    available_w,
+    open_w,
   }
 
   losses: List<Loss> = if grants_w[@driver] < slice.demands_w[@driver] {
@@ -186,6 +188,7 @@ pub fn Arbiter.settle(edit self, slice: Slice) -> Settlement fails OutsideTables
     start_ms: @now_ms,
     limits,
     available_w,
+    open_w,
     grants_w,
     burst_left_mj: @allowance.left_mj,
     losses,
@@ -195,6 +198,8 @@ pub fn Arbiter.settle(edit self, slice: Slice) -> Settlement fails OutsideTables
   spec turn = Turn { slice, settled: settlement }
   prove rules.stays_within_battery(@policy, @past, turn)
   prove rules.accounts_for_burst(@policy, @past, turn)
+  prove rules.spreads_burst(@policy, @past, turn)
+  prove rules.keeps_reserve(@policy, @past, turn)
   prove rules.cuts_comfort(@policy, turn)
   prove rules.keeps_to_levels(@policy, turn)
   prove rules.gives_no_excess(@policy, @past, turn)

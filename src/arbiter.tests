@@ -2,7 +2,7 @@ import random
 import ./battery { OutsideTables }
 import ./burst { Burst }
 import ./fixtures { car, random_car, random_drive, second }
-import ./loads { Urgency }
+import ./loads { Class, Urgency }
 
 fn steering() -> Load { Load { name: "steering", class: :essential, priority: 0 } }
 
@@ -20,6 +20,7 @@ test "a burst carries the driver for a while, and steering throughout" {
     start_ms: 5000,
     limits: Limits { sustained_w: 100, peak_w: 150 },
     available_w: 150,
+    open_w: 150,
     grants_w: [140, 10],
     burst_left_mj: 20_000,
     losses: [
@@ -32,6 +33,29 @@ test "a burst carries the driver for a while, and steering throughout" {
   expect arbiter.grants([200, 10]) == [90, 10]
   expect arbiter.grants([0, 10]) == [0, 10]
   expect arbiter.grants([200, 10]) == [95, 10]
+}
+
+test "a taper fades the driver's burst, and the reserve is left for steering" {
+  burst = Burst { capacity_j: 100, refill_w: 0, reserve_j: 60, taper_ms: 2000 }
+  var arbiter = Arbiter.new(car([steering()], burst))
+  for watts in [120, 110, 105, 102, 101, 101, 100] { expect arbiter.grants([200, 0]) == [watts, 0] }
+  for watts in [150, 111, 100] { expect arbiter.grants([200, 200]) == [0, watts] }
+}
+
+test "the open power cuts a minimum run short, and the rest follows" {
+  pump = Load {
+    name: "pump",
+    class: each(Class.normal, Class.essential),
+    priority: 0,
+    steps_w: [120],
+    min_run_ms: 9000,
+    min_rest_ms: 2000,
+  }
+
+  var arbiter = Arbiter.new(car([pump], Burst { capacity_j: 100, refill_w: 50, reserve_j: 60 }))
+  expect arbiter.grants([0, 120]) == [0, 120]
+  for watts in [120, 0] { expect arbiter.grants([0, 0]) == [0, watts] }
+  for watts in [0, 120] { expect arbiter.grants([0, 120]) == [0, watts] }
 }
 
 test "a load with steps gets the one that covers its demand" {

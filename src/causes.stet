@@ -5,7 +5,7 @@ import ./units { Watts }
 
 pub type Cause =
   | battery_limit                      // The demand was above the peak power in the tables.
-  | burst_spent                        // The allowance couldn't pay for the peak power.
+  | burst_spent                        // The open power was below the peak.
   | load(index: Size, reason: Reason)  // Another load was served first.
 
 // Why a load was served before the driver.
@@ -18,14 +18,14 @@ pub spec fn lost_w(losses: [Loss], cause: Cause) -> Int {
   losses.sum(loss => if loss.cause == cause { loss.watts } else { 0 })
 }
 
-// The facts of a slice in which the loads were given all of the available power.
+// The facts of a slice in which the loads were given all of the open power, or more.
 pub data Contest {
   loads: [Load],
   requests: [Request],
   grants_w: [Watts],
   driver: Size,
   peak_w: Watts,
-  available_w: Watts,
+  open_w: Watts,
 }
 
 // Splits the driver's missing watts among their causes. The battery answers for what the driver
@@ -33,19 +33,19 @@ pub data Contest {
 // ranked, since that's the order in which a policy would give them up.
 pub fn Contest.losses(self) -> List<Loss> {
   proved require @driver < @loads.size == @requests.size and @grants_w.size == @loads.size
-  proved require @grants_w.sum() == @available_w <= @peak_w
-  proved require @grants_w[@driver] < @requests[@driver].demand_w
+  proved require @open_w <= @grants_w.sum() and @open_w <= @peak_w
+  proved require @grants_w[@driver] < @requests[@driver].demand_w and @grants_w[@driver] <= @open_w
 
   claim result.sum(loss => loss.watts) == @requests[@driver].demand_w - @grants_w[@driver]
 
   spec asked_w = @requests[@driver].demand_w
   claim lost_w(result, :battery_limit) == max(asked_w - @peak_w, 0)
-  claim lost_w(result, :burst_spent) == max(min(asked_w, @peak_w) - @available_w, 0)
+  claim lost_w(result, :burst_spent) == max(min(asked_w, @peak_w) - @open_w, 0)
   claim every loss in result { loss.watts > 0 and @may_blame(loss) }
 
   demand_w = @requests[@driver].demand_w
   within_peak_w = min(demand_w, @peak_w)
-  alone_w = min(demand_w, @available_w)
+  alone_w = min(demand_w, @open_w)
   var losses: List<Loss> = [
     Loss { cause: :battery_limit, watts: demand_w - within_peak_w },
     Loss { cause: :burst_spent, watts: within_peak_w - alone_w },

@@ -22,6 +22,14 @@ test "the tables, the allowance and a load each answer for their part" {
   expect arbiter.losses([110, 0]) == [(:burst_spent, 10)]
 }
 
+test "the allowance answers for all above the open power, even if steering took more" {
+  steering = Load { name: "steering", class: :essential, priority: 0 }
+  var arbiter = Arbiter.new(car([steering], Burst { capacity_j: 70, refill_w: 0, reserve_j: 50 }))
+  (steering_w, blamed_w): (Watts, Int) = each((5, 5), (140, 120))
+  expect arbiter.losses([160, steering_w])
+    == [(:battery_limit, 10), (:burst_spent, 30), (:load(1, :essential), blamed_w)]
+}
+
 test "the lowest ranked load is blamed first" {
   var arbiter = Arbiter.new(car([fan(30), Load { ..fan(20), name: "pump" }]))
   expect arbiter.losses([70, 20, 20]) == [(:load(2, :priority), 10)]

@@ -33,7 +33,13 @@ pub fn random_car(edit rng: random.Rng) -> Policy {
   burst = Burst { capacity_j: rng.below(40), refill_w: rng.below(20) }
   var policy = car(List.filled_by(rng.below(6), i => random_load(edit rng, "load {i}")), burst)
   if rng.below(2) == 0 { policy.battery = random_battery(edit rng) }
-  if rng.below(4) == 0 { policy.loads[0].class = :essential }
+  if rng.below(4) == 0 {
+    policy.loads[0].class = :essential
+  } else {
+    if rng.below(2) == 0 { policy.burst.reserve_j = rng.below(burst.capacity_j + 1) }
+    if rng.below(2) == 0 { policy.burst.taper_ms = 150 * rng.below(8) }
+  }
+
   rng.shuffle(edit policy.loads)
   policy
 }

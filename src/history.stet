@@ -20,7 +20,11 @@ pub spec fn Turn.missing_w(self, i: Int) -> Int { @demand_w(i) - @grant_w(i) }
 pub spec fn Turn.end_ms(self) -> Int { @settled.start_ms + @slice.duration_ms }
 
 pub spec fn Turn.supply(self) -> Supply {
-  Supply { sustained_w: @settled.limits.sustained_w, available_w: @settled.available_w }
+  Supply {
+    sustained_w: @settled.limits.sustained_w,
+    open_w: @settled.open_w,
+    available_w: @settled.available_w,
+  }
 }
 
 // The allowance starts full.

@@ -100,6 +100,7 @@ fn grants(
   history: [List<Event>],
   slice: Slice,
   sustained_w: Int,
+  open_w: Int,
   available_w: Int,
 ) -> List<Int> {
   loads = policy.loads
@@ -115,7 +116,9 @@ fn grants(
 
       held_w = held_level(load, history[i], slice.demands_w[i])
       most_w = if round == 1 { held_w } else { max(held_w, full_level(load, slice.demands_w[i])) }
-      limit_w = if load.class == :comfort { sustained_w } else { available_w }
+      var limit_w = open_w
+      if load.class == :comfort { limit_w = sustained_w }
+      if load.class == :essential and slice.demands_w[i] > 0 { limit_w = available_w }
       others_w = given.sum() - given[i]
       for level in levels(load) {
         if given[i] < level <= most_w and others_w + level <= limit_w { given[i] = level }
@@ -132,11 +135,11 @@ fn blamed(
   history: [List<Event>],
   slice: Slice,
   given: [Int],
-  available_w: Int,
+  open_w: Int,
 ) -> List<(Int, Int)> {
   loads = policy.loads
   driver = loads.find_where(load => load.name == policy.driver) else panic("a policy has a driver")
-  var left_w = min(slice.demands_w[driver], available_w) - given[driver]
+  var left_w = min(slice.demands_w[driver], open_w) - given[driver]
   var shares = List<(Int, Int)>()
   for i in ranked(loads, history, slice).reversed() {
     watts = min(left_w, given[i])
@@ -159,8 +162,15 @@ test "the arbiter agrees with the model" (seed: u32) {
     var available_w = peak_w
     while (available_w - sustained_w) * slice.duration_ms > burst_mj { available_w -= 1 }
 
-    expected = grants(policy, history, slice, sustained_w, available_w)
-    expected_blame = blamed(policy, history, slice, expected, available_w)
+    spread_ms = max(policy.burst.taper_ms, slice.duration_ms)
+    var open_w = sustained_w
+    while open_w < peak_w
+        and policy.burst.reserve_j * 1000 + (open_w + 1 - sustained_w) * spread_ms <= burst_mj {
+      open_w += 1
+    }
+
+    expected = grants(policy, history, slice, sustained_w, open_w, available_w)
+    expected_blame = blamed(policy, history, slice, expected, open_w)
     for i, grant_w in expected {
       history[i].push(Event {
         duration_ms: slice.duration_ms,
@@ -180,7 +190,8 @@ test "the arbiter agrees with the model" (seed: u32) {
     settled = arbiter.settle(slice)
     expect settled.grants_w.map(watts => Int(watts)) == expected
     expect (settled.limits.sustained_w, settled.limits.peak_w) == (sustained_w, peak_w)
-    expect (settled.available_w, settled.burst_left_mj) == (available_w, burst_mj)
+    expect (settled.available_w, settled.open_w, settled.burst_left_mj)
+      == (available_w, open_w, burst_mj)
     expect expected_blame == settled.losses.filter_map(loss => {
       :load(index, _) = loss.cause else return none
       (Int(index), Int(loss.watts))

@@ -22,9 +22,11 @@ pub spec fn goes_before(requests: [Request], a: Int, b: Int) -> Bool {
   }
 }
 
-// Comfort loads don't draw on a burst.
-pub spec fn ceiling_w(supply: Supply, class: Class) -> Int {
-  if class == :comfort { min(supply.sustained_w, supply.available_w) } else { supply.available_w }
+// Only an essential load that asks for power goes beyond the open power, and comfort loads don't
+// draw on a burst.
+pub spec fn ceiling_w(supply: Supply, request: Request) -> Int {
+  if request.class == :essential and request.demand_w > 0 { return supply.available_w }
+  if request.class == :comfort { min(supply.sustained_w, supply.open_w) } else { supply.open_w }
 }
 
 // What the other loads have when load `i` has its turn, in a round that raises the grants from
@@ -44,7 +46,7 @@ pub spec fn had_its_turn(
   i: Int,
   target_w: Int,
 ) -> Bool {
-  left_w = ceiling_w(supply, requests[i].class) - taken_w(requests, before, after, i)
+  left_w = ceiling_w(supply, requests[i]) - taken_w(requests, before, after, i)
   (after[i] == before[i] or before[i] < after[i] <= min(target_w, left_w))
     and not could_rise(requests[i].steps_w, after[i], target_w, left_w - after[i])
 }
@@ -89,7 +91,7 @@ pub spec fn is_comfort_sustained(requests: [Request], supply: Supply, grants: [W
 // minimum runs leave too little, or it's a comfort load and an essential load is short.
 pub spec fn are_runs_held(requests: [Request], supply: Supply, grants: [Watts]) -> Bool {
   every i, request in requests {
-    spare_w = ceiling_w(supply, request.class) - held_grants(requests, grants).sum()
+    spare_w = ceiling_w(supply, request) - held_grants(requests, grants).sum()
     grants[i] >= request.kept_w
       or grants[i] + spare_w < request.kept_w
       or (request.class == :comfort and has_short_essential(requests, grants))
@@ -105,7 +107,7 @@ pub spec fn is_won_by_rank(
   level_w: Int,
 ) -> Bool {
   every j, ahead in requests {
-    spare_w = ceiling_w(supply, ahead.class) - grants.sum() + max(grants[i] - level_w, 0)
+    spare_w = ceiling_w(supply, ahead) - grants.sum() + max(grants[i] - level_w, 0)
     not goes_before(requests, j, i)
       or (ahead.class == :comfort and has_short_essential(requests, grants))
       or not could_rise(ahead.steps_w, grants[j], ahead.wanted_w, spare_w)
@@ -120,7 +122,7 @@ pub proof fn raise_keeps_comfort_sustained(
   level_w: Watts,
 ) {
   require 0 <= at < requests.size == grants.size
-  require grants.sum() + level_w - grants[at] <= ceiling_w(supply, requests[at].class)
+  require grants.sum() + level_w - grants[at] <= ceiling_w(supply, requests[at])
 
   spec raised = grants.with_item_at(at, level_w)
 
@@ -169,7 +171,7 @@ pub proof fn more_than_held_takes_rank(requests: [Request], supply: Supply, gran
 
   prove every j, ahead in requests {
     every i, request in requests {
-      spare_w = ceiling_w(supply, ahead.class) - grants.sum() + max(grants[i] - request.kept_w, 0)
+      spare_w = ceiling_w(supply, ahead) - grants.sum() + max(grants[i] - request.kept_w, 0)
       not goes_before(requests, j, i)
         or (ahead.class == :comfort and has_short_essential(requests, grants))
         or not could_rise(ahead.steps_w, grants[j], ahead.wanted_w, spare_w)

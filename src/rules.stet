@@ -24,6 +24,8 @@ pub spec fn keeps_rules(policy: Policy, past: [Turn], turn: Turn) -> Bool {
   turn.slice.demands_w.size == turn.settled.grants_w.size == policy.loads.size
     and stays_within_battery(policy, past, turn)
     and accounts_for_burst(policy, past, turn)
+    and spreads_burst(policy, past, turn)
+    and keeps_reserve(policy, past, turn)
     and cuts_comfort(policy, turn)
     and keeps_to_levels(policy, turn)
     and gives_no_excess(policy, past, turn)
@@ -60,6 +62,30 @@ pub spec fn accounts_for_burst(policy: Policy, past: [Turn], turn: Turn) -> Bool
     } else {
       policy.burst.refills(before_mj, settled.burst_left_mj, spare_mj, slice.duration_ms)
     }
+}
+
+// The open power spreads what's left above the reserve over the taper, or a longer slice. With no
+// reserve or taper, it's all of the available power.
+pub spec fn spreads_burst(policy: Policy, past: [Turn], turn: Turn) -> Bool {
+  Turn { slice, settled } = turn
+  burst = policy.burst
+  above_mj = burst_left_mj(past, burst) - burst.reserve_j * 1000
+  extra_w = if above_mj > 0 { above_mj / max(burst.taper_ms, slice.duration_ms) } else { 0 }
+  settled.open_w == min(settled.limits.sustained_w + extra_w, settled.limits.peak_w)
+    and settled.limits.sustained_w <= settled.open_w <= settled.available_w
+    and (burst.reserve_j > 0 or burst.taper_ms > 0 or settled.open_w == settled.available_w)
+}
+
+// If a slice's grants exceed the open power, or spend any of the reserve, then they all go to
+// essential loads that ask for power.
+pub spec fn keeps_reserve(policy: Policy, past: [Turn], turn: Turn) -> Bool {
+  settled = turn.settled
+  kept_mj = min(burst_left_mj(past, policy.burst), policy.burst.reserve_j * 1000)
+  every i, load in policy.loads {
+    if turn.grant_w(i) > 0 and (load.class != :essential or turn.demand_w(i) == 0) {
+      settled.grants_w.sum() <= settled.open_w and settled.burst_left_mj >= kept_mj
+    }
+  }
 }
 
 // Comfort loads get nothing while an essential load gets less than it asked for.
@@ -155,14 +181,14 @@ pub spec fn due_request(past: [Turn], i: Int, load: Load, demand_w: Watts, now_m
   }
 }
 
-// The driver never gets more than requested, and gets less only when no power is left. Every watt
-// that's missed has a cause.
+// The driver never gets more than requested, and gets less only when no open power is left. Every
+// watt that's missed has a cause.
 pub spec fn serves_driver(policy: Policy, turn: Turn) -> Bool {
   settled = turn.settled
   every i, load in policy.loads {
     if load.name == policy.driver {
       turn.grant_w(i) <= turn.demand_w(i)
-        and (not turn.is_short(i) or settled.grants_w.sum() == settled.available_w)
+        and (not turn.is_short(i) or settled.grants_w.sum() >= settled.open_w)
         and settled.losses.sum(loss => loss.watts) == turn.demand_w(i) - turn.grant_w(i)
     }
   }
@@ -177,7 +203,7 @@ pub spec fn names_true_causes(policy: Policy, past: [Turn], turn: Turn) -> Bool 
     if load.name == policy.driver {
       within_peak_w = min(turn.demand_w(driver), settled.limits.peak_w)
       lost_w(settled.losses, :battery_limit) == turn.demand_w(driver) - within_peak_w
-        and lost_w(settled.losses, :burst_spent) == max(within_peak_w - settled.available_w, 0)
+        and lost_w(settled.losses, :burst_spent) == max(within_peak_w - settled.open_w, 0)
         and every loss in settled.losses {
           if loss.cause is :load(i, reason) {
             i < policy.loads.size

@@ -16,11 +16,15 @@ pub data Request {
   kept_w: Watts,    // How much of that a minimum run puts ahead of the other non-essential loads.
 }
 
-pub data Supply { sustained_w: Watts, available_w: Watts }
+pub data Supply { sustained_w: Watts, open_w: Watts, available_w: Watts }
 
-// Returns the total up to which a load of this class may be given power.
-pub fn Supply.limit_w(self, class: Class) -> Watts {
-  if class == :comfort { min(@sustained_w, @available_w) } else { @available_w }
+// Returns the total up to which this request may be given power.
+pub fn Supply.limit_w(self, request: Request) -> Watts {
+  match request.class {
+    :essential => if request.demand_w > 0 { @available_w } else { @open_w }
+    :normal => @open_w
+    :comfort => min(@sustained_w, @open_w)
+  }
 }
 
 // Returns the requests' positions in the order that they're served. A tie goes to the earlier one.
@@ -67,6 +71,7 @@ pub spec fn could_rise(steps: [Watts], grant_w: Int, target_w: Int, spare_w: Int
 
 // Returns each request's grant.
 pub fn share(requests: [Request], supply: Supply) -> List<Watts> {
+  proved require supply.open_w <= supply.available_w
   proved require every request in requests {
     request.kept_w <= request.wanted_w and is_level(request.steps_w, request.kept_w)
   }
@@ -87,14 +92,14 @@ pub fn share(requests: [Request], supply: Supply) -> List<Watts> {
 
   // No essential load would be better off with all that the other classes were given.
   claim every i, request in requests {
-    spare_w = supply.available_w - essential_grants(classes, result).sum()
+    spare_w = supply.limit_w(request) - essential_grants(classes, result).sum()
     request.class != :essential
       or not could_rise(request.steps_w, result[i], request.wanted_w, spare_w)
   }
 
   // No load is left wanting while power that it could use lies idle.
   claim every i, request in requests {
-    spare_w = supply.limit_w(request.class) - result.sum()
+    spare_w = supply.limit_w(request) - result.sum()
     (request.class == :comfort and has_short_essential(requests, result))
       or not could_rise(request.steps_w, result[i], request.wanted_w, spare_w)
   }
@@ -163,6 +168,7 @@ fn serve(
   supply: Supply,
   round: Round,
 ) {
+  proved require supply.open_w <= supply.available_w
   proved require grants.size == requests.size and grants.sum() <= supply.available_w
   proved require every i in 0..requests.size { order.has(i) }
   proved require every i in order { i < requests.size }
@@ -173,7 +179,7 @@ fn serve(
   claim grants.size == requests.size and (old grants).sum() <= grants.sum() <= supply.available_w
   claim every i, request in requests { is_raised(request, round, (old grants)[i], grants[i]) }
   claim every i, request in requests {
-    spare_w = supply.limit_w(request.class) - grants.sum()
+    spare_w = supply.limit_w(request) - grants.sum()
     not could_rise(request.steps_w, grants[i], round.target_w(request), spare_w)
   }
 
@@ -189,7 +195,7 @@ fn serve(
   for done, at in order {
     invariant grants.size == requests.size and used_w == grants.sum()
     invariant every i in order[..done] {
-      spare_w = supply.limit_w(requests[i].class) - used_w
+      spare_w = supply.limit_w(requests[i]) - used_w
       i < requests.size
         and not could_rise(requests[i].steps_w, grants[i], round.target_w(requests[i]), spare_w)
     }
@@ -205,7 +211,7 @@ fn serve(
 
     prove taken_w(requests, old grants, grants, at) == used_w - grants[at]
     request = requests[at]
-    reach_w = min(round.target_w(request), grants[at] + supply.limit_w(request.class) - used_w)
+    reach_w = min(round.target_w(request), grants[at] + supply.limit_w(request) - used_w)
     if reach_w <= grants[at] { continue }
     level_w = max(grants[at], level_within(request.steps_w, reach_w))
     proof rounds.raise_keeps_comfort_sustained(requests, supply, grants, at, level_w)

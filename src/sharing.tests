@@ -2,7 +2,9 @@ fn asking(class: Class, priority: Int, watts: Watts, steps_w: [Watts] = []) -> R
   Request { class, steps_w, priority, demand_w: watts, wanted_w: watts, kept_w: 0 }
 }
 
-fn steady(watts: Watts) -> Supply { Supply { sustained_w: watts, available_w: watts } }
+fn steady(watts: Watts) -> Supply {
+  Supply { sustained_w: watts, open_w: watts, available_w: watts }
+}
 
 const heater_steps: List<Watts> = [30, 60]
 
@@ -38,7 +40,22 @@ test "comfort gets nothing while an essential load is short, even with power to 
 }
 
 test "comfort doesn't draw on a burst" {
-  supply = Supply { sustained_w: 100, available_w: 150 }
+  supply = Supply { sustained_w: 100, open_w: 150, available_w: 150 }
   expect share([asking(:normal, 2, 90), asking(:comfort, 1, 40)], supply) == [90, 10]
   expect share([asking(:essential, 2, 120), asking(:comfort, 1, 40)], supply) == [120, 0]
+}
+
+test "only an essential load that asks goes beyond the open power" {
+  supply = Supply { sustained_w: 100, open_w: 120, available_w: 150 }
+  idle = Request { ..asking(:essential, 9, 30, heater_steps), demand_w: 0, kept_w: 30 }
+  cases: List<(Watts, List<Watts>)> = [
+    (80, [80, 30, 10]),
+    (91, [91, 0, 29]),
+    (130, [130, 0, 0]),
+    (200, [150, 0, 0]),
+  ]
+  for (steering_w, grants) in cases {
+    expect share([asking(:essential, 1, steering_w), idle, asking(:normal, 9, 200)], supply)
+      == grants
+  }
 }
