@@ -27,6 +27,7 @@ pub data Settlement {
   available_w: Watts,     // The sustained power, and as much of a burst as could be paid for.
   open_w: Watts,          // The part of that which isn't kept for essential loads that ask.
   grants_w: List<Watts>,  // One for each load, in the policy's order.
+  burst_before_mj: Int,   // The allowance at the start of the slice.
   burst_left_mj: Int,     // At the end of the slice.
   losses: List<Loss>,     // Why the driver got less than requested, if they did.
 }
@@ -178,6 +179,7 @@ pub fn Arbiter.settle(edit self, slice: Slice) -> Settlement fails OutsideTables
     }
   }
 
+  burst_before_mj = @allowance.left_mj
   @allowance.record(grants_w.sum(watts => Int(watts)), limits, slice.duration_ms)
   @switches = List.filled_by(grants_w.size, i => @switches[i].after(grants_w[i], @now_ms))
   for i, edit wait in @waits {
@@ -190,6 +192,7 @@ pub fn Arbiter.settle(edit self, slice: Slice) -> Settlement fails OutsideTables
     available_w,
     open_w,
     grants_w,
+    burst_before_mj,
     burst_left_mj: @allowance.left_mj,
     losses,
   }

@@ -22,6 +22,7 @@ test "a burst carries the driver for a while, and steering throughout" {
     available_w: 150,
     open_w: 150,
     grants_w: [140, 10],
+    burst_before_mj: 70_000,
     burst_left_mj: 20_000,
     losses: [
       Loss { cause: :battery_limit, watts: 50 },

@@ -48,6 +48,9 @@ spec fn Snapshot.shows(self, turn: Turn, driver: Int) -> Bool {
     and @charge == turn.slice.charge
     and @temperature == turn.slice.temperature
     and @limits == turn.settled.limits
+    and @available_w == turn.settled.available_w
+    and @open_w == turn.settled.open_w
+    and @burst_before_mj == turn.settled.burst_before_mj
 }
 
 // Whether these are the totals of load `i` over all of the slices.

@@ -82,8 +82,30 @@ test "a drive that fails partway leaves the earlier grants" with scenarios {
 
 const drive_load = `{"name": "drive", "class": "normal", "priority": 50}`
 
-// Runs a car whose battery always allows `watts`, with no burst. Each row is a time and then the
-// demands, which `columns` names.
+// Runs a car whose battery always has the same limits, and whose burst has these fields. Each row
+// is a time and then the demands, which `columns` names.
+fn run_car(
+  sustained_w: Int,
+  peak_w: Int,
+  burst: Str,
+  loads: [Str],
+  columns: Str,
+  rows: [Str],
+  options: Str = "",
+) -> CommandResult {
+  policy_json = `{"battery": {"charge_percent": [0, 100], "temperature_c": [-30, 60], `
+    + "\"sustained_w\": {flat_table(sustained_w)}, \"peak_w\": {flat_table(peak_w)}}, "
+    + "\"burst\": \{{burst}}, \"driver\": \"drive\", \"loads\": [{loads.join(", ")}]}"
+  write_file("policy.json", policy_json)
+
+  lines = rows.map(row => "{row},50,20\n")
+  write_file("drive.csv", "time_ms,{columns},charge_percent,temperature_c\n{lines.join("")}")
+  run_command("policy.json drive.csv {options}")
+}
+
+fn flat_table(watts: Int) -> Text { "[[{watts}, {watts}], [{watts}, {watts}]]" }
+
+// Runs a car whose battery always allows `watts`, with no burst.
 fn run_flat(
   watts: Int,
   loads: [Str],
@@ -91,16 +113,7 @@ fn run_flat(
   rows: [Str],
   options: Str = "",
 ) -> CommandResult {
-  cells = "[[{watts}, {watts}], [{watts}, {watts}]]"
-  policy_json = `{"battery": {"charge_percent": [0, 100], "temperature_c": [-30, 60], `
-    + "\"sustained_w\": {cells}, \"peak_w\": {cells}}, "
-    + `"burst": {"capacity_j": 0, "refill_w": 0}, "driver": "drive", `
-    + "\"loads\": [{loads.join(", ")}]}"
-  write_file("policy.json", policy_json)
-
-  lines = rows.map(row => "{row},50,20\n")
-  write_file("drive.csv", "time_ms,{columns},charge_percent,temperature_c\n{lines.join("")}")
-  run_command("policy.json drive.csv {options}")
+  run_car(watts, watts, `"capacity_j": 0, "refill_w": 0`, loads, columns, rows, options)
 }
 
 fn run_cooling_first(watts: Int, rows: [Str]) -> CommandResult {
@@ -304,5 +317,51 @@ test "however a policy is damaged, its message gives just one line" (seed: u32) 
     expect ran.exit_code == if ran.stdout == "" { 1 } else { 0 }
     has_line = ran.exit_code == 1 and ran != refused(1, "bad.json: must be JSON in UTF-8")
     expect ran.stderr.count("line ") == if has_line { 1 } else { 0 }
+  })
+}
+
+const steering_load = `{"name": "steering", "class": "essential", "priority": 100}`
+
+test "a stretch says how much was open to the driver while steering took more" with scenarios {
+  report = """
+    From 0 s to 4 s, the driver got less than requested in 1 stretch.
+
+    0 s to 4 s: missed 6,100 J of 8,000 J
+      3,125 J  needed more burst allowance than was left
+      2,975 J  went to steering, which is essential
+      The worst was at 1 s, with 0 W of 2,000 W.
+      At 50% and 20 C, the tables allow 1,000 W sustained and 5,000 W peak.
+      With 5,500 J of allowance left, 1,375 W was open to the driver.
+
+    load        asked  granted  short for
+    steering  6,600 J  6,600 J        0 s
+    drive     8,000 J  1,900 J        4 s
+
+    """
+
+  burst = `"capacity_j": 6000, "refill_w": 0, "reserve_j": 4000, "taper_ms": 4000`
+  loads = [steering_load, drive_load]
+  rows = ["0,300,2000", "1000,3000,2000", "3000,300,2000"]
+  with_example(() => {
+    expect run_car(1000, 5000, burst, loads, "steering_w,drive_w", rows, "--slice-ms 1000")
+      == CommandResult { stdout: report }
+  })
+}
+
+test "too large a reserve, or a taper for an essential driver, exits with 1" with scenarios {
+  (field, class, message) = each(
+    (`"reserve_j": 60001`, "normal", `"burst": reserve_j can't be above capacity_j`),
+    (
+      `"taper_ms": 1`,
+      "essential",
+      "the driver's load can't be essential if reserve_j or taper_ms is above 0",
+    ),
+  )
+
+  burst = `"capacity_j": 60000, "refill_w": 2000, ` + field
+  with_example(() => {
+    expect run_car(50_000, 80_000, burst, [drive_load.replace("normal", class)], "drive_w", [
+      "0,1000",
+    ]) == refused(1, "policy.json: line 1: {message}")
   })
 }

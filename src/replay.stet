@@ -27,6 +27,9 @@ pub data Snapshot {
   charge: Percent,
   temperature: Celsius,
   limits: Limits,
+  available_w: Watts,
+  open_w: Watts,
+  burst_before_mj: Int,  // The whole allowance at the start of the slice.
 }
 
 // How one load fared over the whole drive.
@@ -92,6 +95,9 @@ pub fn Replay.settle(edit self, slice: Slice) -> Settlement fails OutsideTables 
     charge: slice.charge,
     temperature: slice.temperature,
     limits: settled.limits,
+    available_w: settled.available_w,
+    open_w: settled.open_w,
+    burst_before_mj: settled.burst_before_mj,
   }
 
   spec turn = Turn { slice, settled }

@@ -24,6 +24,7 @@ fn describe_stretch(stretch: Stretch, loads: [Load]) -> Text {
   "{interval(stretch.start_ms, stretch.end_ms)}: {missed}\n"
     + unicode.format_table(rows, [:left, :right, :left])
     + describe_worst(stretch.worst)
+    + describe_open_power(stretch.worst)
 }
 
 fn describe_worst(worst: Snapshot) -> Text {
@@ -32,6 +33,12 @@ fn describe_worst(worst: Snapshot) -> Text {
   "  The worst was at {seconds(worst.at_ms)}, with {watts(worst.grant_w)} of {watts(worst.demand_w)}.\n"
     + "  At {charge}% and {temperature} C, the tables allow {watts(worst.limits.sustained_w)} sustained"
     + " and {watts(worst.limits.peak_w)} peak.\n"
+}
+
+// It's only mentioned where a reserve or a taper held some of the available power back.
+fn describe_open_power(worst: Snapshot) -> Text {
+  if worst.open_w == worst.available_w { return "" }
+  "  With {joules(worst.burst_before_mj)} of allowance left, {watts(worst.open_w)} was open to the driver.\n"
 }
 
 fn describe_cause(cause: Cause, loads: [Load]) -> Text {

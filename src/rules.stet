@@ -56,7 +56,8 @@ pub spec fn accounts_for_burst(policy: Policy, past: [Turn], turn: Turn) -> Bool
   Turn { slice, settled } = turn
   before_mj = burst_left_mj(past, policy.burst)
   spare_mj = (settled.limits.sustained_w - settled.grants_w.sum()) * slice.duration_ms
-  0 <= settled.burst_left_mj <= policy.burst.capacity_j * 1000
+  settled.burst_before_mj == before_mj
+    and 0 <= settled.burst_left_mj <= policy.burst.capacity_j * 1000
     and if spare_mj < 0 {
       settled.burst_left_mj == before_mj + spare_mj
     } else {
