@@ -10,6 +10,7 @@ import ./policy { Policy }
 import ./rounds
 import ./rules { always_keeps_rules, keeps_rules }
 import ./sharing { Request, Supply, share }
+import ./spending
 import ./switches { Switch }
 import ./units { Celsius, Percent, SliceMs, Watts }
 import ./waits { Wait }
@@ -24,12 +25,13 @@ pub data Slice {
 pub data Settlement {
   start_ms: Int,
   limits: Limits,
-  available_w: Watts,     // The sustained power, and as much of a burst as could be paid for.
-  open_w: Watts,          // The part of that which isn't kept for essential loads that ask.
-  grants_w: List<Watts>,  // One for each load, in the policy's order.
-  burst_before_mj: Int,   // The allowance at the start of the slice.
-  burst_left_mj: Int,     // At the end of the slice.
-  losses: List<Loss>,     // Why the driver got less than requested, if they did.
+  available_w: Watts,          // The sustained power, and as much of a burst as could be paid for.
+  open_w: Watts,               // The part of that which isn't kept for essential loads that ask.
+  grants_w: List<Watts>,       // One for each load, in the policy's order.
+  burst_before_mj: Int,        // The allowance at the start of the slice.
+  burst_left_mj: Int,          // At the end of the slice.
+  burst_spent_w: List<Watts>,  // Each load's part of the draw above the sustained power.
+  losses: List<Loss>,          // Why the driver got less than requested, if they did.
 }
 
 pub type Arbiter {
@@ -179,6 +181,7 @@ pub fn Arbiter.settle(edit self, slice: Slice) -> Settlement fails OutsideTables
     }
   }
 
+  burst_spent_w = spending.burst_spent_w(requests, grants_w, @driver, limits.sustained_w)
   burst_before_mj = @allowance.left_mj
   @allowance.record(grants_w.sum(watts => Int(watts)), limits, slice.duration_ms)
   @switches = List.filled_by(grants_w.size, i => @switches[i].after(grants_w[i], @now_ms))
@@ -194,6 +197,7 @@ pub fn Arbiter.settle(edit self, slice: Slice) -> Settlement fails OutsideTables
     grants_w,
     burst_before_mj,
     burst_left_mj: @allowance.left_mj,
+    burst_spent_w,
     losses,
   }
 
@@ -217,6 +221,10 @@ pub fn Arbiter.settle(edit self, slice: Slice) -> Settlement fails OutsideTables
 
   prove rules.keeps_comfort_off_burst(@policy, @past, turn)
   prove rules.names_true_causes(@policy, @past, turn) by {
+    prove every i, load in @policy.loads { load.name != @policy.driver or i == @driver }
+  }
+
+  prove rules.names_spenders(@policy, @past, turn) by {
     prove every i, load in @policy.loads { load.name != @policy.driver or i == @driver }
   }
 

@@ -24,6 +24,7 @@ test "a burst carries the driver for a while, and steering throughout" {
     grants_w: [140, 10],
     burst_before_mj: 70_000,
     burst_left_mj: 20_000,
+    burst_spent_w: [40, 10],
     losses: [
       Loss { cause: :battery_limit, watts: 50 },
       Loss { cause: :load(1, :essential), watts: 10 },

@@ -13,6 +13,11 @@ pub spec fn Turn.demand_w(self, i: Int) -> Watts { @slice.demands_w.get(i) else 
 
 pub spec fn Turn.grant_w(self, i: Int) -> Watts { @settled.grants_w.get(i) else 0 }
 
+pub spec fn Turn.spent_w(self, i: Int) -> Watts { @settled.burst_spent_w.get(i) else 0 }
+
+// What the allowance paid for this slice, going by how far it fell.
+pub spec fn Turn.paid_mj(self) -> Int { max(@settled.burst_before_mj - @settled.burst_left_mj, 0) }
+
 pub spec fn Turn.is_short(self, i: Int) -> Bool { @grant_w(i) < @demand_w(i) }
 
 pub spec fn Turn.missing_w(self, i: Int) -> Int { @demand_w(i) - @grant_w(i) }

@@ -57,6 +57,7 @@ spec fn Snapshot.shows(self, turn: Turn, driver: Int) -> Bool {
 spec fn Totals.adds_up(self, past: [Turn], i: Int) -> Bool {
   @asked_mj == past.sum(turn => turn.demand_w(i) * turn.slice.duration_ms)
     and @granted_mj == past.sum(turn => turn.grant_w(i) * turn.slice.duration_ms)
+    and @burst_spent_mj == past.sum(turn => turn.spent_w(i) * turn.slice.duration_ms)
     and @short_ms == past.sum(turn => if turn.is_short(i) { turn.slice.duration_ms } else { 0 })
 }
 

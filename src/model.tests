@@ -151,6 +151,28 @@ fn blamed(
   shares
 }
 
+// Hands out the draw above the sustained power a watt at a time.
+fn spent(
+  policy: Policy,
+  history: [List<Event>],
+  slice: Slice,
+  given: [Int],
+  sustained_w: Int,
+) -> List<Int> {
+  loads = policy.loads
+  var shares = List<Int>.filled(loads.size, 0)
+  for i, load in loads {
+    if load.name == policy.driver and given[i] > sustained_w { shares[i] = given[i] - sustained_w }
+  }
+
+  for i in ranked(loads, history, slice).reversed() {
+    if loads[i].name == policy.driver { continue }
+    while shares[i] < given[i] and sustained_w + shares.sum() < given.sum() { shares[i] += 1 }
+  }
+
+  shares
+}
+
 test "the arbiter agrees with the model" (seed: u32) {
   var rng = random.new(seed)
   policy = random_car(edit rng)
@@ -171,6 +193,7 @@ test "the arbiter agrees with the model" (seed: u32) {
 
     expected = grants(policy, history, slice, sustained_w, open_w, available_w)
     expected_blame = blamed(policy, history, slice, expected, open_w)
+    expected_spent = spent(policy, history, slice, expected, sustained_w)
     for i, grant_w in expected {
       history[i].push(Event {
         duration_ms: slice.duration_ms,
@@ -192,6 +215,7 @@ test "the arbiter agrees with the model" (seed: u32) {
     expect (settled.limits.sustained_w, settled.limits.peak_w) == (sustained_w, peak_w)
     expect (settled.available_w, settled.open_w, settled.burst_left_mj)
       == (available_w, open_w, burst_mj)
+    expect settled.burst_spent_w.map(watts => Int(watts)) == expected_spent
     expect expected_blame == settled.losses.filter_map(loss => {
       :load(index, _) = loss.cause else return none
       (Int(index), Int(loss.watts))

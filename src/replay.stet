@@ -33,7 +33,12 @@ pub data Snapshot {
 }
 
 // How one load fared over the whole drive.
-pub data Totals { asked_mj: i128 = 0, granted_mj: i128 = 0, short_ms: Int = 0 }
+pub data Totals {
+  asked_mj: i128 = 0,
+  granted_mj: i128 = 0,
+  short_ms: Int = 0,
+  burst_spent_mj: i128 = 0,  // Refilling takes nothing off.
+}
 
 pub type Replay {
   pub readonly arbiter: Arbiter,
@@ -55,6 +60,7 @@ pub type Replay {
 
   claim @totals.size == @arbiter.policy.loads.size
   claim every i, totals in @totals { totals.adds_up(@arbiter.past, i) }
+  claim @totals.sum(totals => totals.burst_spent_mj) == @arbiter.past.sum(turn => turn.paid_mj())
   claim @arbiter.now_ms - @start_ms == @arbiter.past.sum(turn => turn.slice.duration_ms)
 
 pub fn Replay.new(take policy: Policy, start_ms: Int = 0) -> Replay {
@@ -85,6 +91,7 @@ pub fn Replay.settle(edit self, slice: Slice) -> Settlement fails OutsideTables 
   for i, edit totals in @totals {
     totals.asked_mj += slice.demands_w[i] * slice.duration_ms
     totals.granted_mj += settled.grants_w[i] * slice.duration_ms
+    totals.burst_spent_mj += settled.burst_spent_w[i] * slice.duration_ms
     if settled.grants_w[i] < slice.demands_w[i] { totals.short_ms += slice.duration_ms }
   }
 

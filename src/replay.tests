@@ -1,4 +1,5 @@
 import random
+import ./burst { Burst }
 import ./fixtures { car, random_car, random_drive, second }
 import ./loads { Load }
 
@@ -56,4 +57,11 @@ test "the stretches cover just the short slices, and explain all that was missed
     inside = missed.filter(((at_ms, _)) => stretch.start_ms <= at_ms < stretch.end_ms)
     expect stretch.total_missed_mj() == inside.sum(((_, missed_mj)) => missed_mj)
   }
+}
+
+test "refilling takes nothing off what the loads have spent" {
+  steering = Load { name: "steering", class: :essential, priority: 0 }
+  var replay = Replay.new(car([steering], Burst { capacity_j: 50, refill_w: 50 }))
+  for watts in [130, 0, 130, 0, 95] { _ = replay.settle(second([watts, 10])) }
+  expect replay.totals.map(totals => totals.burst_spent_mj) == [60_000, 25_000]
 }

@@ -10,6 +10,7 @@ import ./rounds {
   are_runs_held, goes_before, is_comfort_sustained, is_shared_in_order, is_won_by_rank,
 }
 import ./sharing { Request, could_rise }
+import ./spending { is_put_down_by_rank }
 import ./units { Watts }
 
 // Whether each of these slices keeps the rules, given those before it.
@@ -36,6 +37,7 @@ pub spec fn keeps_rules(policy: Policy, past: [Turn], turn: Turn) -> Bool {
     and keeps_comfort_off_burst(policy, past, turn)
     and serves_driver(policy, turn)
     and names_true_causes(policy, past, turn)
+    and names_spenders(policy, past, turn)
 }
 
 // The grants stay within the available power, which is all that the tables and the allowance
@@ -237,4 +239,18 @@ pub spec fn is_true_reason(
     :urgency => won_by_rank and not is_ahead_anyway and requests[i].priority > load.priority
     :minimum_run => not won_by_rank and i != driver and grant_w <= requests[i].kept_w
   }
+}
+
+// What the loads spent adds up to exactly what the allowance paid, and is put down to them by rank.
+pub spec fn names_spenders(policy: Policy, past: [Turn], turn: Turn) -> Bool {
+  settled = turn.settled
+  requests = due_requests(policy, past, turn)
+  spent_w = settled.burst_spent_w
+  spent_w.size == policy.loads.size
+    and spent_w.sum() * turn.slice.duration_ms == turn.paid_mj()
+    and every driver, load in policy.loads {
+      if load.name == policy.driver {
+        is_put_down_by_rank(requests, settled.grants_w, driver, settled.limits.sustained_w, spent_w)
+      }
+    }
 }
