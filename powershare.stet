@@ -50,6 +50,7 @@ pub type Replay = replay.Replay
 pub type Stretch = replay.Stretch
 pub type Snapshot = replay.Snapshot
 pub type Totals = replay.Totals
+pub type Drop = replay.Drop
 pub type BadDrive = drive.BadDrive
 pub type Problem = drive.Problem
 

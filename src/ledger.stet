@@ -1,4 +1,4 @@
-// States what a replay's stretches have to say about the slices so far, for claims to use.
+// States what a replay has to say about the slices so far, for claims to use.
 part of replay
 
 // Whether the stretches are in order, with a gap between any two, and hold just the slices in which
@@ -59,6 +59,31 @@ spec fn Totals.adds_up(self, past: [Turn], i: Int) -> Bool {
     and @granted_mj == past.sum(turn => turn.grant_w(i) * turn.slice.duration_ms)
     and @burst_spent_mj == past.sum(turn => turn.spent_w(i) * turn.slice.duration_ms)
     and @short_ms == past.sum(turn => if turn.is_short(i) { turn.slice.duration_ms } else { 0 })
+}
+
+// Whether this is the least allowance that any of the slices left.
+spec fn is_least_left(least_mj: Int, past: [Turn], burst: Burst) -> Bool {
+  if past.is_empty() { return least_mj == burst.capacity_j * 1000 }
+  (any turn in past { turn.settled.burst_left_mj == least_mj })
+    and every turn in past { turn.settled.burst_left_mj >= least_mj }
+}
+
+// The driver's drop in the slice at `at`, which isn't the first.
+spec fn drop_at(past: [Turn], at: Int, driver: Int) -> Int {
+  min(past[at - 1].grant_w(driver), past[at].demand_w(driver)) - past[at].grant_w(driver)
+}
+
+// Whether this is the first of the driver's greatest drops, or none if no drop is above 0.
+spec fn is_sharpest(sharpest: Drop?, past: [Turn], driver: Int) -> Bool {
+  drop = sharpest else return every at in 1..past.size { drop_at(past, at, driver) <= 0 }
+  drop.watts > 0
+    and (any at in 1..past.size {
+      past[at].settled.start_ms == drop.at_ms and drop_at(past, at, driver) == drop.watts
+    })
+    and every at in 1..past.size {
+      drop_at(past, at, driver) < drop.watts
+        or (drop_at(past, at, driver) == drop.watts and past[at].settled.start_ms >= drop.at_ms)
+    }
 }
 
 // A stretch that begins or grows with a new slice takes in that slice, and no earlier one.

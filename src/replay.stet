@@ -1,9 +1,11 @@
 // Runs a policy over a drive. It gathers the stretches in which the driver got less than requested,
-// and totals for each load. Energies are i128s, so that no drive is too long to add up.
+// totals for each load, and the worst that the allowance and the driver fared. Energies are i128s,
+// so that no drive is too long to add up.
 part ledger
 
 import ./arbiter { Arbiter, Settlement, Slice }
 import ./battery { Limits, OutsideTables }
+import ./burst { Burst }
 import ./causes { Cause, Loss, lost_w }
 import ./history { Turn }
 import ./policy { Policy }
@@ -40,11 +42,18 @@ pub data Totals {
   burst_spent_mj: i128 = 0,  // Refilling takes nothing off.
 }
 
+// Power that the driver had in one slice and still asked for in the next, but didn't get.
+pub data Drop { at_ms: Int, watts: Watts }
+
 pub type Replay {
   pub readonly arbiter: Arbiter,
   pub readonly start_ms: Int,
   pub readonly stretches: List<Stretch>,  // The last one grows until the driver is served in full.
   pub readonly totals: List<Totals>,      // One for each load, in the policy's order.
+  // The least allowance left at the end of a slice, or all of it before the first.
+  pub readonly least_burst_mj: Int,
+  pub readonly sharpest_drop: Drop?,  // The earliest of the greatest, if any was above 0.
+  last_grant_w: Watts,  // The driver's. It starts at 0, so that the first slice has no drop.
 }
   // Every stretch in which the driver got less is reported, with causes that add up to what was
   // missed.
@@ -63,12 +72,26 @@ pub type Replay {
   claim @totals.sum(totals => totals.burst_spent_mj) == @arbiter.past.sum(turn => turn.paid_mj())
   claim @arbiter.now_ms - @start_ms == @arbiter.past.sum(turn => turn.slice.duration_ms)
 
+  claim is_least_left(@least_burst_mj, @arbiter.past, @arbiter.policy.burst)
+  claim is_sharpest(@sharpest_drop, @arbiter.past, @arbiter.driver)
+  claim @last_grant_w
+    == if @arbiter.past.last() is some(latest) { latest.grant_w(@arbiter.driver) } else { 0 }
+
 pub fn Replay.new(take policy: Policy, start_ms: Int = 0) -> Replay {
   claim identical(result.arbiter.policy, policy) and result.arbiter.past.is_empty()
   claim result.start_ms == start_ms == result.arbiter.now_ms
 
   totals = List.filled(policy.loads.size, Totals {})
-  Replay { arbiter: Arbiter.new(policy, start_ms), start_ms, stretches: [], totals }
+  least_burst_mj = policy.burst.capacity_j * 1000
+  Replay {
+    arbiter: Arbiter.new(policy, start_ms),
+    start_ms,
+    stretches: [],
+    totals,
+    least_burst_mj,
+    sharpest_drop: none,
+    last_grant_w: 0,
+  }
 }
 
 // Settles the drive's next slice. It fails, and changes nothing, when `Arbiter.settle` does.
@@ -106,6 +129,14 @@ pub fn Replay.settle(edit self, slice: Slice) -> Settlement fails OutsideTables 
     open_w: settled.open_w,
     burst_before_mj: settled.burst_before_mj,
   }
+
+  @least_burst_mj = min(@least_burst_mj, settled.burst_left_mj)
+  drop_w = min(@last_grant_w, snapshot.demand_w) - snapshot.grant_w
+  if drop_w > (@sharpest_drop?.watts else 0) {
+    @sharpest_drop = Drop { at_ms: settled.start_ms, watts: drop_w }
+  }
+
+  @last_grant_w = snapshot.grant_w
 
   spec turn = Turn { slice, settled }
   spec past = before.past

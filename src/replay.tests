@@ -65,3 +65,31 @@ test "refilling takes nothing off what the loads have spent" {
   for watts in [130, 0, 130, 0, 95] { _ = replay.settle(second([watts, 10])) }
   expect replay.totals.map(totals => totals.burst_spent_mj) == [60_000, 25_000]
 }
+
+test "the least allowance left is remembered after a refill" {
+  var replay = Replay.new(car([], Burst { capacity_j: 50, refill_w: 50 }))
+  expect replay.least_burst_mj == 50_000
+  for (watts, least_j) in [(0, 50), (130, 20), (0, 20), (120, 20), (120, 10)] {
+    _ = replay.settle(second([watts]))
+    expect replay.least_burst_mj == least_j * 1000
+  }
+}
+
+// Each pair is the driver's demand, and the watts that the battery allows.
+fn sharpest_drop_of(seconds: [(Watts, Percent)]) -> Drop? {
+  var replay = Replay.new(car([]), 7000)
+  for (demand_w, charge) in seconds { _ = replay.settle(second([demand_w], charge)) }
+  replay.sharpest_drop
+}
+
+test "a short first slice, a lifted pedal and an unmet rise are no drops" {
+  expect sharpest_drop_of([(90, 50)]) is none
+  expect sharpest_drop_of([(90, 100), (10, 100), (0, 0)]) is none
+  expect sharpest_drop_of([(10, 50), (90, 50), (150, 50)]) is none
+}
+
+test "the sharpest drop counts only what's still asked for, and the earliest wins a tie" {
+  expect sharpest_drop_of([(90, 100), (60, 50)]) == Drop { at_ms: 8000, watts: 10 }
+  expect sharpest_drop_of([(90, 100), (150, 80), (150, 50), (150, 20), (150, 19)])
+    == Drop { at_ms: 9000, watts: 30 }
+}
