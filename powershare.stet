@@ -68,4 +68,7 @@ pub fn play<E>(
 }
 
 // Explains each stretch in which the driver got less than requested, and gives each load's totals.
-pub fn describe(played: Replay) -> Text { report.describe(played) }
+// `with_burst` adds who spent the allowance, how low it fell, and the driver's sharpest drop.
+pub fn describe(played: Replay, with_burst: Bool = false) -> Text {
+  report.describe(played, with_burst)
+}

@@ -17,6 +17,7 @@ data Options {
   drive: cli.File,
   grants: cli.File?,        // save every slice's grants in this file, as CSV
   slice_ms: SliceMs = 100,  // the longest time slice, in milliseconds
+  burst: Bool = false,      // report who spent the burst allowance, and add open_w to the grants
 }
 
 Options is cli.Cli {
@@ -47,7 +48,7 @@ fn run(options: Options) {
     fail BadInput { message: "{options.drive}: {e}" }
   }
 
-  io.with_stdout(add => add(report.describe(replay)))
+  io.with_stdout(add => add(report.describe(replay, options.burst)))
 }
 
 // Saves the grants if they were asked for. A drive that fails partway leaves that file as it was.
@@ -55,8 +56,10 @@ fn play(rules: policy.Policy, recording: Str, options: Options) -> Replay {
   file = options.grants else return drive.play(rules, recording, options.slice_ms, _ => {})
   var replay: Replay? = none
   io.save_or_print(file.path(), add => {
-    add(grant_log.header(rules.loads))
-    replay = drive.play(rules, recording, options.slice_ms, settled => add(grant_log.row(settled)))
+    add(grant_log.header(rules.loads, options.burst))
+    replay = drive.play(rules, recording, options.slice_ms, settled => {
+      add(grant_log.row(settled, options.burst))
+    })
   })
 
   replay else panic("a save that succeeds has played the drive")

@@ -3,6 +3,7 @@ import random
 import server/scenarios { CommandResult, read_file, run_command, write_file }
 
 const example_policy: Str = embed "../examples/policy.json"
+const tapered_policy: Str = embed "../examples/tapered.json"
 const example_drive: Str = embed "../examples/cold-climb.csv"
 const example_report: Str = embed "../examples/cold-climb.txt"
 
@@ -359,9 +360,165 @@ test "too large a reserve, or a taper for an essential driver, exits with 1" wit
   )
 
   burst = `"capacity_j": 60000, "refill_w": 2000, ` + field
+  driver = drive_load.replace("normal", class)
+  loads = [driver[..]]
   with_example(() => {
-    expect run_car(50_000, 80_000, burst, [drive_load.replace("normal", class)], "drive_w", [
-      "0,1000",
-    ]) == refused(1, "policy.json: line 1: {message}")
+    expect run_car(50_000, 80_000, burst, loads, "drive_w", ["0,1000"])
+      == refused(1, "policy.json: line 1: {message}")
+  })
+}
+
+const by_second = "--slice-ms 1000 --burst"
+
+test "a tapered burst fades, and --burst gives the sharpest drop" with scenarios {
+  report = """
+    From 0 s to 6 s, the driver got less than requested in 1 stretch.
+
+    1 s to 5 s: missed 91,875 J of 320,000 J
+      91,875 J  needed more burst allowance than was left
+      The worst was at 4 s, with 51,875 W of 80,000 W.
+      At 50% and 20 C, the tables allow 50,000 W sustained and 80,000 W peak.
+      With 3,750 J of allowance left, 51,875 W was open to the driver.
+
+    load       asked    granted  short for  burst spent
+    drive  420,000 J  328,125 J        4 s     58,125 J
+
+    The burst allowance was never below 1,875 J.
+    The driver's sharpest drop was 15,000 W, at 1 s.
+
+    """
+
+  burst = `"capacity_j": 60000, "refill_w": 2000, "taper_ms": 2000`
+  loads = [drive_load]
+  rows = ["0,80000", "5000,20000"]
+  with_example(() => {
+    expect run_car(50_000, 80_000, burst, loads, "drive_w", rows, by_second)
+      == CommandResult { stdout: report }
+  })
+}
+
+test "a heater that pushes the driver into a burst is named for it" with scenarios {
+  report = """
+    From 0 s to 4 s, the driver got less than requested in 1 stretch.
+
+    3 s to 4 s: missed 20,500 J of 70,000 J
+      20,000 J  needed more burst allowance than was left
+         500 J  went to steering, which is essential
+      The worst was at 3 s, with 49,500 W of 70,000 W.
+      At 50% and 20 C, the tables allow 50,000 W sustained and 80,000 W peak.
+
+    load          asked    granted  short for  burst spent
+    steering    2,000 J    2,000 J        0 s      1,500 J
+    drive     224,500 J  204,000 J        1 s      4,500 J
+    heater     10,000 J   10,000 J        0 s     10,000 J
+
+    The burst allowance was never below 0 J.
+    The driver's sharpest drop was 5,000 W, at 3 s.
+
+    """
+
+  burst = `"capacity_j": 16000, "refill_w": 0`
+  heater = `{"name": "heater", "class": "comfort", "priority": 60, "steps_w": [5000]}`
+  loads = [steering_load, drive_load, heater]
+  rows = ["0,500,50000,5000", "2000,500,54500,0", "3000,500,70000,0"]
+  with_example(() => {
+    expect run_car(50_000, 80_000, burst, loads, "steering_w,drive_w,heater_w", rows, by_second)
+      == CommandResult { stdout: report }
+  })
+}
+
+test "idle cooling leaves the reserve for steering" with scenarios {
+  report = """
+    From 0 s to 9 s, the driver got less than requested in 0 stretches.
+
+    load        asked  granted  short for  burst spent
+    steering  4,900 J  4,900 J        0 s        800 J
+    cooling     500 J  1,500 J        0 s        600 J
+    drive         0 J      0 J        0 s          0 J
+
+    The burst allowance was never below 100 J.
+    The driver had no drop.
+
+    """
+
+  burst = `"capacity_j": 1500, "refill_w": 0, "reserve_j": 900`
+  cooling = `{"name": "cooling", "class": "essential", "priority": 110, "steps_w": [500], `
+    + `"min_run_ms": 10000, "min_rest_ms": 2000}`
+  loads = [steering_load, cooling, drive_load]
+  rows = ["0,100,500,0", "1000,400,0,0", "5000,800,0,0", "8000,800,0,0"]
+  with_example(() => {
+    expect run_car(600, 2000, burst, loads, "steering_w,cooling_w,drive_w", rows, by_second)
+      == CommandResult { stdout: report }
+  })
+}
+
+test "a taper cuts a pump's minimum run, and it rests" with scenarios {
+  report = """
+    From 0 s to 8 s, the driver got less than requested in 0 stretches.
+
+    load      asked   granted  short for  burst spent
+    drive       0 J       0 J        0 s          0 J
+    pump   16,000 J  10,000 J        3 s      5,000 J
+
+    The burst allowance was never below 5,000 J.
+    The driver had no drop.
+
+    """
+
+  burst = `"capacity_j": 8000, "refill_w": 1000, "reserve_j": 2000, "taper_ms": 4000`
+  pump = `{"name": "pump", "class": "normal", "priority": 10, "steps_w": [2000], `
+    + `"min_run_ms": 10000, "min_rest_ms": 3000}`
+  loads = [drive_load, pump]
+  rows = ["0,0,2000", "7000,0,2000"]
+  with_example(() => {
+    expect run_car(1000, 5000, burst, loads, "drive_w,pump_w", rows, by_second)
+      == CommandResult { stdout: report }
+  })
+}
+
+test "a slice that's longer than the taper still leaves the reserve" with scenarios {
+  report = """
+    From 0 s to 1.5 s, the driver got less than requested in 1 stretch.
+
+    0.3 s to 0.9 s: missed 1,100.1 J of 1,800 J
+      1,100.1 J  needed more burst allowance than was left
+      The worst was at 0.6 s, with 1,000 W of 3,000 W.
+      At 50% and 20 C, the tables allow 1,000 W sustained and 3,000 W peak.
+      With 300.1 J of allowance left, 1,000 W was open to the driver.
+
+    load     asked    granted  short for  burst spent
+    drive  2,940 J  1,839.9 J      0.6 s      699.9 J
+
+    The burst allowance was never below 300.1 J.
+    The driver's sharpest drop was 1,667 W, at 0.3 s.
+
+    """
+
+  burst = `"capacity_j": 1000, "refill_w": 0, "reserve_j": 300, "taper_ms": 100`
+  loads = [drive_load]
+  rows = ["0,3000", "900,400", "1200,400"]
+  with_example(() => {
+    expect run_car(1000, 3000, burst, loads, "drive_w", rows, "--slice-ms 300 --burst")
+      == CommandResult { stdout: report }
+  })
+}
+
+test "--burst adds open_w to the grants, and changes nothing else in them" with scenarios {
+  with_example(() => {
+    write_file("policy.json", tapered_policy)
+    expect run_command("policy.json drive.csv --grants plain.csv").exit_code == 0
+    expect run_command("policy.json drive.csv --grants burst.csv --burst").exit_code == 0
+    plain = read_file("plain.csv") else panic("the grants were saved")
+    burst = read_file("burst.csv") else panic("the grants were saved")
+    lines = burst.lines()
+    expect lines[0].starts_with("time_ms,sustained_w,peak_w,available_w,open_w,burst_left_mj,")
+    expect lines[101] == "10000,50000,80000,80000,68000,198200000,300,0,65700,2000"
+
+    without_open = lines.map(line => {
+      cells = line.split(',').list()
+      (cells[..4] + cells[5..]).join(",")
+    })
+
+    expect plain == without_open.join("\n") + "\n"
   })
 }

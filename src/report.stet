@@ -4,7 +4,8 @@ import ./causes { Cause, Reason }
 import ./loads { Load }
 import ./replay { Replay, Snapshot, Stretch }
 
-pub fn describe(replay: Replay) -> Text {
+// `with_burst` adds who spent the allowance, how low it fell, and the driver's sharpest drop.
+pub fn describe(replay: Replay, with_burst: Bool = false) -> Text {
   count = replay.stretches.size.with_noun("stretch", "stretches")
   span = interval(replay.start_ms, replay.arbiter.now_ms)
   var text = "From {span}, the driver got less than requested in {count}.\n\n"
@@ -12,7 +13,9 @@ pub fn describe(replay: Replay) -> Text {
     text.add("{describe_stretch(stretch, replay.arbiter.policy.loads)}\n")
   }
 
-  text + describe_totals(replay)
+  text.add(describe_totals(replay, with_burst))
+  if with_burst { text.add("\n{describe_burst(replay)}") }
+  text
 }
 
 // Lists the largest cause first.
@@ -56,14 +59,28 @@ table describe_reason(reason: Reason) -> Str {
   :minimum_run => "was in its minimum run"
 }
 
-fn describe_totals(replay: Replay) -> Text {
+fn describe_totals(replay: Replay, with_burst: Bool) -> Text {
   var rows: List<List<Text>> = [["load", "asked", "granted", "short for"]]
+  if with_burst { rows[0].push("burst spent") }
   for i, totals in replay.totals {
     name = replay.arbiter.policy.loads[i].name
-    rows.push([name, joules(totals.asked_mj), joules(totals.granted_mj), seconds(totals.short_ms)])
+    var row: List<Text> = [
+      name,
+      joules(totals.asked_mj),
+      joules(totals.granted_mj),
+      seconds(totals.short_ms),
+    ]
+    if with_burst { row.push(joules(totals.burst_spent_mj)) }
+    rows.push(row)
   }
 
-  unicode.format_table(rows, [:left, :right, :right, :right])
+  unicode.format_table(rows, [:left, :right, :right, :right, :right])
+}
+
+fn describe_burst(replay: Replay) -> Text {
+  least = "The burst allowance was never below {joules(replay.least_burst_mj)}.\n"
+  drop = replay.sharpest_drop else return least + "The driver had no drop.\n"
+  least + "The driver's sharpest drop was {watts(drop.watts)}, at {seconds(drop.at_ms)}.\n"
 }
 
 fn interval(start_ms: Int, end_ms: Int) -> Text { "{seconds(start_ms)} to {seconds(end_ms)}" }

@@ -9,7 +9,7 @@ stet add "$library" team/powershare
 cp "$library"/examples/* src/
 
 cat > src/main.tests <<'END'
-import team/powershare { Arbiter, Loss, OutsideTables, Replay, Slice }
+import team/powershare { Arbiter, Drop, Loss, OutsideTables, Replay, Slice }
 
 const policy_json: Str = embed "policy.json"
 const recording: Str = embed "cold-climb.csv"
@@ -30,6 +30,23 @@ test "a whole drive can be played and explained" {
   var slices = 0
   replay = powershare.play(powershare.parse_policy(policy_json), recording, 100, _ => slices += 1)
   expect slices == 1200 and powershare.describe(replay) == report
+}
+
+test "the burst's figures come as data, and in the longer report" {
+  var policy = powershare.parse_policy(policy_json)
+  policy.burst.reserve_j = 20_000
+  policy.burst.taper_ms = 10_000
+  var replay = Replay.new(policy)
+  slice = Slice { duration_ms: 1000, charge: 50, temperature: 0, demands_w: [300, 0, 90_000, 0] }
+  settled = replay.settle(slice)
+  expect settled.open_w == 68_000 and settled.burst_spent_w == [300, 0, 17_700, 0]
+  expect replay.settle(slice).burst_before_mj == 182_000_000
+
+  worst = replay.stretches[0].worst
+  expect (worst.available_w, worst.open_w, worst.burst_before_mj) == (80_000, 66_200, 182_000_000)
+  expect replay.totals[2].burst_spent_mj == 33_600_000 and replay.least_burst_mj == 165_800_000
+  expect replay.sharpest_drop == Drop { at_ms: 1000, watts: 1800 }
+  expect powershare.describe(replay, with_burst: true).ends_with("drop was 1,800 W, at 1 s.\n")
 }
 END
 
