@@ -9,7 +9,7 @@ import ./loads { Load, level_covering }
 import ./policy { Policy }
 import ./rounds
 import ./rules { always_keeps_rules, keeps_rules }
-import ./sharing { Request, Supply, share }
+import ./sharing { Request, Supply, ranking, share }
 import ./spending
 import ./switches { Switch }
 import ./units { Celsius, Percent, SliceMs, Watts }
@@ -154,12 +154,14 @@ pub fn Arbiter.settle(edit self, slice: Slice) -> Settlement fails OutsideTables
   }
 
   supply = Supply { sustained_w: limits.sustained_w, open_w, available_w }
-  grants_w = share(requests, supply)
+  order = ranking(requests)
+  grants_w = share(requests, order, supply)
   prove requests.map(each => each.class) == @policy.loads.map(load => load.class)
 
   contest = Contest {
     loads: @policy.loads,
     requests,
+    order,
     grants_w,
     driver: @driver,
     peak_w: limits.peak_w,
@@ -181,10 +183,10 @@ pub fn Arbiter.settle(edit self, slice: Slice) -> Settlement fails OutsideTables
     }
   }
 
-  burst_spent_w = spending.burst_spent_w(requests, grants_w, @driver, limits.sustained_w)
+  burst_spent_w = spending.burst_spent_w(requests, order, grants_w, @driver, limits.sustained_w)
   burst_before_mj = @allowance.left_mj
   @allowance.record(grants_w.sum(watts => Int(watts)), limits, slice.duration_ms)
-  @switches = List.filled_by(grants_w.size, i => @switches[i].after(grants_w[i], @now_ms))
+  for i, edit switch in @switches { switch = switch.after(grants_w[i], @now_ms) }
   for i, edit wait in @waits {
     wait = wait.after(@policy.loads[i], slice.demands_w[i], grants_w[i], slice.duration_ms)
   }

@@ -1,6 +1,6 @@
 // Works out where the power went that the driver didn't get in one slice.
 import ./loads { Load }
-import ./sharing { Request, ranking }
+import ./sharing { Request, is_ranking }
 import ./units { Watts }
 
 pub type Cause =
@@ -22,6 +22,7 @@ pub spec fn lost_w(losses: [Loss], cause: Cause) -> Int {
 pub data Contest {
   loads: [Load],
   requests: [Request],
+  order: [Size],
   grants_w: [Watts],
   driver: Size,
   peak_w: Watts,
@@ -33,6 +34,7 @@ pub data Contest {
 // ranked, since that's the order in which a policy would give them up.
 pub fn Contest.losses(self) -> List<Loss> {
   proved require @driver < @loads.size == @requests.size and @grants_w.size == @loads.size
+  proved require is_ranking(@requests, @order)
   proved require @open_w <= @grants_w.sum() and @open_w <= @peak_w
   proved require @grants_w[@driver] < @requests[@driver].demand_w and @grants_w[@driver] <= @open_w
 
@@ -51,11 +53,10 @@ pub fn Contest.losses(self) -> List<Loss> {
     Loss { cause: :burst_spent, watts: within_peak_w - alone_w },
   ]
 
-  order = ranking(@requests)
   var left_w = alone_w - @grants_w[@driver]
-  for at, index in reverse order {
+  for at, index in reverse @order {
     invariant losses.sum(loss => loss.watts) + left_w == demand_w - @grants_w[@driver]
-    invariant 0 <= left_w <= order[..at].sum(i => @rival_w(i))
+    invariant 0 <= left_w <= @order[..at].sum(i => @rival_w(i))
     invariant lost_w(losses, :battery_limit) == demand_w - within_peak_w
     invariant lost_w(losses, :burst_spent) == within_peak_w - alone_w
     invariant every loss in losses { loss.watts == 0 or @may_blame(loss) }

@@ -27,14 +27,19 @@ pub fn Supply.limit_w(self, request: Request) -> Watts {
   }
 }
 
+// Whether `order` has each request's position once, and is in order of rank.
+pub spec fn is_ranking(requests: [Request], order: [Size]) -> Bool {
+  is_permutation(order, range_list(0, requests.size))
+    and (every i in 0..requests.size { order.has(i) })
+    and (every i in order { i < requests.size })
+    and every later in 0..order.size {
+      every earlier in 0..later { goes_before(requests, order[earlier], order[later]) }
+    }
+}
+
 // Returns the requests' positions in the order that they're served. A tie goes to the earlier one.
 pub fn ranking(requests: [Request]) -> List<Size> {
-  claim is_permutation(result, range_list(0, requests.size))
-  claim every i in 0..requests.size { result.has(i) }
-  claim every i in result { i < requests.size }
-  claim every later in 0..result.size {
-    every earlier in 0..later { goes_before(requests, result[earlier], result[later]) }
-  }
+  claim is_ranking(requests, result)
 
   var order = List<Size>.filled_by(requests.size, i => i)
   order.sort_with((a, b) => outranks(requests[a], requests[b]))
@@ -70,8 +75,8 @@ pub spec fn could_rise(steps: [Watts], grant_w: Int, target_w: Int, spare_w: Int
 }
 
 // Returns each request's grant.
-pub fn share(requests: [Request], supply: Supply) -> List<Watts> {
-  proved require supply.open_w <= supply.available_w
+pub fn share(requests: [Request], order: [Size], supply: Supply) -> List<Watts> {
+  proved require is_ranking(requests, order) and supply.open_w <= supply.available_w
   proved require every request in requests {
     request.kept_w <= request.wanted_w and is_level(request.steps_w, request.kept_w)
   }
@@ -108,7 +113,6 @@ pub fn share(requests: [Request], supply: Supply) -> List<Watts> {
   claim are_runs_held(requests, supply, result)
   claim is_comfort_sustained(requests, supply, result)
 
-  order = ranking(requests)
   var grants = List<Watts>.filled(requests.size, 0)
   serve(edit grants, requests, order, supply, :essentials)
   spec first_round = grants

@@ -6,27 +6,31 @@ fn steady(watts: Watts) -> Supply {
   Supply { sustained_w: watts, open_w: watts, available_w: watts }
 }
 
+fn shared(requests: [Request], supply: Supply) -> List<Watts> {
+  share(requests, ranking(requests), supply)
+}
+
 const heater_steps: List<Watts> = [30, 60]
 
 test "with enough power, everyone gets what they want" {
   requests = [asking(:comfort, 1, 10), asking(:normal, 2, 20), asking(:essential, 3, 30)]
-  expect share(requests, steady(60)) == [10, 20, 30]
-  expect share([], steady(60)) == []
+  expect shared(requests, steady(60)) == [10, 20, 30]
+  expect shared([], steady(60)) == []
 }
 
 test "an essential load comes before any priority" {
-  expect share([asking(:normal, 99, 80), asking(:essential, 1, 30)], steady(100)) == [70, 30]
+  expect shared([asking(:normal, 99, 80), asking(:essential, 1, 30)], steady(100)) == [70, 30]
 }
 
 test "the higher priority is served first, and a tie goes to the earlier load" {
-  expect share([asking(:normal, 1, 80), asking(:comfort, 2, 80)], steady(100)) == [20, 80]
-  expect share([asking(:normal, 2, 80), asking(:comfort, 2, 80)], steady(100)) == [80, 20]
+  expect shared([asking(:normal, 1, 80), asking(:comfort, 2, 80)], steady(100)) == [20, 80]
+  expect shared([asking(:normal, 2, 80), asking(:comfort, 2, 80)], steady(100)) == [80, 20]
 }
 
 test "what doesn't make a whole step goes to the next load" {
   requests = [asking(:comfort, 2, 60, heater_steps), asking(:normal, 1, 80)]
-  expect share(requests, steady(59)) == [30, 29]
-  expect share(requests, steady(29)) == [0, 29]
+  expect shared(requests, steady(59)) == [30, 29]
+  expect shared(requests, steady(29)) == [0, 29]
 }
 
 test "comfort gets nothing while an essential load is short, even with power to spare" {
@@ -36,13 +40,13 @@ test "comfort gets nothing while an essential load is short, even with power to 
     asking(:normal, 1, 5),
   ]
 
-  expect share(requests, steady(59)) == [30, 0, 5]
+  expect shared(requests, steady(59)) == [30, 0, 5]
 }
 
 test "comfort doesn't draw on a burst" {
   supply = Supply { sustained_w: 100, open_w: 150, available_w: 150 }
-  expect share([asking(:normal, 2, 90), asking(:comfort, 1, 40)], supply) == [90, 10]
-  expect share([asking(:essential, 2, 120), asking(:comfort, 1, 40)], supply) == [120, 0]
+  expect shared([asking(:normal, 2, 90), asking(:comfort, 1, 40)], supply) == [90, 10]
+  expect shared([asking(:essential, 2, 120), asking(:comfort, 1, 40)], supply) == [120, 0]
 }
 
 test "only an essential load that asks goes beyond the open power" {
@@ -55,7 +59,7 @@ test "only an essential load that asks goes beyond the open power" {
     (200, [150, 0, 0]),
   ]
   for (steering_w, grants) in cases {
-    expect share([asking(:essential, 1, steering_w), idle, asking(:normal, 9, 200)], supply)
+    expect shared([asking(:essential, 1, steering_w), idle, asking(:normal, 9, 200)], supply)
       == grants
   }
 }

@@ -1,17 +1,18 @@
 // Works out who spent the burst allowance in one slice.
 import ./rounds { goes_before }
-import ./sharing { Request, ranking }
+import ./sharing { Request, is_ranking }
 import ./units { Watts }
 
 // Splits the draw above the sustained power among the loads. The driver has spent what it would
 // have spent alone, and the rest is put down to the others, starting with the lowest ranked.
 pub fn burst_spent_w(
   requests: [Request],
+  order: [Size],
   grants_w: [Watts],
   driver: Size,
   sustained_w: Watts,
 ) -> List<Watts> {
-  proved require driver < requests.size == grants_w.size
+  proved require driver < requests.size == grants_w.size and is_ranking(requests, order)
 
   claim result.sum() == max(grants_w.sum() - sustained_w, 0)
   claim is_put_down_by_rank(requests, grants_w, driver, sustained_w, result)
@@ -21,7 +22,6 @@ pub fn burst_spent_w(
   var left_w = max(grants_w.sum(watts => Int(watts)) - sustained_w, 0) - spent_w[driver]
   if left_w == 0 { return spent_w }
 
-  order = ranking(requests)
   for at, index in reverse order {
     invariant spent_w.sum() + left_w == grants_w.sum() - sustained_w
     invariant 0 <= left_w <= order[..at].sum(i => if i == driver { 0 } else { grants_w[i] })
