@@ -205,30 +205,31 @@ pub fn Arbiter.settle(edit self, slice: Slice) -> Settlement fails OutsideTables
 
   // These take the rules one at a time, which is quicker, and shows which one a change has broken.
   spec turn = Turn { slice, settled: settlement }
+  prove every i, load in @policy.loads { load.name != @policy.driver or i == @driver }
   prove rules.stays_within_battery(@policy, @past, turn)
   prove rules.accounts_for_burst(@policy, @past, turn)
   prove rules.spreads_burst(@policy, @past, turn)
-  prove rules.keeps_reserve(@policy, @past, turn)
+  prove rules.keeps_reserve(@policy, @past, turn) by {
+    prove if settlement.grants_w.sum() <= open_w {
+      @allowance.left_mj >= min(burst_before_mj, @policy.burst.reserve_j * 1000)
+    }
+  }
+
   prove rules.cuts_comfort(@policy, turn)
   prove rules.keeps_to_levels(@policy, turn)
   prove rules.gives_no_excess(@policy, @past, turn)
-  prove rules.protects_essentials(@policy, @past, turn)
   prove rules.serves_driver(@policy, turn)
   prove requests == rules.due_requests(@policy, @past, turn)
   prove rules.follows_priority(@policy, @past, turn)
+  proof rules.order_protects_essentials(@policy, @past, turn)
   prove rules.holds_minimum_runs(@policy, @past, turn)
   prove rules.limits_minimum_runs(@policy, @past, turn) by {
     rounds.more_than_held_takes_rank(requests, supply, settlement.grants_w)
   }
 
   prove rules.keeps_comfort_off_burst(@policy, @past, turn)
-  prove rules.names_true_causes(@policy, @past, turn) by {
-    prove every i, load in @policy.loads { load.name != @policy.driver or i == @driver }
-  }
-
-  prove rules.names_spenders(@policy, @past, turn) by {
-    prove every i, load in @policy.loads { load.name != @policy.driver or i == @driver }
-  }
+  prove rules.names_true_causes(@policy, @past, turn)
+  prove rules.names_spenders(@policy, @past, turn)
 
   @now_ms += slice.duration_ms
   @past = proof_only(@past + [turn])

@@ -57,6 +57,9 @@ pub fn Allowance.available_w(self, limits: Limits, duration_ms: SliceMs) -> Watt
 pub fn Allowance.open_w(self, limits: Limits, duration_ms: SliceMs) -> Watts {
   claim result <= @available_w(limits, duration_ms)
 
+  // A slice that draws all of it spends none of the reserve.
+  claim (result - limits.sustained_w) * duration_ms <= max(@left_mj - @burst.reserve_j * 1000, 0)
+
   above_reserve_mj = max(@left_mj - @burst.reserve_j * 1000, 0)
   min(limits.peak_w, limits.sustained_w + above_reserve_mj / max(@burst.taper_ms, duration_ms))
 }

@@ -96,3 +96,22 @@ proof fn takes_in_only(turn: Turn, past: [Turn], stretch: Stretch, grown: Stretc
 
   filter_same(past, each => grown.holds(each), each => stretch.holds(each))
 }
+
+// A new slice takes over as the sharpest drop just when its own is greater.
+proof fn stays_sharpest(turn: Turn, past: [Turn], driver: Int, before: Drop?, after: Drop?) {
+  spec drop_w = if past.is_empty() { 0 } else { drop_at(past + [turn], past.size, driver) }
+
+  require is_sharpest(before, past, driver)
+  require every earlier in past { earlier.settled.start_ms <= turn.settled.start_ms }
+  require if drop_w > (before?.watts else 0) {
+    after is some(drop) and drop.at_ms == turn.settled.start_ms and drop.watts == drop_w
+  } else {
+    after == before
+  }
+
+  claim is_sharpest(after, past + [turn], driver)
+
+  prove every at in 1..past.size {
+    drop_at(past + [turn], at, driver) == drop_at(past, at, driver)
+  }
+}

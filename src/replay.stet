@@ -112,6 +112,10 @@ pub fn Replay.settle(edit self, slice: Slice) -> Settlement fails OutsideTables 
 
   settled = @arbiter.settle(slice)
   for i, edit totals in @totals {
+    invariant @totals.sum(each => each.burst_spent_mj)
+      == (old @totals).sum(each => each.burst_spent_mj)
+        + settled.burst_spent_w[..i].sum() * slice.duration_ms
+
     totals.asked_mj += slice.demands_w[i] * slice.duration_ms
     totals.granted_mj += settled.grants_w[i] * slice.duration_ms
     totals.burst_spent_mj += settled.burst_spent_w[i] * slice.duration_ms
@@ -140,6 +144,7 @@ pub fn Replay.settle(edit self, slice: Slice) -> Settlement fails OutsideTables 
 
   spec turn = Turn { slice, settled }
   spec past = before.past
+  proof stays_sharpest(turn, past, before.driver, old @sharpest_drop, @sharpest_drop)
   prove every stretch in @stretches { identical(stretch.turns(past + [turn]), stretch.turns(past)) }
   if snapshot.missing_w() == 0 { return settled }
 

@@ -87,6 +87,13 @@ pub spec fn is_comfort_sustained(requests: [Request], supply: Supply, grants: [W
   class_total_w(requests, grants, :comfort) <= max(left_w, 0)
 }
 
+// Whether the grants are within the open power, or else all go to essential loads that ask.
+pub spec fn is_reserve_kept(requests: [Request], supply: Supply, grants: [Watts]) -> Bool {
+  grants.sum() <= supply.open_w or every i, request in requests {
+    grants[i] == 0 or (request.class == :essential and request.demand_w > 0)
+  }
+}
+
 // Whether each load has what its minimum run holds, unless the essential loads and the other
 // minimum runs leave too little, or it's a comfort load and an essential load is short.
 pub spec fn are_runs_held(requests: [Request], supply: Supply, grants: [Watts]) -> Bool {
@@ -143,9 +150,9 @@ pub proof fn short_load_leaves_nothing(
   short: Int,
 ) {
   require 0 <= short < requests.size == grants.size and grants.sum() <= supply.available_w
-  require is_shared_in_order(requests, supply, grants)
+  require is_shared_in_order(requests, supply, grants) and is_reserve_kept(requests, supply, grants)
   require requests[short].steps_w.is_empty() and requests[short].class != :comfort
-  require grants[short] < requests[short].wanted_w
+  require grants[short] < requests[short].wanted_w and requests[short].demand_w > 0
 
   claim every i, request in requests {
     if i != short and not goes_before(requests, i, short) {
@@ -160,6 +167,29 @@ pub proof fn short_load_leaves_nothing(
     gains_behind_were_left(requests, nothing, grants, short)
   } else {
     gains_behind_were_left(requests, held_grants(requests, grants), grants, short)
+  }
+}
+
+// An essential load that asks is held back only by the others that ask, whatever the open power.
+pub proof fn asking_essentials_go_first(requests: [Request], supply: Supply, grants: [Watts]) {
+  require requests.size == grants.size and is_shared_in_order(requests, supply, grants)
+
+  spec needed_w = range_list(0, requests.size).sum(i => {
+    if requests[i].class == :essential and requests[i].demand_w > 0 { grants[i] } else { 0 }
+  })
+
+  claim every i, request in requests {
+    if request.class == :essential and request.demand_w > 0 {
+      not could_rise(request.steps_w, grants[i], request.wanted_w, supply.available_w - needed_w)
+    }
+  }
+
+  essential = essential_grants(requests.map(request => request.class), grants)
+  nothing = requests.map(_ => 0)
+  prove every i, request in requests {
+    if request.class == :essential and request.demand_w > 0 {
+      taken_w(requests, nothing, essential, i) + grants[i] <= needed_w
+    }
   }
 }
 

@@ -143,6 +143,24 @@ pub spec fn follows_priority(policy: Policy, past: [Turn], turn: Turn) -> Bool {
   is_shared_in_order(due_requests(policy, past, turn), turn.supply(), turn.settled.grants_w)
 }
 
+// The order of turns is what protects the essential loads.
+pub proof fn order_protects_essentials(policy: Policy, past: [Turn], turn: Turn) {
+  require turn.settled.grants_w.size == policy.loads.size and follows_priority(policy, past, turn)
+
+  claim protects_essentials(policy, past, turn)
+
+  requests = due_requests(policy, past, turn)
+  grants = turn.settled.grants_w
+  rounds.asking_essentials_go_first(requests, turn.supply(), grants)
+  sum_same(
+    range_list(0, requests.size),
+    i => if requests[i].class == :essential and requests[i].demand_w > 0 { grants[i] } else { 0 },
+    i => {
+      if policy.loads[i].class == :essential and turn.demand_w(i) > 0 { turn.grant_w(i) } else { 0 }
+    },
+  )
+}
+
 // No priority or urgency cuts a minimum run short for a load that's neither essential nor in its
 // own.
 pub spec fn holds_minimum_runs(policy: Policy, past: [Turn], turn: Turn) -> Bool {

@@ -2,7 +2,7 @@
 import ./loads { Class, is_level, level_within }
 import ./rounds {
   are_runs_held, class_total_w, is_comfort_sustained, goes_before, had_its_turn, held_grants,
-  is_shared_in_order, taken_w,
+  is_reserve_kept, is_shared_in_order, taken_w,
 }
 import ./units { Watts }
 
@@ -112,6 +112,7 @@ pub fn share(requests: [Request], order: [Size], supply: Supply) -> List<Watts> 
   claim is_shared_in_order(requests, supply, result)
   claim are_runs_held(requests, supply, result)
   claim is_comfort_sustained(requests, supply, result)
+  claim is_reserve_kept(requests, supply, result)
 
   var grants = List<Watts>.filled(requests.size, 0)
   serve(edit grants, requests, order, supply, :essentials)
@@ -174,6 +175,8 @@ fn serve(
 ) {
   proved require supply.open_w <= supply.available_w
   proved require grants.size == requests.size and grants.sum() <= supply.available_w
+  proved require is_reserve_kept(requests, supply, grants)
+  proved require round != :essentials or every grant_w in grants { grant_w == 0 }
   proved require every i in 0..requests.size { order.has(i) }
   proved require every i in order { i < requests.size }
   proved require every later in 0..order.size {
@@ -195,6 +198,8 @@ fn serve(
     is_comfort_sustained(requests, supply, grants)
   }
 
+  claim is_reserve_kept(requests, supply, grants)
+
   var used_w = grants.sum(watts => Int(watts))
   for done, at in order {
     invariant grants.size == requests.size and used_w == grants.sum()
@@ -212,6 +217,8 @@ fn serve(
     invariant if round != :essentials and is_comfort_sustained(requests, supply, old grants) {
       is_comfort_sustained(requests, supply, grants)
     }
+
+    invariant is_reserve_kept(requests, supply, grants)
 
     prove taken_w(requests, old grants, grants, at) == used_w - grants[at]
     request = requests[at]
