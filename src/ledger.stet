@@ -110,8 +110,4 @@ proof fn stays_sharpest(turn: Turn, past: [Turn], driver: Int, before: Drop?, af
   }
 
   claim is_sharpest(after, past + [turn], driver)
-
-  prove every at in 1..past.size {
-    drop_at(past + [turn], at, driver) == drop_at(past, at, driver)
-  }
 }

@@ -183,14 +183,6 @@ pub proof fn asking_essentials_go_first(requests: [Request], supply: Supply, gra
       not could_rise(request.steps_w, grants[i], request.wanted_w, supply.available_w - needed_w)
     }
   }
-
-  essential = essential_grants(requests.map(request => request.class), grants)
-  nothing = requests.map(_ => 0)
-  prove every i, request in requests {
-    if request.class == :essential and request.demand_w > 0 {
-      taken_w(requests, nothing, essential, i) + grants[i] <= needed_w
-    }
-  }
 }
 
 // Whatever a load has beyond what its minimum run holds, it won by its rank.

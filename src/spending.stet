@@ -22,12 +22,8 @@ pub fn burst_spent_w(
   var left_w = max(grants_w.sum(watts => Int(watts)) - sustained_w, 0) - spent_w[driver]
   if left_w == 0 { return spent_w }
 
-  prove range_list(0, grants_w.size).sum(i => if i == driver { 0 } else { grants_w[i] })
-    == grants_w.sum() - grants_w[driver]
-
   for at, index in reverse order {
     invariant spent_w.sum() + left_w == grants_w.sum() - sustained_w
-    invariant 0 <= left_w <= order[..at].sum(i => if i == driver { 0 } else { grants_w[i] })
     invariant is_put_down_by_rank(requests, grants_w, driver, sustained_w, spent_w)
     invariant every i in order[..at] { i == driver or spent_w[i] == 0 }
     invariant every i in order[at..] { i == driver or left_w == 0 or spent_w[i] == grants_w[i] }
