@@ -1,6 +1,7 @@
 #!/usr/bin/env python3
 # Runs the built program on ten hours of driving, recorded ten times a second, and checks the rules
-# on the files that it writes. Then it runs the largest numbers that the inputs allow.
+# on the files that it writes, with and without a reserve and a taper. Then it runs the largest
+# numbers that the inputs allow.
 import csv
 import json
 import os
@@ -11,6 +12,7 @@ from decimal import Decimal
 from pathlib import Path
 
 EXAMPLE = Path(__file__).resolve().parent.parent / "examples" / "policy.json"
+TAPERED = EXAMPLE.with_name("tapered.json")
 SLICE_MS = 100
 
 
@@ -30,10 +32,10 @@ def thousandths(number):
     return int(Decimal(number.replace(",", "")) * 1000)
 
 
-def check_long_drive():
-    policy = json.loads(EXAMPLE.read_text())
+def check_long_drive(policy_path, most_steering_w):
+    policy = json.loads(policy_path.read_text())
     loads = policy["loads"]
-    most_w = {"steering": 1500, "cooling": 2000, "drive": 120_000, "heater": 5000}
+    most_w = {"steering": most_steering_w, "cooling": 2000, "drive": 120_000, "heater": 5000}
     rng, count = random.Random(1), 360_000
     rows, demands = [], [0] * len(loads)
     for at in range(count):
@@ -42,7 +44,7 @@ def check_long_drive():
                 demands[i] = rng.choice([0, rng.randrange(most_w[load["name"]])])
         rows.append([at * SLICE_MS, 100 - 100 * at / count, abs(at // 1000 % 180 - 90) - 30, *demands])
     write_drive([load["name"] for load in loads], rows)
-    report = run(EXAMPLE)
+    report = run(policy_path)
 
     driver = [load["name"] for load in loads].index(policy["driver"])
     burst_mj = capacity_mj = policy["burst"]["capacity_j"] * 1000
@@ -80,6 +82,52 @@ def check_long_drive():
     for paragraph, (_, _, missed_mj) in zip(report.split("\n\n")[1:], stretches):
         causes = re.findall(r"^ +(\S+) J  ", paragraph, re.MULTILINE)
         assert sum(map(thousandths, causes)) == missed_mj, paragraph
+    return rows, report, lines
+
+
+# Plays the same drive again with --burst, and works its figures out from the grants file.
+def check_burst(policy_path, rows, short_report, short_lines):
+    policy = json.loads(policy_path.read_text())
+    burst, loads = policy["burst"], policy["loads"]
+    driver = [load["name"] for load in loads].index(policy["driver"])
+    report = run(policy_path, "--burst")
+    assert report.split("\n\n")[:-2] == short_report.split("\n\n")[:-1]
+
+    reserve_mj = burst["reserve_j"] * 1000
+    burst_mj = least_mj = burst["capacity_j"] * 1000
+    paid_mj = driver_mj = before_w = drop_w = drop_ms = beyond_open = 0
+    lines = Path("grants.csv").read_text().splitlines()[1:]
+    assert len(lines) == len(rows)
+    for (time_ms, _, _, *demands), line, short_line in zip(rows, lines, short_lines):
+        cells = line.split(",")
+        assert cells[:4] + cells[5:] == short_line.split(","), line
+        _, sustained, peak, _, open_w, left_mj, *grants = map(int, cells)
+        extra_w = max(burst_mj - reserve_mj, 0) // max(burst["taper_ms"], SLICE_MS)
+        assert open_w == min(sustained + extra_w, peak), line
+        assert grants[driver] == demands[driver] or sum(grants) >= open_w, line
+        if sum(grants) > open_w or left_mj < min(burst_mj, reserve_mj):
+            beyond_open += 1
+            for load, got, asked in zip(loads, grants, demands):
+                assert got == 0 or (load["class"] == "essential" and asked > 0), line
+
+        paid_mj += max(burst_mj - left_mj, 0)
+        driver_mj += max(grants[driver] - sustained, 0) * SLICE_MS
+        fall_w = min(before_w, demands[driver]) - grants[driver]
+        if fall_w > drop_w:
+            drop_w, drop_ms = fall_w, time_ms
+        before_w, burst_mj, least_mj = grants[driver], left_mj, min(least_mj, left_mj)
+    assert beyond_open > 100 and least_mj < reserve_mj
+
+    totals, ending = report.split("\n\n")[-2:]
+    spent_mj = [thousandths(row.split()[-2]) for row in totals.splitlines()[1:]]
+    assert sum(spent_mj) == paid_mj and spent_mj[driver] == driver_mj, totals
+    least, watts, at = re.fullmatch(
+        r"The burst allowance was never below (\S+) J\.\n"
+        r"The driver's sharpest drop was (\S+) W, at (\S+) s\.\n",
+        ending,
+    ).groups()
+    assert thousandths(least) == least_mj, ending
+    assert (watts, thousandths(at)) == (f"{drop_w:,}", drop_ms), ending
 
 
 def check_largest_numbers():
@@ -106,6 +154,17 @@ def check_largest_numbers():
     report = run("policy.json", "--slice-ms", str(most))
     assert f"drive  {10**15:,} J  {10**15:,} J" in report, report
 
+    # The longest taper spreads the allowance over that slice, and the largest reserve keeps it.
+    for reserve_j, spent_j in [(0, 10**15), (10**15, 0)]:
+        policy["burst"].update(reserve_j=reserve_j, taper_ms=most)
+        Path("policy.json").write_text(json.dumps(policy))
+        report = run("policy.json", "--slice-ms", str(most), "--burst")
+        ending = f" {spent_j:,} J\n\nThe burst allowance was never below {reserve_j:,} J."
+        assert ending in report, report
 
-check_long_drive()
+
+check_long_drive(EXAMPLE, 1500)
+
+# Steering has to ask for far more than it really would, to reach into the reserve.
+check_burst(TAPERED, *check_long_drive(TAPERED, 60_000))
 check_largest_numbers()
