@@ -18,9 +18,9 @@ for each load, by which to compare policies. This is one of the example's stretc
       At 48.9% and 2 C, the tables allow 52,331 W sustained and 83,246 W peak.
 
 `--grants FILE` saves a CSV row for each slice, with its limits, each load's grant, and the burst
-allowance left at its end. `--slice-ms N` sets the longest slice, which is 100 ms by default. The
-exit code is 1 for a mistake in the policy or the drive, and 2 for a wrong option or a file that
-can't be read or written.
+allowance left at its end. `--slice-ms N` sets the longest slice, which is 100 ms by default.
+`--burst` says [who spent the allowance](#who-spent-it). The exit code is 1 for a mistake in the
+policy or the drive, and 2 for a wrong option or a file that can't be read or written.
 
 ## The policy
 It's JSON, as in [examples/policy.json](examples/policy.json).
@@ -28,7 +28,7 @@ It's JSON, as in [examples/policy.json](examples/policy.json).
 | Field | Meaning |
 |-|-|
 | `battery` | The axes `charge_percent` and `temperature_c`, and the tables `sustained_w` and `peak_w`, with a row for each charge. Values in between are interpolated, and rounded down. |
-| `burst` | `capacity_j` is the energy that may be drawn above the sustained power, at no more than the peak. Unused sustained power refills it, at up to `refill_w`. |
+| `burst` | `capacity_j` is the energy that may be drawn above the sustained power, at no more than the peak. Unused sustained power refills it, at up to `refill_w`. It may also have a [`reserve_j` and a `taper_ms`](#managing-the-burst-allowance). |
 | `driver` | The name of the load that follows the pedal. |
 | `loads` | The consumers. Each has a `name`, a `class` and a `priority`, and may have the rest of the fields below. |
 
@@ -44,6 +44,62 @@ It's JSON, as in [examples/policy.json](examples/policy.json).
 Each slice is shared in three rounds, each in order of priority: the essential loads, then what the
 other loads' minimum runs hold, and then the rest of what they want. But an essential load that asks
 for nothing goes after every one that asks for power. [NOTES.md](NOTES.md) has the finer rules.
+
+## Managing the burst allowance
+Left alone, the allowance is spent flat out until it's gone. Two more fields of `burst` change that.
+Each is a whole number, and 0 if it's left out. If either is above 0, the driver can't be essential.
+
+| Field | Meaning |
+|-|-|
+| `reserve_j` | This much, from 0 to `capacity_j`, is kept for essential loads that ask for power. |
+| `taper_ms` | From 0 to 1,000,000,000. The rest is given out as if it had to last this long, so a burst fades. |
+
+They set each slice's *open power*. Take the allowance that's left above the reserve at the slice's
+start, if any. Spread it over `taper_ms` or the slice, whichever is longer, and round down to a whole
+watt. Add the sustained power, and stop at the peak.
+
+Essential loads that ask for power may use all of the available power, untapered, and the reserve
+too. Every other load, the driver included, gets only what's left of the open power at its turn. That
+can cut a minimum run, and the load's rest then begins.
+
+[examples/tapered.json](examples/tapered.json) is the example policy with a reserve and a taper:
+
+    "burst": {"capacity_j": 200000, "refill_w": 2000, "reserve_j": 20000, "taper_ms": 10000}
+
+When the pedal is floored at 10 s, the tables allow 50,000 W sustained and 80,000 W peak. Of the full
+allowance, 180,000 J is above the reserve, which is 18,000 W for 10 s, so 68,000 W is open. The
+driver's demand between that and the peak "needed more burst allowance than was left". If a stretch's
+worst slice had less open power than available power, the stretch ends with the whole allowance at
+that slice's start:
+
+      With 141,632.5 J of allowance left, 62,163 W was open to the driver.
+
+### Who spent it
+`--burst` works with any policy, and changes no grant. It adds the column `open_w` to the grants
+file, just after `available_w`, and makes the report longer:
+
+    tmp/powershare examples/tapered.json examples/cold-climb.csv --burst
+
+ends with
+
+    load            asked        granted  short for  burst spent
+    steering     58,540 J       58,540 J        0 s     13,600 J
+    cooling      35,000 J       35,000 J        0 s   17,364.8 J
+    drive     4,890,000 J  4,366,611.5 J     63.9 s  165,645.7 J
+    heater      600,000 J      313,000 J       59 s     15,201 J
+
+    The burst allowance was never below 20,188.5 J.
+    The driver's sharpest drop was 5,009 W, at 61 s.
+
+In each slice, the driver has spent whatever its own grant is above the sustained power. The rest of
+the draw above the sustained power is put down to the other loads, lowest ranked in that slice first,
+each up to its grant. So a heater that pushes the driver into a burst is named. Refilling takes
+nothing off.
+
+The last two lines give the least allowance left at the end of any slice, and the greatest drop with
+its slice's start, the earliest on a tie. A slice's drop is the lesser of the driver's previous grant
+and present demand, less the present grant, so lifting the pedal is no drop. If none is above 0, the
+last line is "The driver had no drop."
 
 ## The drive
 It's CSV, as in [examples/cold-climb.csv](examples/cold-climb.csv), with the columns `time_ms`,
@@ -69,12 +125,20 @@ Demands and grants are in the order of the policy's loads. `replay.stretches` ha
 as data, and `powershare.play` replays a whole CSV text. To settle slices with no record kept, use
 an `Arbiter`.
 
+`powershare.describe(replay, with_burst: true)` is the longer report. Its figures are always kept:
+
+| In | Fields |
+|-|-|
+| A `Settlement` | `open_w`, each load's `burst_spent_w`, and `burst_before_mj`, the allowance at the slice's start. |
+| A stretch's `worst` | `available_w`, `open_w` and `burst_before_mj`. |
+| A `Replay` | `totals[i].burst_spent_mj`, `least_burst_mj`, and `sharpest_drop`, which is none if there was no drop. |
+
 ## What's proved
 These hold for every policy and every series of slices, whether they're settled by `Arbiter.settle`,
 `Replay.settle` or `play`. Rests, runs and waits are judged by the demands and grants so far,
 and not by the library's own timers. They're judged at the start of each slice, so a run, a rest or
 an urgent turn that ends inside a slice lasts to the end of it. Most of the rules are stated in
-[src/rules.stet](src/rules.stet), and those for stretches in [src/ledger.stet](src/ledger.stet).
+[src/rules.stet](src/rules.stet), and those for a replay in [src/ledger.stet](src/ledger.stet).
 
 The battery:
 - A slice's limits are the weighted means of the four table values around its charge and temperature,
@@ -84,6 +148,11 @@ The battery:
   much as the peak power and the burst allowance permit.
 - The burst allowance never goes negative or above its capacity. It pays for just what's drawn above
   the sustained power, and refills by all that's left unused, up to `refill_w` and its capacity.
+- The open power is exactly as described above. With no reserve or taper, it's the available power.
+- If a slice's grants exceed the open power, or spend any of the reserve, then they all go to
+  essential loads that ask for power.
+- The loads' burst spent adds up to exactly what the allowance paid, in each slice and over a whole
+  replay. It's put down to the driver and then by rank, exactly as described above.
 
 The loads:
 - Comfort loads get nothing while an essential load gets less than it asks for. Together they take no
@@ -96,15 +165,16 @@ The loads:
   even with all that the non-essential loads, and those that ask for nothing, were given in that
   slice. They may still have spent burst allowance earlier that it could have used.
 - A load gets what its minimum run holds, unless the essential loads and other minimum runs leave
-  too little power, or it's a comfort load and an essential load is short.
+  too little of the power that it may use, or it's a comfort load and an essential load is short.
 - A load with no steps gets more than the grant that switched it on only by its rank: no load ahead
   of it could have used the extra.
 - Each grant is exactly what the three rounds give, in order of priority as waiting has raised it,
-  with the essential loads that ask for nothing last in their round.
+  with the essential loads that ask for nothing last in their round. Only the essential loads that
+  ask for power are served beyond the open power.
 
 The driver:
-- The driver never gets more than requested, and gets less only when all the available power was
-  given out. The causes of a slice's shortfall add up to exactly the watts that were missed.
+- The driver never gets more than requested, and gets less only when all the open power was given
+  out. The causes of a slice's shortfall add up to exactly the watts that were missed.
 - The peak power and the burst allowance answer for just what would have been missed with no other
   load. A cause that names a load is for no more than that load was given. Its reason is the first
   that put the load ahead of the driver: being essential, its own priority, its urgency or its
@@ -112,7 +182,8 @@ The driver:
 - A replay's stretches hold every slice in which the driver got less and no other, and no two of them
   touch. Each one's causes add up to exactly what was missed in it, and each cause is the sum of that
   cause over its slices. Its worst slice is the first in which the most was missing.
-- Each load's totals are the sums of its slices.
+- Each load's totals are the sums of its slices. A replay's least allowance is the least that any
+  slice left, and its sharpest drop is the first of the greatest, or none if none is above 0.
 
 The proofs start from a `Policy` and its `Slice`s, and stop at the `Settlement`s and the `Replay`.
 They're about calls that return, so they don't rule out a panic.
@@ -125,7 +196,8 @@ They're about calls that return, so they don't rule out a panic.
 - Reading the policy and the drive, refusing a long gap, cutting the rows into slices, and passing
   each settlement on to the caller of `play`.
 - Writing the report and the grants. A script checks the built program's output for a ten-hour drive,
-  including that the causes printed for each stretch add up.
+  including that the causes printed for each stretch add up, that the figures of `--burst` agree with
+  the grants, and that `--burst` changes no grant.
 
 ## What's checked at run time
 A policy's own rules, such as that its axes rise, are checked when it's read or built, and the number
