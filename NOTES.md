@@ -1,7 +1,11 @@
 # Notes
 
 ## Open questions about the spec
-None.
+- Should a step-up delay hold an essential load even when the driver would get the power that it
+  leaves? The ticket passes that power to the other loads, but doesn't name rule 5, which forbids it.
+  So rule 5 is kept, and the delay gives way in those slices. An essential compressor can therefore
+  still move up early when power is scarce. While all that it leaves lies unused, or goes to essential
+  loads that ask, rule 5 is taken to be met, and the delay holds.
 
 ## Rules that must always hold
 1. The grants, in whole watts, never add up to more than the available power.
@@ -25,6 +29,10 @@ None.
 13. The loads' burst spent adds up to exactly what the allowance paid.
 14. A policy with no reserve and no taper opens all of the available power. `--burst` changes no
     grant, and only adds to the report and the grants file.
+15. A load that has moved down a step doesn't move up during its step-up delay, unless it goes off
+    first, or it's essential and the delay gives way to rule 5.
+16. A load's delay only keeps it from moving up. It may always stay on its step, move down or go off.
+17. With no `step_up_delay_ms` above 0, no load is ever held by a delay.
 
 ## Other rules
 - A drive starts with a full burst allowance, and with every load off and rested.
@@ -36,7 +44,7 @@ None.
 - The policy says whether driving is essential, which it can't be with a reserve or a taper. If it
   isn't, heating or cooling that has waited long enough can take power from the driver.
 - A load is short whenever it gets less than it asks for. So comfort loads are also cut while an
-  essential load asks during its rest, or asks for more than its top step.
+  essential load asks during its rest, is held down by its delay, or asks for more than its top step.
 - The battery's limit, the open power and essential loads can cut a minimum run. Nothing cuts a rest,
   even for an essential load, so cooling whose demand stops for one slice may sit out its whole rest.
 - An essential load that asks for nothing may spend the allowance, but only within the open power.
@@ -46,6 +54,9 @@ None.
   nobody used. No load is held below the sustained power to refill it.
 - A load is on while it gets any power. Its rest begins whatever switched it off, even the end of
   its own demand. Changing steps restarts neither its run nor its rest.
+- A load that falls to its lowest step because its demand stopped during its minimum run has moved
+  down, so its delay begins.
+- In a slice where the essential loads' delays give way, they all do, in order of rank.
 - An essential load that asks for nothing ranks below every essential load that asks for power. If
   its lowest step then doesn't fit, it goes off and its rest begins. Otherwise only priority and
   urgency count among essential loads, so a minimum run gives no place ahead of another one. No
