@@ -21,8 +21,13 @@ pub data Load {
   steps_w: Steps = [],
   min_run_ms: Millis = 0,   // Once it's switched on, it keeps running this long, if power allows.
   min_rest_ms: Millis = 0,  // Once it's switched off, it stays off this long.
+  // Once it has moved down a step, it doesn't move up for this long.
+  step_up_delay_ms: Millis = 0,
   urgency: Urgency? = none,
-} where (urgency?.up_to else priority) >= priority, "urgency's up_to can't be below the priority"
+}
+  where (urgency?.up_to else priority) >= priority, "urgency's up_to can't be below the priority",
+    step_up_delay_ms == 0 or not steps_w.is_empty(),
+    "step_up_delay_ms can't be above 0 for a load with no steps"
 
 pub Load is Json
 

@@ -70,3 +70,23 @@ test "an essential driver can have no reserve or taper" {
   expect refusal("normal", "essential", with_burst("{field}: 1"))
     == "the driver's load can't be essential if reserve_j or taper_ms is above 0"
 }
+
+test "a step-up delay is 0 if left out, and may be any whole number from 0 up" {
+  expect parse(sample).loads[0].step_up_delay_ms == 0
+  delay_ms = each(0, 1, Int.max_value())
+  source = sample.replace("[10, 20]", "[10], \"step_up_delay_ms\": {delay_ms}")
+  expect parse(source).loads[0].step_up_delay_ms == delay_ms
+}
+
+test "any other step-up delay is refused by name" {
+  value = each("-1", "0.5", "99999999999999999999", `"5"`, "null", "true", "[]")
+  expect refusal("[10, 20]", "[10, 20], \"step_up_delay_ms\": {value}") is some(message)
+    and message.contains("step_up_delay_ms")
+}
+
+test "a load with no steps can have no step-up delay" {
+  steps = each("", `"steps_w": [], `)
+  expect refusal(`"steps_w": [10, 20]`, steps + `"step_up_delay_ms": 0`) is none
+  expect refusal(`"steps_w": [10, 20]`, steps + `"step_up_delay_ms": 1`)
+    == `"loads[0]": step_up_delay_ms can't be above 0 for a load with no steps`
+}
