@@ -2,6 +2,7 @@
 import ./battery { Limits, OutsideTables }
 import ./burst { Allowance }
 import ./causes { Contest, Loss }
+import ./delays { Delay }
 import ./history {
   Turn, burst_left_mj, is_switched_off, running_ms, served_ms, starting_w, waited_ms,
 }
@@ -41,13 +42,14 @@ pub type Arbiter {
   internal readonly allowance: Allowance,
   switches: List<Switch>,
   waits: List<Wait>,
+  delays: List<Delay>,
   // Every slice, with the settlement that was returned.
   internal readonly past: ProofOnly<List<Turn>>,
 }
   claim @driver < @policy.loads.size and @policy.loads[@driver].name == @policy.driver
   claim @allowance.burst == @policy.burst
     and @allowance.left_mj == burst_left_mj(@past, @policy.burst)
-  claim @switches.size == @waits.size == @policy.loads.size
+  claim @switches.size == @waits.size == @delays.size == @policy.loads.size
   claim every turn in @past {
     turn.settled.grants_w.size == @policy.loads.size and turn.end_ms() <= @now_ms
   }
@@ -118,6 +120,7 @@ pub fn Arbiter.new(take policy: Policy, start_ms: Int = 0) -> Arbiter {
     allowance: Allowance.full(policy.burst),
     switches: List.filled(policy.loads.size, Switch.never_on),
     waits: List.filled(policy.loads.size, Wait.new()),
+    delays: List.filled(policy.loads.size, Delay.new()),
     driver: policy.driver_index(),
     policy,
     now_ms: start_ms,
@@ -146,7 +149,7 @@ pub fn Arbiter.settle(edit self, slice: Slice) -> Settlement fails OutsideTables
   available_w = @allowance.available_w(limits, slice.duration_ms)
   open_w = @allowance.open_w(limits, slice.duration_ms)
   requests = List.filled_by(@policy.loads.size, i => {
-    request(@policy.loads[i], @switches[i], @waits[i], slice.demands_w[i], @now_ms)
+    request(@policy.loads[i], @switches[i], @waits[i], @delays[i], slice.demands_w[i], @now_ms)
   })
 
   prove every i, load in @policy.loads {
@@ -187,6 +190,7 @@ pub fn Arbiter.settle(edit self, slice: Slice) -> Settlement fails OutsideTables
   burst_before_mj = @allowance.left_mj
   @allowance.record(grants_w.sum(watts => Int(watts)), limits, slice.duration_ms)
   for i, edit switch in @switches { switch = switch.after(grants_w[i], @now_ms) }
+  for i, edit delay in @delays { delay = delay.after(grants_w[i], @now_ms) }
   for i, edit wait in @waits {
     wait = wait.after(@policy.loads[i], slice.demands_w[i], grants_w[i], slice.duration_ms)
   }
@@ -236,7 +240,14 @@ pub fn Arbiter.settle(edit self, slice: Slice) -> Settlement fails OutsideTables
   settlement
 }
 
-fn request(load: Load, switch: Switch, wait: Wait, demand_w: Watts, now_ms: Int) -> Request {
+fn request(
+  load: Load,
+  switch: Switch,
+  wait: Wait,
+  delay: Delay,
+  demand_w: Watts,
+  now_ms: Int,
+) -> Request {
   kept_w = switch.kept_w(load, demand_w, now_ms)
   wanted_w = if switch.is_resting(load, now_ms) {
     0
@@ -249,7 +260,12 @@ fn request(load: Load, switch: Switch, wait: Wait, demand_w: Watts, now_ms: Int)
     steps_w: load.steps_w,
     priority: wait.priority(load, demand_w),
     demand_w,
-    wanted_w,
+    // An essential load isn't held yet, since what it left could go to the other classes.
+    wanted_w: if load.class == :essential {
+      wanted_w
+    } else {
+      delay.allowed_w(load, wanted_w, now_ms)
+    },
     kept_w,
   }
 }

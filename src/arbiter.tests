@@ -1,7 +1,7 @@
 import random
 import ./battery { OutsideTables }
 import ./burst { Burst }
-import ./fixtures { car, random_car, random_drive, second }
+import ./fixtures { car, random_car, random_delayed_car, random_drive, second }
 import ./loads { Class, Urgency }
 
 fn steering() -> Load { Load { name: "steering", class: :essential, priority: 0 } }
@@ -223,11 +223,41 @@ test "urgency stops at its cap, and never passes an essential load" {
   for _ in 0..20 { expect arbiter.grants(demands)[2] == 0 }
 }
 
+fn delayed_heater(step_up_delay_ms: Int) -> Load {
+  Load { ..heater(), steps_w: [10, 20, 40], step_up_delay_ms }
+}
+
+test "a load that has moved down stays down for its delay, to the end of a slice" {
+  var arbiter = Arbiter.new(car([delayed_heater(each(2001, 3000))]), each(0, -5000))
+  for watts in [10, 20, 40] { expect arbiter.grants([0, watts]) == [0, watts] }
+  expect arbiter.grants(each([80, 40], [0, 20]))[1] == 20
+  for watts in [20, 20, 40] { expect arbiter.grants([0, 40]) == [0, watts] }
+}
+
+test "even the longest delay lets a load move down, go off and start on any step" {
+  var arbiter = Arbiter.new(car([delayed_heater(Int.max_value())]), 1_700_000_000_000)
+  for watts in [40, 20, 20, 10, 0, 20, 40] { expect arbiter.grants([0, watts]) == [0, watts] }
+}
+
+test "idling through a minimum run begins a delay" {
+  var arbiter = Arbiter.new(car([Load { ..delayed_heater(2000), min_run_ms: 9000 }]))
+  expect arbiter.grants([0, 40]) == [0, 40]
+  expect arbiter.grants([0, 0]) == [0, 10]
+  for watts in [10, 40] { expect arbiter.grants([0, 40]) == [0, watts] }
+}
+
+test "what a held load leaves goes to the loads behind it" {
+  var arbiter = Arbiter.new(car([Load { ..delayed_heater(2000), priority: 99 }]))
+  for watts in [40, 10] { expect arbiter.grants([100, watts]) == [100 - watts, watts] }
+  for watts in [10, 40] { expect arbiter.grants([100, 40]) == [100 - watts, watts] }
+}
+
 // A random car's timers all end on a slice's edge. It has no burst here, since what the allowance
 // can pay for does depend on a slice's length.
 test "cutting the slices finer changes no grant" (seed: u32) {
   var rng = random.new(seed)
-  policy = Policy { ..random_car(edit rng), burst: Burst { capacity_j: 0, refill_w: 0 } }
+  drawn = if each(false, true) { random_delayed_car(edit rng) } else { random_car(edit rng) }
+  policy = Policy { ..drawn, burst: Burst { capacity_j: 0, refill_w: 0 } }
   var coarse = Arbiter.new(policy), fine = Arbiter.new(policy)
   for slice in random_drive(edit rng, policy) {
     for _ in 0..slice.duration_ms / 100 {

@@ -44,6 +44,19 @@ pub fn random_car(edit rng: random.Rng) -> Policy {
   policy
 }
 
+// Every load but the driver's has several steps and a long delay, so that several are often held
+// at once.
+pub fn random_delayed_car(edit rng: random.Rng) -> Policy {
+  steps: List<Steps> = [[5, 45], [10, 25, 40], [2, 15, 20, 60]]
+  policy = random_car(edit rng)
+  loads = policy.loads.map(load => {
+    if load.name == policy.driver { return load }
+    Load { ..load, steps_w: steps[rng.below(3)], step_up_delay_ms: 500 + 500 * rng.below(6) }
+  })
+
+  Policy { ..policy, loads }
+}
+
 // It covers the same readings as `car`, with uneven axes and values that follow no pattern.
 fn random_battery(edit rng: random.Rng) -> Battery {
   charges: List<List<Percent>> = [[0, 100], [0, 7.5, 100], [0, 20, 21, 100]]
@@ -59,13 +72,15 @@ fn random_load(edit rng: random.Rng, name: Str) -> Load {
   steps: List<Steps> = [[], [], [15], [10, 25, 40]]
   priority = i32(7 + rng.below(6))
   urgency = Urgency { every_ms: 100 + 100 * rng.below(3), up_to: priority + i32(rng.below(5)) }
+  steps_w = steps[rng.below(4)]
   Load {
     name,
     class: Class.all[rng.below(3)],
     priority,
-    steps_w: steps[rng.below(4)],
+    steps_w,
     min_run_ms: 200 * rng.below(4),
     min_rest_ms: 200 * rng.below(4),
+    step_up_delay_ms: if steps_w.is_empty() { 0 } else { 300 * rng.below(4) },
     urgency: if rng.below(3) > 0 { urgency } else { none },
   }
 }

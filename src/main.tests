@@ -522,3 +522,161 @@ test "--burst adds open_w to the grants, and changes nothing else in them" with 
     expect plain == without_open.join("\n") + "\n"
   })
 }
+
+test "a heater that the driver pushed down waits out its delay" with scenarios {
+  report = """
+    From 0 s to 5 s, the driver got less than requested in 0 stretches.
+
+    load        asked    granted  short for
+    drive   207,000 J  207,000 J        0 s
+    heater   20,000 J   16,000 J        3 s
+
+    """
+
+  heater = `{"name": "heater", "class": "comfort", "priority": 20, "steps_w": [2000, 5000], `
+    + `"step_up_delay_ms": 3000}`
+  loads = [drive_load, heater]
+  rows = [
+    "0,40000,4000", "1000,47000,4000", "2000,40000,4000", "3000,40000,4000", "4000,40000,4000",
+  ]
+  with_example(() => {
+    expect run_flat(50_000, loads, "drive_w,heater_w", rows, "--slice-ms 1000")
+      == CommandResult { stdout: report }
+  })
+}
+
+test "a pump's own demand begins a delay, which lasts to the end of a slice" with scenarios {
+  report = """
+    From 0 s to 5 s, the driver got less than requested in 0 stretches.
+
+    load      asked   granted  short for
+    drive  50,000 J  50,000 J        0 s
+    pump   17,500 J  16,000 J        2 s
+
+    """
+
+  pump = `{"name": "pump", "class": "normal", "priority": 20, "steps_w": [2000, 5000], `
+    + `"step_up_delay_ms": 2001}`
+  loads = [drive_load, pump]
+  rows = [
+    "0,10000,4000", "1000,10000,1500", "2000,10000,4000", "3000,10000,4000", "4000,10000,4000",
+  ]
+  with_example(() => {
+    expect run_flat(50_000, loads, "drive_w,pump_w", rows, "--slice-ms 1000")
+      == CommandResult { stdout: report }
+  })
+}
+
+test "moving further down starts the delay afresh" with scenarios {
+  report = """
+    From 0 s to 8 s, the driver got less than requested in 0 stretches.
+
+    load        asked    granted  short for
+    drive   340,000 J  340,000 J        0 s
+    heater   48,000 J   24,000 J        6 s
+
+    """
+
+  heater = `{"name": "heater", "class": "comfort", "priority": 20, "steps_w": [1000, 3000, 6000], `
+    + `"step_up_delay_ms": 3000}`
+  loads = [drive_load, heater]
+  rows = [
+    "0,40000,6000", "1000,46000,6000", "2000,40000,6000", "3000,48000,6000", "4000,40000,6000",
+    "5000,40000,6000", "6000,46000,6000", "7000,40000,6000",
+  ]
+  with_example(() => {
+    expect run_flat(50_000, loads, "drive_w,heater_w", rows, "--slice-ms 1000")
+      == CommandResult { stdout: report }
+  })
+}
+
+test "going off ends the delay, and starting begins none" with scenarios {
+  report = """
+    From 0 s to 7 s, the driver got less than requested in 0 stretches.
+
+    load        asked    granted  short for
+    drive   304,000 J  304,000 J        0 s
+    heater   28,000 J   16,000 J        5 s
+
+    """
+
+  heater = `{"name": "heater", "class": "comfort", "priority": 20, "steps_w": [2000, 5000], `
+    + `"min_rest_ms": 2000, "step_up_delay_ms": 60000}`
+  loads = [drive_load, heater]
+  rows = [
+    "0,47000,4000", "1000,40000,4000", "2000,47000,4000", "3000,40000,4000", "4000,50000,4000",
+    "5000,40000,4000", "6000,40000,4000",
+  ]
+  with_example(() => {
+    expect run_flat(50_000, loads, "drive_w,heater_w", rows, "--slice-ms 1000")
+      == CommandResult { stdout: report }
+  })
+}
+
+test "a held heater grows urgent, but still waits out its delay" with scenarios {
+  report = """
+    From 0 s to 6 s, the driver got less than requested in 1 stretch.
+
+    5 s to 6 s: missed 2,000 J of 47,000 J
+      2,000 J  went to heater, which had grown urgent from waiting
+      The worst was at 5 s, with 45,000 W of 47,000 W.
+      At 50% and 20 C, the tables allow 50,000 W sustained and 50,000 W peak.
+
+    load        asked    granted  short for
+    drive   275,000 J  273,000 J        1 s
+    heater   24,000 J   18,000 J        4 s
+
+    """
+
+  heater = `{"name": "heater", "class": "comfort", "priority": 49, "steps_w": [2000, 5000], `
+    + `"urgency": {"every_ms": 1000, "up_to": 60}, "step_up_delay_ms": 4000}`
+  loads = [drive_load, heater]
+  rows = [
+    "0,40000,4000", "1000,47000,4000", "2000,47000,4000", "3000,47000,4000", "4000,47000,4000",
+    "5000,47000,4000",
+  ]
+  with_example(() => {
+    expect run_flat(50_000, loads, "drive_w,heater_w", rows, "--slice-ms 1000")
+      == CommandResult { stdout: report }
+  })
+}
+
+test "what a held heater leaves refills the allowance" with scenarios {
+  report = """
+    From 0 s to 4 s, the driver got less than requested in 1 stretch.
+
+    3 s to 4 s: missed 7,000 J of 58,000 J
+      5,000 J  needed more burst allowance than was left
+      2,000 J  went to heater, which was in its minimum run
+      The worst was at 3 s, with 51,000 W of 58,000 W.
+      At 50% and 20 C, the tables allow 50,000 W sustained and 60,000 W peak.
+
+    load        asked    granted  short for  burst spent
+    drive   201,000 J  194,000 J        1 s      9,000 J
+    heater   16,000 J   11,000 J        3 s      4,000 J
+
+    The burst allowance was never below 0 J.
+    The driver had no drop.
+
+    """
+
+  burst = `"capacity_j": 10000, "refill_w": 5000`
+  heater = `{"name": "heater", "class": "comfort", "priority": 20, "steps_w": [2000, 5000], `
+    + `"min_run_ms": 10000, "step_up_delay_ms": 10000}`
+  loads = [drive_load, heater]
+  rows = ["0,40000,4000", "1000,58000,4000", "2000,45000,4000", "3000,58000,4000"]
+  with_example(() => {
+    expect run_car(50_000, 60_000, burst, loads, "drive_w,heater_w", rows, by_second)
+      == CommandResult { stdout: report }
+  })
+}
+
+test "a delay with no steps, or a negative one, exits with 1" with scenarios {
+  fields = each(`"step_up_delay_ms": 1000`, `"steps_w": [2000, 5000], "step_up_delay_ms": -1`)
+  heater = `{"name": "heater", "class": "comfort", "priority": 20, ` + fields + "}"
+  loads = [drive_load, heater]
+  with_example(() => {
+    ran = run_flat(50_000, loads, "drive_w,heater_w", ["0,40000,4000"])
+    expect ran.exit_code == 1 and ran.stdout == "" and ran.stderr.contains("step_up_delay_ms")
+  })
+}

@@ -2,7 +2,7 @@
 // and works each one out again from the grants so far.
 import random
 import ./arbiter { Arbiter, Slice }
-import ./fixtures { random_car, random_drive }
+import ./fixtures { random_car, random_delayed_car, random_drive }
 import ./loads { Load }
 import ./policy { Policy }
 import ./units { Reading, Watts }
@@ -95,6 +95,20 @@ fn is_resting(load: Load, events: [Event]) -> Bool {
   events.any(event => event.grant_w > 0) and 0 < off_ms < load.min_rest_ms
 }
 
+// Whether the load moved down less than its delay ago, and hasn't been off since.
+fn is_delayed(load: Load, events: [Event]) -> Bool {
+  any at in 1..events.size {
+    events[at].grant_w < events[at - 1].grant_w
+      and events[at..].all(event => event.grant_w > 0)
+      and events[at..].sum(event => event.duration_ms) < load.step_up_delay_ms
+  }
+}
+
+// The highest level that the load's delay lets it run at.
+fn top_level(load: Load, events: [Event]) -> Int {
+  if is_delayed(load, events) { events[events.size - 1].grant_w } else { Int.max_value() }
+}
+
 fn grants(
   policy: Policy,
   history: [List<Event>],
@@ -119,8 +133,10 @@ fn grants(
       var limit_w = open_w
       if load.class == :comfort { limit_w = sustained_w }
       if load.class == :essential and slice.demands_w[i] > 0 { limit_w = available_w }
+      top_w = top_level(load, history[i])
       others_w = given.sum() - given[i]
       for level in levels(load) {
+        if load.class != :essential and level > top_w { continue }
         if given[i] < level <= most_w and others_w + level <= limit_w { given[i] = level }
       }
     }
@@ -175,7 +191,7 @@ fn spent(
 
 test "the arbiter agrees with the model" (seed: u32) {
   var rng = random.new(seed)
-  policy = random_car(edit rng)
+  policy = if each(false, true) { random_delayed_car(edit rng) } else { random_car(edit rng) }
   var arbiter = Arbiter.new(policy), burst_mj = policy.burst.capacity_j * 1000
   var history = List<List<Event>>.filled(policy.loads.size, [])
   for slice in random_drive(edit rng, policy) {
