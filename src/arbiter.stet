@@ -3,6 +3,7 @@ import ./battery { Limits, OutsideTables }
 import ./burst { Allowance }
 import ./causes { Contest, Loss }
 import ./delays { Delay }
+import ./giving_way { share_with_delays }
 import ./history {
   Turn, burst_left_mj, is_switched_off, running_ms, served_ms, starting_w, waited_ms,
 }
@@ -10,7 +11,7 @@ import ./loads { Load, level_covering }
 import ./policy { Policy }
 import ./rounds
 import ./rules { always_keeps_rules, keeps_rules }
-import ./sharing { Request, Supply, ranking, share }
+import ./sharing { Request, Supply, ranking }
 import ./spending
 import ./switches { Switch }
 import ./units { Celsius, Percent, SliceMs, Watts }
@@ -148,7 +149,7 @@ pub fn Arbiter.settle(edit self, slice: Slice) -> Settlement fails OutsideTables
   limits = @policy.battery.limits(slice.charge, slice.temperature)
   available_w = @allowance.available_w(limits, slice.duration_ms)
   open_w = @allowance.open_w(limits, slice.duration_ms)
-  requests = List.filled_by(@policy.loads.size, i => {
+  var requests = List.filled_by(@policy.loads.size, i => {
     request(@policy.loads[i], @switches[i], @waits[i], @delays[i], slice.demands_w[i], @now_ms)
   })
 
@@ -158,7 +159,7 @@ pub fn Arbiter.settle(edit self, slice: Slice) -> Settlement fails OutsideTables
 
   supply = Supply { sustained_w: limits.sustained_w, open_w, available_w }
   order = ranking(requests)
-  grants_w = share(requests, order, supply)
+  grants_w = share_with_delays(edit requests, order, supply)
   prove requests.map(each => each.class) == @policy.loads.map(load => load.class)
 
   contest = Contest {
@@ -252,7 +253,7 @@ fn request(
   wanted_w = if switch.is_resting(load, now_ms) {
     0
   } else {
-    max(kept_w, level_covering(load.steps_w, demand_w))
+    max(kept_w, delay.allowed_w(load, level_covering(load.steps_w, demand_w), now_ms))
   }
 
   Request {
@@ -260,12 +261,7 @@ fn request(
     steps_w: load.steps_w,
     priority: wait.priority(load, demand_w),
     demand_w,
-    // An essential load isn't held yet, since what it left could go to the other classes.
-    wanted_w: if load.class == :essential {
-      wanted_w
-    } else {
-      delay.allowed_w(load, wanted_w, now_ms)
-    },
+    wanted_w,
     kept_w,
   }
 }

@@ -252,6 +252,66 @@ test "what a held load leaves goes to the loads behind it" {
   for watts in [10, 40] { expect arbiter.grants([100, 40]) == [100 - watts, watts] }
 }
 
+fn delayed_cooling() -> Load {
+  Load { ..delayed_heater(4000), name: "cooling", class: :essential }
+}
+
+// Every load but the driver's has just moved down to 10 W, if it has a delay, and is off if not.
+fn moved_down(others: List<Load>, burst: Burst = Burst { capacity_j: 0, refill_w: 0 }) -> Arbiter {
+  policy = car(others, burst)
+  var arbiter = Arbiter.new(policy)
+  for watts in [20, 10] {
+    _ = arbiter.grants(
+      policy.loads.map(load => Watts(if load.step_up_delay_ms > 0 { watts } else { 0 }))
+    )
+  }
+
+  arbiter
+}
+
+test "an essential load is held while what it leaves is unused, and comfort gets nothing" {
+  var arbiter = moved_down([delayed_cooling(), heater()])
+  for drive_w in [0, 30, 60] { expect arbiter.grants([drive_w, 40, 20]) == [drive_w, 10, 0] }
+  expect arbiter.grants([30, 40, 20]) == [30, 40, 20]
+}
+
+test "an essential load's delay gives way before the driver gets a watt that it left" {
+  var arbiter = moved_down([delayed_cooling()])
+  expect arbiter.grants([each(61, 200), 40]) == [60, 40]
+}
+
+test "a delay that gave way still ends when it would have" {
+  var arbiter = moved_down([delayed_cooling()])
+  expect arbiter.grants([100, 20]) == [80, 20]
+  for watts in [20, 20, 40] { expect arbiter.grants([0, 40]) == [0, watts] }
+}
+
+test "an essential load's delay gives way before an idle load gets what it left" {
+  pump = Load { ..steering(), steps_w: [70], min_run_ms: 9000 }
+  var arbiter = moved_down([delayed_cooling(), pump])
+  expect arbiter.grants([0, 40, 70]) == [0, 10, 70]
+  expect arbiter.grants([0, 40, 0]) == [0, 40, 0]
+}
+
+test "giving way takes nothing from an essential load that asks, even one of lower rank" {
+  var arbiter = moved_down([delayed_cooling(), steering()])
+  expect arbiter.grants([100, 40, 81]) == [9, 10, 81]
+  expect arbiter.grants([100, 40, 70]) == [10, 20, 70]
+}
+
+test "an untouched reserve doesn't let the driver have the open power that a held load left" {
+  var arbiter =
+    moved_down([delayed_cooling()], Burst { capacity_j: 99, refill_w: 0, reserve_j: 99 })
+  expect arbiter.grants([0, 40], charge: 30) == [0, 10]
+  expect arbiter.grants([100, 40]) == [60, 40]
+}
+
+test "the unused power has to cover what all of the held essential loads leave" {
+  var arbiter = moved_down([delayed_cooling(), Load { ..delayed_cooling(), name: "pump" }])
+  expect arbiter.grants([20, 40, 40]) == [20, 10, 10]
+  expect arbiter.grants([21, 40, 40]) == [20, 40, 40]
+}
+
 // A random car's timers all end on a slice's edge. It has no burst here, since what the allowance
 // can pay for does depend on a slice's length.
 test "cutting the slices finer changes no grant" (seed: u32) {

@@ -109,7 +109,41 @@ fn top_level(load: Load, events: [Event]) -> Int {
   if is_delayed(load, events) { events[events.size - 1].grant_w } else { Int.max_value() }
 }
 
+// Holds every load to its delay, unless the essential loads that ask could move up with power that
+// the others would then be given.
 fn grants(
+  policy: Policy,
+  history: [List<Event>],
+  slice: Slice,
+  sustained_w: Int,
+  open_w: Int,
+  available_w: Int,
+) -> List<Int> {
+  loads = policy.loads
+  var tops_w = List.filled_by(loads.size, i => top_level(loads[i], history[i]))
+  delayed = grants_up_to(tops_w, policy, history, slice, sustained_w, open_w, available_w)
+
+  asking = ranked(loads, history, slice)
+    .filter(i => loads[i].class == :essential and slice.demands_w[i] > 0)
+  var raised = copy delayed
+  for i in asking {
+    if not is_delayed(loads[i], history[i]) { continue }
+    for level in levels(loads[i]) {
+      fits = asking.sum(j => if j == i { level } else { raised[j] }) <= available_w
+      if fits and tops_w[i] < level <= full_level(loads[i], slice.demands_w[i]) {
+        tops_w[i] = level
+        raised[i] = level
+      }
+    }
+  }
+
+  is_taken = delayed.sum() > asking.sum(i => delayed[i]) and raised.sum() > open_w
+  if not is_taken { return delayed }
+  grants_up_to(tops_w, policy, history, slice, sustained_w, open_w, available_w)
+}
+
+fn grants_up_to(
+  tops_w: [Int],
   policy: Policy,
   history: [List<Event>],
   slice: Slice,
@@ -133,10 +167,9 @@ fn grants(
       var limit_w = open_w
       if load.class == :comfort { limit_w = sustained_w }
       if load.class == :essential and slice.demands_w[i] > 0 { limit_w = available_w }
-      top_w = top_level(load, history[i])
       others_w = given.sum() - given[i]
       for level in levels(load) {
-        if load.class != :essential and level > top_w { continue }
+        if level > tops_w[i] { continue }
         if given[i] < level <= most_w and others_w + level <= limit_w { given[i] = level }
       }
     }
