@@ -11,7 +11,7 @@ import ./loads { Load, level_covering }
 import ./policy { Policy }
 import ./rounds
 import ./rules { always_keeps_rules, keeps_rules }
-import ./sharing { Request, Supply, ranking }
+import ./sharing { Request, Supply, ranking, share }
 import ./spending
 import ./switches { Switch }
 import ./units { Celsius, Percent, SliceMs, Watts }
@@ -44,6 +44,7 @@ pub type Arbiter {
   switches: List<Switch>,
   waits: List<Wait>,
   delays: List<Delay>,
+  has_delays: Bool,  // If no load has one, a slice skips the work for them.
   // Every slice, with the settlement that was returned.
   internal readonly past: ProofOnly<List<Turn>>,
 }
@@ -122,6 +123,7 @@ pub fn Arbiter.new(take policy: Policy, start_ms: Int = 0) -> Arbiter {
     switches: List.filled(policy.loads.size, Switch.never_on),
     waits: List.filled(policy.loads.size, Wait.new()),
     delays: List.filled(policy.loads.size, Delay.new()),
+    has_delays: policy.loads.any(load => load.step_up_delay_ms > 0),
     driver: policy.driver_index(),
     policy,
     now_ms: start_ms,
@@ -159,7 +161,12 @@ pub fn Arbiter.settle(edit self, slice: Slice) -> Settlement fails OutsideTables
 
   supply = Supply { sustained_w: limits.sustained_w, open_w, available_w }
   order = ranking(requests)
-  grants_w = share_with_delays(edit requests, order, supply)
+  grants_w = if @has_delays {
+    share_with_delays(edit requests, order, supply)
+  } else {
+    share(requests, order, supply)
+  }
+
   prove requests.map(each => each.class) == @policy.loads.map(load => load.class)
 
   contest = Contest {
@@ -191,7 +198,10 @@ pub fn Arbiter.settle(edit self, slice: Slice) -> Settlement fails OutsideTables
   burst_before_mj = @allowance.left_mj
   @allowance.record(grants_w.sum(watts => Int(watts)), limits, slice.duration_ms)
   for i, edit switch in @switches { switch = switch.after(grants_w[i], @now_ms) }
-  for i, edit delay in @delays { delay = delay.after(grants_w[i], @now_ms) }
+  if @has_delays {
+    for i, edit delay in @delays { delay = delay.after(grants_w[i], @now_ms) }
+  }
+
   for i, edit wait in @waits {
     wait = wait.after(@policy.loads[i], slice.demands_w[i], grants_w[i], slice.duration_ms)
   }
