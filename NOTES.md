@@ -56,7 +56,8 @@
   its own demand. Changing steps restarts neither its run nor its rest.
 - A load that falls to its lowest step because its demand stopped during its minimum run has moved
   down, so its delay begins.
-- In a slice where the essential loads' delays give way, they all do, in order of rank.
+- In a slice where the essential loads' delays give way, they all do, in order of rank. But those
+  whose step wouldn't fit in the unused open power go before those whose step would.
 - An essential load that asks for nothing ranks below every essential load that asks for power. If
   its lowest step then doesn't fit, it goes off and its rest begins. Otherwise only priority and
   urgency count among essential loads, so a minimum run gives no place ahead of another one. No

@@ -312,6 +312,12 @@ test "the unused power has to cover what all of the held essential loads leave" 
   expect arbiter.grants([21, 40, 40]) == [20, 40, 40]
 }
 
+test "a held load that needs the driver's power gives way before one that doesn't" {
+  pump = Load { ..delayed_cooling(), name: "pump", steps_w: each([10, 40], [10, 20, 40]) }
+  var arbiter = moved_down([delayed_cooling(), pump])
+  expect arbiter.grants([20, 20, 40], charge: 55) == [5, 10, 40]
+}
+
 // A random car's timers all end on a slice's edge. It has no burst here, since what the allowance
 // can pay for does depend on a slice's length.
 test "cutting the slices finer changes no grant" (seed: u32) {

@@ -17,23 +17,36 @@ pub fn share_with_delays(
     if is_asking_essential(requests[i]) { delayed[i] } else { 0 }
   })
 
-  others_w = total_w(delayed) - total_w(needed)
-  step_up(edit needed, requests, order, supply.available_w)
-  if others_w == 0 or total_w(needed) + others_w <= supply.open_w { return delayed }
+  needed_w = total_w(needed)
+  if needed_w == total_w(delayed) { return delayed }
+
+  // A load whose step would alone take power from the others goes first, so that a smaller step
+  // can't crowd it out.
+  unused_w = supply.open_w - total_w(delayed)
+  step_up(edit needed, requests, order, supply.available_w, over_w: unused_w)
+  step_up(edit needed, requests, order, supply.available_w, over_w: 0)
+  if total_w(needed) - needed_w <= unused_w { return delayed }
 
   for i, edit request in requests { request.wanted_w = max(request.wanted_w, needed[i]) }
   share(requests, order, supply)
 }
 
-// Raises each held essential load in turn, as far toward its demand as the power that's left
-// allows.
-fn step_up(edit grants: List<Watts>, requests: [Request], order: [Size], available_w: Watts) {
+// Raises each held essential load in turn, as far toward its demand as the power allows, if that
+// gains it more than `over_w`.
+fn step_up(
+  edit grants: List<Watts>,
+  requests: [Request],
+  order: [Size],
+  available_w: Watts,
+  over_w: Int,
+) {
   for at in order {
     request = requests[at]
     if not is_held_essential(request) { continue }
     left_w = available_w - total_w(grants)
     reach_w = min(level_covering(request.steps_w, request.demand_w), grants[at] + left_w)
-    grants[at] = level_within(request.steps_w, reach_w)
+    level_w = level_within(request.steps_w, reach_w)
+    if level_w - grants[at] > over_w { grants[at] = level_w }
   }
 }
 

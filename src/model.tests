@@ -126,13 +126,15 @@ fn grants(
   asking = ranked(loads, history, slice)
     .filter(i => loads[i].class == :essential and slice.demands_w[i] > 0)
   var raised = copy delayed
-  for i in asking {
-    if not is_delayed(loads[i], history[i]) { continue }
-    for level in levels(loads[i]) {
-      fits = asking.sum(j => if j == i { level } else { raised[j] }) <= available_w
-      if fits and tops_w[i] < level <= full_level(loads[i], slice.demands_w[i]) {
-        tops_w[i] = level
-        raised[i] = level
+  for over_w in [max(open_w - delayed.sum(), 0), 0] {
+    for i in asking.filter(each => is_delayed(loads[each], history[each])) {
+      least_w = tops_w[i] + over_w
+      for level in levels(loads[i]) {
+        fits = asking.sum(j => if j == i { level } else { raised[j] }) <= available_w
+        if fits and least_w < level <= full_level(loads[i], slice.demands_w[i]) {
+          tops_w[i] = level
+          raised[i] = level
+        }
       }
     }
   }
