@@ -4,13 +4,11 @@ import ./burst { Allowance }
 import ./causes { Contest, Loss }
 import ./delays { Delay }
 import ./giving_way { share_with_delays }
-import ./history {
-  Turn, burst_left_mj, is_switched_off, running_ms, served_ms, starting_w, waited_ms,
-}
-import ./loads { Load, level_covering }
+import ./history { Turn, burst_left_mj, is_delayed, is_switched_off, running_ms, starting_w }
+import ./loads { Load, is_level, level_covering }
 import ./policy { Policy }
 import ./rounds
-import ./rules { always_keeps_rules, keeps_rules }
+import ./rules { always_keeps_rules, keeps_rests, keeps_rules }
 import ./sharing { Request, Supply, ranking, share }
 import ./spending
 import ./switches { Switch }
@@ -61,17 +59,7 @@ pub type Arbiter {
   claim if @past.last() is some(latest) { latest.end_ms() == @now_ms }
 
   claim always_keeps_rules(@policy, @past)
-
-  // A load that has been switched off stays off for its minimum rest.
-  claim every i, load in @policy.loads {
-    every stop in 1..@past.size {
-      every later in stop..@past.size {
-        if is_switched_off(@past, stop, i) and @past[later].grant_w(i) > 0 {
-          @past[later].settled.start_ms - @past[stop].settled.start_ms >= load.min_rest_ms
-        }
-      }
-    }
-  }
+  claim keeps_rests(@policy, @past)
 
   // The switches agree with the grants, and remember each rest that isn't over.
   claim every switch in @switches {
@@ -109,9 +97,16 @@ pub type Arbiter {
   }
 
   // The waits agree with the demands and the grants.
-  claim every i, wait in @waits {
-    wait.waited_ms == waited_ms(@past, i, @policy.loads[i])
-      and (wait.waited_ms == 0 or wait.served_ms == served_ms(@past, i, @policy.loads[i]))
+  claim every i, wait in @waits { wait.agrees_with(@past, i, @policy.loads[i]) }
+
+  // The delays agree with the grants, and are skipped only if no load has one.
+  claim @has_delays or every load in @policy.loads { load.step_up_delay_ms == 0 }
+  claim every i, delay in @delays {
+    if @has_delays {
+      delay.agrees_with(@past, i, @now_ms) and is_level(@policy.loads[i].steps_w, delay.level_w)
+    } else {
+      delay.since_ms is none
+    }
   }
 
 // Starts with a full burst allowance, and with every load off and rested.
@@ -148,6 +143,7 @@ pub fn Arbiter.settle(edit self, slice: Slice) -> Settlement fails OutsideTables
     keeps_rules(@policy, old @past, Turn { slice, settled: result })
   }
 
+  prove every i, load in @policy.loads { load.name != @policy.driver or i == @driver }
   limits = @policy.battery.limits(slice.charge, slice.temperature)
   available_w = @allowance.available_w(limits, slice.duration_ms)
   open_w = @allowance.open_w(limits, slice.duration_ms)
@@ -159,12 +155,37 @@ pub fn Arbiter.settle(edit self, slice: Slice) -> Settlement fails OutsideTables
     requests[i] == rules.due_request(@past, i, load, slice.demands_w[i], @now_ms)
   }
 
+  prove every i, load in @policy.loads {
+    if is_delayed(@past, i, load) {
+      @has_delays and (requests[i].wanted_w > 0 or slice.demands_w[i] == 0)
+    }
+  }
+
   supply = Supply { sustained_w: limits.sustained_w, open_w, available_w }
   order = ranking(requests)
   grants_w = if @has_delays {
     share_with_delays(edit requests, order, supply)
   } else {
     share(requests, order, supply)
+  }
+
+  prove every i, load in @policy.loads {
+    grants_w[i] <= max(requests[i].kept_w, level_covering(load.steps_w, slice.demands_w[i]))
+  }
+
+  prove every i, load in @policy.loads {
+    if load.class == :essential and is_delayed(@past, i, load) {
+      rounds.leaves_only_unused(requests, supply, grants_w, i)
+    }
+  }
+
+  prove every i, load in @policy.loads {
+    requests[i]
+      == rules.due_after_giving_way(@past, i, load, slice.demands_w[i], @now_ms, grants_w[i])
+  }
+
+  prove every i, load in @policy.loads {
+    if history.is_resting(@past, i, load, @now_ms) { grants_w[i] == 0 }
   }
 
   prove requests.map(each => each.class) == @policy.loads.map(load => load.class)
@@ -220,7 +241,6 @@ pub fn Arbiter.settle(edit self, slice: Slice) -> Settlement fails OutsideTables
 
   // These take the rules one at a time, which is quicker, and shows which one a change has broken.
   spec turn = Turn { slice, settled: settlement }
-  prove every i, load in @policy.loads { load.name != @policy.driver or i == @driver }
   prove rules.stays_within_battery(@policy, @past, turn)
   prove rules.accounts_for_burst(@policy, @past, turn)
   prove rules.spreads_burst(@policy, @past, turn)
@@ -232,11 +252,13 @@ pub fn Arbiter.settle(edit self, slice: Slice) -> Settlement fails OutsideTables
 
   prove rules.cuts_comfort(@policy, turn)
   prove rules.keeps_to_levels(@policy, turn)
-  prove rules.gives_no_excess(@policy, @past, turn)
+  proof rules.covering_is_no_excess(@policy, @past, turn)
   prove rules.serves_driver(@policy, turn)
   prove requests == rules.due_requests(@policy, @past, turn)
   prove rules.follows_priority(@policy, @past, turn)
   proof rules.order_protects_essentials(@policy, @past, turn)
+  prove rules.protects_delayed_essentials(@policy, @past, turn)
+  prove rules.keeps_delays(@policy, @past, turn)
   prove rules.holds_minimum_runs(@policy, @past, turn)
   prove rules.limits_minimum_runs(@policy, @past, turn) by {
     rounds.more_than_held_takes_rank(requests, supply, settlement.grants_w)
@@ -245,6 +267,10 @@ pub fn Arbiter.settle(edit self, slice: Slice) -> Settlement fails OutsideTables
   prove rules.keeps_comfort_off_burst(@policy, @past, turn)
   prove rules.names_true_causes(@policy, @past, turn)
   prove rules.names_spenders(@policy, @past, turn)
+  proof rules.resting_keeps_rests(@policy, @past, turn)
+  prove every i, load in @policy.loads { @waits[i].agrees_with(@past + [turn], i, load) } by {
+    waits.still_agrees((old @waits)[i], @past, turn, i, load)
+  }
 
   @now_ms += slice.duration_ms
   @past = proof_only(@past + [turn])

@@ -1,7 +1,13 @@
 // An essential load never goes without power that the other loads are given. So its step-up delay
 // gives way in a slice where they would take what it leaves.
-import ./loads { level_covering, level_within }
-import ./sharing { Request, Supply, share }
+import ./loads { are_steps, is_level, level_covering, level_within }
+import ./rounds {
+  are_runs_held, gains_at_most, goes_before, had_its_turn, is_comfort_sustained, is_contested,
+  is_reserve_kept, is_shared_in_order, leaves_only_unused, needed_grants, taken_w,
+}
+import ./sharing {
+  Request, Supply, could_rise, essential_grants, has_short_essential, is_ranking, share,
+}
 import ./units { Watts }
 
 // Returns each request's grant. If the delays give way, it raises what the held loads want.
@@ -10,13 +16,58 @@ pub fn share_with_delays(
   order: [Size],
   supply: Supply,
 ) -> List<Watts> {
+  proved require is_ranking(requests, order) and supply.open_w <= supply.available_w
+  proved require every request in requests {
+    are_steps(request.steps_w)
+      and request.kept_w <= request.wanted_w
+      and is_level(request.steps_w, request.kept_w)
+      and is_level(request.steps_w, request.wanted_w)
+  }
+
+  spec asked = old requests
+
+  claim result.size == asked.size and result.sum() <= supply.available_w
+  claim are_raised_to(requests, asked, result)
+  claim every i, request in asked {
+    is_level(request.steps_w, result[i]) and may_reach(request, result[i])
+  }
+
+  // The delays give way only when power is scarce, and no other load gets what a held one leaves.
+  claim every i, request in asked {
+    result[i] <= request.wanted_w or is_contested(requests, result)
+  }
+
+  claim every i, request in asked {
+    if request.class == :essential and (request.wanted_w > 0 or request.demand_w == 0) {
+      leaves_only_unused(requests, supply, result, i)
+    }
+  }
+
+  // The rest is as `share` claims it, of the requests as they're left.
+  claim if has_short_essential(requests, result) {
+    every i, request in requests { request.class != :comfort or result[i] == 0 }
+  }
+
+  claim every i, request in requests {
+    spare_w = supply.limit_w(request) - result.sum()
+    request.class == :comfort
+      or not could_rise(request.steps_w, result[i], request.wanted_w, spare_w)
+  }
+
+  claim is_shared_in_order(requests, supply, result)
+  claim are_runs_held(requests, supply, result)
+  claim is_comfort_sustained(requests, supply, result)
+  claim is_reserve_kept(requests, supply, result)
+
   delayed = share(requests, order, supply)
+  proof rounds.asking_essentials_go_first(requests, supply, delayed)
   if not requests.any(is_held_essential) { return delayed }
 
   var needed = List<Watts>.filled_by(requests.size, i => {
     if is_asking_essential(requests[i]) { delayed[i] } else { 0 }
   })
 
+  prove needed == needed_grants(requests, delayed)
   needed_w = total_w(needed)
   if needed_w == total_w(delayed) { return delayed }
 
@@ -28,7 +79,21 @@ pub fn share_with_delays(
   if total_w(needed) - needed_w <= unused_w { return delayed }
 
   for i, edit request in requests { request.wanted_w = max(request.wanted_w, needed[i]) }
-  share(requests, order, supply)
+  grants = share(requests, order, supply)
+  proof steps_are_granted(asked, requests, order, supply, delayed, needed, grants, order.size)
+  prove needed_grants(requests, grants) == needed
+  proof rounds.asking_essentials_go_first(requests, supply, grants)
+  prove every i, request in asked {
+    if is_asking_essential(request) and request.wanted_w > 0 {
+      gains_at_most(requests[i], grants[i], supply.available_w - needed.sum(), 0)
+    }
+  } by {
+    cases is_held_essential(request)
+  }
+
+  prove grants.sum() <= supply.open_w or grants == needed
+  proof others_give_up_power(asked, requests, supply, delayed, grants)
+  grants
 }
 
 // Raises each held essential load in turn, as far toward its demand as the power allows, if that
@@ -40,7 +105,23 @@ fn step_up(
   available_w: Watts,
   over_w: Int,
 ) {
-  for at in order {
+  proved require grants.size == requests.size and grants.sum() <= available_w and over_w >= 0
+  proved require is_ranking(requests, order)
+
+  claim grants.size == requests.size and grants.sum() <= available_w
+  claim grants == old grants or grants.sum() - (old grants).sum() > over_w
+  claim every i, request in requests { is_stepped_up(request, (old grants)[i], grants[i]) }
+  claim every i, request in requests {
+    not is_held_essential(request)
+      or gains_at_most(request, grants[i], available_w - grants.sum(), over_w)
+  }
+
+  for done, at in order {
+    invariant every i in order[..done] {
+      not is_held_essential(requests[i])
+        or gains_at_most(requests[i], grants[i], available_w - grants.sum(), over_w)
+    }
+
     request = requests[at]
     if not is_held_essential(request) { continue }
     left_w = available_w - total_w(grants)
@@ -62,3 +143,133 @@ fn is_held_essential(request: Request) -> Bool {
 }
 
 fn total_w(grants: [Watts]) -> Int { grants.sum(watts => Int(watts)) }
+
+// Whether the requests are those that were asked, but each wants at least its level.
+spec fn are_raised_to(requests: [Request], asked: [Request], levels: [Watts]) -> Bool {
+  requests.size == asked.size == levels.size and every i, request in asked {
+    requests[i] == Request { ..request, wanted_w: max(request.wanted_w, levels[i]) }
+  }
+}
+
+// Only a held essential load gets more than it wanted, and no more than covers its demand.
+spec fn may_reach(request: Request, level_w: Int) -> Bool {
+  level_w <= request.wanted_w
+    or (is_held_essential(request) and level_w <= level_covering(request.steps_w, request.demand_w))
+}
+
+// Whether a grant was left alone, or is a held essential load's and was raised to one of its steps.
+spec fn is_stepped_up(request: Request, before_w: Int, after_w: Int) -> Bool {
+  after_w == before_w
+    or (before_w < after_w
+      and is_held_essential(request)
+      and may_reach(request, after_w)
+      and is_level(request.steps_w, after_w))
+}
+
+// Sharing again gives the essential loads that ask just the levels that they were stepped up to.
+// This covers the first `count` in order of rank.
+proof fn steps_are_granted(
+  asked: [Request],
+  requests: [Request],
+  order: [Size],
+  supply: Supply,
+  delayed: [Watts],
+  needed: [Watts],
+  grants: [Watts],
+  count: Int,
+) {
+  require are_raised_to(requests, asked, needed) and delayed.size == grants.size == asked.size
+  require is_ranking(requests, order) and needed.sum() <= supply.available_w
+  require is_shared_in_order(asked, supply, delayed)
+    and is_shared_in_order(requests, supply, grants)
+  require every i, request in asked {
+    is_stepped_up(request, needed_grants(asked, delayed)[i], needed[i])
+      and is_level(request.steps_w, delayed[i])
+      and is_level(request.steps_w, grants[i])
+  }
+
+  require 0 <= count <= order.size
+
+  claim every i in order[..count] {
+    not is_asking_essential(requests[i]) or grants[i] == needed[i]
+  }
+
+  if count == 0 { return }
+  steps_are_granted(asked, requests, order, supply, delayed, needed, grants, count - 1)
+  at = order[count - 1]
+  if is_asking_essential(requests[at]) {
+    prove every i in 0..requests.size {
+      not goes_before(requests, i, at) or order[..count - 1].has(i)
+    }
+
+    step_is_granted(asked, requests, supply, delayed, needed, grants, at)
+  }
+}
+
+// The same for load `at`, once it holds for those ahead of it.
+proof fn step_is_granted(
+  asked: [Request],
+  requests: [Request],
+  supply: Supply,
+  delayed: [Watts],
+  needed: [Watts],
+  grants: [Watts],
+  at: Int,
+) {
+  require are_raised_to(requests, asked, needed) and delayed.size == grants.size == asked.size
+  require 0 <= at < asked.size
+    and is_asking_essential(asked[at])
+    and needed.sum() <= supply.available_w
+  require is_shared_in_order(asked, supply, delayed)
+    and is_shared_in_order(requests, supply, grants)
+  require delayed[at] <= needed[at]
+    and is_level(asked[at].steps_w, needed[at])
+    and is_level(asked[at].steps_w, grants[at])
+  require every i in 0..asked.size {
+    if goes_before(requests, i, at) { delayed[i] <= needed[i] and grants[i] == needed[i] }
+  }
+
+  claim grants[at] == needed[at]
+
+  // Those ahead of it take no less than they did, and still leave room for its level.
+  before_w =
+    taken_w(asked, asked.map(_ => 0), essential_grants(asked.map(each => each.class), delayed), at)
+  after_w = taken_w(
+    requests,
+    requests.map(_ => 0),
+    essential_grants(requests.map(each => each.class), grants),
+    at,
+  )
+  prove before_w <= after_w
+  prove after_w <= needed.with_item_at(at, 0).sum()
+}
+
+// If the essential loads that ask gain more than was unused, another load has lost some power.
+proof fn others_give_up_power(
+  asked: [Request],
+  requests: [Request],
+  supply: Supply,
+  delayed: [Watts],
+  grants: [Watts],
+) {
+  require are_raised_to(requests, asked, grants) and delayed.size == asked.size
+  require is_reserve_kept(requests, supply, grants)
+  require every i, request in asked {
+    delayed[i] <= if request.class == :comfort { 0 } else { request.wanted_w }
+  }
+
+  require needed_grants(asked, delayed).sum() < delayed.sum()
+  require needed_grants(requests, grants).sum() - needed_grants(asked, delayed).sum()
+    > supply.open_w - delayed.sum()
+
+  claim is_contested(requests, grants)
+
+  before =
+    range_list(0, asked.size).map(i => if is_asking_essential(asked[i]) { 0 } else { delayed[i] })
+  after =
+    range_list(0, asked.size).map(i => if is_asking_essential(requests[i]) { 0 } else { grants[i] })
+  prove before.sum() == delayed.sum() - needed_grants(asked, delayed).sum()
+  prove after.sum() == grants.sum() - needed_grants(requests, grants).sum()
+  prove grants.sum() <= supply.open_w or after.sum() == 0
+  prove is_contested(requests, grants) or before.sum() <= after.sum()
+}

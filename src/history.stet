@@ -76,6 +76,35 @@ pub spec fn held_w(past: [Turn], i: Int, load: Load, demand_w: Watts) -> Watts {
   if load.steps_w.is_empty() { min(demand_w, starting_w(past, i)) } else { load.steps_w[0] }
 }
 
+pub spec fn last_grant_w(past: [Turn], i: Int) -> Watts {
+  if past.last() is some(latest) { latest.grant_w(i) } else { 0 }
+}
+
+// How long ago the slice began in which load `i` last moved down a step, or 0 if it hasn't done so
+// since it was last off.
+pub spec fn moved_down_ms(past: [Turn], i: Int) -> Int {
+  claim result >= 0
+
+  // No move down is forgotten, or counted from before its slice, while the load stays on.
+  claim every at in 1..past.size {
+    if past[at].grant_w(i) < past[at - 1].grant_w(i)
+        and (every later in at..past.size { past[later].grant_w(i) > 0 }) {
+      0 < result <= past[at..].sum(turn => turn.slice.duration_ms)
+    }
+  }
+
+  latest = past.last() else return 0
+  earlier = past[..past.size - 1]
+  if latest.grant_w(i) == 0 { return 0 }
+  if latest.grant_w(i) < last_grant_w(earlier, i) { return latest.slice.duration_ms }
+  earlier_ms = moved_down_ms(earlier, i)
+  if earlier_ms == 0 { 0 } else { earlier_ms + latest.slice.duration_ms }
+}
+
+pub spec fn is_delayed(past: [Turn], i: Int, load: Load) -> Bool {
+  0 < moved_down_ms(past, i) < load.step_up_delay_ms
+}
+
 spec fn Turn.keeps_waiting(self, i: Int, load: Load) -> Bool {
   @grant_w(i) < level_covering(load.steps_w, @demand_w(i))
 }

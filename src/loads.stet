@@ -31,7 +31,7 @@ pub data Load {
 
 pub Load is Json
 
-fn are_steps(steps: [Watts]) -> Bool {
+pub fn are_steps(steps: [Watts]) -> Bool {
   steps.all(step => step > 0) and every i in 1..steps.size { steps[i - 1] < steps[i] }
 }
 

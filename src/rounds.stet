@@ -1,6 +1,6 @@
 // States how one slice's power has to be shared, for claims to use. It calls none of the code that
 // does the sharing.
-import ./loads { Class }
+import ./loads { Class, level_covering }
 import ./sharing { Request, Supply, could_rise, essential_grants, has_short_essential }
 import ./units { Watts }
 
@@ -118,6 +118,45 @@ pub spec fn is_won_by_rank(
     not goes_before(requests, j, i)
       or (ahead.class == :comfort and has_short_essential(requests, grants))
       or not could_rise(ahead.steps_w, grants[j], ahead.wanted_w, spare_w)
+  }
+}
+
+// The grants, with 0 for all but the essential loads that ask for power.
+pub spec fn needed_grants(requests: [Request], grants: [Watts]) -> [Int] {
+  range_list(0, requests.size).map(i => {
+    if requests[i].class == :essential and requests[i].demand_w > 0 { grants[i] } else { 0 }
+  })
+}
+
+// Whether `spare_w` more would let a load step toward its demand by no more than `most_w`.
+pub spec fn gains_at_most(request: Request, grant_w: Int, spare_w: Int, most_w: Int) -> Bool {
+  reach_w = min(level_covering(request.steps_w, request.demand_w), grant_w + spare_w)
+  every step in request.steps_w { step > reach_w or step - grant_w <= most_w }
+}
+
+// Whether what load `i` goes without was given to nobody but essential loads that ask: either only
+// they have power, or each step that they left room for would fit in the open power that's unused.
+pub spec fn leaves_only_unused(
+  requests: [Request],
+  supply: Supply,
+  grants: [Watts],
+  i: Int,
+) -> Bool {
+  needed_w = needed_grants(requests, grants).sum()
+  grants.sum() == needed_w
+    or gains_at_most(
+      requests[i],
+      grants[i],
+      supply.available_w - needed_w,
+      supply.open_w - grants.sum(),
+    )
+}
+
+// Whether a normal load, or an essential one that asks for nothing, has less than it wants.
+pub spec fn is_contested(requests: [Request], grants: [Watts]) -> Bool {
+  any i, request in requests {
+    (request.class == :normal or (request.class == :essential and request.demand_w == 0))
+      and grants[i] < request.wanted_w
   }
 }
 

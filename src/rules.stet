@@ -2,12 +2,14 @@
 // policy, the slices so far, and the settlements that were returned for them.
 import ./causes { Reason, lost_w }
 import ./history {
-  Turn, burst_left_mj, held_w, is_in_minimum_run, is_resting, priority_now, starting_w,
+  Turn, burst_left_mj, held_w, is_delayed, is_in_minimum_run, is_resting, is_switched_off,
+  last_grant_w, priority_now, starting_w,
 }
 import ./loads { Load, is_level, level_covering }
 import ./policy { Policy }
 import ./rounds {
-  are_runs_held, goes_before, is_comfort_sustained, is_shared_in_order, is_won_by_rank,
+  are_runs_held, goes_before, is_comfort_sustained, is_contested, is_shared_in_order,
+  is_won_by_rank, leaves_only_unused,
 }
 import ./sharing { Request, could_rise }
 import ./spending { is_put_down_by_rank }
@@ -31,6 +33,8 @@ pub spec fn keeps_rules(policy: Policy, past: [Turn], turn: Turn) -> Bool {
     and keeps_to_levels(policy, turn)
     and gives_no_excess(policy, past, turn)
     and protects_essentials(policy, past, turn)
+    and protects_delayed_essentials(policy, past, turn)
+    and keeps_delays(policy, past, turn)
     and follows_priority(policy, past, turn)
     and holds_minimum_runs(policy, past, turn)
     and limits_minimum_runs(policy, past, turn)
@@ -102,6 +106,29 @@ pub spec fn cuts_comfort(policy: Policy, turn: Turn) -> Bool {
   }
 }
 
+// A load that has been switched off stays off for its minimum rest.
+pub spec fn keeps_rests(policy: Policy, past: [Turn]) -> Bool {
+  every i, load in policy.loads {
+    every stop in 1..past.size {
+      every later in stop..past.size {
+        if is_switched_off(past, stop, i) and past[later].grant_w(i) > 0 {
+          past[later].settled.start_ms - past[stop].settled.start_ms >= load.min_rest_ms
+        }
+      }
+    }
+  }
+}
+
+// That still holds after a slice in which no resting load gets power.
+pub proof fn resting_keeps_rests(policy: Policy, past: [Turn], turn: Turn) {
+  require keeps_rests(policy, past)
+  require every i, load in policy.loads {
+    if is_resting(past, i, load, turn.settled.start_ms) { turn.grant_w(i) == 0 }
+  }
+
+  claim keeps_rests(policy, past + [turn])
+}
+
 // A load with steps is on one of them, or off.
 pub spec fn keeps_to_levels(policy: Policy, turn: Turn) -> Bool {
   every i, load in policy.loads { is_level(load.steps_w, turn.grant_w(i)) }
@@ -119,8 +146,19 @@ pub spec fn gives_no_excess(policy: Policy, past: [Turn], turn: Turn) -> Bool {
   }
 }
 
+// A grant that's within a minimum run's level, or the one that covers the demand, is no excess.
+pub proof fn covering_is_no_excess(policy: Policy, past: [Turn], turn: Turn) {
+  require every i, load in policy.loads {
+    demand_w = turn.demand_w(i)
+    turn.grant_w(i) <= max(held_w(past, i, load, demand_w), level_covering(load.steps_w, demand_w))
+  }
+
+  claim gives_no_excess(policy, past, turn)
+}
+
 // Unless it's resting, an essential load couldn't get closer to its demand even with all that the
-// other classes, and the loads that ask for nothing, were given.
+// other classes, and the loads that ask for nothing, were given. During a delay this covers the
+// steps up to the one that it was on, and the next rule covers those above.
 pub spec fn protects_essentials(policy: Policy, past: [Turn], turn: Turn) -> Bool {
   settled = turn.settled
   needed_w = range_list(0, policy.loads.size).sum(i => {
@@ -130,15 +168,42 @@ pub spec fn protects_essentials(policy: Policy, past: [Turn], turn: Turn) -> Boo
   spare_w = settled.available_w - needed_w
   every i, load in policy.loads {
     if load.class == :essential and not is_resting(past, i, load, settled.start_ms) {
-      wanted_w = level_covering(load.steps_w, turn.demand_w(i))
+      level_w = level_covering(load.steps_w, turn.demand_w(i))
+      wanted_w = if is_delayed(past, i, load) {
+        min(level_w, last_grant_w(past, i))
+      } else {
+        level_w
+      }
+
       not could_rise(load.steps_w, turn.grant_w(i), wanted_w, spare_w)
+    }
+  }
+}
+
+// What a delay keeps from an essential load never goes to the other classes, or to a load that asks
+// for nothing.
+pub spec fn protects_delayed_essentials(policy: Policy, past: [Turn], turn: Turn) -> Bool {
+  requests = due_requests(policy, past, turn)
+  every i, load in policy.loads {
+    if load.class == :essential and is_delayed(past, i, load) {
+      leaves_only_unused(requests, turn.supply(), turn.settled.grants_w, i)
+    }
+  }
+}
+
+// No load moves up during its delay, except an essential one in a slice where power is scarce.
+pub spec fn keeps_delays(policy: Policy, past: [Turn], turn: Turn) -> Bool {
+  requests = due_requests(policy, past, turn)
+  every i, load in policy.loads {
+    if is_delayed(past, i, load) and turn.grant_w(i) > last_grant_w(past, i) {
+      load.class == :essential and is_contested(requests, turn.settled.grants_w)
     }
   }
 }
 
 // The loads are served in order of their priority as waiting has raised it, with what minimum runs
 // hold going ahead of all but the essential loads. With `keeps_to_levels`, this leaves just one
-// answer for each grant.
+// answer for each grant, apart from how far an essential load's delay gives way.
 pub spec fn follows_priority(policy: Policy, past: [Turn], turn: Turn) -> Bool {
   is_shared_in_order(due_requests(policy, past, turn), turn.supply(), turn.settled.grants_w)
 }
@@ -184,22 +249,54 @@ pub spec fn keeps_comfort_off_burst(policy: Policy, past: [Turn], turn: Turn) ->
 
 // What each load is due in a slice, going by the slices before it.
 pub spec fn due_requests(policy: Policy, past: [Turn], turn: Turn) -> [Request] {
+  now_ms = turn.settled.start_ms
   range_list(0, policy.loads.size).map(i => {
-    due_request(past, i, policy.loads[i], turn.demand_w(i), turn.settled.start_ms)
+    due_after_giving_way(past, i, policy.loads[i], turn.demand_w(i), now_ms, turn.grant_w(i))
   })
+}
+
+// An essential load whose delay gave way was due the step that it moved up to.
+pub spec fn due_after_giving_way(
+  past: [Turn],
+  i: Int,
+  load: Load,
+  demand_w: Watts,
+  now_ms: Int,
+  grant_w: Watts,
+) -> Request {
+  due = due_request(past, i, load, demand_w, now_ms)
+  may_give_way = load.class == :essential and is_delayed(past, i, load)
+  Request { ..due, wanted_w: if may_give_way { max(due.wanted_w, grant_w) } else { due.wanted_w } }
 }
 
 pub spec fn due_request(past: [Turn], i: Int, load: Load, demand_w: Watts, now_ms: Int) -> Request {
   kept_w = held_w(past, i, load, demand_w)
   level_w = if demand_w == 0 { kept_w } else { level_covering(load.steps_w, demand_w) }
+  allowed_w = if is_delayed(past, i, load) { min(level_w, last_grant_w(past, i)) } else { level_w }
   Request {
     class: load.class,
     steps_w: load.steps_w,
     priority: priority_now(past, i, load, demand_w),
     demand_w,
-    wanted_w: if is_resting(past, i, load, now_ms) { 0 } else { level_w },
+    wanted_w: if is_resting(past, i, load, now_ms) { 0 } else { allowed_w },
     kept_w,
   }
+}
+
+// A delay only keeps a load from moving up. Up to the step that it's on, it's due just what it
+// would be with no delay.
+pub proof fn delay_only_stops_rising(
+  past: [Turn],
+  i: Int,
+  load: Load,
+  demand_w: Watts,
+  now_ms: Int,
+) {
+  spec due = due_request(past, i, load, demand_w, now_ms)
+  spec free = due_request(past, i, Load { ..load, step_up_delay_ms: 0 }, demand_w, now_ms)
+
+  claim min(free.wanted_w, last_grant_w(past, i)) <= due.wanted_w <= free.wanted_w
+  claim due.kept_w == free.kept_w
 }
 
 // The driver never gets more than requested, and gets less only when no open power is left. Every

@@ -1,4 +1,5 @@
 // Tracks how long a load has been kept waiting, which makes it more urgent.
+import ./history { Turn }
 import ./loads { Load, level_covering }
 import ./units { Millis, SliceMs, Watts }
 
@@ -36,4 +37,17 @@ pub fn Wait.after(self, load: Load, demand_w: Watts, grant_w: Watts, duration_ms
 // A turn is the load's minimum run, or with none, as long as it waits for one point of priority.
 fn turn_ms(load: Load) -> Millis {
   if load.min_run_ms > 0 { load.min_run_ms } else { load.urgency?.every_ms else 0 }
+}
+
+// Whether this is load `i`'s wait, going by its demands and grants so far.
+pub spec fn Wait.agrees_with(self, past: [Turn], i: Int, load: Load) -> Bool {
+  @waited_ms == history.waited_ms(past, i, load)
+    and (@waited_ms == 0 or @served_ms == history.served_ms(past, i, load))
+}
+
+pub proof fn still_agrees(wait: Wait, past: [Turn], turn: Turn, i: Int, load: Load) {
+  require wait.agrees_with(past, i, load)
+
+  claim wait.after(load, turn.demand_w(i), turn.grant_w(i), turn.slice.duration_ms)
+    .agrees_with(past + [turn], i, load)
 }
