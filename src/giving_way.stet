@@ -198,10 +198,6 @@ proof fn steps_are_granted(
   steps_are_granted(asked, requests, order, supply, delayed, needed, grants, count - 1)
   at = order[count - 1]
   if is_asking_essential(requests[at]) {
-    prove every i in 0..requests.size {
-      not goes_before(requests, i, at) or order[..count - 1].has(i)
-    }
-
     step_is_granted(asked, requests, supply, delayed, needed, grants, at)
   }
 }
