@@ -48,6 +48,16 @@ test "the burst's figures come as data, and in the longer report" {
   expect replay.sharpest_drop == Drop { at_ms: 1000, watts: 1800 }
   expect powershare.describe(replay, with_burst: true).ends_with("drop was 1,800 W, at 1 s.\n")
 }
+
+test "a load can be given a step-up delay" {
+  var policy = powershare.parse_policy(policy_json)
+  policy.loads[3].step_up_delay_ms = 2000
+  var arbiter = Arbiter.new(policy)
+  for (drive_w, heater_w) in [(0, 5000), (47_000, 2000), (0, 2000), (0, 5000)] {
+    slice = Slice { duration_ms: 1000, charge: 50, temperature: 0, demands_w: [0, 0, drive_w, 5000] }
+    expect arbiter.settle(slice).grants_w[3] == heater_w
+  }
+}
 END
 
 stet test

@@ -1,13 +1,14 @@
 #!/usr/bin/env python3
 # Runs the built program on ten hours of driving, recorded ten times a second, and checks the rules
-# on the files that it writes, with and without a reserve and a taper. Then it runs the largest
-# numbers that the inputs allow.
+# on the files that it writes, with and without a reserve, a taper and step-up delays. Then it runs
+# the largest numbers that the inputs allow.
 import csv
 import json
 import os
 import random
 import re
 import subprocess
+from collections import Counter
 from decimal import Decimal
 from pathlib import Path
 
@@ -130,6 +131,42 @@ def check_burst(policy_path, rows, short_report, short_lines):
     assert (watts, thousandths(at)) == (f"{drop_w:,}", drop_ms), ending
 
 
+# Works out each load's delay from the grants file. Only an essential load moves up during one, and
+# what it goes without isn't given to the loads behind it.
+def check_delays(policy_path, rows):
+    loads = json.loads(policy_path.read_text())["loads"]
+    run(policy_path, "--burst")
+    before, free_at = [0] * len(loads), [0] * len(loads)
+    held, gave_way = Counter(), 0
+    for (time_ms, _, _, *demands), line in zip(rows, Path("grants.csv").read_text().splitlines()[1:]):
+        _, _, _, available, open_w, _, *grants = map(int, line.split(","))
+        served = list(zip(loads, grants, demands))
+        needed_w = sum(got for load, got, asked in served if load["class"] == "essential" and asked)
+        for i, (load, got, asked) in enumerate(served):
+            if time_ms < free_at[i] and got > before[i]:
+                gave_way += 1
+                assert load["class"] == "essential" and sum(grants) >= open_w, line
+            elif time_ms < free_at[i] and asked > got == before[i]:
+                held[load["name"]] += 1
+                rise_w = load["steps_w"][-1] - got
+                if load["class"] == "essential" and needed_w + rise_w <= available:
+                    assert sum(grants) == needed_w or sum(grants) + rise_w <= open_w, line
+            if got < before[i]:
+                free_at[i] = time_ms + (load.get("step_up_delay_ms", 0) if got else 0)
+        before = grants
+    assert min(held["cooling"], held["heater"], gave_way) > 100, (held, gave_way)
+
+
+def with_delays(policy_path):
+    policy = json.loads(policy_path.read_text())
+    for load in policy["loads"]:
+        if "steps_w" in load:
+            load["step_up_delay_ms"] = 20_050
+    delayed = Path("delayed.json")
+    delayed.write_text(json.dumps(policy))
+    return delayed
+
+
 def check_largest_numbers():
     most = 10**9
     policy = {
@@ -167,4 +204,7 @@ check_long_drive(EXAMPLE, 1500)
 
 # Steering has to ask for far more than it really would, to reach into the reserve.
 check_burst(TAPERED, *check_long_drive(TAPERED, 60_000))
+
+delayed = with_delays(TAPERED)
+check_delays(delayed, check_long_drive(delayed, 1500)[0])
 check_largest_numbers()
