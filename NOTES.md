@@ -32,7 +32,6 @@
 15. A load that has moved down a step doesn't move up during its step-up delay, unless it goes off
     first, or it's essential and the delay gives way to rule 5.
 16. A load's delay only keeps it from moving up. It may always stay on its step, move down or go off.
-17. With no `step_up_delay_ms` above 0, no load is ever held by a delay.
 
 ## Other rules
 - A drive starts with a full burst allowance, and with every load off and rested.

@@ -39,11 +39,35 @@ It's JSON, as in [examples/policy.json](examples/policy.json).
 | `steps_w` | The only levels that it can run at. It wants the lowest that covers its demand, and takes a lower one if that doesn't fit. |
 | `min_run_ms` | Once on, it holds its lowest step this long, even if its demand stops. With no steps, it holds the lesser of its present demand and the grant that switched it on, and competes for any more by its rank. |
 | `min_rest_ms` | Once off, it stays off this long. |
+| `step_up_delay_ms` | Once it has moved down a step, it [doesn't move up](#calming-a-load-with-steps) for this long. |
 | `urgency` | It gains a point of priority for each `every_ms` that it's kept waiting, `up_to` that priority. It keeps them until its demand stops, or it has been served in full, without a break, for its minimum run, or for `every_ms` if it has none. |
 
 Each slice is shared in three rounds, each in order of priority: the essential loads, then what the
 other loads' minimum runs hold, and then the rest of what they want. But an essential load that asks
 for nothing goes after every one that asks for power. [NOTES.md](NOTES.md) has the finer rules.
+
+## Calming a load with steps
+A noisy pedal can make a load jump down a step and straight back up. `step_up_delay_ms` stops that.
+It's a whole number from 0 up, and 0 if it's left out. Only a load with steps can have one above 0.
+
+    {"name": "heater", "class": "comfort", "priority": 20, "steps_w": [2000, 5000], "step_up_delay_ms": 3000}
+
+If this heater falls to 2,000 W in the slice that starts at 1 s, for any reason, even its own demand,
+it can't have 5,000 W again until 4 s.
+
+- A delay that ends inside a slice lasts to the end of it.
+- The load may still stay on its step, move down or go off. Moving down starts the delay afresh.
+- Going off ends the delay, and after its minimum rest the load may start on any step. Neither
+  starting nor moving up begins one. To calm a load that's pushed right off, use `min_rest_ms`.
+- A load that's held below what it asks for is short and waiting. Its urgency grows, but doesn't end
+  the delay.
+- The power that it leaves goes to the other loads at their turns, or refills the allowance.
+
+**An essential load's delay can give way,** since it never goes without power for the sake of a
+non-essential load, or one that asks for nothing. It's held while its step up would take nothing from
+those loads, and comfort loads then get nothing, because it's short. But in a slice where they would
+be given some of what it leaves, as when the pedal is floored, it moves up. It goes as far toward its
+demand as it can without taking from an essential load that asks, and its delay runs on at that step.
 
 ## Managing the burst allowance
 Left alone, the allowance is spent flat out until it's gone. Two more fields of `burst` change that.
@@ -123,7 +147,7 @@ to a Stet program with `stet add DIR team/powershare`, where DIR is this folder,
 
 Demands and grants are in the order of the policy's loads. `replay.stretches` has the explanations
 as data, and `powershare.play` replays a whole CSV text. To settle slices with no record kept, use
-an `Arbiter`.
+an `Arbiter`. A policy's fields can be set in code too, as in `policy.loads[3].step_up_delay_ms = 3000`.
 
 `powershare.describe(replay, with_burst: true)` is the longer report. Its figures are always kept:
 
@@ -135,9 +159,9 @@ an `Arbiter`.
 
 ## What's proved
 These hold for every policy and every series of slices, whether they're settled by `Arbiter.settle`,
-`Replay.settle` or `play`. Rests, runs and waits are judged by the demands and grants so far,
-and not by the library's own timers. They're judged at the start of each slice, so a run, a rest or
-an urgent turn that ends inside a slice lasts to the end of it. Most of the rules are stated in
+`Replay.settle` or `play`. Rests, runs, delays and waits are judged by the demands and grants so far,
+and not by the library's own timers. They're judged at the start of each slice, so a run, a rest, a
+delay or an urgent turn that ends inside a slice lasts to the end of it. Most of the rules are stated in
 [src/rules.stet](src/rules.stet), and those for a replay in [src/ledger.stet](src/ledger.stet).
 
 The battery:
@@ -163,14 +187,22 @@ The loads:
   step that covers its demand, and gets power with no demand only during its minimum run.
 - An essential load that isn't in its minimum rest couldn't reach a higher level toward its demand,
   even with all that the non-essential loads, and those that ask for nothing, were given in that
-  slice. They may still have spent burst allowance earlier that it could have used.
+  slice. They may still have spent burst allowance earlier that it could have used. During its step-up
+  delay, this covers the steps up to the one that it's on. It goes without a higher one that it could
+  have reached only if those loads get nothing, or that step would fit in the unused open power.
+- A load that has moved down a step, and hasn't been off since, doesn't move up during its delay. The
+  one exception is an essential load, in a slice that leaves a normal load, or an essential one that
+  asks for nothing, with less than it would run at.
+- A delay only keeps a load from moving up. Up to the step that it's on, and once the delay is over,
+  it takes its turn as usual.
 - A load gets what its minimum run holds, unless the essential loads and other minimum runs leave
   too little of the power that it may use, or it's a comfort load and an essential load is short.
 - A load with no steps gets more than the grant that switched it on only by its rank: no load ahead
   of it could have used the extra.
 - Each grant is exactly what the three rounds give, in order of priority as waiting has raised it,
   with the essential loads that ask for nothing last in their round. Only the essential loads that
-  ask for power are served beyond the open power.
+  ask for power are served beyond the open power. A load in its delay wants no more than the step
+  that it's on, or than the step that its delay gave way to.
 
 The driver:
 - The driver never gets more than requested, and gets less only when all the open power was given
@@ -191,13 +223,15 @@ They're about calls that return, so they don't rule out a panic.
 ## What's only tested
 - How the missed power is split when several loads were served before the driver. It's compared with
   a slow model on random cars and drives, as are the limits, the grants and the allowance.
-- That shorter slices give the same grants, for a car with no burst allowance whose timers all end on
+- Exactly when an essential load's delay gives way, and how far, within the limits that are proved
+  above. That includes which goes first when several are held. It's compared with the same model.
+ give the same grants, for a car with no burst allowance whose timers all end on
   a slice's edge.
 - Reading the policy and the drive, refusing a long gap, cutting the rows into slices, and passing
   each settlement on to the caller of `play`.
 - Writing the report and the grants. A script checks the built program's output for a ten-hour drive,
   including that the causes printed for each stretch add up, that the figures of `--burst` agree with
-  the grants, and that `--burst` changes no grant.
+  the grants, that the delays are kept, and that `--burst` changes no grant.
 
 ## What's checked at run time
 A policy's own rules, such as that its axes rise, are checked when it's read or built, and the number
