@@ -68,6 +68,8 @@ non-essential load, or one that asks for nothing. It's held while its step up wo
 those loads, and comfort loads then get nothing, because it's short. But in a slice where they would
 be given some of what it leaves, as when the pedal is floored, it moves up. It goes as far toward its
 demand as it can without taking from an essential load that asks, and its delay runs on at that step.
+If several essential loads are held, their steps up count together. A load whose step wouldn't fit in
+the unused open power then moves up first, even ahead of a higher priority.
 
 ## Managing the burst allowance
 Left alone, the allowance is spent flat out until it's gone. Two more fields of `burst` change that.
@@ -159,10 +161,10 @@ an `Arbiter`. A policy's fields can be set in code too, as in `policy.loads[3].s
 
 ## What's proved
 These hold for every policy and every series of slices, whether they're settled by `Arbiter.settle`,
-`Replay.settle` or `play`. Rests, runs, delays and waits are judged by the demands and grants so far,
-and not by the library's own timers. They're judged at the start of each slice, so a run, a rest, a
-delay or an urgent turn that ends inside a slice lasts to the end of it. Most of the rules are stated in
-[src/rules.stet](src/rules.stet), and those for a replay in [src/ledger.stet](src/ledger.stet).
+`Replay.settle` or `play`. A run, a rest, a delay or an urgent turn that ends inside a slice lasts to
+the end of it. The proofs work those times out from the demands and grants so far, and don't trust the
+library's own timers. Most of the rules are stated in [src/rules.stet](src/rules.stet), and those for
+a replay in [src/ledger.stet](src/ledger.stet).
 
 The battery:
 - A slice's limits are the weighted means of the four table values around its charge and temperature,
@@ -185,32 +187,37 @@ The loads:
   takes its turn again.
 - A load with steps is on one of them, or off. A load gets more than it asks for only on the lowest
   step that covers its demand, and gets power with no demand only during its minimum run.
-- An essential load that isn't in its minimum rest couldn't reach a higher level toward its demand,
-  even with all that the non-essential loads, and those that ask for nothing, were given in that
-  slice. They may still have spent burst allowance earlier that it could have used. During its step-up
-  delay, this covers the steps up to the one that it's on. It goes without a higher one that it could
-  have reached only if those loads get nothing, or that step would fit in the unused open power.
-- A load that has moved down a step, and hasn't been off since, doesn't move up during its delay. The
-  one exception is an essential load, in a slice that leaves a normal load, or an essential one that
-  asks for nothing, with less than it would run at.
-- A delay only keeps a load from moving up. Up to the step that it's on, and once the delay is over,
-  it takes its turn as usual.
+- Outside its minimum rest and its step-up delay, an essential load never goes without power that it
+  could use for the sake of a non-essential load, or one that asks for nothing. This is slice by slice,
+  so those loads may have spent burst allowance earlier that it could have used.
 - A load gets what its minimum run holds, unless the essential loads and other minimum runs leave
   too little of the power that it may use, or it's a comfort load and an essential load is short.
 - A load with no steps gets more than the grant that switched it on only by its rank: no load ahead
   of it could have used the extra.
-- Each grant is exactly what the three rounds give, in order of priority as waiting has raised it,
-  with the essential loads that ask for nothing last in their round. Only the essential loads that
-  ask for power are served beyond the open power. A load in its delay wants no more than the step
-  that it's on, or than the step that its delay gave way to.
+- Unless a delay gives way, each grant is exactly what the three rounds give, in order of priority as
+  waiting has raised it, with the essential loads that ask for nothing last in their round.
+
+The step-up delay:
+- A normal or comfort load never moves up during its delay. Going off ends the delay.
+- An essential load moves up during its delay only in a slice where a normal load, or an essential
+  one that asks for nothing, gets less than it would with power to spare.
+- A delay only keeps a load from moving up. Up to the step that it's on, and once the delay is over,
+  it takes its turn as usual.
+- A delay holds an essential load below a step only if that step would fit in the unused open power,
+  or the essential loads that ask for power leave no room for it, or only those loads get any power.
+- When a delay gives way, the three rounds are run with that load wanting the step that it moved up to.
+
+So it isn't proved that a delay gives way only when it has to, that it then takes nothing from another
+essential load that asks, or which of several held loads moves up. Those are only tested.
 
 The driver:
 - The driver never gets more than requested, and gets less only when all the open power was given
   out. The causes of a slice's shortfall add up to exactly the watts that were missed.
 - The peak power and the burst allowance answer for just what would have been missed with no other
-  load. A cause that names a load is for no more than that load was given. Its reason is the first
-  that put the load ahead of the driver: being essential, its own priority, its urgency or its
-  minimum run. A load that asks for nothing is always named for its minimum run.
+  load.
+- Each of a slice's causes that names a load is for no more than that load was given. Its reason is
+  the first that put the load ahead of the driver: being essential, its own priority, its urgency or
+  its minimum run. A load that asks for nothing is always named for its minimum run.
 - A replay's stretches hold every slice in which the driver got less and no other, and no two of them
   touch. Each one's causes add up to exactly what was missed in it, and each cause is the sum of that
   cause over its slices. Its worst slice is the first in which the most was missing.
@@ -221,11 +228,12 @@ The proofs start from a `Policy` and its `Slice`s, and stop at the `Settlement`s
 They're about calls that return, so they don't rule out a panic.
 
 ## What's only tested
-- How the missed power is split when several loads were served before the driver. It's compared with
-  a slow model on random cars and drives, as are the limits, the grants and the allowance.
-- Exactly when an essential load's delay gives way, and how far, within the limits that are proved
-  above. That includes which goes first when several are held. It's compared with the same model.
- give the same grants, for a car with no burst allowance whose timers all end on
+- How the missed power is split when several loads were served before the driver, and that a slice
+  names none of them twice. It's compared with a slow model on random cars and drives, as are the
+  limits, the grants and the allowance.
+- Exactly when an essential load's delay gives way, how far, and which load goes first when several
+  are held. It's compared with the same model.
+- That shorter slices give the same grants, for a car with no burst allowance whose timers all end on
   a slice's edge.
 - Reading the policy and the drive, refusing a long gap, cutting the rows into slices, and passing
   each settlement on to the caller of `play`.
