@@ -397,6 +397,28 @@ test "a tapered burst fades, and --burst gives the sharpest drop" with scenarios
   })
 }
 
+test "a cliff counts in full, whether or not it falls on a slice's edge" with scenarios {
+  (capacity_j, at_s) = each(("200000", "9.9"), ("198940", "9.8"))
+  header = "time_ms,charge_percent,temperature_c,steering_w,cooling_w,drive_w,heater_w\n"
+  rows = "0,50,0,300,0,70000,0\n12000,50,0,300,0,70000,0\n"
+  with_example(() => {
+    write_file("policy.json", example_policy.replace("200000", capacity_j))
+    write_file("drive.csv", header + rows)
+    expect run_command("policy.json drive.csv --burst").stdout.lines().last()
+      == "The driver's sharpest drop was 20,300 W, at {at_s} s."
+  })
+}
+
+test "what the driver gave up by lifting the pedal for one slice is no drop" with scenarios {
+  burst = `"capacity_j": 35000, "refill_w": 0`
+  loads = [drive_load]
+  rows = ["0,80000", "1000,55000", "2000,80000"]
+  with_example(() => {
+    expect run_car(50_000, 80_000, burst, loads, "drive_w", rows, by_second).stdout.lines().last()
+      == "The driver's sharpest drop was 5,000 W, at 2 s."
+  })
+}
+
 test "a heater that pushes the driver into a burst is named for it" with scenarios {
   report = """
     From 0 s to 4 s, the driver got less than requested in 1 stretch.
