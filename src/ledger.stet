@@ -86,6 +86,25 @@ spec fn is_sharpest(sharpest: Drop?, past: [Turn], driver: Int) -> Bool {
     }
 }
 
+// Whether a driver who kept asking for what they had never lost more than this within two slices.
+spec fn covers_falls(watts: Int, past: [Turn], driver: Int) -> Bool {
+  every start, turn in past {
+    had_w = turn.grant_w(driver)
+    every end in start + 1..min(start + 3, past.size) {
+      if past[start + 1].demand_w(driver) >= had_w and past[end].demand_w(driver) >= had_w {
+        had_w - past[end].grant_w(driver) <= watts
+      }
+    }
+  }
+}
+
+// Whether the driver was asking for all that was dropped, so that none of it is a lifted pedal.
+spec fn Drop.was_missed(self, past: [Turn], driver: Int) -> Bool {
+  any turn in past {
+    turn.settled.start_ms == @at_ms and turn.missing_w(driver) >= @watts
+  }
+}
+
 // A stretch that begins or grows with a new slice takes in that slice, and no earlier one.
 proof fn takes_in_only(turn: Turn, past: [Turn], stretch: Stretch, grown: Stretch) {
   require every earlier in past { earlier.end_ms() <= turn.settled.start_ms }

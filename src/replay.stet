@@ -74,6 +74,8 @@ pub type Replay {
 
   claim is_least_left(@least_burst_mj, @arbiter.past, @arbiter.policy.burst)
   claim is_sharpest(@sharpest_drop, @arbiter.past, @arbiter.driver)
+  claim covers_falls(@sharpest_drop?.watts else 0, @arbiter.past, @arbiter.driver)
+  claim if @sharpest_drop is some(drop) { drop.was_missed(@arbiter.past, @arbiter.driver) }
   claim @last_grant_w
     == if @arbiter.past.last() is some(latest) { latest.grant_w(@arbiter.driver) } else { 0 }
 
