@@ -32,6 +32,8 @@
 15. A load that has moved down a step doesn't move up during its step-up delay, unless it goes off
     first, or it's essential and the delay gives way to rule 5.
 16. A load's delay only keeps it from moving up. It may always stay on its step, move down or go off.
+17. A fall in the driver's power that spans two slices counts in full, and lifting the pedal is never
+    a drop.
 
 ## Other rules
 - A drive starts with a full burst allowance, and with every load off and rested.
@@ -76,8 +78,8 @@
   down to the allowance, even if a reserve or a taper is all that held it back.
 - Burst spent goes by a load's rank in that slice, with its urgency, and not by the round in which it
   was served. So a load of low priority answers first even during its minimum run.
-- The driver's drop counts whatever caused it, such as the tables or another load's turn. It's from
-  one slice to the next, so a fading burst shows smaller drops in shorter slices.
+- The driver's drop counts whatever caused it, such as the tables or another load's turn. It spans at
+  most two slices, so a fading burst shows smaller drops in shorter slices.
 - A load that went before the driver for several reasons is named for the first of these: being
   essential, its own priority, its urgency, and its minimum run. But one that asks for nothing is
   always named for its minimum run, since nothing else keeps it on.

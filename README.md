@@ -115,7 +115,7 @@ ends with
     heater      600,000 J      313,000 J       59 s     15,201 J
 
     The burst allowance was never below 20,188.5 J.
-    The driver's sharpest drop was 5,009 W, at 61 s.
+    The driver's sharpest drop was 5,019 W, at 61 s.
 
 In each slice, the driver has spent whatever its own grant is above the sustained power. The rest of
 the draw above the sustained power is put down to the other loads, lowest ranked in that slice first,
@@ -123,9 +123,14 @@ each up to its grant. So a heater that pushes the driver into a burst is named. 
 nothing off.
 
 The last two lines give the least allowance left at the end of any slice, and the greatest drop with
-its slice's start, the earliest on a tie. A slice's drop is the lesser of the driver's previous grant
-and present demand, less the present grant, so lifting the pedal is no drop. If none is above 0, the
-last line is "The driver had no drop."
+its slice's start, the earliest on a tie. A slice's drop is the greater of these:
+
+- The lesser of the driver's previous grant and present demand, less the present grant.
+- From the third slice on, the least of the driver's grant two slices before, previous demand and
+  present demand, less the present grant.
+
+So a fall that spans two slices counts in full, and lifting the pedal is no drop. If none is above 0,
+the last line is "The driver had no drop."
 
 ## The drive
 It's CSV, as in [examples/cold-climb.csv](examples/cold-climb.csv), with the columns `time_ms`,
@@ -223,6 +228,8 @@ The driver:
   cause over its slices. Its worst slice is the first in which the most was missing.
 - Each load's totals are the sums of its slices. A replay's least allowance is the least that any
   slice left, and its sharpest drop is the first of the greatest, or none if none is above 0.
+- A driver who keeps asking for what they had never loses more than the sharpest drop within two
+  slices. That drop is no more than the driver asked for and didn't get in its slice.
 
 The proofs start from a `Policy` and its `Slice`s, and stop at the `Settlement`s and the `Replay`.
 They're about calls that return, so they don't rule out a panic.

@@ -68,9 +68,18 @@ spec fn is_least_left(least_mj: Int, past: [Turn], burst: Burst) -> Bool {
     and every turn in past { turn.settled.burst_left_mj >= least_mj }
 }
 
+// As much of the driver's previous grant as they still asked for in the slice at `at`.
+spec fn still_asked_w(past: [Turn], at: Int, driver: Int) -> Int {
+  min(past[at - 1].grant_w(driver), past[at].demand_w(driver))
+}
+
 // The driver's drop in the slice at `at`, which isn't the first.
 spec fn drop_at(past: [Turn], at: Int, driver: Int) -> Int {
-  min(past[at - 1].grant_w(driver), past[at].demand_w(driver)) - past[at].grant_w(driver)
+  grant_w = past[at].grant_w(driver)
+  over_one_w = still_asked_w(past, at, driver) - grant_w
+  if at == 1 { return over_one_w }
+  over_two_w = min(still_asked_w(past, at - 1, driver), past[at].demand_w(driver)) - grant_w
+  max(over_one_w, over_two_w)
 }
 
 // Whether this is the first of the driver's greatest drops, or none if no drop is above 0.

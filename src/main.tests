@@ -384,7 +384,7 @@ test "a tapered burst fades, and --burst gives the sharpest drop" with scenarios
     drive  420,000 J  328,125 J        4 s     58,125 J
 
     The burst allowance was never below 1,875 J.
-    The driver's sharpest drop was 15,000 W, at 1 s.
+    The driver's sharpest drop was 22,500 W, at 2 s.
 
     """
 
@@ -512,7 +512,7 @@ test "a slice that's longer than the taper still leaves the reserve" with scenar
     drive  2,940 J  1,839.9 J      0.6 s      699.9 J
 
     The burst allowance was never below 300.1 J.
-    The driver's sharpest drop was 1,667 W, at 0.3 s.
+    The driver's sharpest drop was 2,000 W, at 0.6 s.
 
     """
 

@@ -42,7 +42,7 @@ pub data Totals {
   burst_spent_mj: i128 = 0,  // Refilling takes nothing off.
 }
 
-// Power that the driver had in one slice and still asked for in the next, but didn't get.
+// Power that the driver had one or two slices before, and has asked for ever since, but didn't get.
 pub data Drop { at_ms: Int, watts: Watts }
 
 pub type Replay {
@@ -54,6 +54,7 @@ pub type Replay {
   pub readonly least_burst_mj: Int,
   pub readonly sharpest_drop: Drop?,  // The earliest of the greatest, if any was above 0.
   last_grant_w: Watts,  // The driver's. It starts at 0, so that the first slice has no drop.
+  earlier_w: Watts,  // As much of the grant before that as the driver still asked for then.
 }
   // Every stretch in which the driver got less is reported, with causes that add up to what was
   // missed.
@@ -78,6 +79,12 @@ pub type Replay {
   claim if @sharpest_drop is some(drop) { drop.was_missed(@arbiter.past, @arbiter.driver) }
   claim @last_grant_w
     == if @arbiter.past.last() is some(latest) { latest.grant_w(@arbiter.driver) } else { 0 }
+  claim @earlier_w
+    == if @arbiter.past.size < 2 {
+      0
+    } else {
+      still_asked_w(@arbiter.past, @arbiter.past.size - 1, @arbiter.driver)
+    }
 
 pub fn Replay.new(take policy: Policy, start_ms: Int = 0) -> Replay {
   claim identical(result.arbiter.policy, policy) and result.arbiter.past.is_empty()
@@ -93,6 +100,7 @@ pub fn Replay.new(take policy: Policy, start_ms: Int = 0) -> Replay {
     least_burst_mj,
     sharpest_drop: none,
     last_grant_w: 0,
+    earlier_w: 0,
   }
 }
 
@@ -137,11 +145,12 @@ pub fn Replay.settle(edit self, slice: Slice) -> Settlement fails OutsideTables 
   }
 
   @least_burst_mj = min(@least_burst_mj, settled.burst_left_mj)
-  drop_w = min(@last_grant_w, snapshot.demand_w) - snapshot.grant_w
+  drop_w = min(max(@last_grant_w, @earlier_w), snapshot.demand_w) - snapshot.grant_w
   if drop_w > (@sharpest_drop?.watts else 0) {
     @sharpest_drop = Drop { at_ms: settled.start_ms, watts: drop_w }
   }
 
+  @earlier_w = min(@last_grant_w, snapshot.demand_w)
   @last_grant_w = snapshot.grant_w
 
   spec turn = Turn { slice, settled }

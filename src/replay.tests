@@ -90,6 +90,16 @@ test "a short first slice, a lifted pedal and an unmet rise are no drops" {
 
 test "the sharpest drop counts only what's still asked for, and the earliest wins a tie" {
   expect sharpest_drop_of([(90, 100), (60, 50)]) == Drop { at_ms: 8000, watts: 10 }
+  expect sharpest_drop_of([(90, 100), (150, 60), (150, 60), (150, 45), (150, 30)])
+    == Drop { at_ms: 8000, watts: 30 }
+}
+
+test "a drop spans two slices, and no more" {
   expect sharpest_drop_of([(90, 100), (150, 80), (150, 50), (150, 20), (150, 19)])
-    == Drop { at_ms: 9000, watts: 30 }
+    == Drop { at_ms: 10_000, watts: 60 }
+}
+
+test "a drop over two slices counts only what was asked for in both" {
+  expect sharpest_drop_of([(90, 100), (70, 60), (90, 50)]) == Drop { at_ms: 9000, watts: 20 }
+  expect sharpest_drop_of([(90, 100), (90, 80), (70, 50)]) == Drop { at_ms: 9000, watts: 20 }
 }

@@ -96,7 +96,8 @@ def check_burst(policy_path, rows, short_report, short_lines):
 
     reserve_mj = burst["reserve_j"] * 1000
     burst_mj = least_mj = burst["capacity_j"] * 1000
-    paid_mj = driver_mj = before_w = drop_w = drop_ms = beyond_open = 0
+    paid_mj = driver_mj = drop_w = drop_ms = beyond_open = 0
+    before_w = two_before_w = asked_before_w = 0
     lines = Path("grants.csv").read_text().splitlines()[1:]
     assert len(lines) == len(rows)
     for (time_ms, _, _, *demands), line, short_line in zip(rows, lines, short_lines):
@@ -114,8 +115,10 @@ def check_burst(policy_path, rows, short_report, short_lines):
         paid_mj += max(burst_mj - left_mj, 0)
         driver_mj += max(grants[driver] - sustained, 0) * SLICE_MS
         fall_w = min(before_w, demands[driver]) - grants[driver]
+        fall_w = max(fall_w, min(two_before_w, asked_before_w, demands[driver]) - grants[driver])
         if fall_w > drop_w:
             drop_w, drop_ms = fall_w, time_ms
+        two_before_w, asked_before_w = before_w, demands[driver]
         before_w, burst_mj, least_mj = grants[driver], left_mj, min(least_mj, left_mj)
     assert beyond_open > 100 and least_mj < reserve_mj
 
