@@ -702,3 +702,53 @@ test "a delay with no steps, or a negative one, exits with 1" with scenarios {
     expect ran.exit_code == 1 and ran.stdout == "" and ran.stderr.contains("step_up_delay_ms")
   })
 }
+
+test "steering moves up before cooling when their delays give way" with scenarios {
+  report = """
+    From 0 s to 5 s, the driver got less than requested in 0 stretches.
+
+    load        asked  granted  short for
+    steering  4,500 J  4,500 J        0 s
+    cooling   8,500 J  4,000 J        3 s
+    drive     3,000 J  3,000 J        0 s
+
+    """
+
+  policy_json = `
+    {
+      "battery": {
+        "charge_percent": [0, 50, 100],
+        "temperature_c": [-30, 60],
+        "sustained_w": [[3000, 3000], [3000, 3000], [2600, 2600]],
+        "peak_w": [[3000, 3000], [3000, 3000], [2600, 2600]]
+      },
+      "burst": {"capacity_j": 0, "refill_w": 0},
+      "driver": "drive",
+      "loads": [
+        {
+          "name": "steering", "class": "essential", "priority": 100,
+          "steps_w": [500, 1000], "step_up_delay_ms": 60000
+        },
+        {
+          "name": "cooling", "class": "essential", "priority": 90,
+          "steps_w": [500, 2000], "step_up_delay_ms": 60000
+        },
+        {"name": "drive", "class": "normal", "priority": 50}
+      ]
+    }
+    `
+
+  recording = """
+    time_ms,charge_percent,temperature_c,steering_w,cooling_w,drive_w
+    0,50,0,1000,2000,0
+    1000,50,0,500,500,0
+    2000,100,0,1000,2000,1000
+    4000,100,0,1000,2000,1000
+    """
+
+  with_example(() => {
+    write_file("policy.json", policy_json)
+    write_file("drive.csv", recording)
+    expect run_command("policy.json drive.csv --slice-ms 1000") == CommandResult { stdout: report }
+  })
+}
