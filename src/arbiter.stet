@@ -163,6 +163,7 @@ pub fn Arbiter.settle(edit self, slice: Slice) -> Settlement fails OutsideTables
 
   supply = Supply { sustained_w: limits.sustained_w, open_w, available_w }
   order = ranking(requests)
+  spec asked = requests
   grants_w = if @has_delays {
     share_with_delays(edit requests, order, supply)
   } else {
@@ -258,7 +259,9 @@ pub fn Arbiter.settle(edit self, slice: Slice) -> Settlement fails OutsideTables
   prove rules.follows_priority(@policy, @past, turn)
   proof rules.order_protects_essentials(@policy, @past, turn)
   prove rules.protects_delayed_essentials(@policy, @past, turn)
+  prove asked == rules.delayed_requests(@policy, @past, turn)
   prove rules.keeps_delays(@policy, @past, turn)
+  prove rules.gives_way_by_rank(@policy, @past, turn)
   prove rules.holds_minimum_runs(@policy, @past, turn)
   prove rules.limits_minimum_runs(@policy, @past, turn) by {
     rounds.more_than_held_takes_rank(requests, supply, settlement.grants_w)

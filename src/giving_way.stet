@@ -2,8 +2,8 @@
 // gives way in a slice where they would take what it leaves.
 import ./loads { are_steps, is_level, level_covering, level_within }
 import ./rounds {
-  are_runs_held, gains_at_most, goes_before, had_its_turn, is_comfort_sustained, is_contested,
-  is_reserve_kept, is_shared_in_order, leaves_only_unused, needed_grants, taken_w,
+  are_raised_by_rank, are_runs_held, gains_at_most, goes_before, had_its_turn, is_comfort_sustained,
+  is_contested, is_reserve_kept, is_shared_in_order, leaves_only_unused, needed_grants, taken_w,
 }
 import ./sharing {
   Request, Supply, could_rise, essential_grants, has_short_essential, is_ranking, share,
@@ -42,6 +42,8 @@ pub fn share_with_delays(
       leaves_only_unused(requests, supply, result, i)
     }
   }
+
+  claim are_raised_by_rank(asked, supply, result)
 
   // The rest is as `share` claims it, of the requests as they're left.
   claim if has_short_essential(requests, result) {

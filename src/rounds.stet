@@ -152,6 +152,31 @@ pub spec fn leaves_only_unused(
     )
 }
 
+// The grants, less what each load gained by its delay giving way.
+pub spec fn unraised_grants(asked: [Request], grants: [Watts]) -> [Watts] {
+  require grants.size == asked.size
+
+  claim result.size == asked.size
+  claim every i, request in asked { result[i] == min(grants[i], request.wanted_w) }
+
+  range_list(0, asked.size).map(i => {
+    if grants[i] > asked[i].wanted_w { asked[i].wanted_w } else { grants[i] }
+  })
+}
+
+// Whether, if any delay gave way, each essential load that asks and isn't resting is as near its
+// demand as the others leave room for, even with all that those behind it gained by moving up.
+pub spec fn are_raised_by_rank(asked: [Request], supply: Supply, grants: [Watts]) -> Bool {
+  gave_way = any i, request in asked { grants[i] > request.wanted_w }
+  before = needed_grants(asked, unraised_grants(asked, grants))
+  every i, request in asked {
+    if gave_way and request.class == :essential and request.demand_w > 0 and request.wanted_w > 0 {
+      left_w = supply.available_w - taken_w(asked, before, needed_grants(asked, grants), i)
+      gains_at_most(request, grants[i], left_w - grants[i], 0)
+    }
+  }
+}
+
 // Whether a normal load, or an essential one that asks for nothing, has less than it wants.
 pub spec fn is_contested(requests: [Request], grants: [Watts]) -> Bool {
   any i, request in requests {

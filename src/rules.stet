@@ -8,8 +8,8 @@ import ./history {
 import ./loads { Load, is_level, level_covering }
 import ./policy { Policy }
 import ./rounds {
-  are_runs_held, goes_before, is_comfort_sustained, is_contested, is_shared_in_order,
-  is_won_by_rank, leaves_only_unused,
+  are_raised_by_rank, are_runs_held, goes_before, is_comfort_sustained, is_contested,
+  is_shared_in_order, is_won_by_rank, leaves_only_unused,
 }
 import ./sharing { Request, could_rise }
 import ./spending { is_put_down_by_rank }
@@ -35,6 +35,7 @@ pub spec fn keeps_rules(policy: Policy, past: [Turn], turn: Turn) -> Bool {
     and protects_essentials(policy, past, turn)
     and protects_delayed_essentials(policy, past, turn)
     and keeps_delays(policy, past, turn)
+    and gives_way_by_rank(policy, past, turn)
     and follows_priority(policy, past, turn)
     and holds_minimum_runs(policy, past, turn)
     and limits_minimum_runs(policy, past, turn)
@@ -201,6 +202,12 @@ pub spec fn keeps_delays(policy: Policy, past: [Turn], turn: Turn) -> Bool {
   }
 }
 
+// When delays give way, each held essential load moves up as far as it can, and none does so on
+// power that one of higher rank could have used.
+pub spec fn gives_way_by_rank(policy: Policy, past: [Turn], turn: Turn) -> Bool {
+  are_raised_by_rank(delayed_requests(policy, past, turn), turn.supply(), turn.settled.grants_w)
+}
+
 // The loads are served in order of their priority as waiting has raised it, with what minimum runs
 // hold going ahead of all but the essential loads. With `keeps_to_levels`, this leaves just one
 // answer for each grant, apart from how far an essential load's delay gives way.
@@ -252,6 +259,13 @@ pub spec fn due_requests(policy: Policy, past: [Turn], turn: Turn) -> [Request] 
   now_ms = turn.settled.start_ms
   range_list(0, policy.loads.size).map(i => {
     due_after_giving_way(past, i, policy.loads[i], turn.demand_w(i), now_ms, turn.grant_w(i))
+  })
+}
+
+// The same, if no delay gives way.
+pub spec fn delayed_requests(policy: Policy, past: [Turn], turn: Turn) -> [Request] {
+  range_list(0, policy.loads.size).map(i => {
+    due_request(past, i, policy.loads[i], turn.demand_w(i), turn.settled.start_ms)
   })
 }
 
