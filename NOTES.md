@@ -1,11 +1,7 @@
 # Notes
 
 ## Open questions about the spec
-- Should a step-up delay hold an essential load even when the driver would get the power that it
-  leaves? The ticket passes that power to the other loads, but doesn't name rule 5, which forbids it.
-  So rule 5 is kept, and the delay gives way in those slices. An essential compressor can therefore
-  still move up early when power is scarce. While all that it leaves lies unused, or goes to essential
-  loads that ask, rule 5 is taken to be met, and the delay holds.
+None.
 
 ## Rules that must always hold
 1. The grants, in whole watts, never add up to more than the available power.
@@ -30,10 +26,12 @@
 14. A policy with no reserve and no taper opens all of the available power. `--burst` changes no
     grant, and only adds to the report and the grants file.
 15. A load that has moved down a step doesn't move up during its step-up delay, unless it goes off
-    first, or it's essential and the delay gives way to rule 5.
+    first, or it's essential and the essential loads' delays give way to rule 5.
 16. A load's delay only keeps it from moving up. It may always stay on its step, move down or go off.
 17. A fall in the driver's power that spans two slices counts in full, and lifting the pedal is never
     a drop.
+18. When delays give way, no held essential load moves up on power that a held one of higher rank
+    could have used.
 
 ## Other rules
 - A drive starts with a full burst allowance, and with every load off and rested.
@@ -57,8 +55,8 @@
   its own demand. Changing steps restarts neither its run nor its rest.
 - A load that falls to its lowest step because its demand stopped during its minimum run has moved
   down, so its delay begins.
-- In a slice where the essential loads' delays give way, they all do, in order of rank. But those
-  whose step wouldn't fit in the unused open power go before those whose step would.
+- While all that a held essential load leaves lies unused, or goes to essential loads that ask, rule 5
+  is met, and its delay holds unless another's gives way.
 - An essential load that asks for nothing ranks below every essential load that asks for power. If
   its lowest step then doesn't fit, it goes off and its rest begins. Otherwise only priority and
   urgency count among essential loads, so a minimum run gives no place ahead of another one. No

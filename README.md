@@ -68,8 +68,11 @@ non-essential load, or one that asks for nothing. It's held while its step up wo
 those loads, and comfort loads then get nothing, because it's short. But in a slice where they would
 be given some of what it leaves, as when the pedal is floored, it moves up. It goes as far toward its
 demand as it can without taking from an essential load that asks, and its delay runs on at that step.
-If several essential loads are held, their steps up count together. A load whose step wouldn't fit in
-the unused open power then moves up first, even ahead of a higher priority.
+
+If several essential loads are held, their delays all give way when any one's step up alone, or all of
+their steps together, would take from those loads. They then move up by rank alone. So a higher
+priority's small step can leave no room for the step that ended the hold, and then no other load may
+be cut after all.
 
 ## Managing the burst allowance
 Left alone, the allowance is spent flat out until it's gone. Two more fields of `burst` change that.
@@ -205,15 +208,18 @@ The loads:
 The step-up delay:
 - A normal or comfort load never moves up during its delay. Going off ends the delay.
 - An essential load moves up during its delay only in a slice where a normal load, or an essential
-  one that asks for nothing, gets less than it would with power to spare.
+  one that asks for nothing, gets less than it would with power to spare. Or else, had no load moved
+  up, a held one would have had room for a step that didn't fit in the unused open power.
+- When a delay gives way, each held essential load goes as far toward its demand as the essential loads
+  that ask leave room for. None moves up on power that a held one of higher rank could have used.
 - A delay only keeps a load from moving up. Up to the step that it's on, and once the delay is over,
   it takes its turn as usual.
 - A delay holds an essential load below a step only if that step would fit in the unused open power,
   or the essential loads that ask for power leave no room for it, or only those loads get any power.
 - When a delay gives way, the three rounds are run with that load wanting the step that it moved up to.
 
-So it isn't proved that a delay gives way only when it has to, that it then takes nothing from another
-essential load that asks, or which of several held loads moves up. Those are only tested.
+So it isn't proved that a delay gives way only when it has to, or that it then takes nothing from
+another essential load that asks. Those are only tested.
 
 The driver:
 - The driver never gets more than requested, and gets less only when all the open power was given
@@ -238,8 +244,8 @@ They're about calls that return, so they don't rule out a panic.
 - How the missed power is split when several loads were served before the driver, and that a slice
   names none of them twice. It's compared with a slow model on random cars and drives, as are the
   limits, the grants and the allowance.
-- Exactly when an essential load's delay gives way, how far, and which load goes first when several
-  are held. It's compared with the same model.
+- Exactly when an essential load's delay gives way, and that it then takes nothing from another
+  essential load that asks. It's compared with the same model.
 - That shorter slices give the same grants, for a car with no burst allowance whose timers all end on
   a slice's edge.
 - Reading the policy and the drive, refusing a long gap, cutting the rows into slices, and passing

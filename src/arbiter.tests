@@ -312,10 +312,14 @@ test "the unused power has to cover what all of the held essential loads leave" 
   expect arbiter.grants([21, 40, 40]) == [20, 40, 40]
 }
 
-test "a held load that needs the driver's power gives way before one that doesn't" {
-  pump = Load { ..delayed_cooling(), name: "pump", steps_w: each([10, 40], [10, 20, 40]) }
+test "a held load that could use the driver's power ends the hold, but rank says who moves up" {
+  pump = Load { ..delayed_cooling(), name: "pump" }
   var arbiter = moved_down([delayed_cooling(), pump])
-  expect arbiter.grants([20, 20, 40], charge: 55) == [5, 10, 40]
+  expect arbiter.grants([20, 20, 40], charge: 55) == [15, 20, 20]
+
+  // With no middle step the pump stays down, and the driver isn't cut after all.
+  arbiter = moved_down([delayed_cooling(), Load { ..pump, steps_w: [10, 40] }])
+  expect arbiter.grants([20, 20, 40], charge: 55) == [20, 20, 10]
 }
 
 // A random car's timers all end on a slice's edge. It has no burst here, since what the allowance

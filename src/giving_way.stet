@@ -4,6 +4,7 @@ import ./loads { are_steps, is_level, level_covering, level_within }
 import ./rounds {
   are_raised_by_rank, are_runs_held, gains_at_most, goes_before, had_its_turn, is_comfort_sustained,
   is_contested, is_reserve_kept, is_shared_in_order, leaves_only_unused, needed_grants, taken_w,
+  unraised_grants, had_to_give_way,
 }
 import ./sharing {
   Request, Supply, could_rise, essential_grants, has_short_essential, is_ranking, share,
@@ -34,7 +35,9 @@ pub fn share_with_delays(
 
   // The delays give way only when power is scarce, and no other load gets what a held one leaves.
   claim every i, request in asked {
-    result[i] <= request.wanted_w or is_contested(requests, result)
+    result[i] <= request.wanted_w
+      or is_contested(requests, result)
+      or had_to_give_way(asked, supply, result)
   }
 
   claim every i, request in asked {
@@ -64,73 +67,113 @@ pub fn share_with_delays(
   delayed = share(requests, order, supply)
   proof rounds.asking_essentials_go_first(requests, supply, delayed)
   if not requests.any(is_held_essential) { return delayed }
-
-  var needed = List<Watts>.filled_by(requests.size, i => {
-    if is_asking_essential(requests[i]) { delayed[i] } else { 0 }
-  })
-
-  prove needed == needed_grants(requests, delayed)
-  needed_w = total_w(needed)
-  if needed_w == total_w(delayed) { return delayed }
-
-  // A load whose step would alone take power from the others goes first, so that a smaller step
-  // can't crowd it out.
-  unused_w = supply.open_w - total_w(delayed)
-  step_up(edit needed, requests, order, supply.available_w, over_w: unused_w)
-  step_up(edit needed, requests, order, supply.available_w, over_w: 0)
-  if total_w(needed) - needed_w <= unused_w { return delayed }
+  needed = levels_after_giving_way(requests, order, supply, delayed) else return delayed
 
   for i, edit request in requests { request.wanted_w = max(request.wanted_w, needed[i]) }
   grants = share(requests, order, supply)
   proof steps_are_granted(asked, requests, order, supply, delayed, needed, grants, order.size)
   prove needed_grants(requests, grants) == needed
-  proof rounds.asking_essentials_go_first(requests, supply, grants)
-  prove every i, request in asked {
-    if is_asking_essential(request) and request.wanted_w > 0 {
-      gains_at_most(requests[i], grants[i], supply.available_w - needed.sum(), 0)
-    }
-  } by {
-    cases is_held_essential(request)
+  prove needed_grants(asked, grants) == needed
+  prove grants.sum() <= supply.open_w or grants == needed
+  proof only_steps_were_gained(asked, supply, delayed, grants)
+  proof turns_follow_rank(asked, supply, delayed, grants)
+  prove if not is_contested(requests, grants) { had_to_give_way(asked, supply, grants) } by {
+    others_keep_power(asked, requests, supply, delayed, grants)
   }
 
-  prove grants.sum() <= supply.open_w or grants == needed
-  proof others_give_up_power(asked, requests, supply, delayed, grants)
   grants
 }
 
-// Raises each held essential load in turn, as far toward its demand as the power allows, if that
-// gains it more than `over_w`.
-fn step_up(
-  edit grants: List<Watts>,
+// Returns the levels of the essential loads that ask, with 0 for the rest, or none if the delays
+// hold. `delayed` has the grants with every load held to its delay.
+fn levels_after_giving_way(
   requests: [Request],
   order: [Size],
-  available_w: Watts,
-  over_w: Int,
-) {
-  proved require grants.size == requests.size and grants.sum() <= available_w and over_w >= 0
+  supply: Supply,
+  delayed: [Watts],
+) -> List<Watts>? {
+  proved require delayed.size == requests.size and delayed.sum() <= supply.available_w
+  proved require is_ranking(requests, order) and is_reserve_kept(requests, supply, delayed)
+
+  spec before = needed_grants(requests, delayed)
+
+  claim if result is none { can_each_be_held(requests, supply, delayed) }
+  claim if result is some(levels) {
+    levels.size == requests.size
+      and levels.sum() <= supply.available_w
+      and is_power_taken(requests, supply, delayed, levels.sum())
+  }
+
+  claim if result is some(levels) {
+    every i, request in requests {
+      is_stepped_up(request, before[i], levels[i])
+        and rose_at_its_turn(requests, supply.available_w, before, levels, i)
+    }
+  }
+
+  var needed = List<Watts>.filled_by(requests.size, i => {
+    if is_asking_essential(requests[i]) { delayed[i] } else { 0 }
+  })
+
+  prove needed == before
+  needed_w = total_w(needed)
+  if needed_w == total_w(delayed) { return none }
+
+  // The delays hold if the unused power covers each load's step up alone, and all of them together.
+  unused_w = supply.open_w - total_w(delayed)
+  does_each_fit = does_each_step_fit(requests, needed, supply.available_w - needed_w, unused_w)
+  prove does_each_fit == can_each_be_held(requests, supply, delayed)
+  step_up(edit needed, requests, order, supply.available_w)
+  if does_each_fit and total_w(needed) - needed_w <= unused_w { return none }
+  needed
+}
+
+// Whether no held essential load would gain more than `unused_w`, if it alone had `spare_w` more.
+fn does_each_step_fit(
+  requests: [Request],
+  grants: [Watts],
+  spare_w: Watts,
+  unused_w: Watts,
+) -> Bool {
+  proved require grants.size == requests.size
+
+  claim result == every i, request in requests {
+    not is_held_essential(request) or gains_at_most(request, grants[i], spare_w, unused_w)
+  }
+
+  every i, request in requests {
+    not is_held_essential(request)
+      or stepped_up_w(request, grants[i], spare_w) - grants[i] <= unused_w
+  }
+}
+
+// Raises each held essential load in order of rank.
+fn step_up(edit grants: List<Watts>, requests: [Request], order: [Size], available_w: Watts) {
+  proved require grants.size == requests.size and grants.sum() <= available_w
   proved require is_ranking(requests, order)
 
   claim grants.size == requests.size and grants.sum() <= available_w
-  claim grants == old grants or grants.sum() - (old grants).sum() > over_w
   claim every i, request in requests { is_stepped_up(request, (old grants)[i], grants[i]) }
-  claim every i, request in requests {
-    not is_held_essential(request)
-      or gains_at_most(request, grants[i], available_w - grants.sum(), over_w)
+  claim every i in 0..requests.size {
+    rose_at_its_turn(requests, available_w, old grants, grants, i)
   }
 
   for done, at in order {
+    invariant every i in order[done..] { grants[i] == (old grants)[i] }
     invariant every i in order[..done] {
-      not is_held_essential(requests[i])
-        or gains_at_most(requests[i], grants[i], available_w - grants.sum(), over_w)
+      rose_at_its_turn(requests, available_w, old grants, grants, i)
     }
 
-    request = requests[at]
-    if not is_held_essential(request) { continue }
-    left_w = available_w - total_w(grants)
-    reach_w = min(level_covering(request.steps_w, request.demand_w), grants[at] + left_w)
-    level_w = level_within(request.steps_w, reach_w)
-    if level_w - grants[at] > over_w { grants[at] = level_w }
+    if not is_held_essential(requests[at]) { continue }
+    prove taken_w(requests, old grants, grants, at) == grants.sum() - grants[at]
+    grants[at] = stepped_up_w(requests[at], grants[at], available_w - total_w(grants))
   }
+}
+
+// Returns the level nearest its demand that a load can reach with `spare_w` more.
+fn stepped_up_w(request: Request, grant_w: Watts, spare_w: Watts) -> Watts {
+  reach_w = min(level_covering(request.steps_w, request.demand_w), grant_w + spare_w)
+  max(grant_w, level_within(request.steps_w, reach_w))
 }
 
 fn is_asking_essential(request: Request) -> Bool {
@@ -140,6 +183,7 @@ fn is_asking_essential(request: Request) -> Bool {
 // Only a delay makes a load want some power, but less than the level that covers its demand.
 fn is_held_essential(request: Request) -> Bool {
   request.class == :essential
+    and not request.steps_w.is_empty()
     and 0 < request.wanted_w < request.demand_w
     and request.wanted_w < level_covering(request.steps_w, request.demand_w)
 }
@@ -166,6 +210,39 @@ spec fn is_stepped_up(request: Request, before_w: Int, after_w: Int) -> Bool {
       and is_held_essential(request)
       and may_reach(request, after_w)
       and is_level(request.steps_w, after_w))
+}
+
+// Whether no held essential load, taken alone, leaves power that the others were given.
+spec fn can_each_be_held(requests: [Request], supply: Supply, delayed: [Watts]) -> Bool {
+  every i, request in requests {
+    not is_held_essential(request) or leaves_only_unused(requests, supply, delayed, i)
+  }
+}
+
+// Whether the others were given what one held load leaves, or what the essential loads that ask
+// would need to reach `raised_w` together.
+spec fn is_power_taken(
+  requests: [Request],
+  supply: Supply,
+  delayed: [Watts],
+  raised_w: Int,
+) -> Bool {
+  needed_w = needed_grants(requests, delayed).sum()
+  needed_w < delayed.sum()
+    and (raised_w - needed_w > supply.open_w - delayed.sum()
+      or not can_each_be_held(requests, supply, delayed))
+}
+
+// Whether load `i`, if it's held, rose as far as the power left at its turn allowed.
+spec fn rose_at_its_turn(
+  requests: [Request],
+  available_w: Int,
+  before: [Int],
+  after: [Int],
+  i: Int,
+) -> Bool {
+  left_w = available_w - taken_w(requests, before, after, i)
+  not is_held_essential(requests[i]) or gains_at_most(requests[i], after[i], left_w - after[i], 0)
 }
 
 // Sharing again gives the essential loads that ask just the levels that they were stepped up to.
@@ -270,4 +347,101 @@ proof fn others_give_up_power(
   prove after.sum() == grants.sum() - needed_grants(requests, grants).sum()
   prove grants.sum() <= supply.open_w or after.sum() == 0
   prove is_contested(requests, grants) or before.sum() <= after.sum()
+}
+
+// A load that moved up had all that its delay allowed, so without their gains the essential loads
+// that ask have just what they had with the delays.
+proof fn only_steps_were_gained(
+  asked: [Request],
+  supply: Supply,
+  delayed: [Watts],
+  grants: [Watts],
+) {
+  require delayed.size == grants.size == asked.size and is_shared_in_order(asked, supply, delayed)
+
+  spec before = needed_grants(asked, delayed)
+  spec after = needed_grants(asked, grants)
+
+  require after.sum() <= supply.available_w
+  require every i, request in asked {
+    is_stepped_up(request, before[i], after[i])
+      and delayed[i] <= request.wanted_w
+      and is_level(request.steps_w, request.wanted_w)
+  }
+
+  claim needed_grants(asked, unraised_grants(asked, grants)) == before
+
+  rounds.asking_essentials_go_first(asked, supply, delayed)
+  gains = range_list(0, asked.size)
+    .map(i => if is_asking_essential(asked[i]) { grants[i] - delayed[i] } else { 0 })
+  prove gains.sum() == after.sum() - before.sum()
+  prove every i in 0..asked.size { gains[i] <= supply.available_w - before.sum() }
+}
+
+// If each held load rose at its turn, no essential load that asks was passed over.
+proof fn turns_follow_rank(asked: [Request], supply: Supply, delayed: [Watts], grants: [Watts]) {
+  require delayed.size == grants.size == asked.size and is_shared_in_order(asked, supply, delayed)
+
+  spec before = needed_grants(asked, delayed)
+  spec after = needed_grants(asked, grants)
+
+  require needed_grants(asked, unraised_grants(asked, grants)) == before
+  require every i, request in asked {
+    are_steps(request.steps_w)
+      and is_level(request.steps_w, request.wanted_w)
+      and is_stepped_up(request, before[i], after[i])
+      and rose_at_its_turn(asked, supply.available_w, before, after, i)
+  }
+
+  claim are_raised_by_rank(asked, supply, grants)
+  claim every i, request in asked {
+    if is_asking_essential(request) and request.wanted_w > 0 {
+      gains_at_most(request, grants[i], supply.available_w - after.sum(), 0)
+    }
+  } by {
+    prove taken_w(asked, before, after, i) + after[i] <= after.sum()
+    prove before.sum() <= after.sum()
+    cases is_held_essential(request)
+  }
+
+  rounds.asking_essentials_go_first(asked, supply, delayed)
+  prove every i in 0..asked.size {
+    before.with_item_at(i, 0).sum()
+      <= taken_w(asked, before, after, i)
+      <= after.with_item_at(i, 0).sum()
+  }
+}
+
+// If no other load has lost any power, they still have what a held load couldn't do without.
+proof fn others_keep_power(
+  asked: [Request],
+  requests: [Request],
+  supply: Supply,
+  delayed: [Watts],
+  grants: [Watts],
+) {
+  require are_raised_to(requests, asked, grants) and delayed.size == asked.size
+  require not is_contested(requests, grants)
+  require every i, request in asked {
+    delayed[i] <= if request.class == :comfort { 0 } else { request.wanted_w }
+  }
+
+  require needed_grants(asked, unraised_grants(asked, grants)) == needed_grants(asked, delayed)
+  require is_power_taken(asked, supply, delayed, needed_grants(requests, grants).sum())
+  require is_reserve_kept(requests, supply, grants)
+
+  claim had_to_give_way(asked, supply, grants)
+
+  if can_each_be_held(asked, supply, delayed) {
+    others_give_up_power(asked, requests, supply, delayed, grants)
+  }
+
+  unraised = unraised_grants(asked, grants)
+  prove every i in 0..asked.size { delayed[i] <= unraised[i] }
+  prove needed_grants(asked, delayed).sum() <= delayed.sum() <= unraised.sum()
+  prove every i, request in asked {
+    if is_asking_essential(request) {
+      needed_grants(asked, unraised)[i] == unraised[i] == delayed[i]
+    }
+  }
 }

@@ -109,8 +109,8 @@ fn top_level(load: Load, events: [Event]) -> Int {
   if is_delayed(load, events) { events[events.size - 1].grant_w } else { Int.max_value() }
 }
 
-// Holds every load to its delay, unless the essential loads that ask could move up with power that
-// the others would then be given.
+// Holds every load to its delay, unless the essential loads that ask could move up, alone or
+// together, with power that the others would then be given. They then move up by rank.
 fn grants(
   policy: Policy,
   history: [List<Event>],
@@ -125,21 +125,23 @@ fn grants(
 
   asking = ranked(loads, history, slice)
     .filter(i => loads[i].class == :essential and slice.demands_w[i] > 0)
-  var raised = copy delayed
-  for over_w in [max(open_w - delayed.sum(), 0), 0] {
-    for i in asking.filter(each => is_delayed(loads[each], history[each])) {
-      least_w = tops_w[i] + over_w
-      for level in levels(loads[i]) {
-        fits = asking.sum(j => if j == i { level } else { raised[j] }) <= available_w
-        if fits and least_w < level <= full_level(loads[i], slice.demands_w[i]) {
-          tops_w[i] = level
-          raised[i] = level
-        }
+  var raised = copy delayed, most_alone_w = 0
+  for i in asking.filter(each => is_delayed(loads[each], history[each])) {
+    for level in levels(loads[i]) {
+      if level <= tops_w[i] or level > full_level(loads[i], slice.demands_w[i]) { continue }
+      if asking.sum(j => if j == i { level } else { delayed[j] }) <= available_w {
+        most_alone_w = max(most_alone_w, delayed.sum() - delayed[i] + level)
+      }
+
+      if asking.sum(j => if j == i { level } else { raised[j] }) <= available_w {
+        tops_w[i] = level
+        raised[i] = level
       }
     }
   }
 
-  is_taken = delayed.sum() > asking.sum(i => delayed[i]) and raised.sum() > open_w
+  is_taken =
+    delayed.sum() > asking.sum(i => delayed[i]) and max(most_alone_w, raised.sum()) > open_w
   if not is_taken { return delayed }
   grants_up_to(tops_w, policy, history, slice, sustained_w, open_w, available_w)
 }

@@ -177,6 +177,15 @@ pub spec fn are_raised_by_rank(asked: [Request], supply: Supply, grants: [Watts]
   }
 }
 
+// Whether, had no load moved up, the others would have been given what a held essential load left.
+pub spec fn had_to_give_way(asked: [Request], supply: Supply, grants: [Watts]) -> Bool {
+  any i, request in asked {
+    request.class == :essential
+      and 0 < request.wanted_w < request.demand_w
+      and not leaves_only_unused(asked, supply, unraised_grants(asked, grants), i)
+  }
+}
+
 // Whether a normal load, or an essential one that asks for nothing, has less than it wants.
 pub spec fn is_contested(requests: [Request], grants: [Watts]) -> Bool {
   any i, request in requests {

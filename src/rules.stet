@@ -9,7 +9,7 @@ import ./loads { Load, is_level, level_covering }
 import ./policy { Policy }
 import ./rounds {
   are_raised_by_rank, are_runs_held, goes_before, is_comfort_sustained, is_contested,
-  is_shared_in_order, is_won_by_rank, leaves_only_unused,
+  is_shared_in_order, is_won_by_rank, leaves_only_unused, had_to_give_way,
 }
 import ./sharing { Request, could_rise }
 import ./spending { is_put_down_by_rank }
@@ -192,12 +192,15 @@ pub spec fn protects_delayed_essentials(policy: Policy, past: [Turn], turn: Turn
   }
 }
 
-// No load moves up during its delay, except an essential one in a slice where power is scarce.
+// No load moves up during its delay, except an essential one in a slice where power is scarce:
+// another load is cut, or holding them all would have given it what one of them could use.
 pub spec fn keeps_delays(policy: Policy, past: [Turn], turn: Turn) -> Bool {
-  requests = due_requests(policy, past, turn)
+  grants = turn.settled.grants_w
+  is_scarce = is_contested(due_requests(policy, past, turn), grants)
+    or had_to_give_way(delayed_requests(policy, past, turn), turn.supply(), grants)
   every i, load in policy.loads {
     if is_delayed(past, i, load) and turn.grant_w(i) > last_grant_w(past, i) {
-      load.class == :essential and is_contested(requests, turn.settled.grants_w)
+      load.class == :essential and is_scarce
     }
   }
 }
