@@ -752,3 +752,26 @@ test "steering moves up before cooling when their delays give way" with scenario
     expect run_command("policy.json drive.csv --slice-ms 1000") == CommandResult { stdout: report }
   })
 }
+
+test "noise in a reading, and a time with a point, are played" with scenarios {
+  report = """
+    From 0 s to 3 s, the driver got less than requested in 1 stretch.
+
+    2 s to 3 s: missed 300 J of 50,000 J
+      300 J  went to steering, which is essential
+      The worst was at 2 s, with 49,700 W of 50,000 W.
+      At 50% and 20 C, the tables allow 50,000 W sustained and 50,000 W peak.
+
+    load          asked    granted  short for
+    steering      300 J      300 J        0 s
+    drive     150,000 J  149,700 J        1 s
+
+    """
+
+  loads = [steering_load, drive_load]
+  rows = ["0.0,-0.2,50000", "1000.0,-100,50000", "2000.000,300,50000"]
+  with_example(() => {
+    expect run_flat(50_000, loads, "steering_w,drive_w", rows, "--slice-ms 1000")
+      == CommandResult { stdout: report }
+  })
+}
