@@ -95,6 +95,36 @@ test "fractions are rounded, and braking asks for nothing" {
     == [(0, [50, 0]), (100, [0, 7])]
 }
 
+test "a reading counts by its value, and as no demand from -100 W to 0" (seed: u32) {
+  var rng = random.new(seed)
+  milliwatts = each(-100_001, -100_000, -1, 0, 999, 1000, rng.below(300_000) - 200_000)
+  decimal = "{Reading.units(milliwatts)}"
+  for cell in [decimal, "{decimal}00", "{milliwatts}e-3"] {
+    watts = Watts(max(milliwatts, 0) / 1000)
+    expect played("{header}0,100,20,{cell},0\n") == [(0, [watts, 0])]
+
+    recording = "{header}0,100,20,0,{cell}\n"
+    if milliwatts >= -100_000 {
+      expect played(recording) == [(0, [0, watts])]
+    } else {
+      expect played(recording) fails BadDrive { line: 2, problem: :bad_cell("fan_w", _) }
+    }
+  }
+}
+
+test "a time of any size is read exactly, if only zeros follow its point" (seed: u32) {
+  var rng = random.new(seed)
+  time_ms = (Int.max_value() - max_slice_ms - rng.below(1000)) >> rng.below(64)
+  zeros = "0".repeat(1 + rng.below(30))
+  expect played("{header}{time_ms}.{zeros},100,20,1,2") == [(time_ms, [1, 2])]
+
+  endings: List<Text> = [".", ".5", ".{zeros}1", ".1{zeros}", ".{zeros}.0", ".{zeros}e0", " .0"]
+  for ending in endings {
+    expect refusal("{header}{time_ms}{ending},100,20,1,2")
+      == "line 2: time_ms has to be a whole number, 0 or more"
+  }
+}
+
 test "the latest time that's allowed doesn't overflow" {
   latest = Int.max_value() - max_slice_ms
   expect played("{header}{latest},100,20,1,2") == [(latest, [1, 2])]
