@@ -82,8 +82,7 @@ None.
   essential, its own priority, its urgency, and its minimum run. But one that asks for nothing is
   always named for its minimum run, since nothing else keeps it on.
 - In a drive, a demand is rounded down to a whole watt, and a charge or a temperature to the nearest
-  thousandth. Times are whole milliseconds from 0 up, and have to rise. Only the driver's demand may
-  be negative.
+  thousandth. Times are whole milliseconds from 0 up, and have to rise.
 - A drive has to be UTF-8 and well-formed CSV throughout, even in the columns that are ignored.
 - A policy is refused if it has an unknown field, or a peak below the sustained power. No message
   about a policy gives its line more than once.

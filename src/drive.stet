@@ -13,6 +13,9 @@ type Time = Int where 0 <= it <= Int.max_value() - max_slice_ms
 const max_gap_hours = 24
 const max_gap_ms = max_gap_hours * 60 * 60 * 1000
 
+// A load's reading down to this is noise. A lower one may have its sign reversed.
+const min_reading_w = -100
+
 pub data BadDrive { line: Int, problem: Problem }
 
 pub type Problem =
@@ -158,7 +161,12 @@ fn Samples.bad_cell(self, column: Size, expected: Str) -> BadDrive {
   @error(:bad_cell(@headings[column], expected))
 }
 
-fn parse_time(cell: Str) -> Time? { Time.of(try cell.to_int()) }
+// A time may be written as 1000.0. It isn't read as a float, which would round a large one.
+fn parse_time(cell: Str) -> Time? {
+  (whole, fraction) = cell.cut('.')
+  if fraction is some(places) and places.parse_digits(10) != 0 { return none }
+  Time.of(try whole.to_int())
+}
 
 fn parse_charge(cell: Str) -> Percent? { Percent.of(try parse_reading(cell)) }
 
@@ -173,5 +181,5 @@ fn parse_reading(cell: Str) -> Reading? {
 // battery for nothing.
 fn parse_demand(cell: Str, can_regenerate: Bool) -> Watts? {
   watts = try (try cell.to_float()).floor().to_int()
-  if watts < 0 and can_regenerate { 0 } else { Watts.of(watts) }
+  if watts < 0 and (can_regenerate or watts >= min_reading_w) { 0 } else { Watts.of(watts) }
 }
