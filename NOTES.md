@@ -88,4 +88,6 @@ None.
   about a policy gives its line more than once.
 - To keep the arithmetic exact, a power is at most 10^9 W, a slice 10^9 ms, a burst capacity
   10^15 J and a temperature 10^6 C, and a priority fits in 32 bits.
-- The grants file is replaced only once the whole drive has been played, and can't be an input.
+- The grants file is replaced only once the whole drive has been played, and can't be an input. But if
+  standard output goes to it, the grants are printed as they're made, so a drive that fails partway
+  leaves some.

@@ -18,7 +18,8 @@ for each load, by which to compare policies. This is one of the example's stretc
       At 48.9% and 2 C, the tables allow 52,331 W sustained and 83,246 W peak.
 
 `--grants FILE` saves a CSV row for each slice, with its limits, each load's grant, and the burst
-allowance left at its end. `--slice-ms N` sets the longest slice, which is 100 ms by default.
+allowance left at its end. If standard output goes to that file too, it holds the grants and then the
+report. `--slice-ms N` sets the longest slice, which is 100 ms by default.
 `--burst` says [who spent the allowance](#who-spent-it). The exit code is 1 for a mistake in the
 policy or the drive, and 2 for a wrong option or a file that can't be read or written.
 

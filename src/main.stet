@@ -54,8 +54,11 @@ fn run(options: Options) {
 // Saves the grants if they were asked for. A drive that fails partway leaves that file as it was.
 fn play(rules: policy.Policy, recording: Str, options: Options) -> Replay {
   file = options.grants else return drive.play(rules, recording, options.slice_ms, _ => {})
+
+  // Replacing the file that standard output goes to would lose the report, so print to it instead.
+  out: Path? = if io.is_same_file(file.path(), "/dev/stdout") { none } else { file.path() }
   var replay: Replay? = none
-  io.save_or_print(file.path(), add => {
+  io.save_or_print(out, add => {
     add(grant_log.header(rules.loads, options.burst))
     replay = drive.play(rules, recording, options.slice_ms, settled => {
       add(grant_log.row(settled, options.burst))
