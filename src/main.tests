@@ -775,3 +775,27 @@ test "noise in a reading, and a time with a point, are played" with scenarios {
       == CommandResult { stdout: report }
   })
 }
+
+test "a mistake in the header is put at its line, after any blank ones" with scenarios {
+  header = example_drive.lines()[0]
+  (recording, message) = each(
+    (example_drive.replace("steering_w", "steering"), "there's no column named steering_w"),
+    ("{header},drive_w\n", "there's more than one column named drive_w"),
+    ("{header}\n\n\n", "the drive has no rows"),
+  )
+
+  with_example(() => {
+    write_file("drive.csv", "\n\n{recording}")
+    expect run_command("policy.json drive.csv") == refused(1, "drive.csv: line 3: {message}")
+  })
+}
+
+test "a drive with a Latin-1 degree sign is refused at its line" with scenarios {
+  lines = example_drive.lines()
+  degree: [u8; 1] = [0xb0]
+  with_example(() => {
+    write_file("drive.csv", concat(["{lines[0]},note\n{lines[1]},\n{lines[2]},0 ", degree, "C\n"]))
+    expect run_command("policy.json drive.csv")
+      == refused(1, "drive.csv: line 3: the drive isn't UTF-8")
+  })
+}
