@@ -194,7 +194,7 @@ test "a charge outside the tables is refused, with its line" {
 
 test "a drive needs its columns, and a row" {
   expect refusal(header.replace("fan_w", "fan")) == "line 1: there's no column named fan_w"
-  expect refusal("") == "line 1: there's no column named time_ms"
+  expect refusal(each("", "\n\n")) == "line 1: there's no column named time_ms"
   expect refusal(header) == "line 1: the drive has no rows"
 }
 

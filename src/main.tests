@@ -799,3 +799,34 @@ test "a drive with a Latin-1 degree sign is refused at its line" with scenarios 
       == refused(1, "drive.csv: line 3: the drive isn't UTF-8")
   })
 }
+
+test "whatever is wrong with a line of a drive, the message gives that line" (seed: u32)
+    with scenarios {
+  var rng = random.new(seed)
+  var lines = example_drive.lines().map(line => concat([line, ",\u{b0}"]))
+  at = if rng.below(2) == 0 { 0 } else { rng.below(lines.size) }
+  match rng.below(5) {
+    0 => lines[at].insert(0, 'x')
+    1 => lines[at].extend(",time_ms")
+    2 => lines[at].push('"')
+    3 => _ = lines[at].pop()  // This cuts the degree sign in two.
+    else => lines[at].insert(rng.below(lines[at].size + 1), u8(128 + rng.below(128)))
+  }
+
+  var recording = List<u8>(), line_number = 0
+  if rng.below(2) == 0 { recording.extend("\u{feff}") }
+  ending = if rng.below(2) == 0 { "\n" } else { "\r\n" }
+  for i, line in lines {
+    blank_count = rng.below(3)
+    recording.append(concat([ending.repeat(blank_count), line, ending]))
+    if i <= at { line_number += blank_count + 1 }
+  }
+
+  with_example(() => {
+    write_file("drive.csv", recording)
+    ran = run_command("policy.json drive.csv --slice-ms 60000")
+    expect ran.exit_code == 1 and ran.stdout == ""
+    expect ran.stderr.starts_with("powershare: drive.csv: line {line_number}: ")
+    expect ran.stderr.contains("isn't UTF-8") == (recording.utf8() is none)
+  })
+}
