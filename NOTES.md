@@ -83,7 +83,10 @@ None.
   always named for its minimum run, since nothing else keeps it on.
 - In a drive, a demand is rounded down to a whole watt, and a charge or a temperature to the nearest
   thousandth. Times are whole milliseconds from 0 up, and have to rise.
-- A drive has to be UTF-8 and well-formed CSV throughout, even in the columns that are ignored.
+- A drive has to be UTF-8 and well-formed CSV throughout, even in the columns that are ignored. One that
+  isn't UTF-8 is refused at its first bad byte's line, before any other mistake in it.
+- A missing or repeated column, or a drive with no rows, is put at the header's line, or at line 1 if
+  there's no header.
 - A policy is refused if it has an unknown field, or a peak below the sustained power. No message
   about a policy gives its line more than once.
 - To keep the arithmetic exact, a power is at most 10^9 W, a slice 10^9 ms, a burst capacity

@@ -68,7 +68,7 @@ pub fn play<E>(
   }
 
   var samples = Samples.new(policy, recording)
-  var sample = samples.next() else fail BadDrive { line: 1, problem: :no_rows }
+  var sample = samples.next() else fail BadDrive { line: samples.header_line, problem: :no_rows }
   var replay = Replay.new(policy, sample.time_ms)
   loop {
     next = samples.next()
@@ -98,6 +98,7 @@ fn Sample.slice(self, duration_ms: SliceMs) -> Slice {
 // Reads the rows one at a time. Columns are found by name, and any others are ignored.
 type Samples {
   rows: csv.Reader,
+  header_line: Int,
   headings: List<Text>,
   time: Size,
   charge: Size,
@@ -109,28 +110,30 @@ type Samples {
 fn Samples.new(policy: Policy, recording: Str) -> Samples {
   // `csv.named_reader` would refuse a repeated heading even in the columns that are ignored.
   var rows = csv.reader(recording, ',')
-  _ = rows.next() catch e { fail not_csv(e) }
+  has_header = rows.next() catch e { fail not_csv(e) }
+  header_line = if has_header { rows.line } else { 1 }
   headings: List<Text> = rows.row.map(heading => heading.trim())
   Samples {
-    time: find_column(headings, "time_ms"),
-    charge: find_column(headings, "charge_percent"),
-    temperature: find_column(headings, "temperature_c"),
-    demands: policy.loads.map(load => find_column(headings, "{load.name}_w")),
+    time: find_column(headings, "time_ms", header_line),
+    charge: find_column(headings, "charge_percent", header_line),
+    temperature: find_column(headings, "temperature_c", header_line),
+    demands: policy.loads.map(load => find_column(headings, "{load.name}_w", header_line)),
     driver: policy.driver_index(),
     rows,
+    header_line,
     headings,
   }
 }
 
 fn not_csv(e: csv.ParseError) -> BadDrive { BadDrive { line: e.line, problem: :not_csv(e.kind) } }
 
-fn find_column(headings: [Text], name: Str) -> Size {
+fn find_column(headings: [Text], name: Str, line: Int) -> Size {
   if headings.count(heading => heading == name) > 1 {
-    fail BadDrive { line: 1, problem: :repeated_column(name) }
+    fail BadDrive { line, problem: :repeated_column(name) }
   }
 
   headings.find_where(heading => heading == name)
-    else fail BadDrive { line: 1, problem: :missing_column(name) }
+    else fail BadDrive { line, problem: :missing_column(name) }
 }
 
 fn Samples.next(edit self) -> Sample? {

@@ -32,7 +32,17 @@ data BadInput { message: Text }
 fn locate(e: json.Error, source: [u8]) -> Text {
   if "{e.reason}".contains("line ") { return "{e}" }
   offset = e.offset else return "{e}"
-  "line {source.first_items(offset).count(byte => byte == '\n') + 1}: {e}"
+  "line {line_at(source, offset)}: {e}"
+}
+
+fn line_at(source: [u8], offset: Size) -> Int {
+  source.first_items(offset).count(byte => byte == '\n') + 1
+}
+
+fn drive_text(source: [u8], file: cli.File) -> Str {
+  if source.utf8() is some(text) { return text }
+  offset = source.find_invalid_utf8() else panic("what isn't UTF-8 has a bad byte")
+  fail BadInput { message: "{file}: line {line_at(source, offset)}: the drive isn't UTF-8" }
 }
 
 fn run(options: Options) {
@@ -43,7 +53,8 @@ fn run(options: Options) {
     fail BadInput { message: "{options.policy}: {locate(e, source)}" }
   }
 
-  recording = io.read_text(options.drive.path())
+  drive_bytes = io.read(options.drive.path())
+  recording = drive_text(drive_bytes, options.drive)
   replay = play(rules, recording, options) catch drive.BadDrive(e) {
     fail BadInput { message: "{options.drive}: {e}" }
   }
