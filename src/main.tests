@@ -300,6 +300,13 @@ test "an unknown field or a syntax error in a policy gives its line once" with s
   })
 }
 
+test "two loads with one name are refused with no line" with scenarios {
+  with_example(() => {
+    write_file("bad.json", example_policy.replace("heater", "cooling"))
+    expect run_command("bad.json drive.csv") == refused(1, "bad.json: two loads have the same name")
+  })
+}
+
 test "however a policy is damaged, its message gives just one line" (seed: u32) with scenarios {
   var rng = random.new(seed)
   var damaged = copy example_policy.bytes
