@@ -307,7 +307,41 @@ test "two loads with one name are refused with no line" with scenarios {
   })
 }
 
-test "however a policy is damaged, its message gives just one line" (seed: u32) with scenarios {
+test "a mistake in the policy as a whole has no line, wherever it begins" with scenarios {
+  driver_field = `"driver": "drive",`
+  (source, message) = each(
+    (example_policy.replace(driver_field, ""), `"driver": is needed`),
+    (example_policy.replace(driver_field, `"driver": "x",`), "driver has to name one of the loads"),
+    (example_policy.replace("normal", "comfort"), "the driver's load can't be a comfort load"),
+    (
+      example_policy.replace("50}", `50, "min_rest_ms": 1}`),
+      "the driver's load can't have steps, a minimum run or a minimum rest",
+    ),
+    ("\{}", `"battery": is needed`),
+    ("[{example_policy}]", "must be an object"),
+  )
+
+  with_example(() => {
+    write_file("bad.json", each("", "\n\n  ", "\u{feff}\r\n") + source)
+    expect run_command("bad.json drive.csv") == refused(1, "bad.json: {message}")
+  })
+}
+
+test "a mistake in one part of the policy, or in its syntax, has its line" with scenarios {
+  (source, message) = each(
+    (example_policy.replace(`"name": "heater", `, ""), `line 27: "loads[3].name": is needed`),
+    (example_policy.replace(`"driver": "drive"`, `"driver": null`), `line 19: "driver": is null`),
+    ("\n\n", "line 3: must be JSON, but ends too soon"),
+  )
+
+  with_example(() => {
+    write_file("bad.json", source)
+    expect run_command("bad.json drive.csv") == refused(1, "bad.json: {message}")
+  })
+}
+
+test "however a policy is damaged, a mistake in a part of it gives just one line" (seed: u32)
+    with scenarios {
   var rng = random.new(seed)
   var damaged = copy example_policy.bytes
   at = rng.below(damaged.size)
@@ -323,7 +357,8 @@ test "however a policy is damaged, its message gives just one line" (seed: u32) 
     write_file("bad.json", damaged)
     ran = run_command("bad.json drive.csv --slice-ms 60000")
     expect ran.exit_code == if ran.stdout == "" { 1 } else { 0 }
-    has_line = ran.exit_code == 1 and ran != refused(1, "bad.json: must be JSON in UTF-8")
+    of_whole = ["must be JSON in UTF-8", "driver has to name one of the loads"]
+    has_line = ran.exit_code == 1 and of_whole.all(why => ran != refused(1, "bad.json: {why}"))
     expect ran.stderr.count("line ") == if has_line { 1 } else { 0 }
   })
 }
@@ -358,7 +393,7 @@ test "a stretch says how much was open to the driver while steering took more" w
 
 test "too large a reserve, or a taper for an essential driver, exits with 1" with scenarios {
   (field, class, message) = each(
-    (`"reserve_j": 60001`, "normal", `"burst": reserve_j can't be above capacity_j`),
+    (`"reserve_j": 60001`, "normal", `line 1: "burst": reserve_j can't be above capacity_j`),
     (
       `"taper_ms": 1`,
       "essential",
@@ -371,7 +406,7 @@ test "too large a reserve, or a taper for an essential driver, exits with 1" wit
   loads = [driver[..]]
   with_example(() => {
     expect run_car(50_000, 80_000, burst, loads, "drive_w", ["0,1000"])
-      == refused(1, "policy.json: line 1: {message}")
+      == refused(1, "policy.json: {message}")
   })
 }
 
