@@ -88,7 +88,8 @@ None.
 - A missing or repeated column, or a drive with no rows, is put at the header's line, or at line 1 if
   there's no header.
 - A policy is refused if it has an unknown field, or a peak below the sustained power. No message
-  about a policy gives its line more than once.
+  about a policy gives its line more than once. A mistake in the policy as a whole, such as two loads
+  with one name or no `driver`, gives no line.
 - To keep the arithmetic exact, a power is at most 10^9 W, a slice 10^9 ms, a burst capacity
   10^15 J and a temperature 10^6 C, and a priority fits in 32 bits.
 - The grants file is replaced only once the whole drive has been played, and can't be an input. But if

@@ -28,11 +28,14 @@ Options is cli.Cli {
 data BadInput { message: Text }
 
 // Adds the line to a JSON error, unless the reader has put it in the reason, as it does for an
-// unknown field or a syntax error.
+// unknown field or a syntax error. A mistake in the policy as a whole has no line.
 fn locate(e: json.Error, source: [u8]) -> Text {
   if "{e.reason}".contains("line ") { return "{e}" }
   offset = e.offset else return "{e}"
-  "line {line_at(source, offset)}: {e}"
+
+  // Only the outermost value has no opening brace before it.
+  is_of_whole = e.cause is :missing | :invalid and not source.first_items(offset).has('{')
+  if is_of_whole { "{e}" } else { "line {line_at(source, offset)}: {e}" }
 }
 
 fn line_at(source: [u8], offset: Size) -> Int {
