@@ -872,3 +872,16 @@ test "whatever is wrong with a line of a drive, the message gives that line" (se
     expect ran.stderr.contains("isn't UTF-8") == (recording.utf8() is none)
   })
 }
+
+test "a bad cell is told what its column takes" with scenarios {
+  (row, message) = each(
+    ("1000,0,abc", "drive_w has to be a number, at most 1,000,000,000"),
+    ("1000,-100.5,1000", "steering_w has to be a number from -100 to 1,000,000,000"),
+    ("1000.5,0,1000", "time_ms has to be a whole number, 0 or more"),
+  )
+
+  with_example(() => {
+    expect run_flat(50_000, [steering_load, drive_load], "steering_w,drive_w", ["0,0,1000", row])
+      == refused(1, "drive.csv: line 3: {message}")
+  })
+}
