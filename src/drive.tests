@@ -179,6 +179,18 @@ test "a bad row is refused, with its line" {
   expect refusal("{header}0,50,20,1,1\n{row}\n500,50,20,1,1\n") == "line 3: {reason}"
 }
 
+test "a demand's column takes the range that its refusal gives" {
+  row = each("0,50,20,CELL,0", "0,50,20,0,CELL")
+  message = refusal(header + row.replace("CELL", "abc")) else panic("abc isn't a number")
+  bounds = message.words().filter_map(word => word.replace(",", "").to_int())
+  least_w = if bounds.size == 2 { bounds[0] } else { Int.min_value() }
+  most_w = bounds[bounds.size - 1]
+
+  watts = each(-1, 1) * 10.pow(each(0..19)) + each(-1, 0, 1)
+  expected: Text? = if least_w <= watts <= most_w { none } else { message }
+  expect refusal(header + row.replace("CELL", "{watts}")) == expected
+}
+
 test "a charge outside the tables is refused, with its line" {
   var policy = car([Load { name: "fan", class: :comfort, priority: 0 }])
   policy.battery.charge_percent = [10, 90]
