@@ -1,7 +1,9 @@
 # Notes
 
 ## Open questions about the spec
-None.
+- Should a driver's reading that's too far below 0 to fit in 64 bits, such as -3.4e38, count as
+  braking? It may be a logger's mark for a missing value, so it's refused. But the message for that
+  column gives only the upper limit.
 
 ## Rules that must always hold
 1. The grants, in whole watts, never add up to more than the available power.

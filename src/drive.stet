@@ -148,8 +148,9 @@ fn Samples.next(edit self) -> Sample? {
 
   var demands_w = List<Watts>()
   for load, column in @demands {
-    demand_w = parse_demand(@cell(column), can_regenerate: load == @driver)
-      else fail @bad_cell(column, "a number from 0 to {max_watts.with_commas()}")
+    can_regenerate = load == @driver
+    demand_w = parse_demand(@cell(column), can_regenerate)
+      else fail @bad_cell(column, expected_demand(can_regenerate))
     demands_w.push(demand_w)
   }
 
@@ -185,4 +186,13 @@ fn parse_reading(cell: Str) -> Reading? {
 fn parse_demand(cell: Str, can_regenerate: Bool) -> Watts? {
   watts = try (try cell.to_float()).floor().to_int()
   if watts < 0 and (can_regenerate or watts >= min_reading_w) { 0 } else { Watts.of(watts) }
+}
+
+fn expected_demand(can_regenerate: Bool) -> Text {
+  most = max_watts.with_commas()
+  if can_regenerate {
+    "a number, at most {most}"
+  } else {
+    "a number from {min_reading_w} to {most}"
+  }
 }

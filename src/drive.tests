@@ -168,10 +168,10 @@ test "a bad row is refused, with its line" {
     ("9,nan,20,1,1", "charge_percent has to be a number from 0 to 100"),
     ("9,50,,1,1", "temperature_c has to be a number from -273.15 to 1,000,000"),
     ("9,50,40.5,1,1", "a temperature of 40.500 C is outside the battery's tables"),
-    ("9,50,20,1,-101", "fan_w has to be a number from 0 to 1,000,000,000"),
-    ("9,50,20,1e10,1", "drive_w has to be a number from 0 to 1,000,000,000"),
-    ("9,50,20,nan,1", "drive_w has to be a number from 0 to 1,000,000,000"),
-    ("9,50,20,-inf,1", "drive_w has to be a number from 0 to 1,000,000,000"),
+    ("9,50,20,1,-101", "fan_w has to be a number from -100 to 1,000,000,000"),
+    ("9,50,20,1e10,1", "drive_w has to be a number, at most 1,000,000,000"),
+    ("9,50,20,nan,1", "drive_w has to be a number, at most 1,000,000,000"),
+    ("9,50,20,-inf,1", "drive_w has to be a number, at most 1,000,000,000"),
     ("9,50,20,1", "{csv.ErrorKind.wrong_cell_count.message()}"),
     ("9,50,20,1,1,1", "{csv.ErrorKind.wrong_cell_count.message()}"),
   )
