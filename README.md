@@ -72,8 +72,8 @@ demand as it can without taking from an essential load that asks, and its delay 
 
 If several essential loads are held, their delays all give way when any one's step up alone, or all of
 their steps together, would take from those loads. They then move up by rank alone. So a higher
-priority's small step can leave no room for the step that ended the hold, and then no other load may
-be cut after all.
+priority's small step can leave no room for the step that ended the hold, even if no other load is
+then cut after all.
 
 ## Managing the burst allowance
 Left alone, the allowance is spent flat out until it's gone. Two more fields of `burst` change that.
@@ -214,7 +214,8 @@ The step-up delay:
 - A normal or comfort load never moves up during its delay. Going off ends the delay.
 - An essential load moves up during its delay only in a slice where a normal load, or an essential
   one that asks for nothing, gets less than it would with power to spare. Or else, had no load moved
-  up, a held one would have had room for a step that didn't fit in the unused open power.
+  up, the essential loads that ask would have left room for a held one's step that didn't fit in the
+  unused open power.
 - When a delay gives way, each held essential load goes as far toward its demand as the essential loads
   that ask leave room for. None moves up on power that a held one of higher rank could have used.
 - A delay only keeps a load from moving up. Up to the step that it's on, and once the delay is over,
@@ -257,7 +258,8 @@ They're about calls that return, so they don't rule out a panic.
   each settlement on to the caller of `play`.
 - Writing the report and the grants. A script checks the built program's output for a ten-hour drive,
   including that the causes printed for each stretch add up, that the figures of `--burst` agree with
-  the grants, that the delays are kept, and that `--burst` changes no grant.
+  the grants, that the delays are kept, and that `--burst` changes no grant. Another sends the grants
+  and the report to one file.
 
 ## What's checked at run time
 A policy's own rules, such as that its axes rise, are checked when it's read or built, and the number

@@ -2,9 +2,9 @@
 // gives way in a slice where they would take what it leaves.
 import ./loads { are_steps, is_level, level_covering, level_within }
 import ./rounds {
-  are_raised_by_rank, are_runs_held, gains_at_most, goes_before, had_its_turn, is_comfort_sustained,
-  is_contested, is_reserve_kept, is_shared_in_order, leaves_only_unused, needed_grants, taken_w,
-  unraised_grants, had_to_give_way,
+  are_raised_by_rank, are_runs_held, gains_at_most, goes_before, had_its_turn, had_to_give_way,
+  is_comfort_sustained, is_contested, is_reserve_kept, is_shared_in_order, leaves_only_unused,
+  needed_grants, taken_w, unraised_grants,
 }
 import ./sharing {
   Request, Supply, could_rise, essential_grants, has_short_essential, is_ranking, share,
@@ -412,7 +412,7 @@ proof fn turns_follow_rank(asked: [Request], supply: Supply, delayed: [Watts], g
   }
 }
 
-// If no other load has lost any power, they still have what a held load couldn't do without.
+// If the delays gave way and no other load was cut, it was for a step that wouldn't fit alone.
 proof fn others_keep_power(
   asked: [Request],
   requests: [Request],
@@ -432,6 +432,7 @@ proof fn others_keep_power(
 
   claim had_to_give_way(asked, supply, grants)
 
+  // If it was for their steps together, another load would have been cut.
   if can_each_be_held(asked, supply, delayed) {
     others_give_up_power(asked, requests, supply, delayed, grants)
   }

@@ -65,7 +65,8 @@ fn run(options: Options) {
   io.with_stdout(add => add(report.describe(replay, options.burst)))
 }
 
-// Saves the grants if they were asked for. A drive that fails partway leaves that file as it was.
+// Saves the grants if they were asked for. A drive that fails partway leaves that file as it was,
+// unless standard output goes to it.
 fn play(rules: policy.Policy, recording: Str, options: Options) -> Replay {
   file = options.grants else return drive.play(rules, recording, options.slice_ms, _ => {})
 
