@@ -240,8 +240,14 @@ pub fn Arbiter.settle(edit self, slice: Slice) -> Settlement fails OutsideTables
     losses,
   }
 
-  // These take the rules one at a time, which is quicker, and shows which one a change has broken.
   spec turn = Turn { slice, settled: settlement }
+
+  // Without this step, the type's claim takes a long search.
+  prove every i, switch in @switches {
+    starting_w(@past + [turn], i) == if switch is :on(_, watts) { watts } else { 0 }
+  }
+
+  // These take the rules one at a time, which is quicker, and shows which one a change has broken.
   prove rules.stays_within_battery(@policy, @past, turn)
   prove rules.accounts_for_burst(@policy, @past, turn)
   prove rules.spreads_burst(@policy, @past, turn)
