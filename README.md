@@ -143,9 +143,11 @@ once, and other columns are ignored. A row holds until the next one's time, and 
 one slice. A row that's more than 24 hours (86,400,000 ms) after the row before is refused, and that
 gap isn't played. The first row needn't be at 0, so times may be by the calendar.
 
-A time is a whole number, and may end in a point and one or more zeros, as in `1000.0`. The driver's
-demand may be negative, as in braking, and then counts as none. For any other load, a reading from
--100 W to 0 is noise, and counts as no demand. A lower one is refused, since its sign may be reversed.
+Times are whole milliseconds from 0 up, and have to rise. One may end in a point and one or more
+zeros, as in `1000.0`. The driver's demand may be negative, as in braking, and then counts as none.
+But a reading that's too far below 0 for 64 bits (below about -9.2e18), such as -3.4e38, is refused,
+since it's more likely a missing value. For any other load, a reading from -100 W to 0 is noise, and
+counts as no demand. A lower one is refused, since its sign may be reversed.
 
 ## The library
 [powershare.stet](powershare.stet) lists what it offers. It reads and writes nothing itself. Add it
