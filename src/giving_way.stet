@@ -2,13 +2,12 @@
 // gives way in a slice where they would take what it leaves.
 import ./loads { are_steps, is_level, level_covering, level_within }
 import ./rounds {
-  are_raised_by_rank, are_runs_held, gains_at_most, goes_before, had_its_turn, had_to_give_way,
-  is_comfort_sustained, is_contested, is_reserve_kept, is_shared_in_order, leaves_only_unused,
-  needed_grants, taken_w, unraised_grants,
+  are_raised_by_rank, are_runs_held, could_rise, essential_grants, gains_at_most, goes_before,
+  had_its_turn, had_to_give_way, has_short_essential, is_comfort_sustained, is_contested,
+  is_ranking, is_reserve_kept, is_shared_in_order, leaves_only_unused, needed_grants, taken_w,
+  unraised_grants,
 }
-import ./sharing {
-  Request, Supply, could_rise, essential_grants, has_short_essential, is_ranking, share,
-}
+import ./sharing { Request, Supply, share }
 import ./units { Watts }
 
 // Returns each request's grant. If the delays give way, it raises what the held loads want.

@@ -1,7 +1,7 @@
 // States how one slice's power has to be shared, for claims to use. It calls none of the code that
 // does the sharing.
 import ./loads { Class, level_covering }
-import ./sharing { Request, Supply, could_rise, essential_grants, has_short_essential }
+import ./sharing { Request, Supply }
 import ./units { Watts }
 
 // Essential loads go first, and among them those that ask for power. Then it's the higher priority,
@@ -22,11 +22,31 @@ pub spec fn goes_before(requests: [Request], a: Int, b: Int) -> Bool {
   }
 }
 
+// Whether `order` has each request's position once, and is in order of rank.
+pub spec fn is_ranking(requests: [Request], order: [Size]) -> Bool {
+  is_permutation(order, range_list(0, requests.size))
+    and (every i in 0..requests.size { order.has(i) })
+    and (every i in order { i < requests.size })
+    and every later in 0..order.size {
+      every earlier in 0..later { goes_before(requests, order[earlier], order[later]) }
+    }
+}
+
 // Only an essential load that asks for power goes beyond the open power, and comfort loads don't
 // draw on a burst.
 pub spec fn ceiling_w(supply: Supply, request: Request) -> Int {
   if request.class == :essential and request.demand_w > 0 { return supply.available_w }
   if request.class == :comfort { min(supply.sustained_w, supply.open_w) } else { supply.open_w }
+}
+
+// Whether `spare_w` more would let a load run at a higher level, without going over `target_w`.
+pub spec fn could_rise(steps: [Watts], grant_w: Int, target_w: Int, spare_w: Int) -> Bool {
+  reach_w = min(target_w, grant_w + spare_w)
+  if steps.is_empty() {
+    grant_w < reach_w
+  } else {
+    any step in steps { grant_w < step <= reach_w }
+  }
 }
 
 // What the other loads have when load `i` has its turn, in a round that raises the grants from
@@ -49,6 +69,17 @@ pub spec fn had_its_turn(
   left_w = ceiling_w(supply, requests[i]) - taken_w(requests, before, after, i)
   (after[i] == before[i] or before[i] < after[i] <= min(target_w, left_w))
     and not could_rise(requests[i].steps_w, after[i], target_w, left_w - after[i])
+}
+
+pub spec fn has_short_essential(requests: [Request], grants: [Watts]) -> Bool {
+  any i in 0..requests.size {
+    requests[i].class == :essential and grants[i] < requests[i].demand_w
+  }
+}
+
+// The grants, with 0 for each load that isn't essential.
+pub spec fn essential_grants(classes: [Class], grants: [Watts]) -> [Int] {
+  range_list(0, classes.size).map(i => if classes[i] == :essential { grants[i] } else { 0 })
 }
 
 // The essential loads' grants, and as much of each other grant as a minimum run holds.

@@ -8,10 +8,10 @@ import ./history {
 import ./loads { Load, is_level, level_covering }
 import ./policy { Policy }
 import ./rounds {
-  are_raised_by_rank, are_runs_held, goes_before, is_comfort_sustained, is_contested,
-  is_shared_in_order, is_won_by_rank, leaves_only_unused, had_to_give_way,
+  are_raised_by_rank, are_runs_held, could_rise, goes_before, had_to_give_way, is_comfort_sustained,
+  is_contested, is_shared_in_order, is_won_by_rank, leaves_only_unused,
 }
-import ./sharing { Request, could_rise }
+import ./sharing { Request }
 import ./spending { is_put_down_by_rank }
 import ./units { Watts }
 

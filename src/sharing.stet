@@ -1,8 +1,9 @@
 // Divides the power of one time slice among the loads. It remembers nothing between slices.
 import ./loads { Class, is_level, level_within }
 import ./rounds {
-  are_runs_held, class_total_w, is_comfort_sustained, goes_before, had_its_turn, held_grants,
-  is_reserve_kept, is_shared_in_order, taken_w,
+  are_runs_held, class_total_w, could_rise, essential_grants, goes_before, had_its_turn,
+  has_short_essential, held_grants, is_comfort_sustained, is_ranking, is_reserve_kept,
+  is_shared_in_order, taken_w,
 }
 import ./units { Watts }
 
@@ -27,16 +28,6 @@ pub fn Supply.limit_w(self, request: Request) -> Watts {
   }
 }
 
-// Whether `order` has each request's position once, and is in order of rank.
-pub spec fn is_ranking(requests: [Request], order: [Size]) -> Bool {
-  is_permutation(order, range_list(0, requests.size))
-    and (every i in 0..requests.size { order.has(i) })
-    and (every i in order { i < requests.size })
-    and every later in 0..order.size {
-      every earlier in 0..later { goes_before(requests, order[earlier], order[later]) }
-    }
-}
-
 // Returns the requests' positions in the order that they're served. A tie goes to the earlier one.
 pub fn ranking(requests: [Request]) -> List<Size> {
   claim is_ranking(requests, result)
@@ -51,27 +42,6 @@ fn outranks(a: Request, b: Request) -> Bool { (a.tier(), a.priority) > (b.tier()
 // A higher tier goes first, whatever the priorities.
 fn Request.tier(self) -> Int {
   if @class != :essential { 0 } else if @demand_w == 0 { 1 } else { 2 }
-}
-
-pub spec fn has_short_essential(requests: [Request], grants: [Watts]) -> Bool {
-  any i in 0..requests.size {
-    requests[i].class == :essential and grants[i] < requests[i].demand_w
-  }
-}
-
-// The grants, with 0 for each load that isn't essential.
-pub spec fn essential_grants(classes: [Class], grants: [Watts]) -> [Int] {
-  range_list(0, classes.size).map(i => if classes[i] == :essential { grants[i] } else { 0 })
-}
-
-// Whether `spare_w` more would let a load run at a higher level, without going over `target_w`.
-pub spec fn could_rise(steps: [Watts], grant_w: Int, target_w: Int, spare_w: Int) -> Bool {
-  reach_w = min(target_w, grant_w + spare_w)
-  if steps.is_empty() {
-    grant_w < reach_w
-  } else {
-    any step in steps { grant_w < step <= reach_w }
-  }
 }
 
 // Returns each request's grant.
@@ -173,15 +143,10 @@ fn serve(
   supply: Supply,
   round: Round,
 ) {
-  proved require supply.open_w <= supply.available_w
+  proved require is_ranking(requests, order) and supply.open_w <= supply.available_w
   proved require grants.size == requests.size and grants.sum() <= supply.available_w
   proved require is_reserve_kept(requests, supply, grants)
   proved require round != :essentials or every grant_w in grants { grant_w == 0 }
-  proved require every i in 0..requests.size { order.has(i) }
-  proved require every i in order { i < requests.size }
-  proved require every later in 0..order.size {
-    every earlier in 0..later { goes_before(requests, order[earlier], order[later]) }
-  }
 
   claim grants.size == requests.size and (old grants).sum() <= grants.sum() <= supply.available_w
   claim every i, request in requests { is_raised(request, round, (old grants)[i], grants[i]) }
