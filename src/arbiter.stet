@@ -189,7 +189,7 @@ pub fn Arbiter.settle(edit self, slice: Slice) -> Settlement fails OutsideTables
     if history.is_resting(@past, i, load, @now_ms) { grants_w[i] == 0 }
   }
 
-  prove requests.map(each => each.class) == @policy.loads.map(load => load.class)
+  proof rounds.order_wastes_nothing(requests, supply, grants_w)
 
   contest = Contest {
     loads: @policy.loads,

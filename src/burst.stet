@@ -73,8 +73,6 @@ pub fn Allowance.record(edit self, drawn_w: Watts, limits: Limits, duration_ms: 
 
   claim @burst == old @burst
   claim if spare_mj <= 0 { @left_mj == before_mj + spare_mj }
-  claim if spare_mj >= 0 { before_mj <= @left_mj <= before_mj + spare_mj }
-  claim @left_mj - before_mj <= @burst.refill_w * duration_ms
   claim if spare_mj >= 0 { @burst.refills(before_mj, @left_mj, spare_mj, duration_ms) }
 
   gain_w = min(limits.sustained_w - drawn_w, @burst.refill_w)

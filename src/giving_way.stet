@@ -2,10 +2,9 @@
 // gives way in a slice where they would take what it leaves.
 import ./loads { are_steps, is_level, level_covering, level_within }
 import ./rounds {
-  are_raised_by_rank, are_runs_held, could_rise, essential_grants, gains_at_most, goes_before,
-  had_its_turn, had_to_give_way, has_short_essential, is_comfort_sustained, is_contested,
-  is_ranking, is_reserve_kept, is_shared_in_order, leaves_only_unused, needed_grants, taken_w,
-  unraised_grants,
+  are_raised_by_rank, essential_grants, gains_at_most, goes_before, had_to_give_way, is_contested,
+  is_ranking, is_reserve_kept, is_shared_in_order, is_well_shared, leaves_only_unused,
+  needed_grants, taken_w, unraised_grants,
 }
 import ./sharing { Request, Supply, share }
 import ./units { Watts }
@@ -26,11 +25,9 @@ pub fn share_with_delays(
 
   spec asked = old requests
 
-  claim result.size == asked.size and result.sum() <= supply.available_w
+  claim is_well_shared(requests, supply, result)
   claim are_raised_to(requests, asked, result)
-  claim every i, request in asked {
-    is_level(request.steps_w, result[i]) and may_reach(request, result[i])
-  }
+  claim every i, request in asked { may_reach(request, result[i]) }
 
   // The delays give way only when power is scarce, and no other load gets what a held one leaves.
   claim every i, request in asked {
@@ -46,22 +43,6 @@ pub fn share_with_delays(
   }
 
   claim are_raised_by_rank(asked, supply, result)
-
-  // The rest is as `share` claims it, of the requests as they're left.
-  claim if has_short_essential(requests, result) {
-    every i, request in requests { request.class != :comfort or result[i] == 0 }
-  }
-
-  claim every i, request in requests {
-    spare_w = supply.limit_w(request) - result.sum()
-    request.class == :comfort
-      or not could_rise(request.steps_w, result[i], request.wanted_w, spare_w)
-  }
-
-  claim is_shared_in_order(requests, supply, result)
-  claim are_runs_held(requests, supply, result)
-  claim is_comfort_sustained(requests, supply, result)
-  claim is_reserve_kept(requests, supply, result)
 
   delayed = share(requests, order, supply)
   proof rounds.asking_essentials_go_first(requests, supply, delayed)
@@ -306,14 +287,8 @@ proof fn step_is_granted(
   claim grants[at] == needed[at]
 
   // Those ahead of it take no less than they did, and still leave room for its level.
-  before_w =
-    taken_w(asked, asked.map(_ => 0), essential_grants(asked.map(each => each.class), delayed), at)
-  after_w = taken_w(
-    requests,
-    requests.map(_ => 0),
-    essential_grants(requests.map(each => each.class), grants),
-    at,
-  )
+  before_w = taken_w(asked, asked.map(_ => 0), essential_grants(asked, delayed), at)
+  after_w = taken_w(requests, requests.map(_ => 0), essential_grants(requests, grants), at)
   prove before_w <= after_w
   prove after_w <= needed.with_item_at(at, 0).sum()
 }

@@ -1,8 +1,22 @@
 // States how one slice's power has to be shared, for claims to use. It calls none of the code that
 // does the sharing.
-import ./loads { Class, level_covering }
+import ./loads { Class, is_level, level_covering }
 import ./sharing { Request, Supply }
 import ./units { Watts }
+
+// All that sharing promises. The levels and the order of turns leave just one answer for each
+// grant. The lines after those rule out harms, and would catch a mistake in that order.
+pub spec fn is_well_shared(requests: [Request], supply: Supply, grants: [Watts]) -> Bool {
+  grants.size == requests.size
+    and (every i, request in requests {
+      grants[i] <= request.wanted_w and is_level(request.steps_w, grants[i])
+    })
+    and is_shared_in_order(requests, supply, grants)
+    and grants.sum() <= supply.available_w
+    and is_reserve_kept(requests, supply, grants)
+    and is_comfort_sustained(requests, supply, grants)
+    and are_runs_held(requests, supply, grants)
+}
 
 // Essential loads go first, and among them those that ask for power. Then it's the higher priority,
 // and then the load that's listed first.
@@ -78,8 +92,8 @@ pub spec fn has_short_essential(requests: [Request], grants: [Watts]) -> Bool {
 }
 
 // The grants, with 0 for each load that isn't essential.
-pub spec fn essential_grants(classes: [Class], grants: [Watts]) -> [Int] {
-  range_list(0, classes.size).map(i => if classes[i] == :essential { grants[i] } else { 0 })
+pub spec fn essential_grants(requests: [Request], grants: [Watts]) -> [Int] {
+  range_list(0, requests.size).map(i => if requests[i].class == :essential { grants[i] } else { 0 })
 }
 
 // The essential loads' grants, and as much of each other grant as a minimum run holds.
@@ -93,7 +107,7 @@ pub spec fn held_grants(requests: [Request], grants: [Watts]) -> [Int] {
 // what the others' minimum runs hold, and then the rest of what they want.
 pub spec fn is_shared_in_order(requests: [Request], supply: Supply, grants: [Watts]) -> Bool {
   nothing = requests.map(_ => 0)
-  essential = essential_grants(requests.map(request => request.class), grants)
+  essential = essential_grants(requests, grants)
   held = held_grants(requests, grants)
   every i, request in requests {
     if request.class == :essential {
@@ -245,6 +259,24 @@ pub proof fn raise_keeps_comfort_sustained(
     <= raised.sum()
 }
 
+// The order of turns leaves no load wanting power that it could use and that lies idle, or for an
+// essential load, that went to the other classes.
+pub proof fn order_wastes_nothing(requests: [Request], supply: Supply, grants: [Watts]) {
+  require requests.size == grants.size and is_shared_in_order(requests, supply, grants)
+
+  claim every i, request in requests {
+    spare_w = ceiling_w(supply, request) - grants.sum()
+    (request.class == :comfort and has_short_essential(requests, grants))
+      or not could_rise(request.steps_w, grants[i], request.wanted_w, spare_w)
+  }
+
+  claim every i, request in requests {
+    spare_w = ceiling_w(supply, request) - essential_grants(requests, grants).sum()
+    request.class != :essential
+      or not could_rise(request.steps_w, grants[i], request.wanted_w, spare_w)
+  }
+}
+
 // Once a load that can use any level is left short, those behind it get only what minimum runs
 // hold.
 pub proof fn short_load_leaves_nothing(
@@ -265,7 +297,7 @@ pub proof fn short_load_leaves_nothing(
   }
 
   if requests[short].class == :essential {
-    essential = essential_grants(requests.map(request => request.class), grants)
+    essential = essential_grants(requests, grants)
     nothing = requests.map(_ => 0)
     prove taken_w(requests, nothing, essential, short) == taken_w(requests, nothing, grants, short)
     gains_behind_were_left(requests, nothing, grants, short)
@@ -303,7 +335,7 @@ pub proof fn more_than_held_takes_rank(requests: [Request], supply: Supply, gran
         or not could_rise(ahead.steps_w, grants[j], ahead.wanted_w, spare_w)
     }
   } by {
-    essential = essential_grants(requests.map(each => each.class), grants)
+    essential = essential_grants(requests, grants)
     nothing = requests.map(_ => 0)
     prove if ahead.class == :essential {
       taken_w(requests, nothing, essential, j) == taken_w(requests, nothing, grants, j)

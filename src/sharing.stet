@@ -1,9 +1,8 @@
 // Divides the power of one time slice among the loads. It remembers nothing between slices.
 import ./loads { Class, is_level, level_within }
 import ./rounds {
-  are_runs_held, class_total_w, could_rise, essential_grants, goes_before, had_its_turn,
-  has_short_essential, held_grants, is_comfort_sustained, is_ranking, is_reserve_kept,
-  is_shared_in_order, taken_w,
+  class_total_w, essential_grants, had_its_turn, held_grants, is_comfort_sustained, is_ranking,
+  is_reserve_kept, is_well_shared, taken_w,
 }
 import ./units { Watts }
 
@@ -51,38 +50,7 @@ pub fn share(requests: [Request], order: [Size], supply: Supply) -> List<Watts> 
     request.kept_w <= request.wanted_w and is_level(request.steps_w, request.kept_w)
   }
 
-  spec classes = requests.map(request => request.class)
-
-  claim result.size == requests.size
-  claim result.sum() <= supply.available_w
-  claim every i, request in requests {
-    result[i] <= request.wanted_w and is_level(request.steps_w, result[i])
-  }
-
-  claim if has_short_essential(requests, result) {
-    every i, request in requests {
-      if request.class == :comfort { result[i] == 0 }
-    }
-  }
-
-  // No essential load would be better off with all that the other classes were given.
-  claim every i, request in requests {
-    spare_w = supply.limit_w(request) - essential_grants(classes, result).sum()
-    request.class != :essential
-      or not could_rise(request.steps_w, result[i], request.wanted_w, spare_w)
-  }
-
-  // No load is left wanting while power that it could use lies idle.
-  claim every i, request in requests {
-    spare_w = supply.limit_w(request) - result.sum()
-    (request.class == :comfort and has_short_essential(requests, result))
-      or not could_rise(request.steps_w, result[i], request.wanted_w, spare_w)
-  }
-
-  claim is_shared_in_order(requests, supply, result)
-  claim are_runs_held(requests, supply, result)
-  claim is_comfort_sustained(requests, supply, result)
-  claim is_reserve_kept(requests, supply, result)
+  claim is_well_shared(requests, supply, result)
 
   var grants = List<Watts>.filled(requests.size, 0)
   serve(edit grants, requests, order, supply, :essentials)
@@ -106,7 +74,7 @@ pub fn share(requests: [Request], order: [Size], supply: Supply) -> List<Watts> 
   }
 
   prove held_grants(requests, grants) == second_round
-  prove essential_grants(classes, grants) == first_round
+  prove essential_grants(requests, grants) == first_round
   grants
 }
 
@@ -151,11 +119,6 @@ fn serve(
   claim grants.size == requests.size and (old grants).sum() <= grants.sum() <= supply.available_w
   claim every i, request in requests { is_raised(request, round, (old grants)[i], grants[i]) }
   claim every i, request in requests {
-    spare_w = supply.limit_w(request) - grants.sum()
-    not could_rise(request.steps_w, grants[i], round.target_w(request), spare_w)
-  }
-
-  claim every i, request in requests {
     had_its_turn(requests, supply, old grants, grants, i, round.target_w(request))
   }
 
@@ -168,12 +131,6 @@ fn serve(
   var used_w = grants.sum(watts => Int(watts))
   for done, at in order {
     invariant grants.size == requests.size and used_w == grants.sum()
-    invariant every i in order[..done] {
-      spare_w = supply.limit_w(requests[i]) - used_w
-      i < requests.size
-        and not could_rise(requests[i].steps_w, grants[i], round.target_w(requests[i]), spare_w)
-    }
-
     invariant every i in order[done..] { grants[i] == (old grants)[i] }
     invariant every i in order[..done] {
       had_its_turn(requests, supply, old grants, grants, i, round.target_w(requests[i]))
