@@ -1,5 +1,7 @@
 // The rules that every slice is proved to keep. Each is stated by what a caller can see: the
 // policy, the slices so far, and the settlements that were returned for them.
+part lemmas/rules
+
 import ./causes { Reason, lost_w }
 import ./history {
   Turn, burst_left_mj, held_w, is_delayed, is_in_minimum_run, is_resting, is_switched_off,
@@ -120,16 +122,6 @@ pub spec fn keeps_rests(policy: Policy, past: [Turn]) -> Bool {
   }
 }
 
-// That still holds after a slice in which no resting load gets power.
-pub proof fn resting_keeps_rests(policy: Policy, past: [Turn], turn: Turn) {
-  require keeps_rests(policy, past)
-  require every i, load in policy.loads {
-    if is_resting(past, i, load, turn.settled.start_ms) { turn.grant_w(i) == 0 }
-  }
-
-  claim keeps_rests(policy, past + [turn])
-}
-
 // A load with steps is on one of them, or off.
 pub spec fn keeps_to_levels(policy: Policy, turn: Turn) -> Bool {
   every i, load in policy.loads { is_level(load.steps_w, turn.grant_w(i)) }
@@ -145,16 +137,6 @@ pub spec fn gives_no_excess(policy: Policy, past: [Turn], turn: Turn) -> Bool {
         and every step in load.steps_w { step < turn.demand_w(i) or step >= turn.grant_w(i) }
     }
   }
-}
-
-// A grant that's within a minimum run's level, or the one that covers the demand, is no excess.
-pub proof fn covering_is_no_excess(policy: Policy, past: [Turn], turn: Turn) {
-  require every i, load in policy.loads {
-    demand_w = turn.demand_w(i)
-    turn.grant_w(i) <= max(held_w(past, i, load, demand_w), level_covering(load.steps_w, demand_w))
-  }
-
-  claim gives_no_excess(policy, past, turn)
 }
 
 // Unless it's resting, an essential load couldn't get closer to its demand even with all that the
@@ -216,24 +198,6 @@ pub spec fn gives_way_by_rank(policy: Policy, past: [Turn], turn: Turn) -> Bool 
 // answer for each grant, apart from how far an essential load's delay gives way.
 pub spec fn follows_priority(policy: Policy, past: [Turn], turn: Turn) -> Bool {
   is_shared_in_order(due_requests(policy, past, turn), turn.supply(), turn.settled.grants_w)
-}
-
-// The order of turns is what protects the essential loads.
-pub proof fn order_protects_essentials(policy: Policy, past: [Turn], turn: Turn) {
-  require turn.settled.grants_w.size == policy.loads.size and follows_priority(policy, past, turn)
-
-  claim protects_essentials(policy, past, turn)
-
-  requests = due_requests(policy, past, turn)
-  grants = turn.settled.grants_w
-  rounds.asking_essentials_go_first(requests, turn.supply(), grants)
-  sum_same(
-    range_list(0, requests.size),
-    i => if requests[i].class == :essential and requests[i].demand_w > 0 { grants[i] } else { 0 },
-    i => {
-      if policy.loads[i].class == :essential and turn.demand_w(i) > 0 { turn.grant_w(i) } else { 0 }
-    },
-  )
 }
 
 // No priority or urgency cuts a minimum run short for a load that's neither essential nor in its
