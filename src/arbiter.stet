@@ -7,9 +7,10 @@ import ./giving_way { share_with_delays }
 import ./history { Turn, burst_left_mj, is_delayed, is_switched_off, running_ms, starting_w }
 import ./loads { Load, is_level, level_covering }
 import ./policy { Policy }
+import ./requests { Request, Supply }
 import ./rounds
 import ./rules { always_keeps_rules, keeps_rests, keeps_rules }
-import ./sharing { Request, Supply, ranking, share }
+import ./sharing { ranking, share }
 import ./spending
 import ./switches { Switch }
 import ./units { Celsius, Percent, SliceMs, Watts }
@@ -152,7 +153,7 @@ pub fn Arbiter.settle(edit self, slice: Slice) -> Settlement fails OutsideTables
   })
 
   prove every i, load in @policy.loads {
-    requests[i] == rules.due_request(@past, i, load, slice.demands_w[i], @now_ms)
+    requests[i] == rules.held_request(@past, i, load, slice.demands_w[i], @now_ms)
   }
 
   prove every i, load in @policy.loads {
@@ -163,7 +164,7 @@ pub fn Arbiter.settle(edit self, slice: Slice) -> Settlement fails OutsideTables
 
   supply = Supply { sustained_w: limits.sustained_w, open_w, available_w }
   order = ranking(requests)
-  spec asked = requests
+  spec held_requests = requests
   grants_w = if @has_delays {
     share_with_delays(edit requests, order, supply)
   } else {
@@ -181,8 +182,7 @@ pub fn Arbiter.settle(edit self, slice: Slice) -> Settlement fails OutsideTables
   }
 
   prove every i, load in @policy.loads {
-    requests[i]
-      == rules.due_after_giving_way(@past, i, load, slice.demands_w[i], @now_ms, grants_w[i])
+    requests[i] == rules.due_request(@past, i, load, slice.demands_w[i], @now_ms, grants_w[i])
   }
 
   prove every i, load in @policy.loads {
@@ -251,7 +251,7 @@ pub fn Arbiter.settle(edit self, slice: Slice) -> Settlement fails OutsideTables
   prove rules.stays_within_battery(@policy, @past, turn)
   prove rules.accounts_for_burst(@policy, @past, turn)
   prove rules.spreads_burst(@policy, @past, turn)
-  prove rules.keeps_reserve(@policy, @past, turn) by {
+  prove rules.spares_reserve(@policy, @past, turn) by {
     prove if settlement.grants_w.sum() <= open_w {
       @allowance.left_mj >= min(burst_before_mj, @policy.burst.reserve_j * 1000)
     }
@@ -265,12 +265,12 @@ pub fn Arbiter.settle(edit self, slice: Slice) -> Settlement fails OutsideTables
   prove rules.follows_priority(@policy, @past, turn)
   proof rules.order_protects_essentials(@policy, @past, turn)
   prove rules.protects_delayed_essentials(@policy, @past, turn)
-  prove asked == rules.delayed_requests(@policy, @past, turn)
+  prove held_requests == rules.held_requests(@policy, @past, turn)
   prove rules.keeps_delays(@policy, @past, turn)
   prove rules.gives_way_by_rank(@policy, @past, turn)
-  prove rules.holds_minimum_runs(@policy, @past, turn)
+  prove rules.keeps_minimum_runs(@policy, @past, turn)
   prove rules.limits_minimum_runs(@policy, @past, turn) by {
-    rounds.more_than_held_takes_rank(requests, supply, settlement.grants_w)
+    rounds.more_than_kept_takes_rank(requests, supply, settlement.grants_w)
   }
 
   prove rules.keeps_comfort_off_burst(@policy, @past, turn)

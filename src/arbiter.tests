@@ -120,7 +120,7 @@ test "each run of a load with no steps has its own starting level" {
   var arbiter = Arbiter.new(car([Load { ..heater(), steps_w: [], min_run_ms: 2000 }]))
   for watts in [30, 5, 20] {
     expect arbiter.grants([100 - watts, 40]) == [100 - watts, watts]
-    for held_w in [watts, 0] { expect arbiter.grants([100, 40]) == [100 - held_w, held_w] }
+    for kept_w in [watts, 0] { expect arbiter.grants([100, 40]) == [100 - kept_w, kept_w] }
   }
 }
 

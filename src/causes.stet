@@ -1,7 +1,7 @@
 // Works out where the power went that the driver didn't get in one slice.
 import ./loads { Load }
+import ./requests { Request }
 import ./rounds { is_ranking }
-import ./sharing { Request }
 import ./units { Watts }
 
 pub type Cause =

@@ -3,12 +3,13 @@
 part lemmas/giving_way
 
 import ./loads { are_steps, is_level, level_covering, level_within }
+import ./requests { Request, Supply }
 import ./rounds {
   are_raised_by_rank, essential_grants, gains_at_most, goes_before, had_to_give_way, is_contested,
-  is_ranking, is_reserve_kept, is_shared_in_order, is_well_shared, leaves_only_unused,
+  is_ranking, is_reserve_spared, is_shared_in_order, is_well_shared, leaves_only_unused,
   needed_grants, taken_w, unraised_grants,
 }
-import ./sharing { Request, Supply, share }
+import ./sharing { share }
 import ./units { Watts }
 
 // Returns each request's grant. If the delays give way, it raises what the held loads want.
@@ -25,65 +26,70 @@ pub fn share_with_delays(
       and is_level(request.steps_w, request.wanted_w)
   }
 
-  spec asked = old requests
+  spec held_requests = old requests
 
   claim is_well_shared(requests, supply, result)
-  claim are_raised_to(requests, asked, result)
-  claim every i, request in asked { may_reach(request, result[i]) }
+  claim are_raised_to(requests, held_requests, result)
+  claim every i, request in held_requests { may_reach(request, result[i]) }
 
   // The delays give way only when power is scarce, and no other load gets what a held one leaves.
-  claim every i, request in asked {
+  claim every i, request in held_requests {
     result[i] <= request.wanted_w
       or is_contested(requests, result)
-      or had_to_give_way(asked, supply, result)
+      or had_to_give_way(held_requests, supply, result)
   }
 
-  claim every i, request in asked {
+  claim every i, request in held_requests {
     if request.class == :essential and (request.wanted_w > 0 or request.demand_w == 0) {
       leaves_only_unused(requests, supply, result, i)
     }
   }
 
-  claim are_raised_by_rank(asked, supply, result)
+  claim are_raised_by_rank(held_requests, supply, result)
 
-  delayed = share(requests, order, supply)
-  proof rounds.asking_essentials_go_first(requests, supply, delayed)
-  if not requests.any(is_held_essential) { return delayed }
-  needed = levels_after_giving_way(requests, order, supply, delayed) else return delayed
+  held_grants = share(requests, order, supply)
+  proof rounds.asking_essentials_go_first(requests, supply, held_grants)
+  if not requests.any(is_held_essential) { return held_grants }
+  raised_grants =
+    levels_after_giving_way(requests, order, supply, held_grants) else return held_grants
 
-  for i, edit request in requests { request.wanted_w = max(request.wanted_w, needed[i]) }
+  for i, edit request in requests { request.wanted_w = max(request.wanted_w, raised_grants[i]) }
   grants = share(requests, order, supply)
-  proof steps_are_granted(asked, requests, order, supply, delayed, needed, grants, order.size)
-  prove needed_grants(requests, grants) == needed
-  prove needed_grants(asked, grants) == needed
-  prove grants.sum() <= supply.open_w or grants == needed
-  proof only_steps_were_gained(asked, supply, delayed, grants)
-  proof turns_follow_rank(asked, supply, delayed, grants)
-  prove if not is_contested(requests, grants) { had_to_give_way(asked, supply, grants) } by {
-    others_keep_power(asked, requests, supply, delayed, grants)
+  proof steps_are_granted(
+    held_requests, requests, order, supply, held_grants, raised_grants, grants, order.size,
+  )
+  prove needed_grants(requests, grants) == raised_grants
+  prove needed_grants(held_requests, grants) == raised_grants
+  prove grants.sum() <= supply.open_w or grants == raised_grants
+  proof only_steps_were_gained(held_requests, supply, held_grants, grants)
+  proof turns_follow_rank(held_requests, supply, held_grants, grants)
+  prove if not is_contested(requests, grants) {
+    had_to_give_way(held_requests, supply, grants)
+  } by {
+    others_keep_power(held_requests, requests, supply, held_grants, grants)
   }
 
   grants
 }
 
 // Returns the levels of the essential loads that ask, with 0 for the rest, or none if the delays
-// hold. `delayed` has the grants with every load held to its delay.
+// hold. `held_grants` has the grants with every load held to its delay.
 fn levels_after_giving_way(
   requests: [Request],
   order: [Size],
   supply: Supply,
-  delayed: [Watts],
+  held_grants: [Watts],
 ) -> List<Watts>? {
-  proved require delayed.size == requests.size and delayed.sum() <= supply.available_w
-  proved require is_ranking(requests, order) and is_reserve_kept(requests, supply, delayed)
+  proved require held_grants.size == requests.size and held_grants.sum() <= supply.available_w
+  proved require is_ranking(requests, order) and is_reserve_spared(requests, supply, held_grants)
 
-  spec before = needed_grants(requests, delayed)
+  spec before = needed_grants(requests, held_grants)
 
-  claim if result is none { can_each_be_held(requests, supply, delayed) }
+  claim if result is none { can_each_be_held(requests, supply, held_grants) }
   claim if result is some(levels) {
     levels.size == requests.size
       and levels.sum() <= supply.available_w
-      and is_power_taken(requests, supply, delayed, levels.sum())
+      and is_power_taken(requests, supply, held_grants, levels.sum())
   }
 
   claim if result is some(levels) {
@@ -93,21 +99,22 @@ fn levels_after_giving_way(
     }
   }
 
-  var needed = List<Watts>.filled_by(requests.size, i => {
-    if is_asking_essential(requests[i]) { delayed[i] } else { 0 }
+  var raised_grants = List<Watts>.filled_by(requests.size, i => {
+    if is_asking_essential(requests[i]) { held_grants[i] } else { 0 }
   })
 
-  prove needed == before
-  needed_w = total_w(needed)
-  if needed_w == total_w(delayed) { return none }
+  prove raised_grants == before
+  needed_w = total_w(raised_grants)
+  if needed_w == total_w(held_grants) { return none }
 
   // The delays hold if the unused power covers each load's step up alone, and all of them together.
-  unused_w = supply.open_w - total_w(delayed)
-  does_each_fit = does_each_step_fit(requests, needed, supply.available_w - needed_w, unused_w)
-  prove does_each_fit == can_each_be_held(requests, supply, delayed)
-  step_up(edit needed, requests, order, supply.available_w)
-  if does_each_fit and total_w(needed) - needed_w <= unused_w { return none }
-  needed
+  unused_w = supply.open_w - total_w(held_grants)
+  does_each_fit =
+    does_each_step_fit(requests, raised_grants, supply.available_w - needed_w, unused_w)
+  prove does_each_fit == can_each_be_held(requests, supply, held_grants)
+  step_up(edit raised_grants, requests, order, supply.available_w)
+  if does_each_fit and total_w(raised_grants) - needed_w <= unused_w { return none }
+  raised_grants
 }
 
 // Whether no held essential load would gain more than `unused_w`, if it alone had `spare_w` more.
@@ -173,8 +180,8 @@ fn is_held_essential(request: Request) -> Bool {
 fn total_w(grants: [Watts]) -> Int { grants.sum(watts => Int(watts)) }
 
 // Whether the requests are those that were asked, but each wants at least its level.
-spec fn are_raised_to(requests: [Request], asked: [Request], levels: [Watts]) -> Bool {
-  requests.size == asked.size == levels.size and every i, request in asked {
+spec fn are_raised_to(requests: [Request], held_requests: [Request], levels: [Watts]) -> Bool {
+  requests.size == held_requests.size == levels.size and every i, request in held_requests {
     requests[i] == Request { ..request, wanted_w: max(request.wanted_w, levels[i]) }
   }
 }
@@ -195,9 +202,9 @@ spec fn is_stepped_up(request: Request, before_w: Int, after_w: Int) -> Bool {
 }
 
 // Whether no held essential load, taken alone, leaves power that the others were given.
-spec fn can_each_be_held(requests: [Request], supply: Supply, delayed: [Watts]) -> Bool {
+spec fn can_each_be_held(requests: [Request], supply: Supply, held_grants: [Watts]) -> Bool {
   every i, request in requests {
-    not is_held_essential(request) or leaves_only_unused(requests, supply, delayed, i)
+    not is_held_essential(request) or leaves_only_unused(requests, supply, held_grants, i)
   }
 }
 
@@ -206,13 +213,13 @@ spec fn can_each_be_held(requests: [Request], supply: Supply, delayed: [Watts]) 
 spec fn is_power_taken(
   requests: [Request],
   supply: Supply,
-  delayed: [Watts],
+  held_grants: [Watts],
   raised_w: Int,
 ) -> Bool {
-  needed_w = needed_grants(requests, delayed).sum()
-  needed_w < delayed.sum()
-    and (raised_w - needed_w > supply.open_w - delayed.sum()
-      or not can_each_be_held(requests, supply, delayed))
+  needed_w = needed_grants(requests, held_grants).sum()
+  needed_w < held_grants.sum()
+    and (raised_w - needed_w > supply.open_w - held_grants.sum()
+      or not can_each_be_held(requests, supply, held_grants))
 }
 
 // Whether load `i`, if it's held, rose as far as the power left at its turn allowed.

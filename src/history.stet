@@ -3,7 +3,7 @@
 import ./arbiter { Settlement, Slice }
 import ./burst { Burst }
 import ./loads { Load, level_covering }
-import ./sharing { Supply }
+import ./requests { Supply }
 import ./units { Watts }
 
 // A slice, and how it was settled.
@@ -69,9 +69,9 @@ pub spec fn is_in_minimum_run(past: [Turn], i: Int, load: Load) -> Bool {
   0 < running_ms(past, i) < load.min_run_ms
 }
 
-// The level that load `i`'s minimum run holds: its lowest step, or with no steps the lesser of its
+// The level that load `i`'s minimum run keeps: its lowest step, or with no steps the lesser of its
 // demand and what it started with.
-pub spec fn held_w(past: [Turn], i: Int, load: Load, demand_w: Watts) -> Watts {
+pub spec fn kept_w(past: [Turn], i: Int, load: Load, demand_w: Watts) -> Watts {
   if not is_in_minimum_run(past, i, load) { return 0 }
   if load.steps_w.is_empty() { min(demand_w, starting_w(past, i)) } else { load.steps_w[0] }
 }

@@ -82,7 +82,7 @@ fn ranked(loads: [Load], history: [List<Event>], slice: Slice) -> List<Int> {
     + by_priority.filter(i => loads[i].class != :essential)
 }
 
-fn held_level(load: Load, events: [Event], demand_w: Int) -> Int {
+fn kept_level(load: Load, events: [Event], demand_w: Int) -> Int {
   on_ms = streak_ms(events, event => event.grant_w > 0)
   if on_ms == 0 or on_ms >= load.min_run_ms { return 0 }
   if not load.steps_w.is_empty() { return load.steps_w[0] }
@@ -166,8 +166,8 @@ fn grants_up_to(
         order.any(j => loads[j].class == :essential and given[j] < slice.demands_w[j])
       if load.class == :comfort and is_essential_short { continue }
 
-      held_w = held_level(load, history[i], slice.demands_w[i])
-      most_w = if round == 1 { held_w } else { max(held_w, full_level(load, slice.demands_w[i])) }
+      kept_w = kept_level(load, history[i], slice.demands_w[i])
+      most_w = if round == 1 { kept_w } else { max(kept_w, full_level(load, slice.demands_w[i])) }
       var limit_w = open_w
       if load.class == :comfort { limit_w = sustained_w }
       if load.class == :essential and slice.demands_w[i] > 0 { limit_w = available_w }

@@ -3,7 +3,7 @@
 part lemmas/rounds
 
 import ./loads { Class, is_level, level_covering }
-import ./sharing { Request, Supply }
+import ./requests { Request, Supply }
 import ./units { Watts }
 
 // All that sharing promises. The levels and the order of turns leave just one answer for each
@@ -15,9 +15,9 @@ pub spec fn is_well_shared(requests: [Request], supply: Supply, grants: [Watts])
     })
     and is_shared_in_order(requests, supply, grants)
     and grants.sum() <= supply.available_w
-    and is_reserve_kept(requests, supply, grants)
+    and is_reserve_spared(requests, supply, grants)
     and is_comfort_sustained(requests, supply, grants)
-    and are_runs_held(requests, supply, grants)
+    and are_runs_kept(requests, supply, grants)
 }
 
 // Essential loads go first, and among them those that ask for power. Then it's the higher priority,
@@ -98,27 +98,27 @@ pub spec fn essential_grants(requests: [Request], grants: [Watts]) -> [Int] {
   range_list(0, requests.size).map(i => if requests[i].class == :essential { grants[i] } else { 0 })
 }
 
-// The essential loads' grants, and as much of each other grant as a minimum run holds.
-pub spec fn held_grants(requests: [Request], grants: [Watts]) -> [Int] {
+// The essential loads' grants, and as much of each other grant as a minimum run keeps.
+pub spec fn kept_grants(requests: [Request], grants: [Watts]) -> [Int] {
   range_list(0, requests.size).map(i => {
     if requests[i].class == :essential { grants[i] } else { min(grants[i], requests[i].kept_w) }
   })
 }
 
 // Whether the grants are those of three rounds, each in order of rank: the essential loads, then
-// what the others' minimum runs hold, and then the rest of what they want.
+// what the others' minimum runs keep, and then the rest of what they want.
 pub spec fn is_shared_in_order(requests: [Request], supply: Supply, grants: [Watts]) -> Bool {
   nothing = requests.map(_ => 0)
   essential = essential_grants(requests, grants)
-  held = held_grants(requests, grants)
+  kept = kept_grants(requests, grants)
   every i, request in requests {
     if request.class == :essential {
       had_its_turn(requests, supply, nothing, essential, i, request.wanted_w)
     } else if request.class == :comfort and has_short_essential(requests, grants) {
       grants[i] == 0
     } else {
-      had_its_turn(requests, supply, essential, held, i, request.kept_w)
-        and had_its_turn(requests, supply, held, grants, i, request.wanted_w)
+      had_its_turn(requests, supply, essential, kept, i, request.kept_w)
+        and had_its_turn(requests, supply, kept, grants, i, request.wanted_w)
     }
   }
 }
@@ -135,17 +135,17 @@ pub spec fn is_comfort_sustained(requests: [Request], supply: Supply, grants: [W
 }
 
 // Whether the grants are within the open power, or else all go to essential loads that ask.
-pub spec fn is_reserve_kept(requests: [Request], supply: Supply, grants: [Watts]) -> Bool {
+pub spec fn is_reserve_spared(requests: [Request], supply: Supply, grants: [Watts]) -> Bool {
   grants.sum() <= supply.open_w or every i, request in requests {
     grants[i] == 0 or (request.class == :essential and request.demand_w > 0)
   }
 }
 
-// Whether each load has what its minimum run holds, unless the essential loads and the other
+// Whether each load has what its minimum run keeps, unless the essential loads and the other
 // minimum runs leave too little, or it's a comfort load and an essential load is short.
-pub spec fn are_runs_held(requests: [Request], supply: Supply, grants: [Watts]) -> Bool {
+pub spec fn are_runs_kept(requests: [Request], supply: Supply, grants: [Watts]) -> Bool {
   every i, request in requests {
-    spare_w = ceiling_w(supply, request) - held_grants(requests, grants).sum()
+    spare_w = ceiling_w(supply, request) - kept_grants(requests, grants).sum()
     grants[i] >= request.kept_w
       or grants[i] + spare_w < request.kept_w
       or (request.class == :comfort and has_short_essential(requests, grants))
@@ -200,36 +200,37 @@ pub spec fn leaves_only_unused(
 }
 
 // The grants, less what each load gained by its delay giving way.
-pub spec fn unraised_grants(asked: [Request], grants: [Watts]) -> [Watts] {
-  require grants.size == asked.size
+pub spec fn unraised_grants(held_requests: [Request], grants: [Watts]) -> [Watts] {
+  require grants.size == held_requests.size
 
-  claim result.size == asked.size
-  claim every i, request in asked { result[i] == min(grants[i], request.wanted_w) }
+  claim result.size == held_requests.size
+  claim every i, request in held_requests { result[i] == min(grants[i], request.wanted_w) }
 
-  range_list(0, asked.size).map(i => {
-    if grants[i] > asked[i].wanted_w { asked[i].wanted_w } else { grants[i] }
+  range_list(0, held_requests.size).map(i => {
+    if grants[i] > held_requests[i].wanted_w { held_requests[i].wanted_w } else { grants[i] }
   })
 }
 
 // Whether, if any delay gave way, each essential load that asks and isn't resting is as near its
 // demand as the others leave room for, even with all that those behind it gained by moving up.
-pub spec fn are_raised_by_rank(asked: [Request], supply: Supply, grants: [Watts]) -> Bool {
-  gave_way = any i, request in asked { grants[i] > request.wanted_w }
-  before = needed_grants(asked, unraised_grants(asked, grants))
-  every i, request in asked {
+pub spec fn are_raised_by_rank(held_requests: [Request], supply: Supply, grants: [Watts]) -> Bool {
+  gave_way = any i, request in held_requests { grants[i] > request.wanted_w }
+  before = needed_grants(held_requests, unraised_grants(held_requests, grants))
+  every i, request in held_requests {
     if gave_way and request.class == :essential and request.demand_w > 0 and request.wanted_w > 0 {
-      left_w = supply.available_w - taken_w(asked, before, needed_grants(asked, grants), i)
+      left_w =
+        supply.available_w - taken_w(held_requests, before, needed_grants(held_requests, grants), i)
       gains_at_most(request, grants[i], left_w - grants[i], 0)
     }
   }
 }
 
 // Whether, had no load moved up, the others would have been given what a held essential load left.
-pub spec fn had_to_give_way(asked: [Request], supply: Supply, grants: [Watts]) -> Bool {
-  any i, request in asked {
+pub spec fn had_to_give_way(held_requests: [Request], supply: Supply, grants: [Watts]) -> Bool {
+  any i, request in held_requests {
     request.class == :essential
       and 0 < request.wanted_w < request.demand_w
-      and not leaves_only_unused(asked, supply, unraised_grants(asked, grants), i)
+      and not leaves_only_unused(held_requests, supply, unraised_grants(held_requests, grants), i)
   }
 }
 

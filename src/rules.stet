@@ -4,16 +4,16 @@ part lemmas/rules
 
 import ./causes { Reason, lost_w }
 import ./history {
-  Turn, burst_left_mj, held_w, is_delayed, is_in_minimum_run, is_resting, is_switched_off,
-  last_grant_w, priority_now, starting_w,
+  Turn, burst_left_mj, is_delayed, is_in_minimum_run, is_resting, is_switched_off, last_grant_w,
+  priority_now, starting_w,
 }
 import ./loads { Load, is_level, level_covering }
 import ./policy { Policy }
+import ./requests { Request }
 import ./rounds {
-  are_raised_by_rank, are_runs_held, could_rise, goes_before, had_to_give_way, is_comfort_sustained,
+  are_raised_by_rank, are_runs_kept, could_rise, goes_before, had_to_give_way, is_comfort_sustained,
   is_contested, is_shared_in_order, is_won_by_rank, leaves_only_unused,
 }
-import ./sharing { Request }
 import ./spending { is_put_down_by_rank }
 import ./units { Watts }
 
@@ -30,7 +30,7 @@ pub spec fn keeps_rules(policy: Policy, past: [Turn], turn: Turn) -> Bool {
     and stays_within_battery(policy, past, turn)
     and accounts_for_burst(policy, past, turn)
     and spreads_burst(policy, past, turn)
-    and keeps_reserve(policy, past, turn)
+    and spares_reserve(policy, past, turn)
     and cuts_comfort(policy, turn)
     and keeps_to_levels(policy, turn)
     and gives_no_excess(policy, past, turn)
@@ -39,7 +39,7 @@ pub spec fn keeps_rules(policy: Policy, past: [Turn], turn: Turn) -> Bool {
     and keeps_delays(policy, past, turn)
     and gives_way_by_rank(policy, past, turn)
     and follows_priority(policy, past, turn)
-    and holds_minimum_runs(policy, past, turn)
+    and keeps_minimum_runs(policy, past, turn)
     and limits_minimum_runs(policy, past, turn)
     and keeps_comfort_off_burst(policy, past, turn)
     and serves_driver(policy, turn)
@@ -88,12 +88,12 @@ pub spec fn spreads_burst(policy: Policy, past: [Turn], turn: Turn) -> Bool {
 
 // If a slice's grants exceed the open power, or spend any of the reserve, then they all go to
 // essential loads that ask for power.
-pub spec fn keeps_reserve(policy: Policy, past: [Turn], turn: Turn) -> Bool {
+pub spec fn spares_reserve(policy: Policy, past: [Turn], turn: Turn) -> Bool {
   settled = turn.settled
-  kept_mj = min(burst_left_mj(past, policy.burst), policy.burst.reserve_j * 1000)
+  reserve_mj = min(burst_left_mj(past, policy.burst), policy.burst.reserve_j * 1000)
   every i, load in policy.loads {
     if turn.grant_w(i) > 0 and (load.class != :essential or turn.demand_w(i) == 0) {
-      settled.grants_w.sum() <= settled.open_w and settled.burst_left_mj >= kept_mj
+      settled.grants_w.sum() <= settled.open_w and settled.burst_left_mj >= reserve_mj
     }
   }
 }
@@ -179,7 +179,7 @@ pub spec fn protects_delayed_essentials(policy: Policy, past: [Turn], turn: Turn
 pub spec fn keeps_delays(policy: Policy, past: [Turn], turn: Turn) -> Bool {
   grants = turn.settled.grants_w
   is_scarce = is_contested(due_requests(policy, past, turn), grants)
-    or had_to_give_way(delayed_requests(policy, past, turn), turn.supply(), grants)
+    or had_to_give_way(held_requests(policy, past, turn), turn.supply(), grants)
   every i, load in policy.loads {
     if is_delayed(past, i, load) and turn.grant_w(i) > last_grant_w(past, i) {
       load.class == :essential and is_scarce
@@ -190,11 +190,11 @@ pub spec fn keeps_delays(policy: Policy, past: [Turn], turn: Turn) -> Bool {
 // When delays give way, each held essential load moves up as far as it can, and none does so on
 // power that one of higher rank could have used.
 pub spec fn gives_way_by_rank(policy: Policy, past: [Turn], turn: Turn) -> Bool {
-  are_raised_by_rank(delayed_requests(policy, past, turn), turn.supply(), turn.settled.grants_w)
+  are_raised_by_rank(held_requests(policy, past, turn), turn.supply(), turn.settled.grants_w)
 }
 
 // The loads are served in order of their priority as waiting has raised it, with what minimum runs
-// hold going ahead of all but the essential loads. With `keeps_to_levels`, this leaves just one
+// keep going ahead of all but the essential loads. With `keeps_to_levels`, this leaves just one
 // answer for each grant, apart from how far an essential load's delay gives way.
 pub spec fn follows_priority(policy: Policy, past: [Turn], turn: Turn) -> Bool {
   is_shared_in_order(due_requests(policy, past, turn), turn.supply(), turn.settled.grants_w)
@@ -202,8 +202,8 @@ pub spec fn follows_priority(policy: Policy, past: [Turn], turn: Turn) -> Bool {
 
 // No priority or urgency cuts a minimum run short for a load that's neither essential nor in its
 // own.
-pub spec fn holds_minimum_runs(policy: Policy, past: [Turn], turn: Turn) -> Bool {
-  are_runs_held(due_requests(policy, past, turn), turn.supply(), turn.settled.grants_w)
+pub spec fn keeps_minimum_runs(policy: Policy, past: [Turn], turn: Turn) -> Bool {
+  are_runs_kept(due_requests(policy, past, turn), turn.supply(), turn.settled.grants_w)
 }
 
 // A load with no steps gets more than it started with only by its rank.
@@ -225,19 +225,19 @@ pub spec fn keeps_comfort_off_burst(policy: Policy, past: [Turn], turn: Turn) ->
 pub spec fn due_requests(policy: Policy, past: [Turn], turn: Turn) -> [Request] {
   now_ms = turn.settled.start_ms
   range_list(0, policy.loads.size).map(i => {
-    due_after_giving_way(past, i, policy.loads[i], turn.demand_w(i), now_ms, turn.grant_w(i))
+    due_request(past, i, policy.loads[i], turn.demand_w(i), now_ms, turn.grant_w(i))
   })
 }
 
 // The same, if no delay gives way.
-pub spec fn delayed_requests(policy: Policy, past: [Turn], turn: Turn) -> [Request] {
+pub spec fn held_requests(policy: Policy, past: [Turn], turn: Turn) -> [Request] {
   range_list(0, policy.loads.size).map(i => {
-    due_request(past, i, policy.loads[i], turn.demand_w(i), turn.settled.start_ms)
+    held_request(past, i, policy.loads[i], turn.demand_w(i), turn.settled.start_ms)
   })
 }
 
 // An essential load whose delay gave way was due the step that it moved up to.
-pub spec fn due_after_giving_way(
+pub spec fn due_request(
   past: [Turn],
   i: Int,
   load: Load,
@@ -245,13 +245,19 @@ pub spec fn due_after_giving_way(
   now_ms: Int,
   grant_w: Watts,
 ) -> Request {
-  due = due_request(past, i, load, demand_w, now_ms)
+  due = held_request(past, i, load, demand_w, now_ms)
   may_give_way = load.class == :essential and is_delayed(past, i, load)
   Request { ..due, wanted_w: if may_give_way { max(due.wanted_w, grant_w) } else { due.wanted_w } }
 }
 
-pub spec fn due_request(past: [Turn], i: Int, load: Load, demand_w: Watts, now_ms: Int) -> Request {
-  kept_w = held_w(past, i, load, demand_w)
+pub spec fn held_request(
+  past: [Turn],
+  i: Int,
+  load: Load,
+  demand_w: Watts,
+  now_ms: Int,
+) -> Request {
+  kept_w = history.kept_w(past, i, load, demand_w)
   level_w = if demand_w == 0 { kept_w } else { level_covering(load.steps_w, demand_w) }
   allowed_w = if is_delayed(past, i, load) { min(level_w, last_grant_w(past, i)) } else { level_w }
   Request {
@@ -273,8 +279,8 @@ pub proof fn delay_only_stops_rising(
   demand_w: Watts,
   now_ms: Int,
 ) {
-  spec due = due_request(past, i, load, demand_w, now_ms)
-  spec free = due_request(past, i, Load { ..load, step_up_delay_ms: 0 }, demand_w, now_ms)
+  spec due = held_request(past, i, load, demand_w, now_ms)
+  spec free = held_request(past, i, Load { ..load, step_up_delay_ms: 0 }, demand_w, now_ms)
 
   claim min(free.wanted_w, last_grant_w(past, i)) <= due.wanted_w <= free.wanted_w
   claim due.kept_w == free.kept_w

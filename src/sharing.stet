@@ -1,29 +1,18 @@
 // Divides the power of one time slice among the loads. It remembers nothing between slices.
 import ./loads { Class, is_level, level_within }
+import ./requests { Request, Supply }
 import ./rounds {
-  class_total_w, essential_grants, had_its_turn, held_grants, is_comfort_sustained, is_ranking,
-  is_reserve_kept, is_well_shared, taken_w,
+  class_total_w, essential_grants, had_its_turn, is_comfort_sustained, is_ranking,
+  is_reserve_spared, is_well_shared, kept_grants, taken_w,
 }
 import ./units { Watts }
 
-// What one load asks of one slice.
-pub data Request {
-  class: Class,
-  steps_w: [Watts],
-  priority: Int,
-  demand_w: Watts,
-  wanted_w: Watts,  // The level that it runs at if there's enough power.
-  kept_w: Watts,    // How much of that a minimum run puts ahead of the other non-essential loads.
-}
-
-pub data Supply { sustained_w: Watts, open_w: Watts, available_w: Watts }
-
 // Returns the total up to which this request may be given power.
-pub fn Supply.limit_w(self, request: Request) -> Watts {
+fn limit_w(supply: Supply, request: Request) -> Watts {
   match request.class {
-    :essential => if request.demand_w > 0 { @available_w } else { @open_w }
-    :normal => @open_w
-    :comfort => min(@sustained_w, @open_w)
+    :essential => if request.demand_w > 0 { supply.available_w } else { supply.open_w }
+    :normal => supply.open_w
+    :comfort => min(supply.sustained_w, supply.open_w)
   }
 }
 
@@ -36,11 +25,11 @@ pub fn ranking(requests: [Request]) -> List<Size> {
   order
 }
 
-fn outranks(a: Request, b: Request) -> Bool { (a.tier(), a.priority) > (b.tier(), b.priority) }
+fn outranks(a: Request, b: Request) -> Bool { (tier(a), a.priority) > (tier(b), b.priority) }
 
 // A higher tier goes first, whatever the priorities.
-fn Request.tier(self) -> Int {
-  if @class != :essential { 0 } else if @demand_w == 0 { 1 } else { 2 }
+fn tier(request: Request) -> Int {
+  if request.class != :essential { 0 } else if request.demand_w == 0 { 1 } else { 2 }
 }
 
 // Returns each request's grant.
@@ -68,12 +57,12 @@ pub fn share(requests: [Request], order: [Size], supply: Supply) -> List<Watts> 
   spec second_round = grants
   serve(edit grants, requests, order, supply, :others(is_comfort_cut))
 
-  // A load that couldn't have what its minimum run holds gets no more in the last round.
+  // A load that couldn't have what its minimum run keeps gets no more in the last round.
   prove every i, request in requests {
     second_round[i] >= request.kept_w or grants[i] == second_round[i]
   }
 
-  prove held_grants(requests, grants) == second_round
+  prove kept_grants(requests, grants) == second_round
   prove essential_grants(requests, grants) == first_round
   grants
 }
@@ -113,7 +102,7 @@ fn serve(
 ) {
   proved require is_ranking(requests, order) and supply.open_w <= supply.available_w
   proved require grants.size == requests.size and grants.sum() <= supply.available_w
-  proved require is_reserve_kept(requests, supply, grants)
+  proved require is_reserve_spared(requests, supply, grants)
   proved require round != :essentials or every grant_w in grants { grant_w == 0 }
 
   claim grants.size == requests.size and (old grants).sum() <= grants.sum() <= supply.available_w
@@ -126,7 +115,7 @@ fn serve(
     is_comfort_sustained(requests, supply, grants)
   }
 
-  claim is_reserve_kept(requests, supply, grants)
+  claim is_reserve_spared(requests, supply, grants)
 
   var used_w = grants.sum(watts => Int(watts))
   for done, at in order {
@@ -140,11 +129,11 @@ fn serve(
       is_comfort_sustained(requests, supply, grants)
     }
 
-    invariant is_reserve_kept(requests, supply, grants)
+    invariant is_reserve_spared(requests, supply, grants)
 
     prove taken_w(requests, old grants, grants, at) == used_w - grants[at]
     request = requests[at]
-    reach_w = min(round.target_w(request), grants[at] + supply.limit_w(request) - used_w)
+    reach_w = min(round.target_w(request), grants[at] + limit_w(supply, request) - used_w)
     if reach_w <= grants[at] { continue }
     level_w = max(grants[at], level_within(request.steps_w, reach_w))
     proof rounds.raise_keeps_comfort_sustained(requests, supply, grants, at, level_w)

@@ -1,6 +1,6 @@
 // Works out who spent the burst allowance in one slice.
+import ./requests { Request }
 import ./rounds { goes_before, is_ranking }
-import ./sharing { Request }
 import ./units { Watts }
 
 // Splits the draw above the sustained power among the loads. The driver has spent what it would

@@ -17,7 +17,7 @@ pub fn Switch.is_resting(self, load: Load, now_ms: Int) -> Bool {
   self is :off(since_ms) and now_ms - since_ms < load.min_rest_ms
 }
 
-// Returns the level that the load's minimum run holds, or 0 if it isn't in one. That's its lowest
+// Returns the level that the load's minimum run keeps, or 0 if it isn't in one. That's its lowest
 // step even if the demand has stopped, or with no steps its demand, up to what it started with.
 pub fn Switch.kept_w(self, load: Load, demand_w: Watts, now_ms: Int) -> Watts {
   :on(since_ms, starting_w) = self else return 0

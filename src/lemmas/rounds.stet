@@ -40,7 +40,7 @@ pub proof fn order_wastes_nothing(requests: [Request], supply: Supply, grants: [
 }
 
 // Once a load that can use any level is left short, those behind it get only what minimum runs
-// hold.
+// keep.
 pub proof fn short_load_leaves_nothing(
   requests: [Request],
   supply: Supply,
@@ -48,7 +48,8 @@ pub proof fn short_load_leaves_nothing(
   short: Int,
 ) {
   require 0 <= short < requests.size == grants.size and grants.sum() <= supply.available_w
-  require is_shared_in_order(requests, supply, grants) and is_reserve_kept(requests, supply, grants)
+  require is_shared_in_order(requests, supply, grants)
+    and is_reserve_spared(requests, supply, grants)
   require requests[short].steps_w.is_empty() and requests[short].class != :comfort
   require grants[short] < requests[short].wanted_w and requests[short].demand_w > 0
 
@@ -64,7 +65,7 @@ pub proof fn short_load_leaves_nothing(
     prove taken_w(requests, nothing, essential, short) == taken_w(requests, nothing, grants, short)
     gains_behind_were_left(requests, nothing, grants, short)
   } else {
-    gains_behind_were_left(requests, held_grants(requests, grants), grants, short)
+    gains_behind_were_left(requests, kept_grants(requests, grants), grants, short)
   }
 }
 
@@ -83,8 +84,8 @@ pub proof fn asking_essentials_go_first(requests: [Request], supply: Supply, gra
   }
 }
 
-// Whatever a load has beyond what its minimum run holds, it won by its rank.
-pub proof fn more_than_held_takes_rank(requests: [Request], supply: Supply, grants: [Watts]) {
+// Whatever a load has beyond what its minimum run keeps, it won by its rank.
+pub proof fn more_than_kept_takes_rank(requests: [Request], supply: Supply, grants: [Watts]) {
   require requests.size == grants.size and is_shared_in_order(requests, supply, grants)
 
   claim every i, request in requests { is_won_by_rank(requests, supply, grants, i, request.kept_w) }
@@ -104,7 +105,7 @@ pub proof fn more_than_held_takes_rank(requests: [Request], supply: Supply, gran
     }
 
     gains_behind_were_left(requests, nothing, grants, j)
-    gains_behind_were_left(requests, held_grants(requests, grants), grants, j)
+    gains_behind_were_left(requests, kept_grants(requests, grants), grants, j)
   }
 }
 

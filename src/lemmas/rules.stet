@@ -15,7 +15,8 @@ pub proof fn resting_keeps_rests(policy: Policy, past: [Turn], turn: Turn) {
 pub proof fn covering_is_no_excess(policy: Policy, past: [Turn], turn: Turn) {
   require every i, load in policy.loads {
     demand_w = turn.demand_w(i)
-    turn.grant_w(i) <= max(held_w(past, i, load, demand_w), level_covering(load.steps_w, demand_w))
+    turn.grant_w(i)
+      <= max(history.kept_w(past, i, load, demand_w), level_covering(load.steps_w, demand_w))
   }
 
   claim gives_no_excess(policy, past, turn)

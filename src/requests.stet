@@ -1,0 +1,27 @@
+// What the loads ask of one slice, and what the battery can give them. The code and the claims that
+// share a slice's power all use these words:
+//
+// - A load's *demand* is the power that it asks for. It's *short* if it gets less.
+// - Its *request* says what it *wants*, once its steps, minimum run, rest and delay are counted.
+// - Its *grant* is what it gets. That's always a *level*, which is off or one of its steps, if it
+//   has any.
+// - A minimum run *keeps* a load up.
+// - A step-up delay *holds* a load down. A load is *delayed* for as long as its delay runs, and
+//   *held* while that leaves it below the level that covers its demand.
+// - When delays *give way*, the held essential loads are *raised*. So `held_requests` and
+//   `held_grants` are those of all the loads if no delay gives way, and `raised_requests` and
+//   `raised_grants` are those once they have.
+import ./loads { Class }
+import ./units { Watts }
+
+// What one load asks of one slice.
+pub data Request {
+  class: Class,
+  steps_w: [Watts],
+  priority: Int,
+  demand_w: Watts,
+  wanted_w: Watts,  // The level that it runs at if there's enough power.
+  kept_w: Watts,    // How much of that a minimum run puts ahead of the other non-essential loads.
+}
+
+pub data Supply { sustained_w: Watts, open_w: Watts, available_w: Watts }
