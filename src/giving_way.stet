@@ -6,8 +6,8 @@ import ./loads { are_steps, is_level, level_covering, level_within }
 import ./requests { Request, Supply }
 import ./rounds {
   are_raised_by_rank, essential_grants, gains_at_most, goes_before, had_to_give_way, is_contested,
-  is_ranking, is_reserve_spared, is_shared_in_order, is_well_shared, leaves_only_unused,
-  needed_grants, taken_w, unraised_grants,
+  is_protected, is_ranking, is_reserve_spared, is_shared_in_order, is_well_shared,
+  leaves_only_unused, protected_grants, protected_w, taken_w, unraised_grants,
 }
 import ./sharing { share }
 import ./units { Watts }
@@ -48,7 +48,7 @@ pub fn share_with_delays(
   claim are_raised_by_rank(held_requests, supply, result)
 
   held_grants = share(requests, order, supply)
-  proof rounds.asking_essentials_go_first(requests, supply, held_grants)
+  proof rounds.protected_loads_go_first(requests, supply, held_grants)
   if not requests.any(is_held_essential) { return held_grants }
   raised_grants =
     levels_after_giving_way(requests, order, supply, held_grants) else return held_grants
@@ -58,8 +58,8 @@ pub fn share_with_delays(
   proof steps_are_granted(
     held_requests, requests, order, supply, held_grants, raised_grants, grants, order.size,
   )
-  prove needed_grants(requests, grants) == raised_grants
-  prove needed_grants(held_requests, grants) == raised_grants
+  prove protected_grants(requests, grants) == raised_grants
+  prove protected_grants(held_requests, grants) == raised_grants
   prove grants.sum() <= supply.open_w or grants == raised_grants
   proof only_steps_were_gained(held_requests, supply, held_grants, grants)
   proof turns_follow_rank(held_requests, supply, held_grants, grants)
@@ -72,7 +72,7 @@ pub fn share_with_delays(
   grants
 }
 
-// Returns the levels of the essential loads that ask, with 0 for the rest, or none if the delays
+// Returns the levels of the protected loads, with 0 for the rest, or none if the delays
 // hold. `held_grants` has the grants with every load held to its delay.
 fn levels_after_giving_way(
   requests: [Request],
@@ -83,7 +83,7 @@ fn levels_after_giving_way(
   proved require held_grants.size == requests.size and held_grants.sum() <= supply.available_w
   proved require is_ranking(requests, order) and is_reserve_spared(requests, supply, held_grants)
 
-  spec before = needed_grants(requests, held_grants)
+  spec before = protected_grants(requests, held_grants)
 
   claim if result is none { can_each_be_held(requests, supply, held_grants) }
   claim if result is some(levels) {
@@ -100,20 +100,19 @@ fn levels_after_giving_way(
   }
 
   var raised_grants = List<Watts>.filled_by(requests.size, i => {
-    if is_asking_essential(requests[i]) { held_grants[i] } else { 0 }
+    if requests[i].is_protected() { held_grants[i] } else { 0 }
   })
 
   prove raised_grants == before
-  needed_w = total_w(raised_grants)
-  if needed_w == total_w(held_grants) { return none }
+  held_w = total_w(raised_grants)
+  if held_w == total_w(held_grants) { return none }
 
   // The delays hold if the unused power covers each load's step up alone, and all of them together.
   unused_w = supply.open_w - total_w(held_grants)
-  does_each_fit =
-    does_each_step_fit(requests, raised_grants, supply.available_w - needed_w, unused_w)
+  does_each_fit = does_each_step_fit(requests, raised_grants, supply.available_w - held_w, unused_w)
   prove does_each_fit == can_each_be_held(requests, supply, held_grants)
   step_up(edit raised_grants, requests, order, supply.available_w)
-  if does_each_fit and total_w(raised_grants) - needed_w <= unused_w { return none }
+  if does_each_fit and total_w(raised_grants) - held_w <= unused_w { return none }
   raised_grants
 }
 
@@ -165,10 +164,6 @@ fn stepped_up_w(request: Request, grant_w: Watts, spare_w: Watts) -> Watts {
   max(grant_w, level_within(request.steps_w, reach_w))
 }
 
-fn is_asking_essential(request: Request) -> Bool {
-  request.class == :essential and request.demand_w > 0
-}
-
 // Only a delay makes a load want some power, but less than the level that covers its demand.
 fn is_held_essential(request: Request) -> Bool {
   request.class == :essential
@@ -208,7 +203,7 @@ spec fn can_each_be_held(requests: [Request], supply: Supply, held_grants: [Watt
   }
 }
 
-// Whether the others were given what one held load leaves, or what the essential loads that ask
+// Whether the others were given what one held load leaves, or what the protected loads
 // would need to reach `raised_w` together.
 spec fn is_power_taken(
   requests: [Request],
@@ -216,9 +211,9 @@ spec fn is_power_taken(
   held_grants: [Watts],
   raised_w: Int,
 ) -> Bool {
-  needed_w = needed_grants(requests, held_grants).sum()
-  needed_w < held_grants.sum()
-    and (raised_w - needed_w > supply.open_w - held_grants.sum()
+  held_w = protected_w(requests, held_grants)
+  held_w < held_grants.sum()
+    and (raised_w - held_w > supply.open_w - held_grants.sum()
       or not can_each_be_held(requests, supply, held_grants))
 }
 

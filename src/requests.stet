@@ -5,6 +5,7 @@
 // - Its *request* says what it *wants*, once its steps, minimum run, rest and delay are counted.
 // - Its *grant* is what it gets. That's always a *level*, which is off or one of its steps, if it
 //   has any.
+// - A *protected* load is an essential load that asks for power.
 // - A minimum run *keeps* a load up.
 // - A step-up delay *holds* a load down. A load is *delayed* for as long as its delay runs, and
 //   *held* while that leaves it below the level that covers its demand.
@@ -23,5 +24,7 @@ pub data Request {
   wanted_w: Watts,  // The level that it runs at if there's enough power.
   kept_w: Watts,    // How much of that a minimum run puts ahead of the other non-essential loads.
 }
+
+pub fn Request.is_protected(self) -> Bool { @class == :essential and @demand_w > 0 }
 
 pub data Supply { sustained_w: Watts, open_w: Watts, available_w: Watts }

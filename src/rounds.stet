@@ -20,17 +20,19 @@ pub spec fn is_well_shared(requests: [Request], supply: Supply, grants: [Watts])
     and are_runs_kept(requests, supply, grants)
 }
 
-// Essential loads go first, and among them those that ask for power. Then it's the higher priority,
-// and then the load that's listed first.
+// Whether it's an essential load that asks for power.
+pub spec fn is_protected(request: Request) -> Bool {
+  request.class == :essential and request.demand_w > 0
+}
+
+// Essential loads go first, and among them the protected ones. Then it's the higher priority, and
+// then the load that's listed first.
 pub spec fn goes_before(requests: [Request], a: Int, b: Int) -> Bool {
   if (requests[a].class == :essential) != (requests[b].class == :essential) {
     return requests[a].class == :essential
   }
 
-  if requests[a].class == :essential and (requests[a].demand_w > 0) != (requests[b].demand_w > 0) {
-    return requests[a].demand_w > 0
-  }
-
+  if is_protected(requests[a]) != is_protected(requests[b]) { return is_protected(requests[a]) }
   if requests[a].priority == requests[b].priority {
     a < b
   } else {
@@ -48,10 +50,10 @@ pub spec fn is_ranking(requests: [Request], order: [Size]) -> Bool {
     }
 }
 
-// Only an essential load that asks for power goes beyond the open power, and comfort loads don't
+// Only a protected load goes beyond the open power, and comfort loads don't
 // draw on a burst.
 pub spec fn ceiling_w(supply: Supply, request: Request) -> Int {
-  if request.class == :essential and request.demand_w > 0 { return supply.available_w }
+  if is_protected(request) { return supply.available_w }
   if request.class == :comfort { min(supply.sustained_w, supply.open_w) } else { supply.open_w }
 }
 
@@ -134,11 +136,10 @@ pub spec fn is_comfort_sustained(requests: [Request], supply: Supply, grants: [W
   class_total_w(requests, grants, :comfort) <= max(left_w, 0)
 }
 
-// Whether the grants are within the open power, or else all go to essential loads that ask.
+// Whether the grants are within the open power, or else all go to protected loads.
 pub spec fn is_reserve_spared(requests: [Request], supply: Supply, grants: [Watts]) -> Bool {
-  grants.sum() <= supply.open_w or every i, request in requests {
-    grants[i] == 0 or (request.class == :essential and request.demand_w > 0)
-  }
+  grants.sum() <= supply.open_w
+    or every i, request in requests { grants[i] == 0 or (is_protected(request)) }
 }
 
 // Whether each load has what its minimum run keeps, unless the essential loads and the other
@@ -168,11 +169,16 @@ pub spec fn is_won_by_rank(
   }
 }
 
-// The grants, with 0 for all but the essential loads that ask for power.
-pub spec fn needed_grants(requests: [Request], grants: [Watts]) -> [Int] {
+// The grants, with 0 for all but the protected loads.
+pub spec fn protected_grants(requests: [Request], grants: [Watts]) -> [Int] {
   range_list(0, requests.size).map(i => {
-    if requests[i].class == :essential and requests[i].demand_w > 0 { grants[i] } else { 0 }
+    if is_protected(requests[i]) { grants[i] } else { 0 }
   })
+}
+
+// All that the protected loads were given.
+pub spec fn protected_w(requests: [Request], grants: [Watts]) -> Int {
+  protected_grants(requests, grants).sum()
 }
 
 // Whether `spare_w` more would let a load step toward its demand by no more than `most_w`.
@@ -181,7 +187,7 @@ pub spec fn gains_at_most(request: Request, grant_w: Int, spare_w: Int, most_w: 
   every step in request.steps_w { step > reach_w or step - grant_w <= most_w }
 }
 
-// Whether what load `i` goes without was given to nobody but essential loads that ask: either only
+// Whether what load `i` goes without was given to nobody but protected loads: either only
 // they have power, or each step that they left room for would fit in the open power that's unused.
 pub spec fn leaves_only_unused(
   requests: [Request],
@@ -189,14 +195,10 @@ pub spec fn leaves_only_unused(
   grants: [Watts],
   i: Int,
 ) -> Bool {
-  needed_w = needed_grants(requests, grants).sum()
-  grants.sum() == needed_w
-    or gains_at_most(
-      requests[i],
-      grants[i],
-      supply.available_w - needed_w,
-      supply.open_w - grants.sum(),
-    )
+  spare_w = supply.available_w - protected_w(requests, grants)
+  unused_w = supply.open_w - grants.sum()
+  grants.sum() == protected_w(requests, grants)
+    or gains_at_most(requests[i], grants[i], spare_w, unused_w)
 }
 
 // The grants, less what each load gained by its delay giving way.
@@ -215,11 +217,11 @@ pub spec fn unraised_grants(held_requests: [Request], grants: [Watts]) -> [Watts
 // demand as the others leave room for, even with all that those behind it gained by moving up.
 pub spec fn are_raised_by_rank(held_requests: [Request], supply: Supply, grants: [Watts]) -> Bool {
   gave_way = any i, request in held_requests { grants[i] > request.wanted_w }
-  before = needed_grants(held_requests, unraised_grants(held_requests, grants))
+  before = protected_grants(held_requests, unraised_grants(held_requests, grants))
   every i, request in held_requests {
-    if gave_way and request.class == :essential and request.demand_w > 0 and request.wanted_w > 0 {
-      left_w =
-        supply.available_w - taken_w(held_requests, before, needed_grants(held_requests, grants), i)
+    if gave_way and is_protected(request) and request.wanted_w > 0 {
+      left_w = supply.available_w
+        - taken_w(held_requests, before, protected_grants(held_requests, grants), i)
       gains_at_most(request, grants[i], left_w - grants[i], 0)
     }
   }

@@ -12,7 +12,7 @@ import ./policy { Policy }
 import ./requests { Request }
 import ./rounds {
   are_raised_by_rank, are_runs_kept, could_rise, goes_before, had_to_give_way, is_comfort_sustained,
-  is_contested, is_shared_in_order, is_won_by_rank, leaves_only_unused,
+  is_contested, is_protected, is_shared_in_order, is_won_by_rank, leaves_only_unused, protected_w,
 }
 import ./spending { is_put_down_by_rank }
 import ./units { Watts }
@@ -87,12 +87,12 @@ pub spec fn spreads_burst(policy: Policy, past: [Turn], turn: Turn) -> Bool {
 }
 
 // If a slice's grants exceed the open power, or spend any of the reserve, then they all go to
-// essential loads that ask for power.
+// protected loads.
 pub spec fn spares_reserve(policy: Policy, past: [Turn], turn: Turn) -> Bool {
   settled = turn.settled
   reserve_mj = min(burst_left_mj(past, policy.burst), policy.burst.reserve_j * 1000)
-  every i, load in policy.loads {
-    if turn.grant_w(i) > 0 and (load.class != :essential or turn.demand_w(i) == 0) {
+  every i, request in due_requests(policy, past, turn) {
+    if turn.grant_w(i) > 0 and not is_protected(request) {
       settled.grants_w.sum() <= settled.open_w and settled.burst_left_mj >= reserve_mj
     }
   }
@@ -144,11 +144,8 @@ pub spec fn gives_no_excess(policy: Policy, past: [Turn], turn: Turn) -> Bool {
 // steps up to the one that it was on, and the next rule covers those above.
 pub spec fn protects_essentials(policy: Policy, past: [Turn], turn: Turn) -> Bool {
   settled = turn.settled
-  needed_w = range_list(0, policy.loads.size).sum(i => {
-    if policy.loads[i].class == :essential and turn.demand_w(i) > 0 { turn.grant_w(i) } else { 0 }
-  })
-
-  spare_w = settled.available_w - needed_w
+  requests = due_requests(policy, past, turn)
+  spare_w = settled.available_w - protected_w(requests, settled.grants_w)
   every i, load in policy.loads {
     if load.class == :essential and not is_resting(past, i, load, settled.start_ms) {
       level_w = level_covering(load.steps_w, turn.demand_w(i))

@@ -1,7 +1,7 @@
 // Shows why sharing a second time, with the held loads wanting more, keeps the rules for delays.
 part of giving_way
 
-// Sharing again gives the essential loads that ask just the levels that they were stepped up to.
+// Sharing again gives the protected loads just the levels that they were stepped up to.
 // This covers the first `count` in order of rank.
 proof fn steps_are_granted(
   held_requests: [Request],
@@ -19,7 +19,7 @@ proof fn steps_are_granted(
   require is_shared_in_order(held_requests, supply, held_grants)
     and is_shared_in_order(raised_requests, supply, grants)
   require every i, request in held_requests {
-    is_stepped_up(request, needed_grants(held_requests, held_grants)[i], raised_grants[i])
+    is_stepped_up(request, protected_grants(held_requests, held_grants)[i], raised_grants[i])
       and is_level(request.steps_w, held_grants[i])
       and is_level(request.steps_w, grants[i])
   }
@@ -27,7 +27,7 @@ proof fn steps_are_granted(
   require 0 <= count <= order.size
 
   claim every i in order[..count] {
-    not is_asking_essential(raised_requests[i]) or grants[i] == raised_grants[i]
+    not is_protected(raised_requests[i]) or grants[i] == raised_grants[i]
   }
 
   if count == 0 { return }
@@ -42,7 +42,7 @@ proof fn steps_are_granted(
     count - 1,
   )
   at = order[count - 1]
-  if is_asking_essential(raised_requests[at]) {
+  if is_protected(raised_requests[at]) {
     step_is_granted(held_requests, raised_requests, supply, held_grants, raised_grants, grants, at)
   }
 }
@@ -60,7 +60,7 @@ proof fn step_is_granted(
   require are_raised_to(raised_requests, held_requests, raised_grants)
     and held_grants.size == grants.size == held_requests.size
   require 0 <= at < held_requests.size
-    and is_asking_essential(held_requests[at])
+    and is_protected(held_requests[at])
     and raised_grants.sum() <= supply.available_w
   require is_shared_in_order(held_requests, supply, held_grants)
     and is_shared_in_order(raised_requests, supply, grants)
@@ -92,7 +92,7 @@ proof fn step_is_granted(
   prove after_w <= raised_grants.with_item_at(at, 0).sum()
 }
 
-// If the essential loads that ask gain more than was unused, another load has lost some power.
+// If the protected loads gain more than was unused, another load has lost some power.
 proof fn others_give_up_power(
   held_requests: [Request],
   raised_requests: [Request],
@@ -107,19 +107,18 @@ proof fn others_give_up_power(
     held_grants[i] <= if request.class == :comfort { 0 } else { request.wanted_w }
   }
 
-  require needed_grants(held_requests, held_grants).sum() < held_grants.sum()
-  require needed_grants(raised_requests, grants).sum()
-      - needed_grants(held_requests, held_grants).sum()
+  require protected_w(held_requests, held_grants) < held_grants.sum()
+  require protected_w(raised_requests, grants) - protected_w(held_requests, held_grants)
     > supply.open_w - held_grants.sum()
 
   claim is_contested(raised_requests, grants)
 
   before = range_list(0, held_requests.size)
-    .map(i => if is_asking_essential(held_requests[i]) { 0 } else { held_grants[i] })
+    .map(i => if is_protected(held_requests[i]) { 0 } else { held_grants[i] })
   after = range_list(0, held_requests.size)
-    .map(i => if is_asking_essential(raised_requests[i]) { 0 } else { grants[i] })
-  prove before.sum() == held_grants.sum() - needed_grants(held_requests, held_grants).sum()
-  prove after.sum() == grants.sum() - needed_grants(raised_requests, grants).sum()
+    .map(i => if is_protected(raised_requests[i]) { 0 } else { grants[i] })
+  prove before.sum() == held_grants.sum() - protected_w(held_requests, held_grants)
+  prove after.sum() == grants.sum() - protected_w(raised_requests, grants)
   prove grants.sum() <= supply.open_w or after.sum() == 0
   prove is_contested(raised_requests, grants) or before.sum() <= after.sum()
 }
@@ -135,8 +134,8 @@ proof fn only_steps_were_gained(
   require held_grants.size == grants.size == held_requests.size
     and is_shared_in_order(held_requests, supply, held_grants)
 
-  spec before = needed_grants(held_requests, held_grants)
-  spec after = needed_grants(held_requests, grants)
+  spec before = protected_grants(held_requests, held_grants)
+  spec after = protected_grants(held_requests, grants)
 
   require after.sum() <= supply.available_w
   require every i, request in held_requests {
@@ -145,16 +144,16 @@ proof fn only_steps_were_gained(
       and is_level(request.steps_w, request.wanted_w)
   }
 
-  claim needed_grants(held_requests, unraised_grants(held_requests, grants)) == before
+  claim protected_grants(held_requests, unraised_grants(held_requests, grants)) == before
 
-  rounds.asking_essentials_go_first(held_requests, supply, held_grants)
+  rounds.protected_loads_go_first(held_requests, supply, held_grants)
   gains = range_list(0, held_requests.size)
-    .map(i => if is_asking_essential(held_requests[i]) { grants[i] - held_grants[i] } else { 0 })
+    .map(i => if is_protected(held_requests[i]) { grants[i] - held_grants[i] } else { 0 })
   prove gains.sum() == after.sum() - before.sum()
   prove every i in 0..held_requests.size { gains[i] <= supply.available_w - before.sum() }
 }
 
-// If each held load rose at its turn, no essential load that asks was passed over.
+// If each held load rose at its turn, no protected load was passed over.
 proof fn turns_follow_rank(
   held_requests: [Request],
   supply: Supply,
@@ -164,10 +163,10 @@ proof fn turns_follow_rank(
   require held_grants.size == grants.size == held_requests.size
     and is_shared_in_order(held_requests, supply, held_grants)
 
-  spec before = needed_grants(held_requests, held_grants)
-  spec after = needed_grants(held_requests, grants)
+  spec before = protected_grants(held_requests, held_grants)
+  spec after = protected_grants(held_requests, grants)
 
-  require needed_grants(held_requests, unraised_grants(held_requests, grants)) == before
+  require protected_grants(held_requests, unraised_grants(held_requests, grants)) == before
   require every i, request in held_requests {
     are_steps(request.steps_w)
       and is_level(request.steps_w, request.wanted_w)
@@ -177,7 +176,7 @@ proof fn turns_follow_rank(
 
   claim are_raised_by_rank(held_requests, supply, grants)
   claim every i, request in held_requests {
-    if is_asking_essential(request) and request.wanted_w > 0 {
+    if is_protected(request) and request.wanted_w > 0 {
       gains_at_most(request, grants[i], supply.available_w - after.sum(), 0)
     }
   } by {
@@ -186,7 +185,7 @@ proof fn turns_follow_rank(
     cases is_held_essential(request)
   }
 
-  rounds.asking_essentials_go_first(held_requests, supply, held_grants)
+  rounds.protected_loads_go_first(held_requests, supply, held_grants)
   prove every i in 0..held_requests.size {
     before.with_item_at(i, 0).sum()
       <= taken_w(held_requests, before, after, i)
@@ -209,14 +208,9 @@ proof fn others_keep_power(
     held_grants[i] <= if request.class == :comfort { 0 } else { request.wanted_w }
   }
 
-  require needed_grants(held_requests, unraised_grants(held_requests, grants))
-    == needed_grants(held_requests, held_grants)
-  require is_power_taken(
-    held_requests,
-    supply,
-    held_grants,
-    needed_grants(raised_requests, grants).sum(),
-  )
+  require protected_grants(held_requests, unraised_grants(held_requests, grants))
+    == protected_grants(held_requests, held_grants)
+  require is_power_taken(held_requests, supply, held_grants, protected_w(raised_requests, grants))
   require is_reserve_spared(raised_requests, supply, grants)
 
   claim had_to_give_way(held_requests, supply, grants)
@@ -228,10 +222,10 @@ proof fn others_keep_power(
 
   unraised = unraised_grants(held_requests, grants)
   prove every i in 0..held_requests.size { held_grants[i] <= unraised[i] }
-  prove needed_grants(held_requests, held_grants).sum() <= held_grants.sum() <= unraised.sum()
+  prove protected_w(held_requests, held_grants) <= held_grants.sum() <= unraised.sum()
   prove every i, request in held_requests {
-    if is_asking_essential(request) {
-      needed_grants(held_requests, unraised)[i] == unraised[i] == held_grants[i]
+    if is_protected(request) {
+      protected_grants(held_requests, unraised)[i] == unraised[i] == held_grants[i]
     }
   }
 }

@@ -69,17 +69,15 @@ pub proof fn short_load_leaves_nothing(
   }
 }
 
-// An essential load that asks is held back only by the others that ask, whatever the open power.
-pub proof fn asking_essentials_go_first(requests: [Request], supply: Supply, grants: [Watts]) {
+// A protected load is held back only by the others that ask, whatever the open power.
+pub proof fn protected_loads_go_first(requests: [Request], supply: Supply, grants: [Watts]) {
   require requests.size == grants.size and is_shared_in_order(requests, supply, grants)
 
-  spec needed_w = range_list(0, requests.size).sum(i => {
-    if requests[i].class == :essential and requests[i].demand_w > 0 { grants[i] } else { 0 }
-  })
+  spec spare_w = supply.available_w - protected_w(requests, grants)
 
   claim every i, request in requests {
-    if request.class == :essential and request.demand_w > 0 {
-      not could_rise(request.steps_w, grants[i], request.wanted_w, supply.available_w - needed_w)
+    if is_protected(request) {
+      not could_rise(request.steps_w, grants[i], request.wanted_w, spare_w)
     }
   }
 }

@@ -30,12 +30,5 @@ pub proof fn order_protects_essentials(policy: Policy, past: [Turn], turn: Turn)
 
   requests = due_requests(policy, past, turn)
   grants = turn.settled.grants_w
-  rounds.asking_essentials_go_first(requests, turn.supply(), grants)
-  sum_same(
-    range_list(0, requests.size),
-    i => if requests[i].class == :essential and requests[i].demand_w > 0 { grants[i] } else { 0 },
-    i => {
-      if policy.loads[i].class == :essential and turn.demand_w(i) > 0 { turn.grant_w(i) } else { 0 }
-    },
-  )
+  rounds.protected_loads_go_first(requests, turn.supply(), grants)
 }
