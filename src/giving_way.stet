@@ -5,9 +5,10 @@ part lemmas/giving_way
 import ./loads { are_steps, is_level, level_covering, level_within }
 import ./requests { Request, Supply }
 import ./rounds {
-  are_raised_by_rank, essential_grants, gains_at_most, goes_before, had_to_give_way, is_contested,
-  is_protected, is_ranking, is_reserve_spared, is_shared_in_order, is_well_shared,
-  leaves_only_unused, protected_grants, protected_w, taken_w, unraised_grants,
+  are_raised_by_rank, are_raised_to, essential_grants, gains_at_most, gives_way_rightly,
+  goes_before, had_to_give_way, is_contested, is_held_essential, is_protected, is_ranking,
+  is_reserve_spared, is_well_shared, leaves_only_unused, may_reach, protected_grants, protected_w,
+  taken_w,
 }
 import ./sharing { share }
 import ./units { Watts }
@@ -29,51 +30,32 @@ pub fn share_with_delays(
   spec held_requests = old requests
 
   claim is_well_shared(requests, supply, result)
-  claim are_raised_to(requests, held_requests, result)
-  claim every i, request in held_requests { may_reach(request, result[i]) }
-
-  // The delays give way only when power is scarce, and no other load gets what a held one leaves.
-  claim every i, request in held_requests {
-    result[i] <= request.wanted_w
-      or is_contested(requests, result)
-      or had_to_give_way(held_requests, supply, result)
-  }
-
-  claim every i, request in held_requests {
-    if request.class == :essential and (request.wanted_w > 0 or request.demand_w == 0) {
-      leaves_only_unused(requests, supply, result, i)
-    }
-  }
-
-  claim are_raised_by_rank(held_requests, supply, result)
+  claim gives_way_rightly(held_requests, requests, supply, result)
 
   held_grants = share(requests, order, supply)
   proof rounds.protected_loads_go_first(requests, supply, held_grants)
-  if not requests.any(is_held_essential) { return held_grants }
-  raised_grants =
+  if not requests.any(request => request.is_held_essential()) { return held_grants }
+  raised_levels =
     levels_after_giving_way(requests, order, supply, held_grants) else return held_grants
 
-  for i, edit request in requests { request.wanted_w = max(request.wanted_w, raised_grants[i]) }
-  grants = share(requests, order, supply)
-  proof steps_are_granted(
-    held_requests, requests, order, supply, held_grants, raised_grants, grants, order.size,
-  )
-  prove protected_grants(requests, grants) == raised_grants
-  prove protected_grants(held_requests, grants) == raised_grants
-  prove grants.sum() <= supply.open_w or grants == raised_grants
-  proof only_steps_were_gained(held_requests, supply, held_grants, grants)
-  proof turns_follow_rank(held_requests, supply, held_grants, grants)
-  prove if not is_contested(requests, grants) {
-    had_to_give_way(held_requests, supply, grants)
-  } by {
-    others_keep_power(held_requests, requests, supply, held_grants, grants)
+  for i, edit request in requests { request.wanted_w = max(request.wanted_w, raised_levels[i]) }
+  raised_grants = share(requests, order, supply)
+  spec shares = TwoShares {
+    order,
+    supply,
+    held_requests,
+    held_grants,
+    raised_levels,
+    raised_requests: requests,
+    raised_grants,
   }
 
-  grants
+  proof shares.give_way_rightly()
+  raised_grants
 }
 
-// Returns the levels of the protected loads, with 0 for the rest, or none if the delays
-// hold. `held_grants` has the grants with every load held to its delay.
+// Returns the levels that giving way brings the protected loads to, with 0 for the other loads, or
+// none if the delays hold.
 fn levels_after_giving_way(
   requests: [Request],
   order: [Size],
@@ -99,21 +81,21 @@ fn levels_after_giving_way(
     }
   }
 
-  var raised_grants = List<Watts>.filled_by(requests.size, i => {
+  var levels = List<Watts>.filled_by(requests.size, i => {
     if requests[i].is_protected() { held_grants[i] } else { 0 }
   })
 
-  prove raised_grants == before
-  held_w = total_w(raised_grants)
-  if held_w == total_w(held_grants) { return none }
+  prove levels == before
+  before_w = total_w(levels)
+  if before_w == total_w(held_grants) { return none }
 
   // The delays hold if the unused power covers each load's step up alone, and all of them together.
   unused_w = supply.open_w - total_w(held_grants)
-  does_each_fit = does_each_step_fit(requests, raised_grants, supply.available_w - held_w, unused_w)
+  does_each_fit = does_each_step_fit(requests, levels, supply.available_w - before_w, unused_w)
   prove does_each_fit == can_each_be_held(requests, supply, held_grants)
-  step_up(edit raised_grants, requests, order, supply.available_w)
-  if does_each_fit and total_w(raised_grants) - held_w <= unused_w { return none }
-  raised_grants
+  step_up(edit levels, requests, order, supply.available_w)
+  if does_each_fit and total_w(levels) - before_w <= unused_w { return none }
+  levels
 }
 
 // Whether no held essential load would gain more than `unused_w`, if it alone had `spare_w` more.
@@ -130,7 +112,7 @@ fn does_each_step_fit(
   }
 
   every i, request in requests {
-    not is_held_essential(request)
+    not request.is_held_essential()
       or stepped_up_w(request, grants[i], spare_w) - grants[i] <= unused_w
   }
 }
@@ -152,7 +134,7 @@ fn step_up(edit grants: List<Watts>, requests: [Request], order: [Size], availab
       rose_at_its_turn(requests, available_w, old grants, grants, i)
     }
 
-    if not is_held_essential(requests[at]) { continue }
+    if not requests[at].is_held_essential() { continue }
     prove taken_w(requests, old grants, grants, at) == grants.sum() - grants[at]
     grants[at] = stepped_up_w(requests[at], grants[at], available_w - total_w(grants))
   }
@@ -164,28 +146,7 @@ fn stepped_up_w(request: Request, grant_w: Watts, spare_w: Watts) -> Watts {
   max(grant_w, level_within(request.steps_w, reach_w))
 }
 
-// Only a delay makes a load want some power, but less than the level that covers its demand.
-fn is_held_essential(request: Request) -> Bool {
-  request.class == :essential
-    and not request.steps_w.is_empty()
-    and 0 < request.wanted_w < request.demand_w
-    and request.wanted_w < level_covering(request.steps_w, request.demand_w)
-}
-
 fn total_w(grants: [Watts]) -> Int { grants.sum(watts => Int(watts)) }
-
-// Whether the requests are those that were asked, but each wants at least its level.
-spec fn are_raised_to(requests: [Request], held_requests: [Request], levels: [Watts]) -> Bool {
-  requests.size == held_requests.size == levels.size and every i, request in held_requests {
-    requests[i] == Request { ..request, wanted_w: max(request.wanted_w, levels[i]) }
-  }
-}
-
-// Only a held essential load gets more than it wanted, and no more than covers its demand.
-spec fn may_reach(request: Request, level_w: Int) -> Bool {
-  level_w <= request.wanted_w
-    or (is_held_essential(request) and level_w <= level_covering(request.steps_w, request.demand_w))
-}
 
 // Whether a grant was left alone, or is a held essential load's and was raised to one of its steps.
 spec fn is_stepped_up(request: Request, before_w: Int, after_w: Int) -> Bool {
@@ -203,17 +164,17 @@ spec fn can_each_be_held(requests: [Request], supply: Supply, held_grants: [Watt
   }
 }
 
-// Whether the others were given what one held load leaves, or what the protected loads
-// would need to reach `raised_w` together.
+// Whether the others were given what one held load leaves, or what the protected loads would need
+// to reach `raised_w` together.
 spec fn is_power_taken(
   requests: [Request],
   supply: Supply,
   held_grants: [Watts],
   raised_w: Int,
 ) -> Bool {
-  held_w = protected_w(requests, held_grants)
-  held_w < held_grants.sum()
-    and (raised_w - held_w > supply.open_w - held_grants.sum()
+  before_w = protected_w(requests, held_grants)
+  before_w < held_grants.sum()
+    and (raised_w - before_w > supply.open_w - held_grants.sum()
       or not can_each_be_held(requests, supply, held_grants))
 }
 

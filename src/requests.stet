@@ -12,7 +12,7 @@
 // - When delays *give way*, the held essential loads are *raised*. So `held_requests` and
 //   `held_grants` are those of all the loads if no delay gives way, and `raised_requests` and
 //   `raised_grants` are those once they have.
-import ./loads { Class }
+import ./loads { Class, level_covering }
 import ./units { Watts }
 
 // What one load asks of one slice.
@@ -26,5 +26,13 @@ pub data Request {
 }
 
 pub fn Request.is_protected(self) -> Bool { @class == :essential and @demand_w > 0 }
+
+// Only a delay makes a load want some power, but less than the level that covers its demand.
+pub fn Request.is_held_essential(self) -> Bool {
+  @class == :essential
+    and not @steps_w.is_empty()
+    and 0 < @wanted_w < @demand_w
+    and @wanted_w < level_covering(@steps_w, @demand_w)
+}
 
 pub data Supply { sustained_w: Watts, open_w: Watts, available_w: Watts }

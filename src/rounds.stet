@@ -20,6 +20,31 @@ pub spec fn is_well_shared(requests: [Request], supply: Supply, grants: [Watts])
     and are_runs_kept(requests, supply, grants)
 }
 
+// All that's promised of the step-up delays. `raised_requests` are those that the power was shared
+// among in the end, which are just the held ones if no delay gave way.
+pub spec fn gives_way_rightly(
+  held_requests: [Request],
+  raised_requests: [Request],
+  supply: Supply,
+  grants: [Watts],
+) -> Bool {
+  are_raised_to(raised_requests, held_requests, grants)
+    and (every i, request in held_requests { may_reach(request, grants[i]) })
+    and are_raised_by_rank(held_requests, supply, grants)
+    // A delay gives way only when power is scarce.
+    and (every i, request in held_requests {
+      grants[i] <= request.wanted_w
+        or is_contested(raised_requests, grants)
+        or had_to_give_way(held_requests, supply, grants)
+    })
+    // Unless it's resting, only protected loads get what an essential load goes without.
+    and every i, request in held_requests {
+      if request.class == :essential and (request.wanted_w > 0 or request.demand_w == 0) {
+        leaves_only_unused(raised_requests, supply, grants, i)
+      }
+    }
+}
+
 // Whether it's an essential load that asks for power.
 pub spec fn is_protected(request: Request) -> Bool {
   request.class == :essential and request.demand_w > 0
@@ -179,6 +204,31 @@ pub spec fn protected_grants(requests: [Request], grants: [Watts]) -> [Int] {
 // All that the protected loads were given.
 pub spec fn protected_w(requests: [Request], grants: [Watts]) -> Int {
   protected_grants(requests, grants).sum()
+}
+
+// Whether it's an essential load that its delay holds below the step that covers its demand.
+pub spec fn is_held_essential(request: Request) -> Bool {
+  covering_w = level_covering(request.steps_w, request.demand_w)
+  request.class == :essential
+    and not request.steps_w.is_empty()
+    and 0 < request.wanted_w < min(request.demand_w, covering_w)
+}
+
+// Whether the requests differ only in that each raised one wants at least its level.
+pub spec fn are_raised_to(
+  raised_requests: [Request],
+  held_requests: [Request],
+  levels: [Watts],
+) -> Bool {
+  raised_requests.size == held_requests.size == levels.size and every i, request in held_requests {
+    raised_requests[i] == Request { ..request, wanted_w: max(request.wanted_w, levels[i]) }
+  }
+}
+
+// Only a held essential load gets more than it wanted, and no more than covers its demand.
+pub spec fn may_reach(request: Request, level_w: Int) -> Bool {
+  level_w <= request.wanted_w
+    or (is_held_essential(request) and level_w <= level_covering(request.steps_w, request.demand_w))
 }
 
 // Whether `spare_w` more would let a load step toward its demand by no more than `most_w`.
