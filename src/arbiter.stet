@@ -2,19 +2,17 @@
 import ./battery { Limits, OutsideTables }
 import ./burst { Allowance }
 import ./causes { Contest, Loss }
-import ./delays { Delay }
 import ./giving_way { share_with_delays }
-import ./history { Turn, burst_left_mj, is_delayed, is_switched_off, running_ms, starting_w }
+import ./history { Turn, burst_left_mj, is_delayed }
 import ./loads { Load, is_level, level_covering }
+import ./memory { Memory }
 import ./policy { Policy }
 import ./requests { Request, Supply }
 import ./rounds
 import ./rules { always_keeps_rules, keeps_rests, keeps_rules }
-import ./sharing { ranking, share }
+import ./sharing { ranking }
 import ./spending
-import ./switches { Switch }
 import ./units { Celsius, Percent, SliceMs, Watts }
-import ./waits { Wait }
 
 pub data Slice {
   duration_ms: SliceMs,
@@ -40,17 +38,14 @@ pub type Arbiter {
   pub readonly driver: Size,  // The position of the driver's load.
   pub readonly now_ms: Int,
   internal readonly allowance: Allowance,
-  switches: List<Switch>,
-  waits: List<Wait>,
-  delays: List<Delay>,
-  has_delays: Bool,  // If no load has one, a slice skips the work for them.
+  memories: List<Memory>,  // One for each load, in the policy's order.
   // Every slice, with the settlement that was returned.
   internal readonly past: ProofOnly<List<Turn>>,
 }
   claim @driver < @policy.loads.size and @policy.loads[@driver].name == @policy.driver
   claim @allowance.burst == @policy.burst
     and @allowance.left_mj == burst_left_mj(@past, @policy.burst)
-  claim @switches.size == @waits.size == @delays.size == @policy.loads.size
+  claim @memories.size == @policy.loads.size
   claim every turn in @past {
     turn.settled.grants_w.size == @policy.loads.size and turn.end_ms() <= @now_ms
   }
@@ -62,53 +57,8 @@ pub type Arbiter {
   claim always_keeps_rules(@policy, @past)
   claim keeps_rests(@policy, @past)
 
-  // The switches agree with the grants, and remember each rest that isn't over.
-  claim every switch in @switches {
-    if switch is :off(since_ms) { since_ms <= @now_ms }
-  }
-  claim every i, switch in @switches {
-    (switch is :on(_, _)) == (@past.last() is some(latest) and latest.grant_w(i) > 0)
-  }
-
-  claim every i, load in @policy.loads {
-    every stop in 1..@past.size {
-      if is_switched_off(@past, stop, i)
-          and @now_ms - @past[stop].settled.start_ms < load.min_rest_ms {
-        @switches[i] is :off(since_ms) and since_ms >= @past[stop].settled.start_ms
-      }
-    }
-  }
-
-  // No rest is made up, or counted from later than it began.
-  claim every i, switch in @switches {
-    if switch is :off(since_ms) {
-      any stop in 1..@past.size {
-        is_switched_off(@past, stop, i) and @past[stop].settled.start_ms == since_ms
-      }
-    }
-  }
-
-  // A run is counted from when it began, and remembers the grant that began it.
-  claim every i, switch in @switches {
-    running_ms(@past, i) == if switch is :on(since_ms, _) { @now_ms - since_ms } else { 0 }
-  }
-
-  claim every i, switch in @switches {
-    starting_w(@past, i) == if switch is :on(_, watts) { watts } else { 0 }
-  }
-
-  // The waits agree with the demands and the grants.
-  claim every i, wait in @waits { wait.agrees_with(@past, i, @policy.loads[i]) }
-
-  // The delays agree with the grants, and are skipped only if no load has one.
-  claim @has_delays or every load in @policy.loads { load.step_up_delay_ms == 0 }
-  claim every i, delay in @delays {
-    if @has_delays {
-      delay.agrees_with(@past, i, @now_ms) and is_level(@policy.loads[i].steps_w, delay.level_w)
-    } else {
-      delay.since_ms is none
-    }
-  }
+  // What each load remembers agrees with its demands and grants.
+  claim every i, memory in @memories { memory.agrees_with(@past, i, @policy.loads[i], @now_ms) }
 
 // Starts with a full burst allowance, and with every load off and rested.
 pub fn Arbiter.new(take policy: Policy, start_ms: Int = 0) -> Arbiter {
@@ -116,10 +66,7 @@ pub fn Arbiter.new(take policy: Policy, start_ms: Int = 0) -> Arbiter {
 
   Arbiter {
     allowance: Allowance.full(policy.burst),
-    switches: List.filled(policy.loads.size, Switch.never_on),
-    waits: List.filled(policy.loads.size, Wait.new()),
-    delays: List.filled(policy.loads.size, Delay.new()),
-    has_delays: policy.loads.any(load => load.step_up_delay_ms > 0),
+    memories: List.filled(policy.loads.size, Memory.new()),
     driver: policy.driver_index(),
     policy,
     now_ms: start_ms,
@@ -149,27 +96,23 @@ pub fn Arbiter.settle(edit self, slice: Slice) -> Settlement fails OutsideTables
   available_w = @allowance.available_w(limits, slice.duration_ms)
   open_w = @allowance.open_w(limits, slice.duration_ms)
   var requests = List.filled_by(@policy.loads.size, i => {
-    request(@policy.loads[i], @switches[i], @waits[i], @delays[i], slice.demands_w[i], @now_ms)
+    @memories[i].request(@policy.loads[i], slice.demands_w[i], @now_ms)
   })
 
   prove every i, load in @policy.loads {
     requests[i] == rules.held_request(@past, i, load, slice.demands_w[i], @now_ms)
+  } by {
+    memory.requests_rightly(@memories[i], @past, i, load, slice.demands_w[i], @now_ms)
   }
 
   prove every i, load in @policy.loads {
-    if is_delayed(@past, i, load) {
-      @has_delays and (requests[i].wanted_w > 0 or slice.demands_w[i] == 0)
-    }
+    if is_delayed(@past, i, load) { requests[i].wanted_w > 0 or slice.demands_w[i] == 0 }
   }
 
   supply = Supply { sustained_w: limits.sustained_w, open_w, available_w }
   order = ranking(requests)
   spec held_requests = requests
-  grants_w = if @has_delays {
-    share_with_delays(edit requests, order, supply)
-  } else {
-    share(requests, order, supply)
-  }
+  grants_w = share_with_delays(edit requests, order, supply)
 
   prove every i, load in @policy.loads {
     grants_w[i] <= max(requests[i].kept_w, level_covering(load.steps_w, slice.demands_w[i]))
@@ -219,15 +162,6 @@ pub fn Arbiter.settle(edit self, slice: Slice) -> Settlement fails OutsideTables
   burst_spent_w = spending.burst_spent_w(requests, order, grants_w, @driver, limits.sustained_w)
   burst_before_mj = @allowance.left_mj
   @allowance.record(grants_w.sum(watts => Int(watts)), limits, slice.duration_ms)
-  for i, edit switch in @switches { switch = switch.after(grants_w[i], @now_ms) }
-  if @has_delays {
-    for i, edit delay in @delays { delay = delay.after(grants_w[i], @now_ms) }
-  }
-
-  for i, edit wait in @waits {
-    wait = wait.after(@policy.loads[i], slice.demands_w[i], grants_w[i], slice.duration_ms)
-  }
-
   settlement = Settlement {
     start_ms: @now_ms,
     limits,
@@ -241,11 +175,6 @@ pub fn Arbiter.settle(edit self, slice: Slice) -> Settlement fails OutsideTables
   }
 
   spec turn = Turn { slice, settled: settlement }
-
-  // Without this step, the type's claim takes a long search.
-  prove every i, switch in @switches {
-    starting_w(@past + [turn], i) == if switch is :on(_, watts) { watts } else { 0 }
-  }
 
   // These take the rules one at a time, which is quicker, and shows which one a change has broken.
   prove rules.stays_within_battery(@policy, @past, turn)
@@ -277,36 +206,45 @@ pub fn Arbiter.settle(edit self, slice: Slice) -> Settlement fails OutsideTables
   prove rules.names_true_causes(@policy, @past, turn)
   prove rules.names_spenders(@policy, @past, turn)
   proof rules.resting_keeps_rests(@policy, @past, turn)
-  prove every i, load in @policy.loads { @waits[i].agrees_with(@past + [turn], i, load) } by {
-    waits.still_agrees((old @waits)[i], @past, turn, i, load)
-  }
-
+  remember(edit @memories, @policy.loads, @past, slice, settlement)
   @now_ms += slice.duration_ms
   @past = proof_only(@past + [turn])
   settlement
 }
 
-fn request(
-  load: Load,
-  switch: Switch,
-  wait: Wait,
-  delay: Delay,
-  demand_w: Watts,
-  now_ms: Int,
-) -> Request {
-  kept_w = switch.kept_w(load, demand_w, now_ms)
-  wanted_w = if switch.is_resting(load, now_ms) {
-    0
-  } else {
-    max(kept_w, delay.allowed_w(load, level_covering(load.steps_w, demand_w), now_ms))
+// Brings each load's memory up to the end of the slice that follows `past`.
+fn remember(
+  edit memories: List<Memory>,
+  loads: [Load],
+  past: ProofOnly<List<Turn>>,
+  slice: Slice,
+  settled: Settlement,
+) {
+  require memories.size == loads.size == slice.demands_w.size
+    and settled.grants_w.size == loads.size
+
+  spec turn = Turn { slice, settled }
+
+  proved require every i, load in loads {
+    memories[i].agrees_with(past, i, load, settled.start_ms)
+      and is_level(load.steps_w, turn.grant_w(i))
+      and (turn.grant_w(i) == 0 or not history.is_resting(past, i, load, settled.start_ms))
   }
 
-  Request {
-    class: load.class,
-    steps_w: load.steps_w,
-    priority: wait.priority(load, demand_w),
-    demand_w,
-    wanted_w,
-    kept_w,
+  claim memories.size == loads.size
+  claim every i, load in loads {
+    memories[i].agrees_with(past + [turn], i, load, turn.end_ms())
+  } by {
+    memory.still_agrees((old memories)[i], past, turn, i, load)
+  }
+
+  for i, load in loads {
+    memories[i] = memories[i].after(
+      load,
+      slice.demands_w[i],
+      settled.grants_w[i],
+      settled.start_ms,
+      slice.duration_ms,
+    )
   }
 }

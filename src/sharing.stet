@@ -133,7 +133,9 @@ fn serve(
 
     prove taken_w(requests, old grants, grants, at) == used_w - grants[at]
     request = requests[at]
-    reach_w = min(round.target_w(request), grants[at] + limit_w(supply, request) - used_w)
+    target_w = round.target_w(request)
+    if target_w == 0 { continue }  // Most loads sit out most rounds, so this saves time.
+    reach_w = min(target_w, grants[at] + limit_w(supply, request) - used_w)
     if reach_w <= grants[at] { continue }
     level_w = max(grants[at], level_within(request.steps_w, reach_w))
     proof rounds.raise_keeps_comfort_sustained(requests, supply, grants, at, level_w)
