@@ -1,10 +1,12 @@
 // Settles one time slice after another, and keeps what each needs to know of those before it.
+part lemmas/arbiter
+
 import ./battery { Limits, OutsideTables }
 import ./burst { Allowance }
 import ./causes { Contest, Loss }
 import ./giving_way { share_with_delays }
-import ./history { Turn, burst_left_mj, is_delayed }
-import ./loads { Load, is_level, level_covering }
+import ./history { Turn, burst_left_mj }
+import ./loads { Load, is_level }
 import ./memory { Memory }
 import ./policy { Policy }
 import ./requests { Request, Supply }
@@ -91,49 +93,19 @@ pub fn Arbiter.settle(edit self, slice: Slice) -> Settlement fails OutsideTables
     keeps_rules(@policy, old @past, Turn { slice, settled: result })
   }
 
-  prove every i, load in @policy.loads { load.name != @policy.driver or i == @driver }
+  // Find what the battery can give.
   limits = @policy.battery.limits(slice.charge, slice.temperature)
   available_w = @allowance.available_w(limits, slice.duration_ms)
   open_w = @allowance.open_w(limits, slice.duration_ms)
-  var requests = List.filled_by(@policy.loads.size, i => {
-    @memories[i].request(@policy.loads[i], slice.demands_w[i], @now_ms)
-  })
-
-  prove every i, load in @policy.loads {
-    requests[i] == rules.held_request(@past, i, load, slice.demands_w[i], @now_ms)
-  } by {
-    memory.requests_rightly(@memories[i], @past, i, load, slice.demands_w[i], @now_ms)
-  }
-
-  prove every i, load in @policy.loads {
-    if is_delayed(@past, i, load) { requests[i].wanted_w > 0 or slice.demands_w[i] == 0 }
-  }
-
   supply = Supply { sustained_w: limits.sustained_w, open_w, available_w }
-  order = ranking(requests)
+
+  // Share it among the loads.
+  var requests = make_requests(@memories, @policy.loads, @past, slice, @now_ms)
   spec held_requests = requests
+  order = ranking(requests)
   grants_w = share_with_delays(edit requests, order, supply)
 
-  prove every i, load in @policy.loads {
-    grants_w[i] <= max(requests[i].kept_w, level_covering(load.steps_w, slice.demands_w[i]))
-  }
-
-  prove every i, load in @policy.loads {
-    if load.class == :essential and is_delayed(@past, i, load) {
-      rounds.leaves_only_unused(requests, supply, grants_w, i)
-    }
-  }
-
-  prove every i, load in @policy.loads {
-    requests[i] == rules.due_request(@past, i, load, slice.demands_w[i], @now_ms, grants_w[i])
-  }
-
-  prove every i, load in @policy.loads {
-    if history.is_resting(@past, i, load, @now_ms) { grants_w[i] == 0 }
-  }
-
-  proof rounds.order_wastes_nothing(requests, supply, grants_w)
-
+  // Explain what the driver missed, and who spent the allowance.
   contest = Contest {
     loads: @policy.loads,
     requests,
@@ -141,28 +113,16 @@ pub fn Arbiter.settle(edit self, slice: Slice) -> Settlement fails OutsideTables
     grants_w,
     driver: @driver,
     peak_w: limits.peak_w,
-    open_w,
+    supply,
   }
 
-  losses: List<Loss> = if grants_w[@driver] < slice.demands_w[@driver] {
-    proof rounds.short_load_leaves_nothing(requests, supply, grants_w, @driver)
-    contest.losses()
-  } else {
-    []
-  }
-
-  // This step keeps the proof of `names_true_causes` short.
-  prove every loss in losses {
-    if loss.cause is :load(i, reason) {
-      i < requests.size
-        and rules.is_true_reason(reason, @policy.loads[i], requests, i, @driver, grants_w[i])
-    }
-  }
-
+  losses = contest.losses()
   burst_spent_w = spending.burst_spent_w(requests, order, grants_w, @driver, limits.sustained_w)
+
+  // Pay for it.
   burst_before_mj = @allowance.left_mj
   @allowance.record(grants_w.sum(watts => Int(watts)), limits, slice.duration_ms)
-  settlement = Settlement {
+  settled = Settlement {
     start_ms: @now_ms,
     limits,
     available_w,
@@ -174,42 +134,36 @@ pub fn Arbiter.settle(edit self, slice: Slice) -> Settlement fails OutsideTables
     losses,
   }
 
-  spec turn = Turn { slice, settled: settlement }
+  spec turn = Turn { slice, settled }
+  spec before = old self
+  proof before.turn_keeps_rules(turn, held_requests, requests, order)
 
-  // These take the rules one at a time, which is quicker, and shows which one a change has broken.
-  prove rules.stays_within_battery(@policy, @past, turn)
-  prove rules.accounts_for_burst(@policy, @past, turn)
-  prove rules.spreads_burst(@policy, @past, turn)
-  prove rules.spares_reserve(@policy, @past, turn) by {
-    prove if settlement.grants_w.sum() <= open_w {
-      @allowance.left_mj >= min(burst_before_mj, @policy.burst.reserve_j * 1000)
-    }
-  }
-
-  prove rules.cuts_comfort(@policy, turn)
-  prove rules.keeps_to_levels(@policy, turn)
-  proof rules.covering_is_no_excess(@policy, @past, turn)
-  prove rules.serves_driver(@policy, turn)
-  prove requests == rules.due_requests(@policy, @past, turn)
-  prove rules.follows_priority(@policy, @past, turn)
-  proof rules.order_protects_essentials(@policy, @past, turn)
-  prove rules.protects_delayed_essentials(@policy, @past, turn)
-  prove held_requests == rules.held_requests(@policy, @past, turn)
-  prove rules.keeps_delays(@policy, @past, turn)
-  prove rules.gives_way_by_rank(@policy, @past, turn)
-  prove rules.keeps_minimum_runs(@policy, @past, turn)
-  prove rules.limits_minimum_runs(@policy, @past, turn) by {
-    rounds.more_than_kept_takes_rank(requests, supply, settlement.grants_w)
-  }
-
-  prove rules.keeps_comfort_off_burst(@policy, @past, turn)
-  prove rules.names_true_causes(@policy, @past, turn)
-  prove rules.names_spenders(@policy, @past, turn)
-  proof rules.resting_keeps_rests(@policy, @past, turn)
-  remember(edit @memories, @policy.loads, @past, slice, settlement)
+  // Move on to the end of the slice.
+  remember(edit @memories, @policy.loads, @past, slice, settled)
   @now_ms += slice.duration_ms
   @past = proof_only(@past + [turn])
-  settlement
+  settled
+}
+
+// Returns each load's request for the slice that follows `past`.
+fn make_requests(
+  memories: [Memory],
+  loads: [Load],
+  past: ProofOnly<List<Turn>>,
+  slice: Slice,
+  now_ms: Int,
+) -> List<Request> {
+  require memories.size == loads.size == slice.demands_w.size
+  proved require every i, load in loads { memories[i].agrees_with(past, i, load, now_ms) }
+
+  claim result.size == loads.size
+  claim every i, load in loads {
+    result[i] == rules.held_request(past, i, load, slice.demands_w[i], now_ms)
+  } by {
+    memory.requests_rightly(memories[i], past, i, load, slice.demands_w[i], now_ms)
+  }
+
+  List.filled_by(loads.size, i => memories[i].request(loads[i], slice.demands_w[i], now_ms))
 }
 
 // Brings each load's memory up to the end of the slice that follows `past`.

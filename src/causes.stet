@@ -1,7 +1,8 @@
 // Works out where the power went that the driver didn't get in one slice.
 import ./loads { Load }
-import ./requests { Request }
-import ./rounds { is_ranking }
+import ./requests { Request, Supply }
+import ./rounds { ceiling_w, is_ranking, is_well_shared }
+import ./rules { is_true_reason }
 import ./units { Watts }
 
 pub type Cause =
@@ -19,7 +20,7 @@ pub spec fn lost_w(losses: [Loss], cause: Cause) -> Int {
   losses.sum(loss => if loss.cause == cause { loss.watts } else { 0 })
 }
 
-// The facts of a slice in which the loads were given all of the open power, or more.
+// The facts of a slice whose power has been shared.
 pub data Contest {
   loads: [Load],
   requests: [Request],
@@ -27,28 +28,23 @@ pub data Contest {
   grants_w: [Watts],
   driver: Size,
   peak_w: Watts,
-  open_w: Watts,
+  supply: Supply,
 }
 
 // Splits the driver's missing watts among their causes. The battery answers for what the driver
 // would have missed even alone. The rest is put down to the other loads, starting with the lowest
 // ranked, since that's the order in which a policy would give them up.
 pub fn Contest.losses(self) -> List<Loss> {
-  proved require @driver < @loads.size == @requests.size and @grants_w.size == @loads.size
-  proved require is_ranking(@requests, @order)
-  proved require @open_w <= @grants_w.sum() and @open_w <= @peak_w
-  proved require @grants_w[@driver] < @requests[@driver].demand_w and @grants_w[@driver] <= @open_w
+  proved require @is_sound() and is_ranking(@requests, @order)
 
-  claim result.sum(loss => loss.watts) == @requests[@driver].demand_w - @grants_w[@driver]
-
-  spec asked_w = @requests[@driver].demand_w
-  claim lost_w(result, :battery_limit) == max(asked_w - @peak_w, 0)
-  claim lost_w(result, :burst_spent) == max(min(asked_w, @peak_w) - @open_w, 0)
-  claim every loss in result { loss.watts > 0 and @may_blame(loss) }
+  claim @is_explained_by(result)
 
   demand_w = @requests[@driver].demand_w
+  if @grants_w[@driver] == demand_w { return [] }
+
+  proof @shortfall_went_to_others()
   within_peak_w = min(demand_w, @peak_w)
-  alone_w = min(demand_w, @open_w)
+  alone_w = min(demand_w, @supply.open_w)
   var losses: List<Loss> = [
     Loss { cause: :battery_limit, watts: demand_w - within_peak_w },
     Loss { cause: :burst_spent, watts: within_peak_w - alone_w },
@@ -70,8 +66,45 @@ pub fn Contest.losses(self) -> List<Loss> {
   losses.filter(loss => loss.watts > 0)
 }
 
+// Whether the facts are those of one slice, in which the driver wanted just what they asked for.
+pub spec fn Contest.is_sound(self) -> Bool {
+  @driver < @loads.size == @requests.size
+    and is_well_shared(@requests, @supply, @grants_w)
+    and @supply.open_w <= @peak_w
+    and (every i, request in @requests {
+      request.class == @loads[i].class
+        and request.priority >= @loads[i].priority
+        and (request.demand_w > 0 or request.wanted_w <= request.kept_w)
+    })
+    and follows_pedal(@requests[@driver], @supply)
+}
+
+spec fn follows_pedal(request: Request, supply: Supply) -> Bool {
+  request.wanted_w == request.demand_w
+    and request.steps_w.is_empty()
+    and request.class != :comfort
+    and ceiling_w(supply, request) == supply.open_w
+}
+
+// Whether the losses add up to what the driver missed, and each has a true cause.
+pub spec fn Contest.is_explained_by(self, losses: [Loss]) -> Bool {
+  demand_w = @requests[@driver].demand_w
+  losses.sum(loss => loss.watts) == demand_w - @grants_w[@driver]
+    and lost_w(losses, :battery_limit) == max(demand_w - @peak_w, 0)
+    and lost_w(losses, :burst_spent) == max(min(demand_w, @peak_w) - @supply.open_w, 0)
+    and every loss in losses {
+      loss.watts > 0
+        and if loss.cause is :load(i, reason) {
+          i < @loads.size
+            and i != @driver
+            and loss.watts <= @grants_w[i]
+            and is_true_reason(reason, @loads[i], @requests, i, @driver, @grants_w[i])
+        }
+    }
+}
+
 // Whether a loss that names a load is within what that load was given, and has its reason.
-pub spec fn Contest.may_blame(self, loss: Loss) -> Bool {
+spec fn Contest.may_blame(self, loss: Loss) -> Bool {
   :load(index, reason) = loss.cause else return true
   index < @loads.size
     and index != @driver
@@ -97,4 +130,20 @@ fn Contest.reason(self, index: Size) -> Reason {
 fn Contest.would_outrank_driver(self, index: Size, priority: Int) -> Bool {
   driver_priority = @requests[@driver].priority
   priority > driver_priority or (priority == driver_priority and index < @driver)
+}
+
+// A driver who is short has left no open power, and each other load that has some has it for the
+// reason that's given.
+proof fn Contest.shortfall_went_to_others(self) {
+  require @is_sound() and @grants_w[@driver] < @requests[@driver].demand_w
+
+  claim @grants_w[@driver] <= @supply.open_w <= @grants_w.sum()
+  claim every i, load in @loads {
+    if i != @driver and @grants_w[i] > 0 {
+      is_true_reason(@reason(i), load, @requests, i, @driver, @grants_w[i])
+    }
+  }
+
+  rounds.order_wastes_nothing(@requests, @supply, @grants_w)
+  rounds.short_load_leaves_nothing(@requests, @supply, @grants_w, @driver)
 }

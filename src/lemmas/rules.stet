@@ -1,6 +1,29 @@
 // Shows why a slice keeps the rules.
 part of rules
 
+// Drawing all of the open power spends none of the reserve.
+pub proof fn open_power_spares_reserve(policy: Policy, past: [Turn], turn: Turn) {
+  spec (settled, duration_ms) = (turn.settled, turn.slice.duration_ms)
+
+  require settled.grants_w.size == policy.loads.size
+  require accounts_for_burst(policy, past, turn) and spreads_burst(policy, past, turn)
+  require rounds.is_reserve_spared(
+    due_requests(policy, past, turn),
+    turn.supply(),
+    settled.grants_w,
+  )
+
+  claim spares_reserve(policy, past, turn)
+
+  above_mj = max(settled.burst_before_mj - policy.burst.reserve_j * 1000, 0)
+  extra_w = settled.open_w - settled.limits.sustained_w
+  prove extra_w * max(policy.burst.taper_ms, duration_ms) <= above_mj
+  prove extra_w * duration_ms <= above_mj
+  prove if settled.grants_w.sum() <= settled.open_w {
+    settled.burst_left_mj >= settled.burst_before_mj - above_mj
+  }
+}
+
 // The rests are still kept after a slice in which no resting load gets power.
 pub proof fn resting_keeps_rests(policy: Policy, past: [Turn], turn: Turn) {
   require keeps_rests(policy, past)
