@@ -1,6 +1,15 @@
 // States what a replay has to say about the slices so far, for claims to use.
 part of replay
 
+// Whether the stretches give a full and true account of what the driver has missed up to `now_ms`.
+spec fn explains_shortfalls(stretches: [Stretch], past: [Turn], driver: Int, now_ms: Int) -> Bool {
+  covers_shortfalls(stretches, past, driver)
+    and (every stretch in stretches { stretch.start_ms < stretch.end_ms <= now_ms })
+    and (every stretch in stretches { stretch.adds_up(stretch.turns(past), driver) })
+    and (every stretch in stretches { stretch.names_causes(stretch.turns(past)) })
+    and every stretch in stretches { stretch.worst.is_worst_of(stretch.turns(past), driver) }
+}
+
 // Whether the stretches are in order, with a gap between any two, and hold just the slices in which
 // the driver was short.
 spec fn covers_shortfalls(stretches: [Stretch], past: [Turn], driver: Int) -> Bool {
@@ -73,6 +82,12 @@ spec fn still_asked_w(past: [Turn], at: Int, driver: Int) -> Int {
   min(past[at - 1].grant_w(driver), past[at].demand_w(driver))
 }
 
+// Whether these are the driver's recent grants, going by the slices so far.
+spec fn RecentGrants.agrees_with(self, past: [Turn], driver: Int) -> Bool {
+  @one_ago_w == history.last_grant_w(past, driver)
+    and @two_ago_w == if past.size < 2 { 0 } else { still_asked_w(past, past.size - 1, driver) }
+}
+
 // The driver's drop in the slice at `at`, which isn't the first.
 spec fn drop_at(past: [Turn], at: Int, driver: Int) -> Int {
   grant_w = past[at].grant_w(driver)
@@ -112,30 +127,4 @@ spec fn Drop.was_missed(self, past: [Turn], driver: Int) -> Bool {
   any turn in past {
     turn.settled.start_ms == @at_ms and turn.missing_w(driver) >= @watts
   }
-}
-
-// A stretch that begins or grows with a new slice takes in that slice, and no earlier one.
-proof fn takes_in_only(turn: Turn, past: [Turn], stretch: Stretch, grown: Stretch) {
-  require every earlier in past { earlier.end_ms() <= turn.settled.start_ms }
-  require stretch.start_ms == grown.start_ms <= stretch.end_ms
-  require turn.settled.start_ms == stretch.end_ms < grown.end_ms
-
-  claim identical(grown.turns(past + [turn]), stretch.turns(past) + [turn])
-
-  filter_same(past, each => grown.holds(each), each => stretch.holds(each))
-}
-
-// A new slice takes over as the sharpest drop just when its own is greater.
-proof fn stays_sharpest(turn: Turn, past: [Turn], driver: Int, before: Drop?, after: Drop?) {
-  spec drop_w = if past.is_empty() { 0 } else { drop_at(past + [turn], past.size, driver) }
-
-  require is_sharpest(before, past, driver)
-  require every earlier in past { earlier.settled.start_ms <= turn.settled.start_ms }
-  require if drop_w > (before?.watts else 0) {
-    after is some(drop) and drop.at_ms == turn.settled.start_ms and drop.watts == drop_w
-  } else {
-    after == before
-  }
-
-  claim is_sharpest(after, past + [turn], driver)
 }

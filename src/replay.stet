@@ -1,7 +1,7 @@
 // Runs a policy over a drive. It gathers the stretches in which the driver got less than requested,
 // totals for each load, and the worst that the allowance and the driver fared. Energies are i128s,
 // so that no drive is too long to add up.
-part ledger
+part ledger, lemmas/replay
 
 import ./arbiter { Arbiter, Settlement, Slice }
 import ./battery { Limits, OutsideTables }
@@ -45,6 +45,13 @@ pub data Totals {
 // Power that the driver had one or two slices before, and has asked for ever since, but didn't get.
 pub data Drop { at_ms: Int, watts: Watts }
 
+// The two heights that the driver's power could drop from. They start at 0, so that the first slice
+// has no drop, and the second has none that spans two slices.
+type RecentGrants {
+  one_ago_w: Watts = 0,  // The grant in the latest slice.
+  two_ago_w: Watts = 0,  // As much of the grant before that as they asked for in the latest slice.
+}
+
 pub type Replay {
   pub readonly arbiter: Arbiter,
   pub readonly start_ms: Int,
@@ -53,20 +60,11 @@ pub type Replay {
   // The least allowance left at the end of a slice, or all of it before the first.
   pub readonly least_burst_mj: Int,
   pub readonly sharpest_drop: Drop?,  // The earliest of the greatest, if any was above 0.
-  last_grant_w: Watts,  // The driver's. It starts at 0, so that the first slice has no drop.
-  earlier_w: Watts,  // As much of the grant before that as the driver still asked for then.
+  recent: RecentGrants,
 }
   // Every stretch in which the driver got less is reported, with causes that add up to what was
   // missed.
-  claim covers_shortfalls(@stretches, @arbiter.past, @arbiter.driver)
-  claim every stretch in @stretches { stretch.start_ms < stretch.end_ms <= @arbiter.now_ms }
-  claim every stretch in @stretches {
-    stretch.adds_up(stretch.turns(@arbiter.past), @arbiter.driver)
-  }
-  claim every stretch in @stretches { stretch.names_causes(stretch.turns(@arbiter.past)) }
-  claim every stretch in @stretches {
-    stretch.worst.is_worst_of(stretch.turns(@arbiter.past), @arbiter.driver)
-  }
+  claim explains_shortfalls(@stretches, @arbiter.past, @arbiter.driver, @arbiter.now_ms)
 
   claim @totals.size == @arbiter.policy.loads.size
   claim every i, totals in @totals { totals.adds_up(@arbiter.past, i) }
@@ -77,14 +75,7 @@ pub type Replay {
   claim is_sharpest(@sharpest_drop, @arbiter.past, @arbiter.driver)
   claim covers_falls(@sharpest_drop?.watts else 0, @arbiter.past, @arbiter.driver)
   claim if @sharpest_drop is some(drop) { drop.was_missed(@arbiter.past, @arbiter.driver) }
-  claim @last_grant_w
-    == if @arbiter.past.last() is some(latest) { latest.grant_w(@arbiter.driver) } else { 0 }
-  claim @earlier_w
-    == if @arbiter.past.size < 2 {
-      0
-    } else {
-      still_asked_w(@arbiter.past, @arbiter.past.size - 1, @arbiter.driver)
-    }
+  claim @recent.agrees_with(@arbiter.past, @arbiter.driver)
 
 pub fn Replay.new(take policy: Policy, start_ms: Int = 0) -> Replay {
   claim identical(result.arbiter.policy, policy) and result.arbiter.past.is_empty()
@@ -99,8 +90,7 @@ pub fn Replay.new(take policy: Policy, start_ms: Int = 0) -> Replay {
     totals,
     least_burst_mj,
     sharpest_drop: none,
-    last_grant_w: 0,
-    earlier_w: 0,
+    recent: RecentGrants {},
   }
 }
 
@@ -120,22 +110,111 @@ pub fn Replay.settle(edit self, slice: Slice) -> Settlement fails OutsideTables 
     keeps_rules(before.policy, before.past, Turn { slice, settled: result })
   }
 
+  past = @arbiter.past
   settled = @arbiter.settle(slice)
-  for i, edit totals in @totals {
-    invariant @totals.sum(each => each.burst_spent_mj)
-      == (old @totals).sum(each => each.burst_spent_mj)
-        + settled.burst_spent_w[..i].sum() * slice.duration_ms
+  driver = @arbiter.driver
+
+  add_to_totals(edit @totals, past, slice, settled)
+  add_to_stretches(edit @stretches, past, slice, settled, driver)
+  @least_burst_mj = min(@least_burst_mj, settled.burst_left_mj)
+
+  (demand_w, grant_w) = (slice.demands_w[driver], settled.grants_w[driver])
+  drop_w = @recent.drop_w(demand_w, grant_w)
+  @recent = @recent.after(demand_w, grant_w)
+  if drop_w > (@sharpest_drop?.watts else 0) {
+    @sharpest_drop = Drop { at_ms: settled.start_ms, watts: drop_w }
+  }
+
+  spec turn = Turn { slice, settled }
+  proof stays_sharpest(turn, past, driver, old @sharpest_drop, @sharpest_drop)
+  settled
+}
+
+// Returns the driver's drop in the next slice, which is 0 or less if there's none.
+//
+// A drop is the greater of README.md's two figures: a fall over one slice, and a fall over two.
+// They differ only in the height that they start from, and a greater height never gives a smaller
+// fall. So it's enough to work out the fall from the greater height.
+fn RecentGrants.drop_w(self, demand_w: Watts, grant_w: Watts) -> Int {
+  claim result == max(min(@one_ago_w, demand_w) - grant_w, min(@two_ago_w, demand_w) - grant_w)
+
+  height_w = max(@one_ago_w, @two_ago_w)
+  min(height_w, demand_w) - grant_w
+}
+
+fn RecentGrants.after(self, demand_w: Watts, grant_w: Watts) -> RecentGrants {
+  RecentGrants { one_ago_w: grant_w, two_ago_w: min(@one_ago_w, demand_w) }
+}
+
+// Adds the slice that follows `past` to each load's totals.
+fn add_to_totals(
+  edit all_totals: List<Totals>,
+  past: ProofOnly<List<Turn>>,
+  slice: Slice,
+  settled: Settlement,
+) {
+  proved require all_totals.size == settled.burst_spent_w.size
+  proved require every i, totals in all_totals { totals.adds_up(past, i) }
+
+  spec spent_before_mj = (old all_totals).sum(totals => totals.burst_spent_mj)
+
+  claim every i, totals in all_totals { totals.adds_up(past + [Turn { slice, settled }], i) }
+  claim all_totals.sum(totals => totals.burst_spent_mj)
+    == spent_before_mj + settled.burst_spent_w.sum() * slice.duration_ms
+
+  for i, edit totals in all_totals {
+    invariant all_totals.sum(each => each.burst_spent_mj)
+      == spent_before_mj + settled.burst_spent_w[..i].sum() * slice.duration_ms
 
     totals.asked_mj += slice.demands_w[i] * slice.duration_ms
     totals.granted_mj += settled.grants_w[i] * slice.duration_ms
     totals.burst_spent_mj += settled.burst_spent_w[i] * slice.duration_ms
     if settled.grants_w[i] < slice.demands_w[i] { totals.short_ms += slice.duration_ms }
   }
+}
 
-  snapshot = Snapshot {
+// If the driver is short in the slice that follows `past`, this adds it to the last stretch, or
+// begins a new one.
+fn add_to_stretches(
+  edit stretches: List<Stretch>,
+  past: ProofOnly<List<Turn>>,
+  slice: Slice,
+  settled: Settlement,
+  driver: Size,
+) {
+  spec turn = Turn { slice, settled }
+
+  proved require explains_shortfalls(stretches, past, driver, settled.start_ms)
+  proved require every earlier in past { earlier.end_ms() <= settled.start_ms }
+  proved require settled.losses.sum(loss => loss.watts) == turn.missing_w(driver)
+
+  claim explains_shortfalls(stretches, past + [turn], driver, turn.end_ms())
+
+  prove every stretch in stretches { identical(stretch.turns(past + [turn]), stretch.turns(past)) }
+  if settled.grants_w[driver] == slice.demands_w[driver] { return }
+
+  snapshot = snapshot_of(slice, settled, driver)
+  if stretches.last()?.end_ms != settled.start_ms {
+    stretches.push(Stretch { start_ms: snapshot.at_ms, end_ms: snapshot.at_ms, worst: snapshot })
+    prove stretches[stretches.size - 1].turns(past).is_empty()
+  }
+
+  edit stretch = stretches[stretches.size - 1]
+  spec shorter = stretch
+  prove shorter.adds_up(shorter.turns(past), driver)
+  prove shorter.names_causes(shorter.turns(past))
+  stretch.extend(snapshot, slice.duration_ms, settled.losses)
+  proof takes_in_only(turn, past, shorter, stretch)
+  prove stretch.adds_up(shorter.turns(past) + [turn], driver)
+  prove stretch.names_causes(shorter.turns(past) + [turn])
+  prove stretch.worst.is_worst_of(shorter.turns(past) + [turn], driver)
+}
+
+fn snapshot_of(slice: Slice, settled: Settlement, driver: Size) -> Snapshot {
+  Snapshot {
     at_ms: settled.start_ms,
-    demand_w: slice.demands_w[@arbiter.driver],
-    grant_w: settled.grants_w[@arbiter.driver],
+    demand_w: slice.demands_w[driver],
+    grant_w: settled.grants_w[driver],
     charge: slice.charge,
     temperature: slice.temperature,
     limits: settled.limits,
@@ -143,42 +222,6 @@ pub fn Replay.settle(edit self, slice: Slice) -> Settlement fails OutsideTables 
     open_w: settled.open_w,
     burst_before_mj: settled.burst_before_mj,
   }
-
-  @least_burst_mj = min(@least_burst_mj, settled.burst_left_mj)
-  drop_w = min(max(@last_grant_w, @earlier_w), snapshot.demand_w) - snapshot.grant_w
-  if drop_w > (@sharpest_drop?.watts else 0) {
-    @sharpest_drop = Drop { at_ms: settled.start_ms, watts: drop_w }
-  }
-
-  @earlier_w = min(@last_grant_w, snapshot.demand_w)
-  @last_grant_w = snapshot.grant_w
-
-  spec turn = Turn { slice, settled }
-  spec past = before.past
-  proof stays_sharpest(turn, past, before.driver, old @sharpest_drop, @sharpest_drop)
-  prove every stretch in @stretches { identical(stretch.turns(past + [turn]), stretch.turns(past)) }
-  if snapshot.missing_w() == 0 { return settled }
-
-  if @stretches.last()?.end_ms != settled.start_ms {
-    @stretches.push(Stretch {
-      start_ms: settled.start_ms,
-      end_ms: settled.start_ms,
-      worst: snapshot,
-    })
-
-    prove @stretches[@stretches.size - 1].turns(past).is_empty()
-  }
-
-  edit stretch = @stretches[@stretches.size - 1]
-  spec shorter = stretch
-  prove shorter.adds_up(shorter.turns(past), before.driver)
-  prove shorter.names_causes(shorter.turns(past))
-  stretch.extend(snapshot, slice.duration_ms, settled.losses)
-  proof takes_in_only(turn, past, shorter, stretch)
-  prove stretch.adds_up(shorter.turns(past) + [turn], before.driver)
-  prove stretch.names_causes(shorter.turns(past) + [turn])
-  prove stretch.worst.is_worst_of(shorter.turns(past) + [turn], before.driver)
-  settled
 }
 
 fn Stretch.extend(edit self, snapshot: Snapshot, duration_ms: SliceMs, losses: [Loss]) {
