@@ -1,10 +1,8 @@
 import random
 import ./battery { OutsideTables }
 import ./burst { Burst }
-import ./fixtures { car, random_car, random_delayed_car, random_drive, second }
+import ./fixtures { car, random_car, random_delayed_car, random_drive, second, steering }
 import ./loads { Class, Urgency }
-
-fn steering() -> Load { Load { name: "steering", class: :essential, priority: 0 } }
 
 fn heater() -> Load {
   Load { name: "heater", class: :comfort, priority: 5, steps_w: [20, 40] }

@@ -1,6 +1,6 @@
 import ./arbiter { Arbiter }
 import ./burst { Burst }
-import ./fixtures { car, second }
+import ./fixtures { car, second, steering }
 import ./loads { Class, Urgency }
 
 fn Arbiter.losses(edit self, take demands_w: List<Watts>) -> List<(Cause, Int)> {
@@ -14,8 +14,7 @@ test "a driver who gets everything has no losses" {
 }
 
 test "the tables, the allowance and a load each answer for their part" {
-  steering = Load { name: "steering", class: :essential, priority: 0 }
-  var arbiter = Arbiter.new(car([steering], Burst { capacity_j: 70, refill_w: 0 }))
+  var arbiter = Arbiter.new(car([steering()], Burst { capacity_j: 70, refill_w: 0 }))
   expect arbiter.losses([160, 5]) == [(:battery_limit, 10), (:load(1, :essential), 5)]
   expect arbiter.losses([160, 5])
     == [(:battery_limit, 10), (:burst_spent, 30), (:load(1, :essential), 5)]
@@ -23,8 +22,7 @@ test "the tables, the allowance and a load each answer for their part" {
 }
 
 test "the allowance answers for all above the open power, even if steering took more" {
-  steering = Load { name: "steering", class: :essential, priority: 0 }
-  var arbiter = Arbiter.new(car([steering], Burst { capacity_j: 70, refill_w: 0, reserve_j: 50 }))
+  var arbiter = Arbiter.new(car([steering()], Burst { capacity_j: 70, refill_w: 0, reserve_j: 50 }))
   (steering_w, blamed_w): (Watts, Int) = each((5, 5), (140, 120))
   expect arbiter.losses([160, steering_w])
     == [(:battery_limit, 10), (:burst_spent, 30), (:load(1, :essential), blamed_w)]

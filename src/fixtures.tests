@@ -23,6 +23,8 @@ pub fn car(others: List<Load>, burst: Burst = Burst { capacity_j: 0, refill_w: 0
   }
 }
 
+pub fn steering() -> Load { Load { name: "steering", class: :essential, priority: 0 } }
+
 pub fn second(take demands_w: List<Watts>, charge: Percent = 100) -> Slice {
   Slice { duration_ms: 1000, charge, temperature: 20, demands_w }
 }

@@ -1,10 +1,9 @@
 import random
 import ./burst { Burst }
-import ./fixtures { car, random_car, random_drive, second }
-import ./loads { Load }
+import ./fixtures { car, random_car, random_drive, second, steering }
 
 test "short slices in a row make one stretch, and a full one ends it" {
-  var replay = Replay.new(car([Load { name: "steering", class: :essential, priority: 0 }]), 7000)
+  var replay = Replay.new(car([steering()]), 7000)
   for watts in [50, 95, 160, 160, 90, 91] { _ = replay.settle(second([watts, 10])) }
 
   expect replay.stretches.map(stretch => (stretch.start_ms, stretch.end_ms))
@@ -60,8 +59,7 @@ test "the stretches cover just the short slices, and explain all that was missed
 }
 
 test "refilling takes nothing off what the loads have spent" {
-  steering = Load { name: "steering", class: :essential, priority: 0 }
-  var replay = Replay.new(car([steering], Burst { capacity_j: 50, refill_w: 50 }))
+  var replay = Replay.new(car([steering()], Burst { capacity_j: 50, refill_w: 50 }))
   for watts in [130, 0, 130, 0, 95] { _ = replay.settle(second([watts, 10])) }
   expect replay.totals.map(totals => totals.burst_spent_mj) == [60_000, 25_000]
 }

@@ -1,10 +1,10 @@
-import ./fixtures { car, second }
+import ./fixtures { car, second, steering }
 import ./loads { Urgency }
 
 test "every kind of cause is put into words, with the largest first" {
   urgency = Urgency { every_ms: 1, up_to: 11 }
   loads: List<Load> = [
-    Load { name: "steering", class: :essential, priority: 0 },
+    steering(),
     Load { name: "pump", class: :normal, priority: 20 },
     Load { name: "heater", class: :comfort, priority: 1, urgency },
     Load { name: "fan", class: :normal, priority: 1, min_run_ms: 9000 },

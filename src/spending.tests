@@ -1,6 +1,6 @@
 import ./arbiter { Arbiter }
 import ./burst { Burst }
-import ./fixtures { car, second }
+import ./fixtures { car, second, steering }
 import ./loads { Load, Urgency }
 
 const roomy = Burst { capacity_j: 1000, refill_w: 10 }
@@ -10,10 +10,9 @@ fn Arbiter.spent(edit self, take demands_w: List<Watts>) -> List<Watts> {
 }
 
 test "the driver spends what it would alone, and the lowest ranked loads the rest" {
-  steering = Load { name: "steering", class: :essential, priority: 0 }
   heater = Load { name: "heater", class: :comfort, priority: 20 }
   fan = Load { name: "fan", class: :normal, priority: 1 }
-  var arbiter = Arbiter.new(car([steering, heater, fan], roomy))
+  var arbiter = Arbiter.new(car([steering(), heater, fan], roomy))
   expect arbiter.spent([70, 10, 10, 10]) == [0, 0, 0, 0]
   expect arbiter.spent([75, 10, 10, 10]) == [0, 0, 0, 5]
   expect arbiter.spent([85, 10, 10, 10]) == [0, 0, 5, 10]
