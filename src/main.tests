@@ -1,15 +1,58 @@
 // These tests run the real main on a simulated machine.
 import random
 import server/scenarios { CommandResult, read_file, run_command, write_file }
+import ./battery { Battery }
+import ./burst { Burst }
+import ./loads { Class, Load, Urgency }
+import ./policy { Policy }
+import ./units { Watts }
 
 const example_policy: Str = embed "../examples/policy.json"
-const tapered_policy: Str = embed "../examples/tapered.json"
 const example_drive: Str = embed "../examples/cold-climb.csv"
 const example_report: Str = embed "../examples/cold-climb.txt"
+const tapered_policy: Str = embed "../examples/tapered.json"
 
-fn with_example(scene: fn()) {
-  files = [("policy.json", example_policy), ("drive.csv", example_drive)]
-  scenarios.run(main, autostart: false, files: files.map(x => (x.0, x.1.bytes)), scene)
+// The example's loads, without their timers.
+const steering = Load { name: "steering", class: :essential, priority: 100 }
+const cooling = Load { name: "cooling", class: :essential, priority: 90, steps_w: [500, 2000] }
+const driver = Load { name: "drive", class: :normal, priority: 50 }
+const heater = Load { name: "heater", class: :comfort, priority: 20, steps_w: [2000, 5000] }
+
+// A car whose battery always allows `watts`, with no burst.
+fn steady_car(watts: Watts, loads: [Load]) -> Policy {
+  bursting_car(watts, watts, Burst { capacity_j: 0, refill_w: 0 }, loads)
+}
+
+// A car whose battery always has the same limits.
+fn bursting_car(sustained_w: Watts, peak_w: Watts, burst: Burst, loads: [Load]) -> Policy {
+  battery = Battery {
+    charge_percent: [0, 100],
+    temperature_c: [-30, 60],
+    sustained_w: [[sustained_w, sustained_w], [sustained_w, sustained_w]],
+    peak_w: [[peak_w, peak_w], [peak_w, peak_w]],
+  }
+
+  Policy { battery, burst, loads, driver: driver.name }
+}
+
+// Runs a car at 50% and 20 C. Each row has a time, and then the demands in the order of its loads.
+fn run_car(car: Policy, rows: [Str], options: Str = "") -> CommandResult {
+  columns = car.loads.map(load => "{load.name}_w").join(",")
+  lines = rows.map(row => "{row},50,20\n").join("")
+  run_on(json.encode(car), "time_ms,{columns},charge_percent,temperature_c\n{lines}", options)
+}
+
+// Runs the command on a machine that has just these two files.
+fn run_on(policy_json: [u8], recording: [u8], options: Str = "") -> CommandResult {
+  var ran: CommandResult? = none
+  with_inputs(policy_json, recording, () => ran = run_command("policy.json drive.csv {options}"))
+  ran else panic("the scene has run")
+}
+
+// For a test that looks at the files, or runs several commands.
+fn with_inputs(policy_json: [u8], recording: [u8], scene: fn()) {
+  files = [("policy.json", policy_json), ("drive.csv", recording)]
+  scenarios.run(main, autostart: false, files: files, scene)
 }
 
 fn refused(exit_code: u8, message: Str) -> CommandResult {
@@ -17,21 +60,16 @@ fn refused(exit_code: u8, message: Str) -> CommandResult {
 }
 
 test "the example drive is explained" with scenarios {
-  with_example(() => {
-    expect run_command("policy.json drive.csv") == CommandResult { stdout: example_report }
-  })
+  expect run_on(example_policy, example_drive) == CommandResult { stdout: example_report }
 }
 
 test "a report can have no stretches" with scenarios {
-  with_example(() => {
-    write_file("calm.csv", example_drive.lines()[..2].join("\n"))
-    expect run_command("policy.json calm.csv --slice-ms 2500").stdout
-      .starts_with("From 0 s to 2.5 s, the driver got less than requested in 0 stretches.\n\nload ")
-  })
+  expect run_on(example_policy, example_drive.lines()[..2].join("\n"), "--slice-ms 2500").stdout
+    .starts_with("From 0 s to 2.5 s, the driver got less than requested in 0 stretches.\n\nload ")
 }
 
 test "a mistake in an input is reported with its place, and exits with 1" with scenarios {
-  with_example(() => {
+  with_inputs(example_policy, example_drive, () => {
     write_file("hot.csv", example_drive.replace("48.9,2,", "48.9,61,"))
     expect run_command("policy.json hot.csv")
       == refused(1, "hot.csv: line 6: a temperature of 61.000 C is outside the battery's tables")
@@ -43,14 +81,14 @@ test "a mistake in an input is reported with its place, and exits with 1" with s
 }
 
 test "a missing file or a wrong option exits with 2" with scenarios {
-  with_example(() => {
+  with_inputs(example_policy, example_drive, () => {
     expect run_command("policy.json x") == refused(2, `"x": no such file or folder`)
     expect run_command("policy.json drive.csv --slice-ms 0").exit_code == 2
   })
 }
 
 test "the grants are saved, beside the same report" with scenarios {
-  with_example(() => {
+  with_inputs(example_policy, example_drive, () => {
     expect run_command("policy.json drive.csv --grants out.csv")
       == CommandResult { stdout: example_report }
     saved = read_file("out.csv") else panic("the grants were saved")
@@ -64,7 +102,7 @@ test "the grants are saved, beside the same report" with scenarios {
 }
 
 test "the grants never replace an input" with scenarios {
-  with_example(() => {
+  with_inputs(example_policy, example_drive, () => {
     expect run_command(
       "policy.json drive.csv --grants ./{each("policy.json", "drive.csv")}"
     ).exit_code == 2
@@ -73,7 +111,7 @@ test "the grants never replace an input" with scenarios {
 }
 
 test "a drive that fails partway leaves the earlier grants" with scenarios {
-  with_example(() => {
+  with_inputs(example_policy, example_drive, () => {
     write_file("out.csv", "earlier")
     write_file("bad.csv", "{example_drive}oops\n")
     expect run_command("policy.json bad.csv --grants out.csv --slice-ms 10").exit_code == 1
@@ -81,91 +119,51 @@ test "a drive that fails partway leaves the earlier grants" with scenarios {
   })
 }
 
-const drive_load = `{"name": "drive", "class": "normal", "priority": 50}`
-
-// Runs a car whose battery always has the same limits, and whose burst has these fields. Each row
-// is a time and then the demands, which `columns` names.
-fn run_car(
-  sustained_w: Int,
-  peak_w: Int,
-  burst: Str,
-  loads: [Str],
-  columns: Str,
-  rows: [Str],
-  options: Str = "",
-) -> CommandResult {
-  policy_json = `{"battery": {"charge_percent": [0, 100], "temperature_c": [-30, 60], `
-    + "\"sustained_w\": {flat_table(sustained_w)}, \"peak_w\": {flat_table(peak_w)}}, "
-    + "\"burst\": \{{burst}}, \"driver\": \"drive\", \"loads\": [{loads.join(", ")}]}"
-  write_file("policy.json", policy_json)
-
-  lines = rows.map(row => "{row},50,20\n")
-  write_file("drive.csv", "time_ms,{columns},charge_percent,temperature_c\n{lines.join("")}")
-  run_command("policy.json drive.csv {options}")
-}
-
-fn flat_table(watts: Int) -> Text { "[[{watts}, {watts}], [{watts}, {watts}]]" }
-
-// Runs a car whose battery always allows `watts`, with no burst.
-fn run_flat(
-  watts: Int,
-  loads: [Str],
-  columns: Str,
-  rows: [Str],
-  options: Str = "",
-) -> CommandResult {
-  run_car(watts, watts, `"capacity_j": 0, "refill_w": 0`, loads, columns, rows, options)
-}
-
-fn run_cooling_first(watts: Int, rows: [Str]) -> CommandResult {
-  cooling = `{"name": "cooling", "class": "essential", "priority": 100, "steps_w": [500, 2000], `
-    + `"min_run_ms": 10000, "min_rest_ms": 5000}`
-  steering = `{"name": "steering", "class": "essential", "priority": 90}`
-  run_flat(watts, [cooling, steering, drive_load], "cooling_w,steering_w,drive_w", rows)
+// Cooling has the higher priority, and a minimum run that outlasts its demand.
+fn run_cooling_first(watts: Watts, rows: [Str]) -> CommandResult {
+  first = Load { ..cooling, priority: 100, min_run_ms: 10_000, min_rest_ms: 5000 }
+  run_car(steady_car(watts, [first, Load { ..steering, priority: 90 }, driver]), rows)
 }
 
 test "idle cooling doesn't starve steering" with scenarios {
-  with_example(() => {
-    expect run_cooling_first(600, ["0,500,0,0", "1000,0,400,0", "12000,0,0,0"]) == CommandResult {
-      stdout: """
-        From 0 s to 12.1 s, the driver got less than requested in 0 stretches.
+  report = """
+    From 0 s to 12.1 s, the driver got less than requested in 0 stretches.
 
-        load        asked  granted  short for
-        cooling     500 J    500 J        0 s
-        steering  4,400 J  4,400 J        0 s
-        drive         0 J      0 J        0 s
+    load        asked  granted  short for
+    cooling     500 J    500 J        0 s
+    steering  4,400 J  4,400 J        0 s
+    drive         0 J      0 J        0 s
 
-        """,
-    }
-  })
+    """
+
+  rows = ["0,500,0,0", "1000,0,400,0", "12000,0,0,0"]
+  expect run_cooling_first(600, rows) == CommandResult { stdout: report }
 }
 
 test "idle cooling answers for the driver's missed power before steering does" with scenarios {
-  with_example(() => {
-    expect run_cooling_first(1000, ["0,500,0,0", "1000,0,400,700", "12000,0,0,0"])
-      == CommandResult {
-        stdout: """
-          From 0 s to 12.1 s, the driver got less than requested in 1 stretch.
+  report = """
+    From 0 s to 12.1 s, the driver got less than requested in 1 stretch.
 
-          1 s to 12 s: missed 5,600 J of 7,700 J
-            4,500 J  went to cooling, which was in its minimum run
-            1,100 J  went to steering, which is essential
-            The worst was at 1 s, with 100 W of 700 W.
-            At 50% and 20 C, the tables allow 1,000 W sustained and 1,000 W peak.
+    1 s to 12 s: missed 5,600 J of 7,700 J
+      4,500 J  went to cooling, which was in its minimum run
+      1,100 J  went to steering, which is essential
+      The worst was at 1 s, with 100 W of 700 W.
+      At 50% and 20 C, the tables allow 1,000 W sustained and 1,000 W peak.
 
-          load        asked  granted  short for
-          cooling     500 J  5,000 J        0 s
-          steering  4,400 J  4,400 J        0 s
-          drive     7,700 J  2,100 J       11 s
+    load        asked  granted  short for
+    cooling     500 J  5,000 J        0 s
+    steering  4,400 J  4,400 J        0 s
+    drive     7,700 J  2,100 J       11 s
 
-          """,
-      }
-  })
+    """
+
+  rows = ["0,500,0,0", "1000,0,400,700", "12000,0,0,0"]
+  expect run_cooling_first(1000, rows) == CommandResult { stdout: report }
 }
 
 fn run_stepless_heater(rows: [Str]) -> CommandResult {
-  heater = `{"name": "heater", "class": "comfort", "priority": 1, "min_run_ms": 15000}`
-  run_flat(50_000, [drive_load, heater], "drive_w,heater_w", rows)
+  stepless = Load { ..heater, priority: 1, steps_w: [], min_run_ms: 15_000 }
+  run_car(steady_car(50_000, [driver, stepless]), rows)
 }
 
 test "a minimum run that starts on one watt holds one watt" with scenarios {
@@ -184,9 +182,7 @@ test "a minimum run that starts on one watt holds one watt" with scenarios {
     """
 
   rows = ["0,49999,5000", "100,50000,5000", "19900,50000,5000"]
-  with_example(() => {
-    expect run_stepless_heater(rows) == CommandResult { stdout: report }
-  })
+  expect run_stepless_heater(rows) == CommandResult { stdout: report }
 }
 
 test "later grants don't change the level that a minimum run holds" with scenarios {
@@ -213,17 +209,14 @@ test "later grants don't change the level that a minimum run holds" with scenari
     "19900,50000,5000",
   ]
 
-  with_example(() => {
-    expect run_stepless_heater(rows) == CommandResult { stdout: report }
-  })
+  expect run_stepless_heater(rows) == CommandResult { stdout: report }
 }
 
 // The driver asks for all that there is until `end_ms`, while a heater with no minimum run waits.
 fn run_urgent_heater(end_ms: Int, slice_ms: Int) -> CommandResult {
-  heater = `{"name": "heater", "class": "comfort", "priority": 20, `
-    + `"urgency": {"every_ms": 1000, "up_to": 60}}`
+  urgent = Load { ..heater, steps_w: [], urgency: Urgency { every_ms: 1000, up_to: 60 } }
   rows = ["0,50000,5000", "{end_ms},0,0"]
-  run_flat(50_000, [drive_load, heater], "drive_w,heater_w", rows, "--slice-ms {slice_ms}")
+  run_car(steady_car(50_000, [driver, urgent]), rows, "--slice-ms {slice_ms}")
 }
 
 test "an urgent load's turns are the same in short slices and long ones" with scenarios {
@@ -247,16 +240,12 @@ test "an urgent load's turns are the same in short slices and long ones" with sc
 
     """
 
-  with_example(() => {
-    expect run_urgent_heater(70_000, slice_ms) == CommandResult { stdout: report }
-  })
+  expect run_urgent_heater(70_000, slice_ms) == CommandResult { stdout: report }
 }
 
 test "an urgent heater gets 90,000 J in ten minutes, whatever the slice" with scenarios {
-  with_example(() => {
-    expect run_urgent_heater(600_000, each(10, 1000)).stdout
-      .ends_with("heater   3,000,000 J      90,000 J      582 s\n")
-  })
+  expect run_urgent_heater(600_000, each(10, 1000)).stdout
+    .ends_with("heater   3,000,000 J      90,000 J      582 s\n")
 }
 
 test "a row may come 24 hours after the row before" with scenarios {
@@ -268,18 +257,14 @@ test "a row may come 24 hours after the row before" with scenarios {
 
     """
 
-  with_example(() => {
-    expect run_flat(50_000, [drive_load], "drive_w", ["0,1000", "86400000,0"], "--slice-ms 1000")
-      == CommandResult { stdout: report }
-  })
+  expect run_car(steady_car(50_000, [driver]), ["0,1000", "86400000,0"], "--slice-ms 1000")
+    == CommandResult { stdout: report }
 }
 
 test "a longer gap is a mistake in the drive" with scenarios {
-  with_example(() => {
-    rows = ["0,1000", "{each(86_400_001, 1_700_000_000_000)},0"]
-    expect run_flat(50_000, [drive_load], "drive_w", rows)
-      == refused(1, "drive.csv: line 3: time_ms can't be more than 24 hours after the row before")
-  })
+  rows = ["0,1000", "{each(86_400_001, 1_700_000_000_000)},0"]
+  expect run_car(steady_car(50_000, [driver]), rows)
+    == refused(1, "drive.csv: line 3: time_ms can't be more than 24 hours after the row before")
 }
 
 test "an unknown field or a syntax error in a policy gives its line once" with scenarios {
@@ -294,17 +279,13 @@ test "an unknown field or a syntax error in a policy gives its line once" with s
     ("60}", "60,}", "must be JSON, but has a syntax error at line 30, column 49"),
   )
 
-  with_example(() => {
-    write_file("bad.json", example_policy.replace(from, to))
-    expect run_command("bad.json drive.csv") == refused(1, "bad.json: {message}")
-  })
+  expect run_on(example_policy.replace(from, to), example_drive)
+    == refused(1, "policy.json: {message}")
 }
 
 test "two loads with one name are refused with no line" with scenarios {
-  with_example(() => {
-    write_file("bad.json", example_policy.replace("heater", "cooling"))
-    expect run_command("bad.json drive.csv") == refused(1, "bad.json: two loads have the same name")
-  })
+  expect run_on(example_policy.replace("heater", "cooling"), example_drive)
+    == refused(1, "policy.json: two loads have the same name")
 }
 
 test "a mistake in the policy as a whole has no line, wherever it begins" with scenarios {
@@ -321,10 +302,8 @@ test "a mistake in the policy as a whole has no line, wherever it begins" with s
     ("[{example_policy}]", "must be an object"),
   )
 
-  with_example(() => {
-    write_file("bad.json", each("", "\n\n  ", "\u{feff}\r\n") + source)
-    expect run_command("bad.json drive.csv") == refused(1, "bad.json: {message}")
-  })
+  expect run_on(each("", "\n\n  ", "\u{feff}\r\n") + source, example_drive)
+    == refused(1, "policy.json: {message}")
 }
 
 test "a mistake in one part of the policy, or in its syntax, has its line" with scenarios {
@@ -334,10 +313,7 @@ test "a mistake in one part of the policy, or in its syntax, has its line" with 
     ("\n\n", "line 3: must be JSON, but ends too soon"),
   )
 
-  with_example(() => {
-    write_file("bad.json", source)
-    expect run_command("bad.json drive.csv") == refused(1, "bad.json: {message}")
-  })
+  expect run_on(source, example_drive) == refused(1, "policy.json: {message}")
 }
 
 test "however a policy is damaged, a mistake in a part of it gives just one line" (seed: u32)
@@ -353,17 +329,12 @@ test "however a policy is damaged, a mistake in a part of it gives just one line
     else => damaged[at] = u8(rng.below(256))
   }
 
-  with_example(() => {
-    write_file("bad.json", damaged)
-    ran = run_command("bad.json drive.csv --slice-ms 60000")
-    expect ran.exit_code == if ran.stdout == "" { 1 } else { 0 }
-    of_whole = ["must be JSON in UTF-8", "driver has to name one of the loads"]
-    has_line = ran.exit_code == 1 and of_whole.all(why => ran != refused(1, "bad.json: {why}"))
-    expect ran.stderr.count("line ") == if has_line { 1 } else { 0 }
-  })
+  ran = run_on(damaged, example_drive, "--slice-ms 60000")
+  expect ran.exit_code == if ran.stdout == "" { 1 } else { 0 }
+  of_whole = ["must be JSON in UTF-8", "driver has to name one of the loads"]
+  has_line = ran.exit_code == 1 and of_whole.all(why => ran != refused(1, "policy.json: {why}"))
+  expect ran.stderr.count("line ") == if has_line { 1 } else { 0 }
 }
-
-const steering_load = `{"name": "steering", "class": "essential", "priority": 100}`
 
 test "a stretch says how much was open to the driver while steering took more" with scenarios {
   report = """
@@ -382,32 +353,27 @@ test "a stretch says how much was open to the driver while steering took more" w
 
     """
 
-  burst = `"capacity_j": 6000, "refill_w": 0, "reserve_j": 4000, "taper_ms": 4000`
-  loads = [steering_load, drive_load]
+  burst = Burst { capacity_j: 6000, refill_w: 0, reserve_j: 4000, taper_ms: 4000 }
+  car = bursting_car(1000, 5000, burst, [steering, driver])
   rows = ["0,300,2000", "1000,3000,2000", "3000,300,2000"]
-  with_example(() => {
-    expect run_car(1000, 5000, burst, loads, "steering_w,drive_w", rows, "--slice-ms 1000")
-      == CommandResult { stdout: report }
-  })
+  expect run_car(car, rows, "--slice-ms 1000") == CommandResult { stdout: report }
 }
 
 test "too large a reserve, or a taper for an essential driver, exits with 1" with scenarios {
-  (field, class, message) = each(
-    (`"reserve_j": 60001`, "normal", `line 1: "burst": reserve_j can't be above capacity_j`),
+  (class, field, value, message) = each(
+    (Class.normal, "reserve_j", 60_001, `line 1: "burst": reserve_j can't be above capacity_j`),
     (
-      `"taper_ms": 1`,
-      "essential",
+      Class.essential,
+      "taper_ms",
+      1,
       "the driver's load can't be essential if reserve_j or taper_ms is above 0",
     ),
   )
 
-  burst = `"capacity_j": 60000, "refill_w": 2000, ` + field
-  driver = drive_load.replace("normal", class)
-  loads = [driver[..]]
-  with_example(() => {
-    expect run_car(50_000, 80_000, burst, loads, "drive_w", ["0,1000"])
-      == refused(1, "policy.json: {message}")
-  })
+  burst = Burst { capacity_j: 60_000, refill_w: 2000 }
+  sound = json.encode(bursting_car(50_000, 80_000, burst, [Load { ..driver, class }]))
+  expect run_on(sound.replace("\"{field}\":0", "\"{field}\":{value}"), example_drive)
+    == refused(1, "policy.json: {message}")
 }
 
 const by_second = "--slice-ms 1000 --burst"
@@ -430,35 +396,27 @@ test "a tapered burst fades, and --burst gives the sharpest drop" with scenarios
 
     """
 
-  burst = `"capacity_j": 60000, "refill_w": 2000, "taper_ms": 2000`
-  loads = [drive_load]
+  burst = Burst { capacity_j: 60_000, refill_w: 2000, taper_ms: 2000 }
+  car = bursting_car(50_000, 80_000, burst, [driver])
   rows = ["0,80000", "5000,20000"]
-  with_example(() => {
-    expect run_car(50_000, 80_000, burst, loads, "drive_w", rows, by_second)
-      == CommandResult { stdout: report }
-  })
+  expect run_car(car, rows, by_second) == CommandResult { stdout: report }
 }
 
 test "a cliff counts in full, whether or not it falls on a slice's edge" with scenarios {
   (capacity_j, at_s) = each(("200000", "9.9"), ("198940", "9.8"))
   header = "time_ms,charge_percent,temperature_c,steering_w,cooling_w,drive_w,heater_w\n"
   rows = "0,50,0,300,0,70000,0\n12000,50,0,300,0,70000,0\n"
-  with_example(() => {
-    write_file("policy.json", example_policy.replace("200000", capacity_j))
-    write_file("drive.csv", header + rows)
-    expect run_command("policy.json drive.csv --burst").stdout.lines().last()
-      == "The driver's sharpest drop was 20,300 W, at {at_s} s."
-  })
+  policy_json = example_policy.replace("200000", capacity_j)
+  expect run_on(policy_json, header + rows, "--burst").stdout.lines().last()
+    == "The driver's sharpest drop was 20,300 W, at {at_s} s."
 }
 
 test "what the driver gave up by lifting the pedal for one slice is no drop" with scenarios {
-  burst = `"capacity_j": 35000, "refill_w": 0`
-  loads = [drive_load]
+  burst = Burst { capacity_j: 35_000, refill_w: 0 }
+  car = bursting_car(50_000, 80_000, burst, [driver])
   rows = ["0,80000", "1000,55000", "2000,80000"]
-  with_example(() => {
-    expect run_car(50_000, 80_000, burst, loads, "drive_w", rows, by_second).stdout.lines().last()
-      == "The driver's sharpest drop was 5,000 W, at 2 s."
-  })
+  expect run_car(car, rows, by_second).stdout.lines().last()
+    == "The driver's sharpest drop was 5,000 W, at 2 s."
 }
 
 test "a heater that pushes the driver into a burst is named for it" with scenarios {
@@ -481,14 +439,11 @@ test "a heater that pushes the driver into a burst is named for it" with scenari
 
     """
 
-  burst = `"capacity_j": 16000, "refill_w": 0`
-  heater = `{"name": "heater", "class": "comfort", "priority": 60, "steps_w": [5000]}`
-  loads = [steering_load, drive_load, heater]
+  burst = Burst { capacity_j: 16_000, refill_w: 0 }
+  pushy = Load { ..heater, priority: 60, steps_w: [5000] }
+  car = bursting_car(50_000, 80_000, burst, [steering, driver, pushy])
   rows = ["0,500,50000,5000", "2000,500,54500,0", "3000,500,70000,0"]
-  with_example(() => {
-    expect run_car(50_000, 80_000, burst, loads, "steering_w,drive_w,heater_w", rows, by_second)
-      == CommandResult { stdout: report }
-  })
+  expect run_car(car, rows, by_second) == CommandResult { stdout: report }
 }
 
 test "idle cooling leaves the reserve for steering" with scenarios {
@@ -505,15 +460,11 @@ test "idle cooling leaves the reserve for steering" with scenarios {
 
     """
 
-  burst = `"capacity_j": 1500, "refill_w": 0, "reserve_j": 900`
-  cooling = `{"name": "cooling", "class": "essential", "priority": 110, "steps_w": [500], `
-    + `"min_run_ms": 10000, "min_rest_ms": 2000}`
-  loads = [steering_load, cooling, drive_load]
+  burst = Burst { capacity_j: 1500, refill_w: 0, reserve_j: 900 }
+  idling = Load { ..cooling, priority: 110, steps_w: [500], min_run_ms: 10_000, min_rest_ms: 2000 }
+  car = bursting_car(600, 2000, burst, [steering, idling, driver])
   rows = ["0,100,500,0", "1000,400,0,0", "5000,800,0,0", "8000,800,0,0"]
-  with_example(() => {
-    expect run_car(600, 2000, burst, loads, "steering_w,cooling_w,drive_w", rows, by_second)
-      == CommandResult { stdout: report }
-  })
+  expect run_car(car, rows, by_second) == CommandResult { stdout: report }
 }
 
 test "a taper cuts a pump's minimum run, and it rests" with scenarios {
@@ -529,15 +480,19 @@ test "a taper cuts a pump's minimum run, and it rests" with scenarios {
 
     """
 
-  burst = `"capacity_j": 8000, "refill_w": 1000, "reserve_j": 2000, "taper_ms": 4000`
-  pump = `{"name": "pump", "class": "normal", "priority": 10, "steps_w": [2000], `
-    + `"min_run_ms": 10000, "min_rest_ms": 3000}`
-  loads = [drive_load, pump]
+  burst = Burst { capacity_j: 8000, refill_w: 1000, reserve_j: 2000, taper_ms: 4000 }
+  pump = Load {
+    name: "pump",
+    class: :normal,
+    priority: 10,
+    steps_w: [2000],
+    min_run_ms: 10_000,
+    min_rest_ms: 3000,
+  }
+
+  car = bursting_car(1000, 5000, burst, [driver, pump])
   rows = ["0,0,2000", "7000,0,2000"]
-  with_example(() => {
-    expect run_car(1000, 5000, burst, loads, "drive_w,pump_w", rows, by_second)
-      == CommandResult { stdout: report }
-  })
+  expect run_car(car, rows, by_second) == CommandResult { stdout: report }
 }
 
 test "a slice that's longer than the taper still leaves the reserve" with scenarios {
@@ -558,18 +513,14 @@ test "a slice that's longer than the taper still leaves the reserve" with scenar
 
     """
 
-  burst = `"capacity_j": 1000, "refill_w": 0, "reserve_j": 300, "taper_ms": 100`
-  loads = [drive_load]
+  burst = Burst { capacity_j: 1000, refill_w: 0, reserve_j: 300, taper_ms: 100 }
+  car = bursting_car(1000, 3000, burst, [driver])
   rows = ["0,3000", "900,400", "1200,400"]
-  with_example(() => {
-    expect run_car(1000, 3000, burst, loads, "drive_w", rows, "--slice-ms 300 --burst")
-      == CommandResult { stdout: report }
-  })
+  expect run_car(car, rows, "--slice-ms 300 --burst") == CommandResult { stdout: report }
 }
 
 test "--burst adds open_w to the grants, and changes nothing else in them" with scenarios {
-  with_example(() => {
-    write_file("policy.json", tapered_policy)
+  with_inputs(tapered_policy, example_drive, () => {
     expect run_command("policy.json drive.csv --grants plain.csv").exit_code == 0
     expect run_command("policy.json drive.csv --grants burst.csv --burst").exit_code == 0
     plain = read_file("plain.csv") else panic("the grants were saved")
@@ -597,16 +548,12 @@ test "a heater that the driver pushed down waits out its delay" with scenarios {
 
     """
 
-  heater = `{"name": "heater", "class": "comfort", "priority": 20, "steps_w": [2000, 5000], `
-    + `"step_up_delay_ms": 3000}`
-  loads = [drive_load, heater]
+  delayed = Load { ..heater, step_up_delay_ms: 3000 }
+  car = steady_car(50_000, [driver, delayed])
   rows = [
     "0,40000,4000", "1000,47000,4000", "2000,40000,4000", "3000,40000,4000", "4000,40000,4000",
   ]
-  with_example(() => {
-    expect run_flat(50_000, loads, "drive_w,heater_w", rows, "--slice-ms 1000")
-      == CommandResult { stdout: report }
-  })
+  expect run_car(car, rows, "--slice-ms 1000") == CommandResult { stdout: report }
 }
 
 test "a pump's own demand begins a delay, which lasts to the end of a slice" with scenarios {
@@ -619,16 +566,19 @@ test "a pump's own demand begins a delay, which lasts to the end of a slice" wit
 
     """
 
-  pump = `{"name": "pump", "class": "normal", "priority": 20, "steps_w": [2000, 5000], `
-    + `"step_up_delay_ms": 2001}`
-  loads = [drive_load, pump]
+  pump = Load {
+    name: "pump",
+    class: :normal,
+    priority: 20,
+    steps_w: [2000, 5000],
+    step_up_delay_ms: 2001,
+  }
+
+  car = steady_car(50_000, [driver, pump])
   rows = [
     "0,10000,4000", "1000,10000,1500", "2000,10000,4000", "3000,10000,4000", "4000,10000,4000",
   ]
-  with_example(() => {
-    expect run_flat(50_000, loads, "drive_w,pump_w", rows, "--slice-ms 1000")
-      == CommandResult { stdout: report }
-  })
+  expect run_car(car, rows, "--slice-ms 1000") == CommandResult { stdout: report }
 }
 
 test "moving further down starts the delay afresh" with scenarios {
@@ -641,17 +591,13 @@ test "moving further down starts the delay afresh" with scenarios {
 
     """
 
-  heater = `{"name": "heater", "class": "comfort", "priority": 20, "steps_w": [1000, 3000, 6000], `
-    + `"step_up_delay_ms": 3000}`
-  loads = [drive_load, heater]
+  delayed = Load { ..heater, steps_w: [1000, 3000, 6000], step_up_delay_ms: 3000 }
+  car = steady_car(50_000, [driver, delayed])
   rows = [
     "0,40000,6000", "1000,46000,6000", "2000,40000,6000", "3000,48000,6000", "4000,40000,6000",
     "5000,40000,6000", "6000,46000,6000", "7000,40000,6000",
   ]
-  with_example(() => {
-    expect run_flat(50_000, loads, "drive_w,heater_w", rows, "--slice-ms 1000")
-      == CommandResult { stdout: report }
-  })
+  expect run_car(car, rows, "--slice-ms 1000") == CommandResult { stdout: report }
 }
 
 test "going off ends the delay, and starting begins none" with scenarios {
@@ -664,17 +610,13 @@ test "going off ends the delay, and starting begins none" with scenarios {
 
     """
 
-  heater = `{"name": "heater", "class": "comfort", "priority": 20, "steps_w": [2000, 5000], `
-    + `"min_rest_ms": 2000, "step_up_delay_ms": 60000}`
-  loads = [drive_load, heater]
+  delayed = Load { ..heater, min_rest_ms: 2000, step_up_delay_ms: 60_000 }
+  car = steady_car(50_000, [driver, delayed])
   rows = [
     "0,47000,4000", "1000,40000,4000", "2000,47000,4000", "3000,40000,4000", "4000,50000,4000",
     "5000,40000,4000", "6000,40000,4000",
   ]
-  with_example(() => {
-    expect run_flat(50_000, loads, "drive_w,heater_w", rows, "--slice-ms 1000")
-      == CommandResult { stdout: report }
-  })
+  expect run_car(car, rows, "--slice-ms 1000") == CommandResult { stdout: report }
 }
 
 test "a held heater grows urgent, but still waits out its delay" with scenarios {
@@ -692,17 +634,19 @@ test "a held heater grows urgent, but still waits out its delay" with scenarios 
 
     """
 
-  heater = `{"name": "heater", "class": "comfort", "priority": 49, "steps_w": [2000, 5000], `
-    + `"urgency": {"every_ms": 1000, "up_to": 60}, "step_up_delay_ms": 4000}`
-  loads = [drive_load, heater]
+  delayed = Load {
+    ..heater,
+    priority: 49,
+    urgency: Urgency { every_ms: 1000, up_to: 60 },
+    step_up_delay_ms: 4000,
+  }
+
+  car = steady_car(50_000, [driver, delayed])
   rows = [
     "0,40000,4000", "1000,47000,4000", "2000,47000,4000", "3000,47000,4000", "4000,47000,4000",
     "5000,47000,4000",
   ]
-  with_example(() => {
-    expect run_flat(50_000, loads, "drive_w,heater_w", rows, "--slice-ms 1000")
-      == CommandResult { stdout: report }
-  })
+  expect run_car(car, rows, "--slice-ms 1000") == CommandResult { stdout: report }
 }
 
 test "what a held heater leaves refills the allowance" with scenarios {
@@ -724,25 +668,17 @@ test "what a held heater leaves refills the allowance" with scenarios {
 
     """
 
-  burst = `"capacity_j": 10000, "refill_w": 5000`
-  heater = `{"name": "heater", "class": "comfort", "priority": 20, "steps_w": [2000, 5000], `
-    + `"min_run_ms": 10000, "step_up_delay_ms": 10000}`
-  loads = [drive_load, heater]
+  burst = Burst { capacity_j: 10_000, refill_w: 5000 }
+  delayed = Load { ..heater, min_run_ms: 10_000, step_up_delay_ms: 10_000 }
+  car = bursting_car(50_000, 60_000, burst, [driver, delayed])
   rows = ["0,40000,4000", "1000,58000,4000", "2000,45000,4000", "3000,58000,4000"]
-  with_example(() => {
-    expect run_car(50_000, 60_000, burst, loads, "drive_w,heater_w", rows, by_second)
-      == CommandResult { stdout: report }
-  })
+  expect run_car(car, rows, by_second) == CommandResult { stdout: report }
 }
 
 test "a delay with no steps, or a negative one, exits with 1" with scenarios {
   fields = each(`"step_up_delay_ms": 1000`, `"steps_w": [2000, 5000], "step_up_delay_ms": -1`)
-  heater = `{"name": "heater", "class": "comfort", "priority": 20, ` + fields + "}"
-  loads = [drive_load, heater]
-  with_example(() => {
-    ran = run_flat(50_000, loads, "drive_w,heater_w", ["0,40000,4000"])
-    expect ran.exit_code == 1 and ran.stdout == "" and ran.stderr.contains("step_up_delay_ms")
-  })
+  ran = run_on(example_policy.replace(`"steps_w": [2000, 5000]`, fields), example_drive)
+  expect ran.exit_code == 1 and ran.stdout == "" and ran.stderr.contains("step_up_delay_ms")
 }
 
 test "steering moves up before cooling when their delays give way" with scenarios {
@@ -756,29 +692,18 @@ test "steering moves up before cooling when their delays give way" with scenario
 
     """
 
-  policy_json = `
-    {
-      "battery": {
-        "charge_percent": [0, 50, 100],
-        "temperature_c": [-30, 60],
-        "sustained_w": [[3000, 3000], [3000, 3000], [2600, 2600]],
-        "peak_w": [[3000, 3000], [3000, 3000], [2600, 2600]]
-      },
-      "burst": {"capacity_j": 0, "refill_w": 0},
-      "driver": "drive",
-      "loads": [
-        {
-          "name": "steering", "class": "essential", "priority": 100,
-          "steps_w": [500, 1000], "step_up_delay_ms": 60000
-        },
-        {
-          "name": "cooling", "class": "essential", "priority": 90,
-          "steps_w": [500, 2000], "step_up_delay_ms": 60000
-        },
-        {"name": "drive", "class": "normal", "priority": 50}
-      ]
-    }
-    `
+  watts: List<List<Watts>> = [[3000, 3000], [3000, 3000], [2600, 2600]]
+  var car = steady_car(3000, [
+    Load { ..steering, steps_w: [500, 1000], step_up_delay_ms: 60_000 },
+    Load { ..cooling, step_up_delay_ms: 60_000 },
+    driver,
+  ])
+  car.battery = Battery {
+    ..car.battery,
+    charge_percent: [0, 50, 100],
+    sustained_w: watts,
+    peak_w: watts,
+  }
 
   recording = """
     time_ms,charge_percent,temperature_c,steering_w,cooling_w,drive_w
@@ -788,11 +713,7 @@ test "steering moves up before cooling when their delays give way" with scenario
     4000,100,0,1000,2000,1000
     """
 
-  with_example(() => {
-    write_file("policy.json", policy_json)
-    write_file("drive.csv", recording)
-    expect run_command("policy.json drive.csv --slice-ms 1000") == CommandResult { stdout: report }
-  })
+  expect run_on(json.encode(car), recording, "--slice-ms 1000") == CommandResult { stdout: report }
 }
 
 test "noise in a reading, and a time with a point, are played" with scenarios {
@@ -810,12 +731,9 @@ test "noise in a reading, and a time with a point, are played" with scenarios {
 
     """
 
-  loads = [steering_load, drive_load]
+  car = steady_car(50_000, [steering, driver])
   rows = ["0.0,-0.2,50000", "1000.0,-100,50000", "2000.000,300,50000"]
-  with_example(() => {
-    expect run_flat(50_000, loads, "steering_w,drive_w", rows, "--slice-ms 1000")
-      == CommandResult { stdout: report }
-  })
+  expect run_car(car, rows, "--slice-ms 1000") == CommandResult { stdout: report }
 }
 
 test "a mistake in the header is put at its line, after any blank ones" with scenarios {
@@ -826,20 +744,14 @@ test "a mistake in the header is put at its line, after any blank ones" with sce
     ("{header}\n\n\n", "the drive has no rows"),
   )
 
-  with_example(() => {
-    write_file("drive.csv", "\n\n{recording}")
-    expect run_command("policy.json drive.csv") == refused(1, "drive.csv: line 3: {message}")
-  })
+  expect run_on(example_policy, "\n\n{recording}") == refused(1, "drive.csv: line 3: {message}")
 }
 
 test "a drive with a Latin-1 degree sign is refused at its line" with scenarios {
   lines = example_drive.lines()
   degree: [u8; 1] = [0xb0]
-  with_example(() => {
-    write_file("drive.csv", concat(["{lines[0]},note\n{lines[1]},\n{lines[2]},0 ", degree, "C\n"]))
-    expect run_command("policy.json drive.csv")
-      == refused(1, "drive.csv: line 3: the drive isn't UTF-8")
-  })
+  recording = concat(["{lines[0]},note\n{lines[1]},\n{lines[2]},0 ", degree, "C\n"])
+  expect run_on(example_policy, recording) == refused(1, "drive.csv: line 3: the drive isn't UTF-8")
 }
 
 test "whatever is wrong with a line of a drive, the message gives that line" (seed: u32)
@@ -864,13 +776,10 @@ test "whatever is wrong with a line of a drive, the message gives that line" (se
     if i <= at { line_number += blank_count + 1 }
   }
 
-  with_example(() => {
-    write_file("drive.csv", recording)
-    ran = run_command("policy.json drive.csv --slice-ms 60000")
-    expect ran.exit_code == 1 and ran.stdout == ""
-    expect ran.stderr.starts_with("powershare: drive.csv: line {line_number}: ")
-    expect ran.stderr.contains("isn't UTF-8") == (recording.utf8() is none)
-  })
+  ran = run_on(example_policy, recording, "--slice-ms 60000")
+  expect ran.exit_code == 1 and ran.stdout == ""
+  expect ran.stderr.starts_with("powershare: drive.csv: line {line_number}: ")
+  expect ran.stderr.contains("isn't UTF-8") == (recording.utf8() is none)
 }
 
 test "a bad cell is told what its column takes" with scenarios {
@@ -880,8 +789,6 @@ test "a bad cell is told what its column takes" with scenarios {
     ("1000.5,0,1000", "time_ms has to be a whole number, 0 or more"),
   )
 
-  with_example(() => {
-    expect run_flat(50_000, [steering_load, drive_load], "steering_w,drive_w", ["0,0,1000", row])
-      == refused(1, "drive.csv: line 3: {message}")
-  })
+  expect run_car(steady_car(50_000, [steering, driver]), ["0,0,1000", row])
+    == refused(1, "drive.csv: line 3: {message}")
 }
