@@ -94,7 +94,7 @@ test "an essential load rests too, and comfort gets nothing while it asks" {
   expect arbiter.grants([5, 10, 20]) == [5, 10, 20]
 }
 
-test "a minimum run holds the lowest step against a higher priority" {
+test "a minimum run keeps the lowest step against a higher priority" {
   var arbiter = Arbiter.new(car([Load { ..heater(), min_run_ms: 3000 }]))
   expect arbiter.grants([0, 40]) == [0, 40]
   for grants in [[80, 20], [80, 20], [100, 0]] { expect arbiter.grants([100, 40]) == grants }
@@ -106,7 +106,7 @@ test "a minimum run outlasts the demand" {
   for watts in [20, 0] { expect arbiter.grants([0, 0]) == [0, watts] }
 }
 
-test "with no steps, a minimum run holds its starting level, and ends with the demand" {
+test "with no steps, a minimum run keeps its starting level, and ends with the demand" {
   var arbiter = Arbiter.new(car([Load { ..heater(), steps_w: [], min_run_ms: 9000 }]))
   expect arbiter.grants([0, 7]) == [0, 7]
   expect arbiter.grants([100, 9]) == [93, 7]
