@@ -65,9 +65,10 @@ test "--burst adds open_w to the grants, and changes nothing else in them" {
 
 test "the grants never replace an input" {
   with_inputs(example_policy, example_drive, () => {
-    expect run_command(
-      "policy.json drive.csv --grants ./{each("policy.json", "drive.csv")}"
-    ).exit_code == 2
+    input = each("", "./") + each("policy.json", "drive.csv")
+    ran = run_command("policy.json drive.csv --grants {input}")
+    expect ran.exit_code == 2 and ran.stdout == ""
+    expect ran.stderr.contains("--grants names an input")
     expect read_file("policy.json") == example_policy and read_file("drive.csv") == example_drive
   })
 }

@@ -146,6 +146,26 @@ test "what a held heater leaves refills the allowance" {
   expect run_car(car, rows, "--slice-ms 1000 --burst") == CommandResult { stdout: report }
 }
 
+test "cooling's delay gives way at the first watt that the driver would take from it" {
+  report = """
+    From 0 s to 4 s, the driver got less than requested in 1 stretch.
+
+    3 s to 4 s: missed 1 J of 48,001 J
+      1 J  went to cooling, which is essential
+      The worst was at 3 s, with 48,000 W of 48,001 W.
+      At 50% and 20 C, the tables allow 50,000 W sustained and 50,000 W peak.
+
+    load        asked   granted  short for
+    cooling   6,500 J   5,000 J        1 s
+    drive    96,001 J  96,000 J        1 s
+
+    """
+
+  car = steady_car(50_000, [Load { ..cooling, step_up_delay_ms: 60_000 }, driver])
+  rows = ["0,2000,0", "1000,500,0", "2000,2000,48000", "3000,2000,48001"]
+  expect run_car(car, rows, "--slice-ms 1000") == CommandResult { stdout: report }
+}
+
 test "steering moves up before cooling when their delays give way" {
   report = """
     From 0 s to 5 s, the driver got less than requested in 0 stretches.

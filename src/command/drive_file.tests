@@ -1,8 +1,10 @@
 // Tests which drives the command plays, and how it refuses the others.
+import json
 import random
 import server/scenarios { CommandResult }
 import ./helpers {
-  driver, example_drive, example_policy, refused, run_car, run_on, steady_car, steering,
+  driver, example_drive, example_policy, refused, run_car, run_on, sloping_car, steady_car,
+  steering,
 }
 
 with scenarios
@@ -27,6 +29,28 @@ test "noise in a reading, and a time with a point, are played" {
   expect run_car(car, rows, "--slice-ms 1000") == CommandResult { stdout: report }
 }
 
+test "a logger's file is played, with its notes, calendar times, fractions and braking" {
+  report = """
+    From 1700000000 s to 1700000002 s, the driver got less than requested in 1 stretch.
+
+    1700000001 s to 1700000002 s: missed 300 J of 50,000 J
+      300 J  went to steering, which is essential
+      The worst was at 1700000001 s, with 49,700 W of 50,000 W.
+      At 50% and 20.123 C, the tables allow 50,000 W sustained and 50,000 W peak.
+
+    load         asked   granted  short for
+    steering     600 J     600 J        0 s
+    drive     50,000 J  49,700 J        1 s
+
+    """
+
+  recording = "drive_w,note,temperature_c,steering_w,time_ms,charge_percent\r\n"
+    + "-20000,\"braking, hard\",20,300.9,1700000000000,50\r\n"
+    + "50000.9,,20.12345,300.9,1700000001000,49.9999\r\n"
+  expect run_on(json.encode(steady_car(50_000, [steering, driver])), recording, "--slice-ms 1000")
+    == CommandResult { stdout: report }
+}
+
 test "a row may come 24 hours after the row before" {
   report = """
     From 0 s to 86401 s, the driver got less than requested in 0 stretches.
@@ -44,6 +68,19 @@ test "a longer gap is a mistake in the drive" {
   rows = ["0,1000", "{each(86_400_001, 1_700_000_000_000)},0"]
   expect run_car(steady_car(50_000, [driver]), rows)
     == refused(1, "drive.csv: line 3: time_ms can't be more than 24 hours after the row before")
+}
+
+test "a temperature may be on the tables' edge, but not beyond it" {
+  recording = "time_ms,charge_percent,temperature_c,drive_w\n0,25,40,1000\n1000,25,40.001,1000\n"
+  expect run_on(json.encode(sloping_car()), recording)
+    == refused(1, "drive.csv: line 3: a temperature of 40.001 C is outside the battery's tables")
+}
+
+test "a driver's reading that's too far below 0 for 64 bits is refused" {
+  car = steady_car(50_000, [driver])
+  expect run_car(car, ["0,-9.2e18"]).exit_code == 0
+  expect run_car(car, [each("0,-9.3e18", "0,-3.4e38")])
+    == refused(1, "drive.csv: line 2: drive_w has to be a number, at most 1,000,000,000")
 }
 
 test "a bad cell is told what its column takes" {

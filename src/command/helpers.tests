@@ -34,6 +34,19 @@ pub fn bursting_car(sustained_w: Watts, peak_w: Watts, burst: Burst, loads: [Loa
   Policy { battery, burst, loads, driver: driver.name }
 }
 
+// A car with only a driver, whose limits have to be interpolated.
+pub fn sloping_car() -> Policy {
+  battery = Battery {
+    charge_percent: [0, 100],
+    temperature_c: [-20, 40],
+    sustained_w: [[10_000, 20_000], [30_000, 60_007]],
+    peak_w: [[20_000, 30_000], [50_000, 90_000]],
+  }
+
+  burst = Burst { capacity_j: 18_000, refill_w: 0 }
+  Policy { battery, burst, loads: [driver], driver: driver.name }
+}
+
 // Runs a car at 50% and 20 C. Each row has a time, and then the demands in the order of its loads.
 pub fn run_car(car: Policy, rows: [Str], options: Str = "") -> CommandResult {
   columns = car.loads.map(load => "{load.name}_w").join(",")

@@ -1,9 +1,11 @@
 // Tests the reports on sharing by rank, with minimum runs and urgency.
+import json
 import server/scenarios { CommandResult }
 import ../loads { Load, Urgency }
 import ../units { Watts }
 import ./helpers {
-  cooling, driver, example_drive, example_policy, heater, run_car, run_on, steady_car, steering,
+  cooling, driver, example_drive, example_policy, heater, run_car, run_on, sloping_car, steady_car,
+  steering,
 }
 
 with scenarios
@@ -11,6 +13,63 @@ with scenarios
 test "a report can have no stretches" {
   expect run_on(example_policy, example_drive.lines()[..2].join("\n"), "--slice-ms 2500").stdout
     .starts_with("From 0 s to 2.5 s, the driver got less than requested in 0 stretches.\n\nload ")
+}
+
+test "a stretch gives the limits that were interpolated for its worst slice" {
+  report = """
+    From 0 s to 2 s, the driver got less than requested in 1 stretch.
+
+    0 s to 2 s: missed 17,000 J of 80,000 J
+      9,500 J  needed more burst allowance than was left
+      7,500 J  was above the battery's peak power
+      The worst was at 1 s, with 26,750 W of 40,000 W.
+      At 25% and 10 C, the tables allow 22,500 W sustained and 36,250 W peak.
+
+    load      asked   granted  short for
+    drive  80,000 J  63,000 J        2 s
+
+    """
+
+  recording = "time_ms,charge_percent,temperature_c,drive_w\n0,25,10,40000\n1000,25,10,40000\n"
+  expect run_on(json.encode(sloping_car()), recording, "--slice-ms 1000")
+    == CommandResult { stdout: report }
+}
+
+test "loads that tie with the driver are served in the order that they're listed" {
+  report = """
+    From 0 s to 1 s, the driver got less than requested in 1 stretch.
+
+    0 s to 1 s: missed 200 J of 900 J
+      200 J  went to pump, which comes first by priority
+      The worst was at 0 s, with 700 W of 900 W.
+      At 50% and 20 C, the tables allow 1,000 W sustained and 1,000 W peak.
+
+    load   asked  granted  short for
+    pump   300 J    300 J        0 s
+    drive  900 J    700 J        1 s
+    fan    200 J      0 J        1 s
+
+    """
+
+  car = steady_car(1000, [Load { ..driver, name: "pump" }, driver, Load { ..driver, name: "fan" }])
+  expect run_car(car, ["0,300,900,200"], "--slice-ms 1000") == CommandResult { stdout: report }
+}
+
+test "cooling that asks for a watt above its top step cuts the heater, which then rests" {
+  report = """
+    From 0 s to 5 s, the driver got less than requested in 0 stretches.
+
+    load        asked   granted  short for
+    cooling  10,001 J  10,000 J        1 s
+    drive         0 J       0 J        0 s
+    heater   25,000 J  10,000 J        3 s
+
+    """
+
+  resting = Load { ..heater, steps_w: [5000], min_rest_ms: 3000 }
+  car = steady_car(50_000, [cooling, driver, resting])
+  rows = ["0,2000,0,5000", "1000,2001,0,5000", "2000,2000,0,5000", "4000,2000,0,5000"]
+  expect run_car(car, rows, "--slice-ms 1000") == CommandResult { stdout: report }
 }
 
 // Cooling has the higher priority, and a minimum run that outlasts its demand.
