@@ -1,5 +1,6 @@
 // An essential load never goes without power that the other loads are given. So its step-up delay
-// gives way in a slice where they would take what it leaves.
+// gives way in a slice where they would take what it leaves. Words such as held, raised and
+// protected are defined in requests.stet.
 part lemmas/giving_way
 
 import ./loads { are_steps, is_level, level_covering, level_within }

@@ -1,5 +1,5 @@
 // States how one slice's power has to be shared, for claims to use. It calls none of the code that
-// does the sharing.
+// does the sharing. Words such as kept, held and protected are defined in requests.stet.
 part lemmas/rounds
 
 import ./loads { Class, is_level, level_covering }
@@ -18,31 +18,6 @@ pub spec fn is_well_shared(requests: [Request], supply: Supply, grants: [Watts])
     and is_reserve_spared(requests, supply, grants)
     and is_comfort_sustained(requests, supply, grants)
     and are_runs_kept(requests, supply, grants)
-}
-
-// All that's promised of the step-up delays. `raised_requests` are those that the power was shared
-// among in the end, which are just the held ones if no delay gave way.
-pub spec fn gives_way_rightly(
-  held_requests: [Request],
-  raised_requests: [Request],
-  supply: Supply,
-  grants: [Watts],
-) -> Bool {
-  are_raised_to(raised_requests, held_requests, grants)
-    and (every i, request in held_requests { may_reach(request, grants[i]) })
-    and are_raised_by_rank(held_requests, supply, grants)
-    // A delay gives way only when power is scarce.
-    and (every i, request in held_requests {
-      grants[i] <= request.wanted_w
-        or is_contested(raised_requests, grants)
-        or had_to_give_way(held_requests, supply, grants)
-    })
-    // Unless it's resting, only protected loads get what an essential load goes without.
-    and every i, request in held_requests {
-      if request.class == :essential and (request.wanted_w > 0 or request.demand_w == 0) {
-        leaves_only_unused(raised_requests, supply, grants, i)
-      }
-    }
 }
 
 // Whether it's an essential load that asks for power.
@@ -75,8 +50,7 @@ pub spec fn is_ranking(requests: [Request], order: [Size]) -> Bool {
     }
 }
 
-// Only a protected load goes beyond the open power, and comfort loads don't
-// draw on a burst.
+// Only a protected load goes beyond the open power, and comfort loads don't draw on a burst.
 pub spec fn ceiling_w(supply: Supply, request: Request) -> Int {
   if is_protected(request) { return supply.available_w }
   if request.class == :comfort { min(supply.sustained_w, supply.open_w) } else { supply.open_w }
@@ -164,7 +138,7 @@ pub spec fn is_comfort_sustained(requests: [Request], supply: Supply, grants: [W
 // Whether the grants are within the open power, or else all go to protected loads.
 pub spec fn is_reserve_spared(requests: [Request], supply: Supply, grants: [Watts]) -> Bool {
   grants.sum() <= supply.open_w
-    or every i, request in requests { grants[i] == 0 or (is_protected(request)) }
+    or every i, request in requests { grants[i] == 0 or is_protected(request) }
 }
 
 // Whether each load has what its minimum run keeps, unless the essential loads and the other
@@ -196,14 +170,37 @@ pub spec fn is_won_by_rank(
 
 // The grants, with 0 for all but the protected loads.
 pub spec fn protected_grants(requests: [Request], grants: [Watts]) -> [Int] {
-  range_list(0, requests.size).map(i => {
-    if is_protected(requests[i]) { grants[i] } else { 0 }
-  })
+  range_list(0, requests.size).map(i => if is_protected(requests[i]) { grants[i] } else { 0 })
 }
 
 // All that the protected loads were given.
 pub spec fn protected_w(requests: [Request], grants: [Watts]) -> Int {
   protected_grants(requests, grants).sum()
+}
+
+// All that's promised of the step-up delays. `raised_requests` are those that the power was shared
+// among in the end, which are just the held ones if no delay gave way.
+pub spec fn gives_way_rightly(
+  held_requests: [Request],
+  raised_requests: [Request],
+  supply: Supply,
+  grants: [Watts],
+) -> Bool {
+  are_raised_to(raised_requests, held_requests, grants)
+    and (every i, request in held_requests { may_reach(request, grants[i]) })
+    and are_raised_by_rank(held_requests, supply, grants)
+    // A delay gives way only when power is scarce.
+    and (every i, request in held_requests {
+      grants[i] <= request.wanted_w
+        or is_contested(raised_requests, grants)
+        or had_to_give_way(held_requests, supply, grants)
+    })
+    // Unless it's resting, only protected loads get what an essential load goes without.
+    and every i, request in held_requests {
+      if request.class == :essential and (request.wanted_w > 0 or request.demand_w == 0) {
+        leaves_only_unused(raised_requests, supply, grants, i)
+      }
+    }
 }
 
 // Whether it's an essential load that its delay holds below the step that covers its demand.
@@ -237,8 +234,8 @@ pub spec fn gains_at_most(request: Request, grant_w: Int, spare_w: Int, most_w: 
   every step in request.steps_w { step > reach_w or step - grant_w <= most_w }
 }
 
-// Whether what load `i` goes without was given to nobody but protected loads: either only
-// they have power, or each step that they left room for would fit in the open power that's unused.
+// Whether what load `i` goes without was given to nobody but protected loads: either only they have
+// power, or each step that they left room for would fit in the open power that's unused.
 pub spec fn leaves_only_unused(
   requests: [Request],
   supply: Supply,
@@ -263,8 +260,8 @@ pub spec fn unraised_grants(held_requests: [Request], grants: [Watts]) -> [Watts
   })
 }
 
-// Whether, if any delay gave way, each essential load that asks and isn't resting is as near its
-// demand as the others leave room for, even with all that those behind it gained by moving up.
+// Whether, if any delay gave way, each protected load that isn't resting is as near its demand as
+// the others leave room for, even with all that those behind it gained by moving up.
 pub spec fn are_raised_by_rank(held_requests: [Request], supply: Supply, grants: [Watts]) -> Bool {
   gave_way = any i, request in held_requests { grants[i] > request.wanted_w }
   before = protected_grants(held_requests, unraised_grants(held_requests, grants))

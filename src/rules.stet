@@ -1,5 +1,6 @@
 // The rules that every slice is proved to keep. Each is stated by what a caller can see: the
-// policy, the slices so far, and the settlements that were returned for them.
+// policy, the slices so far, and the settlements that were returned for them. Words such as kept,
+// held and protected are defined in requests.stet.
 part lemmas/rules
 
 import ./causes { Reason, lost_w }
@@ -247,6 +248,7 @@ pub spec fn due_request(
   Request { ..due, wanted_w: if may_give_way { max(due.wanted_w, grant_w) } else { due.wanted_w } }
 }
 
+// A load's request, going by the slices before it, if its delay doesn't give way.
 pub spec fn held_request(
   past: [Turn],
   i: Int,

@@ -7,15 +7,6 @@ import ./rounds {
 }
 import ./units { Watts }
 
-// Returns the total up to which this request may be given power.
-fn limit_w(supply: Supply, request: Request) -> Watts {
-  match request.class {
-    :essential => if request.demand_w > 0 { supply.available_w } else { supply.open_w }
-    :normal => supply.open_w
-    :comfort => min(supply.sustained_w, supply.open_w)
-  }
-}
-
 // Returns the requests' positions in the order that they're served. A tie goes to the earlier one.
 pub fn ranking(requests: [Request]) -> List<Size> {
   claim is_ranking(requests, result)
@@ -141,6 +132,15 @@ fn serve(
     proof rounds.raise_keeps_comfort_sustained(requests, supply, grants, at, level_w)
     used_w += level_w - grants[at]
     grants[at] = level_w
+  }
+}
+
+// Returns the total up to which this request may be given power.
+fn limit_w(supply: Supply, request: Request) -> Watts {
+  match request.class {
+    :essential => if request.is_protected() { supply.available_w } else { supply.open_w }
+    :normal => supply.open_w
+    :comfort => min(supply.sustained_w, supply.open_w)
   }
 }
 

@@ -69,7 +69,7 @@ pub proof fn short_load_leaves_nothing(
   }
 }
 
-// A protected load is held back only by the others that ask, whatever the open power.
+// A protected load loses power only to other protected loads, whatever the open power.
 pub proof fn protected_loads_go_first(requests: [Request], supply: Supply, grants: [Watts]) {
   require requests.size == grants.size and is_shared_in_order(requests, supply, grants)
 
