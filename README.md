@@ -1,13 +1,26 @@
 # powershare
 
-A library that divides an electric car battery's power among driving, steering, cooling and cabin
-comfort, one time slice at a time, and a command that replays a recorded drive through it.
+An electric car's battery can't always power driving, steering, cooling and cabin comfort all at once.
+powershare lets a battery team try out a policy for sharing that power against a recorded drive. It
+decides what each load gets in each slice of time, and explains every stretch in which the driver got
+less than requested. It's a Stet [library](#the-library), with a small command that drives it.
+
+## Replaying a drive
+In this folder, build the command, and give it a policy and a drive:
 
     stet build -o tmp/powershare
-    tmp/powershare examples/policy.json examples/cold-climb.csv --grants tmp/grants.csv
+    tmp/powershare examples/policy.json examples/cold-climb.csv
 
-It explains each stretch in which the driver got less power than requested, and ends with totals
-for each load, by which to compare policies. This is one of the example's stretches:
+It prints this report, which ends with totals for each load, by which to compare policies:
+
+    From 0 s to 120 s, the driver got less than requested in 2 stretches.
+
+    10 s to 14 s: missed 49,200 J of 360,000 J
+      40,000 J  was above the battery's peak power
+       8,000 J  went to heater, which was in its minimum run
+       1,200 J  went to steering, which is essential
+      The worst was at 10 s, with 77,700 W of 90,000 W.
+      At 50% and 0 C, the tables allow 50,000 W sustained and 80,000 W peak.
 
     44.7 s to 100 s: missed 454,000 J of 3,207,400 J
       329,230 J  needed more burst allowance than was left
@@ -17,14 +30,45 @@ for each load, by which to compare policies. This is one of the example's stretc
       The worst was at 61 s, with 46,431 W of 58,000 W.
       At 48.9% and 2 C, the tables allow 52,331 W sustained and 83,246 W peak.
 
-`--grants FILE` saves a CSV row for each slice, with its limits, each load's grant, and the burst
-allowance left at its end. If standard output goes to that file too, it holds the grants and then the
-report. `--slice-ms N` sets the longest slice, which is 100 ms by default.
-`--burst` says [who spent the allowance](#who-spent-it). The exit code is 1 for a mistake in the
-policy or the drive, and 2 for a wrong option or a file that can't be read or written.
+    load            asked      granted  short for
+    steering     58,540 J     58,540 J        0 s
+    cooling      35,000 J     35,000 J        0 s
+    drive     4,890,000 J  4,386,800 J     59.3 s
+    heater      600,000 J    313,000 J       59 s
+
+| Option | What it does |
+|-|-|
+| `--grants FILE` | It saves a CSV row for each slice, with its limits, each load's grant, and the burst allowance left at its end. If standard output goes to that file too, it gets the grants and then the report. |
+| `--slice-ms N` | It sets the longest slice, which is 100 ms by default. |
+| `--burst` | It says [who spent the burst allowance](#who-spent-it). |
+
+The exit code is 1 for a mistake in the policy or the drive, and 2 for a wrong option or a file that
+can't be read or written.
+
+## The drive
+A drive is a CSV file, such as [examples/cold-climb.csv](examples/cold-climb.csv), which begins:
+
+    time_ms,charge_percent,temperature_c,drive_w,steering_w,cooling_w,heater_w
+    0,50,0,15000,300,0,5000
+    10000,50,0,90000,300,0,5000
+
+It needs the columns `time_ms`, `charge_percent`, `temperature_c`, and `NAME_w` for each load's demand.
+Each has to be there just once, and other columns are ignored. A row lasts until the next one's time,
+and the last row lasts for one slice.
+
+- Times are whole milliseconds from 0 up, and have to rise. They needn't start at 0, so they may be by
+  the calendar. One may end in a point and one or more zeros, as in `1000.0`.
+- A row that's more than 24 hours (86,400,000 ms) after the row before is refused, and that gap isn't
+  played.
+- A charge or a temperature beyond the edge of the policy's tables is refused.
+- The driver's demand may be negative, as in braking, and then counts as none. But a reading that's too
+  far below 0 for 64 bits (below about -9.22e18), such as -3.4e38, is refused, since it's more likely a
+  missing value.
+- For any other load, a reading from -100 W to 0 is noise, and counts as no demand. A lower one is
+  refused, since its sign may be reversed.
 
 ## The policy
-It's JSON, as in [examples/policy.json](examples/policy.json).
+A policy is a JSON file, such as [examples/policy.json](examples/policy.json).
 
 | Field | Meaning |
 |-|-|
@@ -35,17 +79,76 @@ It's JSON, as in [examples/policy.json](examples/policy.json).
 
 | A load's field | Meaning |
 |-|-|
-| `class` | `essential`, `normal` or `comfort`. A comfort load takes only sustained power. But if it goes before the driver, it can push the driver into a burst, and so spend the allowance. |
+| `class` | `essential`, `normal` or `comfort`. A comfort load takes only what's left of the sustained power at its turn. But if it goes before the driver, it can push the driver into a burst, and so spend the allowance. |
 | `priority` | A higher number goes first, and a tie goes to the load that's listed first. |
 | `steps_w` | The only levels that it can run at. It wants the lowest that covers its demand, and takes a lower one if that doesn't fit. |
-| `min_run_ms` | Once on, it holds its lowest step this long, even if its demand stops. With no steps, it holds the lesser of its present demand and the grant that switched it on, and competes for any more by its rank. |
+| `min_run_ms` | Once on, it keeps its lowest step this long, even if its demand stops. With no steps, it keeps the lesser of its present demand and the grant that switched it on, and competes for any more by its rank. |
 | `min_rest_ms` | Once off, it stays off this long. |
 | `step_up_delay_ms` | Once it has moved down a step, it [doesn't move up](#calming-a-load-with-steps) for this long. |
 | `urgency` | It gains a point of priority for each `every_ms` that it's kept waiting, `up_to` that priority. It keeps them until its demand stops, or it has been served in full, without a break, for its minimum run, or for `every_ms` if it has none. |
 
-Each slice is shared in three rounds, each in order of priority: the essential loads, then what the
-other loads' minimum runs hold, and then the rest of what they want. But an essential load that asks
-for nothing goes after every one that asks for power. [NOTES.md](NOTES.md) has the finer rules.
+## How a slice is shared
+The battery can give its *sustained* power for any length of time, and up to its *peak* power in a
+burst. A slice's *available* power is the sustained power, and as much more as the burst allowance can
+pay for. What a load gets is its *grant*, and it's *short* whenever that's less than it asks for.
+
+The power is given out in three rounds:
+
+1. The essential loads are served.
+2. The other loads get what their minimum runs keep.
+3. The other loads get the rest of what they want.
+
+Each round goes by *rank*. Essential loads rank above the others, and among them, those that ask for
+power rank above those that ask for nothing. After that it's by priority, as urgency has raised it. So
+unless the policy makes driving essential, a heater that has waited long enough can take power from the
+driver.
+
+A run, a rest, a delay or an urgent turn that ends inside a slice lasts to the end of it.
+[NOTES.md](NOTES.md) has the finer rules.
+
+## What may surprise you
+- An essential load is short if it asks while it's resting, is held by its
+  [step-up delay](#calming-a-load-with-steps), or asks above its top step. It then cuts the comfort
+  loads, even with power to spare.
+- A load that's held by its delay grows urgent, and can later take power from the driver. A delay can
+  also leave brief blips on the upper step, since nothing delays a move down.
+- With the allowance empty, a normal load with steps can hunt between them under a steady pedal, as
+  each refill buys it a moment on the upper step. A delay calms it.
+- A gap of up to 24 hours between two rows, such as a night's parking, is played as driving.
+
+## What's proved
+The rules in [SPEC.md](SPEC.md) are proved for every policy and every series of slices:
+
+1. **The grants are whole watts, and never add up to more than the available power.**
+2. **The burst allowance never goes negative.**
+3. **Comfort loads get nothing while an essential load is short.**
+4. **A load that has been switched off stays off for its minimum rest.**
+
+It's also proved that a replay finds every stretch in which the driver got less than requested, with
+causes that add up to what was missed. [The other proved rules](#the-other-proved-rules) are listed at
+the end of this page.
+
+The proofs start from a `Policy` and its `Slice`s, and stop at the `Settlement`s and the `Replay`.
+They're about calls that return, so they don't rule out a panic.
+
+## What's only tested
+- Reading the policy and the drive is only tested. So are refusing a long gap, cutting the rows into
+  slices, and passing each settlement on to the caller of `play`.
+- Writing the report and the grants is only tested. A script checks the built program's output for a
+  ten-hour drive, including that the causes printed for each stretch add up, that the figures of
+  `--burst` agree with the grants, that no delay is broken, and that `--burst` changes no grant. Another
+  sends the grants and the report to one file.
+- It isn't proved how the missed power is split when several loads were served before the driver, or
+  that a slice names none of them twice. That's compared with a slow model on random cars and drives,
+  as are the limits, the grants and the allowance.
+- It isn't proved that an essential load's delay gives way only when it has to, or that it then takes
+  nothing from another essential load that asks. That's compared with the same model.
+- A test checks that shorter slices give the same grants, for a car with no burst allowance whose timers
+  all end on a slice's edge.
+
+A few things are checked at run time. A policy's own rules, such as that its axes rise, are checked when
+it's read or built, and the number of demands is checked on each slice. Overflow is checked wherever it
+isn't ruled out.
 
 ## Calming a load with steps
 A noisy pedal can make a load jump down a step and straight back up. `step_up_delay_ms` stops that.
@@ -56,7 +159,6 @@ It's a whole number from 0 up, and 0 if it's left out. Only a load with steps ca
 If this heater falls to 2,000 W in the slice that starts at 1 s, for any reason, even its own demand,
 it can't have 5,000 W again until 4 s.
 
-- A delay that ends inside a slice lasts to the end of it.
 - The load may still stay on its step, move down or go off. Moving down starts the delay afresh.
 - Going off ends the delay, and after its minimum rest the load may start on any step. Neither
   starting nor moving up begins one. To calm a load that's pushed right off, use `min_rest_ms`.
@@ -136,19 +238,6 @@ its slice's start, the earliest on a tie. A slice's drop is the greater of these
 So a fall that spans two slices counts in full, and lifting the pedal is no drop. If none is above 0,
 the last line is "The driver had no drop."
 
-## The drive
-It's CSV, as in [examples/cold-climb.csv](examples/cold-climb.csv), with the columns `time_ms`,
-`charge_percent`, `temperature_c`, and `NAME_w` for each load's demand. Each has to be there just
-once, and other columns are ignored. A row holds until the next one's time, and the last lasts for
-one slice. A row that's more than 24 hours (86,400,000 ms) after the row before is refused, and that
-gap isn't played. The first row needn't be at 0, so times may be by the calendar.
-
-Times are whole milliseconds from 0 up, and have to rise. One may end in a point and one or more
-zeros, as in `1000.0`. The driver's demand may be negative, as in braking, and then counts as none.
-But a reading that's too far below 0 for 64 bits (below about -9.2e18), such as -3.4e38, is refused,
-since it's more likely a missing value. For any other load, a reading from -100 W to 0 is noise, and
-counts as no demand. A lower one is refused, since its sign may be reversed.
-
 ## The library
 [powershare.stet](powershare.stet) lists what it offers. It reads and writes nothing itself. Add it
 to a Stet program with `stet add DIR team/powershare`, where DIR is this folder, and then write:
@@ -174,45 +263,60 @@ an `Arbiter`. A policy's fields can be set in code too, as in `policy.loads[3].s
 | A stretch's `worst` | `available_w`, `open_w` and `burst_before_mj`. |
 | A `Replay` | `totals[i].burst_spent_mj`, `least_burst_mj`, and `sharpest_drop`, which is none if there was no drop. |
 
-## What's proved
-These hold for every policy and every series of slices, whether they're settled by `Arbiter.settle`,
-`Replay.settle` or `play`. A run, a rest, a delay or an urgent turn that ends inside a slice lasts to
-the end of it. The proofs work those times out from the demands and grants so far, and don't trust the
-library's own timers. Most of the rules are stated in [src/rules.stet](src/rules.stet), and those for
-a replay in [src/ledger.stet](src/ledger.stet).
+## Working on the code
+`stet test --fix` runs the tests. A change has to pass `stet prove --thorough`, and then
+`stet test --thorough --scripts`. Start reading at `Arbiter.settle` in
+[src/arbiter.stet](src/arbiter.stet). [src/requests.stet](src/requests.stet) defines the code's words.
 
-The battery:
+| To see | Look in src/ at |
+|-|-|
+| What a policy holds | policy.stet, battery.stet, burst.stet and loads.stet |
+| What a load remembers between slices | memory.stet, and then switches.stet, waits.stet and delays.stet |
+| How one slice's power is shared | sharing.stet and giving_way.stet |
+| How a slice and a drive are explained | causes.stet, spending.stet and replay.stet |
+| How the command reads and writes | main.stet, drive.stet, report.stet and grant_log.stet |
+| What's claimed | rules.stet, in terms from history.stet and rounds.stet, and for a replay, ledger.stet |
+| The longer proofs | lemmas/ |
+| The tests | the .tests file beside each module, command/, and the slow model in model.tests |
+
+The scripts in test/ try the built command and the library from outside. Keep the spec functions and the
+slow model apart from the code that they check, even where they look alike, so that one slip can't change
+both.
+
+## The other proved rules
+These too hold for every policy and every series of slices, whether they're settled by `Arbiter.settle`,
+`Replay.settle` or `play`. The proofs work out each run, rest, delay and urgent turn from the demands and
+grants so far, and don't trust the library's own timers.
+
+### The battery
 - A slice's limits are the weighted means of the four table values around its charge and temperature,
   rounded down, and lie between the least and the greatest of those. Settling a slice fails just when
   it's outside the tables, and then changes nothing.
-- The grants are whole watts, and never add up to more than the available power. That's exactly as
-  much as the peak power and the burst allowance permit.
-- The burst allowance never goes negative or above its capacity. It pays for just what's drawn above
-  the sustained power, and refills by all that's left unused, up to `refill_w` and its capacity.
+- The available power is exactly as much as the peak power and the burst allowance permit.
+- The allowance pays for just what's drawn above the sustained power, and refills by all that's left
+  unused, up to `refill_w` and its capacity.
 - The open power is exactly as described above. With no reserve or taper, it's the available power.
 - If a slice's grants exceed the open power, or spend any of the reserve, then they all go to
   essential loads that ask for power.
 - The loads' burst spent adds up to exactly what the allowance paid, in each slice and over a whole
   replay. It's put down to the driver and then by rank, exactly as described above.
 
-The loads:
-- Comfort loads get nothing while an essential load gets less than it asks for. Together they take no
-  more than the essential loads left of the sustained power.
-- A load that has been switched off gets nothing until its minimum rest is over, and from then on
-  takes its turn again.
+### The loads
+- Comfort loads together take no more than the essential loads left of the sustained power.
+- A load takes its turn again as soon as its minimum rest is over.
 - A load with steps is on one of them, or off. A load gets more than it asks for only on the lowest
   step that covers its demand, and gets power with no demand only during its minimum run.
 - Outside its minimum rest and its step-up delay, an essential load never goes without power that it
   could use for the sake of a non-essential load, or one that asks for nothing. This is slice by slice,
   so those loads may have spent burst allowance earlier that it could have used.
-- A load gets what its minimum run holds, unless the essential loads and other minimum runs leave
+- A load gets what its minimum run keeps, unless the essential loads and other minimum runs leave
   too little of the power that it may use, or it's a comfort load and an essential load is short.
 - A load with no steps gets more than the grant that switched it on only by its rank: no load ahead
   of it could have used the extra.
 - Unless a delay gives way, each grant is exactly what the three rounds give, in order of priority as
   waiting has raised it, with the essential loads that ask for nothing last in their round.
 
-The step-up delay:
+### The step-up delay
 - A normal or comfort load never moves up during its delay. Going off ends the delay.
 - An essential load moves up during its delay only in a slice where a normal load, or an essential
   one that asks for nothing, gets less than it would with power to spare. Or else, had no load moved
@@ -226,10 +330,7 @@ The step-up delay:
   or the essential loads that ask for power leave no room for it, or only those loads get any power.
 - When a delay gives way, the three rounds are run with that load wanting the step that it moved up to.
 
-So it isn't proved that a delay gives way only when it has to, or that it then takes nothing from
-another essential load that asks. Those are only tested.
-
-The driver:
+### The driver
 - The driver never gets more than requested, and gets less only when all the open power was given
   out. The causes of a slice's shortfall add up to exactly the watts that were missed.
 - The peak power and the burst allowance answer for just what would have been missed with no other
@@ -244,25 +345,3 @@ The driver:
   slice left, and its sharpest drop is the first of the greatest, or none if none is above 0.
 - A driver who keeps asking for what they had never loses more than the sharpest drop within two
   slices. That drop is no more than the driver asked for and didn't get in its slice.
-
-The proofs start from a `Policy` and its `Slice`s, and stop at the `Settlement`s and the `Replay`.
-They're about calls that return, so they don't rule out a panic.
-
-## What's only tested
-- How the missed power is split when several loads were served before the driver, and that a slice
-  names none of them twice. It's compared with a slow model on random cars and drives, as are the
-  limits, the grants and the allowance.
-- Exactly when an essential load's delay gives way, and that it then takes nothing from another
-  essential load that asks. It's compared with the same model.
-- That shorter slices give the same grants, for a car with no burst allowance whose timers all end on
-  a slice's edge.
-- Reading the policy and the drive, refusing a long gap, cutting the rows into slices, and passing
-  each settlement on to the caller of `play`.
-- Writing the report and the grants. A script checks the built program's output for a ten-hour drive,
-  including that the causes printed for each stretch add up, that the figures of `--burst` agree with
-  the grants, that the delays are kept, and that `--burst` changes no grant. Another sends the grants
-  and the report to one file.
-
-## What's checked at run time
-A policy's own rules, such as that its axes rise, are checked when it's read or built, and the number
-of demands is checked on each slice. Overflow is checked wherever it isn't ruled out.
