@@ -188,8 +188,6 @@ fn remember(
   claim memories.size == loads.size
   claim every i, load in loads {
     memories[i].agrees_with(past + [turn], i, load, turn.end_ms())
-  } by {
-    memory.still_agrees((old memories)[i], past, turn, i, load)
   }
 
   for i, load in loads {

@@ -71,20 +71,3 @@ pub proof fn requests_rightly(
 
   claim memory.request(load, demand_w, now_ms) == held_request(past, i, load, demand_w, now_ms)
 }
-
-pub proof fn still_agrees(memory: Memory, past: [Turn], turn: Turn, i: Int, load: Load) {
-  require memory.agrees_with(past, i, load, turn.settled.start_ms)
-  require is_level(load.steps_w, turn.grant_w(i))
-  require turn.grant_w(i) == 0 or not history.is_resting(past, i, load, turn.settled.start_ms)
-
-  claim memory.after(
-    load,
-    turn.demand_w(i),
-    turn.grant_w(i),
-    turn.settled.start_ms,
-    turn.slice.duration_ms,
-  ).agrees_with(past + [turn], i, load, turn.end_ms())
-
-  switches.still_agrees(memory.switch, past, turn, i, load)
-  waits.still_agrees(memory.wait, past, turn, i, load)
-}

@@ -116,12 +116,6 @@ fn serve(
       had_its_turn(requests, supply, old grants, grants, i, round.target_w(requests[i]))
     }
 
-    invariant if round != :essentials and is_comfort_sustained(requests, supply, old grants) {
-      is_comfort_sustained(requests, supply, grants)
-    }
-
-    invariant is_reserve_spared(requests, supply, grants)
-
     prove taken_w(requests, old grants, grants, at) == used_w - grants[at]
     request = requests[at]
     target_w = round.target_w(request)

@@ -56,11 +56,3 @@ spec fn Switch.has_rest_of(self, past: [Turn], i: Int, load: Load, now_ms: Int) 
       }
     }
 }
-
-pub proof fn still_agrees(switch: Switch, past: [Turn], turn: Turn, i: Int, load: Load) {
-  require switch.agrees_with(past, i, load, turn.settled.start_ms)
-  require turn.grant_w(i) == 0 or not history.is_resting(past, i, load, turn.settled.start_ms)
-
-  claim switch.after(turn.grant_w(i), turn.settled.start_ms)
-    .agrees_with(past + [turn], i, load, turn.end_ms())
-}

@@ -44,10 +44,3 @@ pub spec fn Wait.agrees_with(self, past: [Turn], i: Int, load: Load) -> Bool {
   @waited_ms == history.waited_ms(past, i, load)
     and (@waited_ms == 0 or @served_ms == history.served_ms(past, i, load))
 }
-
-pub proof fn still_agrees(wait: Wait, past: [Turn], turn: Turn, i: Int, load: Load) {
-  require wait.agrees_with(past, i, load)
-
-  claim wait.after(load, turn.demand_w(i), turn.grant_w(i), turn.slice.duration_ms)
-    .agrees_with(past + [turn], i, load)
-}

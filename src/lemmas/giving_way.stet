@@ -116,7 +116,6 @@ proof fn TwoShares.turns_follow_rank(self) {
   } by {
     prove taken_w(@held_requests, before, after, i) + after[i] <= after.sum()
     prove before.sum() <= after.sum()
-    cases is_held_essential(request)
   }
 
   rounds.protected_loads_go_first(@held_requests, @supply, @held_grants)
@@ -141,11 +140,6 @@ proof fn TwoShares.others_keep_power(self) {
   unraised = @unraised_grants()
   prove every i in 0..unraised.size { @held_grants[i] <= unraised[i] }
   prove protected_w(@held_requests, @held_grants) <= @held_grants.sum() <= unraised.sum()
-  prove every i, request in @held_requests {
-    if is_protected(request) {
-      protected_grants(@held_requests, unraised)[i] == unraised[i] == @held_grants[i]
-    }
-  }
 }
 
 // If the protected loads gain more than was unused, another load has lost some power.

@@ -60,9 +60,7 @@ pub proof fn short_load_leaves_nothing(
   }
 
   if requests[short].class == :essential {
-    essential = essential_grants(requests, grants)
     nothing = requests.map(_ => 0)
-    prove taken_w(requests, nothing, essential, short) == taken_w(requests, nothing, grants, short)
     gains_behind_were_left(requests, nothing, grants, short)
   } else {
     gains_behind_were_left(requests, kept_grants(requests, grants), grants, short)
@@ -119,9 +117,10 @@ proof fn gains_behind_were_left(requests: [Request], before: [Int], after: [Int]
   }
 
   // The gains behind it add up to all that was given later, and none of them is negative.
-  gains = range_list(0, requests.size).map(i => {
-    if i == at or goes_before(requests, i, at) { 0 } else { after[i] - before[i] }
-  })
-
-  prove gains.sum() == later_w
+  prove later_w
+    == range_list(0, requests.size)
+      .map(i => {
+        if i == at or goes_before(requests, i, at) { 0 } else { after[i] - before[i] }
+      })
+      .sum()
 }

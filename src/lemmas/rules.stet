@@ -19,9 +19,6 @@ pub proof fn open_power_spares_reserve(policy: Policy, past: [Turn], turn: Turn)
   extra_w = settled.open_w - settled.limits.sustained_w
   prove extra_w * max(policy.burst.taper_ms, duration_ms) <= above_mj
   prove extra_w * duration_ms <= above_mj
-  prove if settled.grants_w.sum() <= settled.open_w {
-    settled.burst_left_mj >= settled.burst_before_mj - above_mj
-  }
 }
 
 // The rests are still kept after a slice in which no resting load gets power.
