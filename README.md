@@ -89,8 +89,9 @@ A policy is a JSON file, such as [examples/policy.json](examples/policy.json).
 
 ## How a slice is shared
 The battery can give its *sustained* power for any length of time, and up to its *peak* power in a
-burst. A slice's *available* power is the sustained power, and as much more as the burst allowance can
-pay for. What a load gets is its *grant*, and it's *short* whenever that's less than it asks for.
+burst. A slice's *available* power is the sustained power, and as much more, up to the peak, as the
+burst allowance can pay for. What a load gets is its *grant*, and it's *short* whenever that's less than
+it asks for.
 
 The power is given out in three rounds:
 
@@ -279,9 +280,9 @@ an `Arbiter`. A policy's fields can be set in code too, as in `policy.loads[3].s
 | The longer proofs | lemmas/ |
 | The tests | the .tests file beside each module, command/, and the slow model in model.tests |
 
-The scripts in test/ try the built command and the library from outside. Keep the spec functions and the
-slow model apart from the code that they check, even where they look alike, so that one slip can't change
-both.
+The scripts in test/ try the built command and the library from outside. Keep the spec functions and
+the slow model apart from the code that they check, even where they look alike, so that one slip can't
+change both.
 
 ## The other proved rules
 These too hold for every policy and every series of slices, whether they're settled by `Arbiter.settle`,
